@@ -1,0 +1,38 @@
+# Notes
+
+## Open questions
+- **Should confirming a doubted page double its interval?** The brief says that a doubt makes a page due and that a confirmation doubles, so it does. A page that's doubted and confirmed again and again therefore reaches the longest interval without having stood for long. Each of those steps is in its history.
+- **May the person who added a page confirm it?** The brief only bars her own correction, so she may, once it's due.
+- **How long is a correction "her own"?** Until someone else corrects the page, even after a colleague has confirmed it. So an office needs two people who can check.
+- **May a page be confirmed before it's due?** No, since a second person could then lengthen the interval again for the same review. It may be corrected at any time.
+
+## Rules that always hold
+
+### Who may see and do what
+| Who | May |
+|-|-|
+| A visitor | Sign in, and nothing else. People join by invitation. |
+| A reader | Read and search the pages, see when each was last checked and its history, and flag a doubt. |
+| A checker | Also add, confirm, correct, move, archive and restore pages, and see what's due, the coming weeks, the archive and what each correction changed. |
+| An admin, who is in charge | Also set the limits and the time zone, invite people, give roles and disable accounts. |
+
+- Only admins see email addresses.
+- A reader never sees an archived page, or wording that a correction has replaced.
+
+### Reviews
+- A confirmation doubles the page's interval, up to the longest limit.
+- A correction halves it, rounded down to whole days, and no lower than the shortest limit.
+- Nothing else changes what a page has earned, or the day on which it was last checked.
+- A page's interval is always within today's limits.
+- A page's wording changes only by a correction, and a correction has to change it.
+- Nobody confirms her own correction.
+- Only a page that's due can be confirmed, and it's then no longer due. So two people who confirm the same review lengthen the interval once.
+- A doubt makes a page due at once, and it stays due until someone confirms or corrects it.
+- Nobody confirms wording, or settles a doubt, that wasn't on her screen.
+- Everything that's done to a page goes in its history, under the name of whoever did it. The history is never rewritten, and no page is deleted.
+
+## Other rules
+- A new office has limits of 3 and 180 days, and a new page starts at 14.
+- A page's next review is its interval after its last check, or after the day it was added. A late check counts from the day it was made.
+- Days begin at midnight in the office's time zone, which is UTC until an admin sets it.
+- New limits apply to every page at once. A page keeps what it has earned until its next check, so putting the limits back undoes a slip.
