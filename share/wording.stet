@@ -1,0 +1,14 @@
+// What people write. A form shows the message that follows each `where`.
+
+pub type Title = Text
+  where not it.is_blank() and it.char_count() <= 120, "Enter a title of up to 120 characters."
+
+pub type Body = Text
+  where not it.is_blank() and it.char_count() <= 20_000,
+    "Write the page, in up to 20,000 characters."
+
+pub type Topic = Text
+  where not it.is_blank() and it.char_count() <= 40, "Enter a topic of up to 40 characters."
+
+// The part of a page that a checker vouches for.
+pub data Wording { title: Title, body: Body }
