@@ -1,6 +1,6 @@
 import test_tabs { open_tab }
 import server/scenarios
-import ./account { join_by_form }
+import ./account { sign_in_by_form }
 import ./main { play }
 
 with scenarios
@@ -8,7 +8,7 @@ with scenarios
 test "a new office has no pages, and signing out clears every tab" with test_tabs {
   play(() => {
     tab = open_tab("/")
-    join_by_form(tab, "rae")
+    sign_in_by_form(tab, "admin", "a-password")
     expect tab.is_visible("There are no pages yet.")
     open_tab("/").click("Sign out")
     expect tab.is_visible("Sign in") and not tab.is_visible("There are no pages yet.")
