@@ -1,12 +1,21 @@
 // Signing in, and a user's own account.
 import server/backend { Password, Session, User }
+import ./access
 import ./state { database, State }
 
 pub type UserName = state.UserName
 
 pub fn name_of(db: State, user_id: Str) -> Text { db.names.get(user_id) else "" }
 
-export query my_name(user: User, db: State) -> Text { name_of(db, user.id) }
+pub data Me { name: Text, may_check: Bool, is_admin: Bool }
+
+export query me(user: User, db: State) -> Me {
+  Me {
+    name: name_of(db, user.id),
+    may_check: access.may_check(user),
+    is_admin: access.is_admin(user),
+  }
+}
 
 export mutation sign_in(edit session: Session, email: Text, password: Password) by anyone {
   safe to repeat

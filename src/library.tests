@@ -10,7 +10,9 @@ test "a new office has no pages, and signing out clears every tab" with test_tab
     tab = open_tab("/")
     sign_in_by_form(tab, "admin", "a-password")
     expect tab.is_visible("There are no pages yet.")
-    open_tab("/").click("Sign out")
+    other_tab = open_tab("/")
+    other_tab.click("Account and settings")
+    other_tab.click("Sign out")
     expect tab.is_visible("Sign in") and not tab.is_visible("There are no pages yet.")
   })
 }

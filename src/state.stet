@@ -3,6 +3,7 @@
 import server/members
 import server/saved_state
 import server/store
+import ../share/intervals { Limits }
 import ../share/wording { Topic, Wording }
 import ./roles { Role }
 
@@ -16,6 +17,8 @@ pub type State {
   // By user id. Show these to others, and not email addresses.
   pub names: store.Table<Text, UserName> = store.Table(),
   pub pages: store.Table<Text, Page> = store.Table(),  // by id
+  pub limits: Limits = Limits { shortest: 3, starting: 14, longest: 180 },
+  pub time_zone: Text = "UTC",
 }
 
 pub State is store.Tables
@@ -37,16 +40,16 @@ pub State is saved_state.Stored {
   keeps_jobs = true
   staff_role = Role.admin.rank()  // The lowest rank for an export that takes `Staff`.
 
-  // This runs after every change, whichever mutation, job or sign-up made it. If a rule is broken,
-  // nothing is saved. To add a rule, copy one of these, and test it in state.tests.
+  // This runs after every change. If a rule is broken, nothing is saved.
   fn rules(before: State, after: State, edit tx: saved_state.Tx) {
-    // A new table won't compile until it's listed here. Give it a rule, or write `name: _`.
-    State { names, pages: _ } = after
+    State { names, pages: _, limits, time_zone } = after
+    is_admin = tx.role >= Role.admin.rank()
 
     only_own_name = names.all_changes(before.names, (member_id, _, _) => member_id == tx.user_id)
-    tx.guard_rule(
-      "only an admin can set someone else's name",
-      only_own_name or tx.role >= Role.admin.rank(),
-    )
+    tx.guard_rule("only an admin can set someone else's name", only_own_name or is_admin)
+
+    same_settings = limits == before.limits and time_zone == before.time_zone
+    kept_settings = tx.keeps_rule("only an admin changes the settings", same_settings or is_admin)
+    proved require kept_settings
   }
 }

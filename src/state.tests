@@ -15,3 +15,9 @@ test "only an admin can set someone else's name" {
   expect not is_allowed("bo", current => current.names.put("ann", "Ann"))
   expect is_allowed("bo", Role.admin.rank(), current => current.names.put("ann", "Ann"))
 }
+
+test "only an admin changes the settings" {
+  expect is_allowed("ann", Role.admin.rank(), current => { current.limits.longest = 90 })
+  expect not is_allowed("bo", Role.checker.rank(), current => { current.limits.longest = 90 })
+  expect not is_allowed("bo", Role.checker.rank(), current => { current.time_zone = "Asia/Tokyo" })
+}

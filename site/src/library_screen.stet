@@ -1,16 +1,17 @@
 // The first screen, which lists the pages.
 import ../../src/library
-import ./layout { Layout }
+import ./shell { Shell }
 
-view LibraryScreen() at "/" in Layout {
+view LibraryScreen() at "/" in Shell {
   live pages = await Server.library.list()
 
-  <header>
-    <h1>"Pages"</h1>
-    <button on.click={Server.sign_out("/")}>"Sign out"</button>
-  </header>
-  if @pages.is_empty() { <p class="empty">"There are no pages yet."</p> }
-  <ul class="list">
-    for page in @pages { <li>{page.title}</li> }
-  </ul>
+  <main class="flow">
+    <header>
+      <h1>"Pages"</h1>
+    </header>
+    if @pages.is_empty() { <p class="empty">"There are no pages yet."</p> }
+    <ul class="list">
+      for page in @pages { <li>{page.title}</li> }
+    </ul>
+  </main>
 }

@@ -6,7 +6,8 @@ import widgets/dialog
 import widgets/menus
 import ../../src/people { Person }
 import ../../src/roles { Role }
-import ./layout { Field, Layout }
+import ./layout { Field }
+import ./shell { Shell }
 
 table role_label(role: Role) -> Str {
   :reader  => "Reader"
@@ -14,7 +15,7 @@ table role_label(role: Role) -> Str {
   :admin   => "Admin"
 }
 
-view PeopleScreen() at "/people" in Layout {
+view PeopleScreen() at "/people" in Shell {
   live everyone = await Server.people.list()
   live columns = [
     data_table.column("name", "Name"),
@@ -32,26 +33,28 @@ view PeopleScreen() at "/people" in Layout {
   var is_inviting = false
 
   <title>"People"</title>
-  <header>
-    <hgroup>
-      <h1>"People"</h1>
-      <p>"Readers flag doubts, checkers confirm and correct, and admins also set the limits."</p>
-    </hgroup>
-    <button class="primary" on.click={@is_inviting = true}>
-      <Icon name={icons.user_plus}/>"Invite someone"
-    </button>
-  </header>
-  <data_table.Table table={@table} label="People">
-    view cell(person, field) {
-      match field {
-        "name" => <span class="row"><Avatar name={person.name}/>{person.name}</span>
-        "email" => "{person.email}"
-        "role" => <RoleBadges person={person}/>
-        else => if person.may_change { <PersonMenu person={person}/> }
+  <main class="flow">
+    <header>
+      <hgroup>
+        <h1>"People"</h1>
+        <p>"Readers flag doubts, checkers confirm and correct, and admins also set the limits."</p>
+      </hgroup>
+      <button class="primary" on.click={@is_inviting = true}>
+        <Icon name={icons.user_plus}/>"Invite someone"
+      </button>
+    </header>
+    <data_table.Table table={@table} label="People">
+      view cell(person, field) {
+        match field {
+          "name" => <span class="row"><Avatar name={person.name}/>{person.name}</span>
+          "email" => "{person.email}"
+          "role" => <RoleBadges person={person}/>
+          else => if person.may_change { <PersonMenu person={person}/> }
+        }
       }
-    }
-  </data_table.Table>
-  if @is_inviting { <InviteDialog on.close={@is_inviting = false}/> }
+    </data_table.Table>
+    if @is_inviting { <InviteDialog on.close={@is_inviting = false}/> }
+  </main>
 }
 
 view RoleBadges(person: Person) {

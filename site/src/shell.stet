@@ -1,0 +1,58 @@
+// The frame around the screens that need an account.
+import avatar { Avatar }
+import icons { Icon }
+import router
+import widgets/dialog
+import widgets/menus
+import widgets/toasts
+import ../../src/account { Me }
+import ./layout { Layout }
+
+pub view Shell(children: view()) in Layout {
+  live me = await Server.account.me()
+
+  task live { await Server.follow_changes() }
+
+  <div class="shell">
+    <header>
+      <a class="brand" href="/"><Icon name={icons.book_open_check}/>"Pages Due for Checking"</a>
+      <nav>
+        <NavLink href="/" is_current={section() is "" | "pages"}>
+          <Icon name={icons.library}/>"Pages"
+        </NavLink>
+      </nav>
+      <div class="row"><AccountMenu me={@me}/></div>
+    </header>
+    children()
+  </div>
+  <toasts.ToastList/>
+  <dialog.ConfirmDialog/>
+}
+
+fn section() -> Text { router.segments().first() else "" }
+
+view NavLink(is_current: Bool, children: view(), ...a) {
+  <a aria-current={if is_current { "page" }} ...>
+    children()
+  </a>
+}
+
+view AccountMenu(me: Me) {
+  <menus.Menu class="ghost" aria-label="Account and settings">
+    view label() {
+      <Avatar name={me.name}/>
+      <span class="wide-only">{me.name}</span>
+      <Icon name={icons.chevron_down}/>
+    }
+    if me.is_admin {
+      <menus.MenuLink href="/settings">
+        <Icon name={icons.sliders_horizontal}/>"Review settings"
+      </menus.MenuLink>
+      <menus.MenuLink href="/people"><Icon name={icons.users}/>"People"</menus.MenuLink>
+    }
+    <menus.MenuLink href="/account"><Icon name={icons.key_round}/>"Your password"</menus.MenuLink>
+    <menus.MenuItem on.click={Server.sign_out("/")}>
+      <Icon name={icons.log_out}/>"Sign out"
+    </menus.MenuItem>
+  </menus.Menu>
+}

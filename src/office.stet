@@ -1,0 +1,33 @@
+// What the person in charge sets for the whole office.
+import calls { Edit }
+import text_search
+import tzdata
+import server/backend { Staff, User }
+import ../share/intervals { Limits }
+import ./state { State }
+
+export query limits(_user: User, db: State) -> Limits { db.limits }
+
+// allow(mass-assignment): An admin sets every one of the limits.
+export mutation set_limits(_: Staff, edit db: State, change: Edit<Limits>) -> Limits {
+  db.limits = change.over(db.limits)
+  db.limits
+}
+
+export query time_zone(_: Staff, db: State) -> Text { db.time_zone }
+
+// The first few zones whose names have what was typed.
+export query find_time_zones(_: Staff, typed: Text) -> List<Text> {
+  wanted = typed.replace(" ", "_")
+  var found = tzdata.names().filter(name => text_search.contains(name, wanted))
+  found.truncate(20)
+  found
+}
+
+// The zone is optional because its field can be cleared.
+export mutation set_time_zone(_: Staff, edit db: State, change: Edit<Text?>) -> Text? {
+  name = change.over(some(db.time_zone)) else ""
+  if tzdata.load(name) is none { fail calls.invalid("Choose a time zone from the list.") }
+  db.time_zone = name
+  name
+}
