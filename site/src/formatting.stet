@@ -1,0 +1,101 @@
+// Reads the little bit of Markdown that a how-to page needs. Anything else is shown as it's typed.
+
+pub type LineKind = text | heading | step(number: Int) | bullet | note
+pub data Line { kind: LineKind, text: Text }
+
+// Neighboring lines of one kind, such as a list. Its kind is that of its first line.
+pub data Block { kind: LineKind, lines: List<Text> }
+
+pub type Style = plain | bold | code | link
+pub data Span { style: Style, text: Text }
+
+pub fn blocks(body: Str) -> List<Block> {
+  var found = List<Block>(), follows_gap = true
+  for typed in body.lines() {
+    if typed.is_blank() {
+      follows_gap = true
+      continue
+    }
+
+    Line { kind, text } = read_line(typed.trim())
+    if not follows_gap and found.last() is some(last) and continues(last.kind, kind) {
+      found[found.size - 1].lines.push(text)
+    } else {
+      found.push(Block { kind, lines: [text] })
+    }
+
+    follows_gap = false
+  }
+
+  found
+}
+
+fn continues(previous: LineKind, next: LineKind) -> Bool {
+  match next {
+    :heading => false
+    :step(_) => previous is :step(_)
+    else => previous == next
+  }
+}
+
+fn read_line(line: Str) -> Line {
+  (marker, some(rest)) = line.cut(' ') else return Line { kind: :text, text: line }
+  kind = marked_by(marker) else return Line { kind: :text, text: line }
+  Line { kind, text: rest.trim() }
+}
+
+fn marked_by(marker: Str) -> LineKind? {
+  match marker {
+    "#" | "##" | "###" => :heading
+    "-" | "*" | "•" => :bullet
+    ">" => :note
+    else => {
+      // A longer number is more likely a year or a phone extension that ends a sentence.
+      number = try (try marker.strip_suffix(".")).parse_digits(10)
+      if number < 100 { :step(Int(number)) } else { none }
+    }
+  }
+}
+
+pub fn spans(line: Str) -> List<Span> {
+  between(line, "`", :code)
+    .flat_map(span => if span.style is :plain { between(span.text, "**", :bold) } else { [span] })
+    .flat_map(span => if span.style is :plain { with_links(span.text) } else { [span] })
+    .filter(span => not span.text.is_empty())
+}
+
+// Gives `style` to what's between each pair of marks. A mark that has no partner stays in the text.
+fn between(text: Str, mark: Str, style: Style) -> List<Span> {
+  parts = text.split_text(mark).list()
+  var found = List<Span>()
+  for i, part in parts {
+    if i % 2 == 0 {
+      found.push(plain(part))
+    } else if i == parts.size - 1 {
+      found.push(plain("{mark}{part}"))
+    } else {
+      found.push(Span { style, text: part })
+    }
+  }
+
+  found
+}
+
+const address_end = ascii_set(" \t<>\"")
+const punctuation = ascii_set(".,;:!?)")
+
+fn with_links(text: Str) -> List<Span> {
+  var found = List<Span>(), rest = text
+  while ["https://", "http://"].filter_map(scheme => rest.find_bytes(scheme)).min() is some(start) {
+    var end = start + (rest[start..].find_in(address_end) else (rest.size - start))
+    while punctuation.has(rest[end - 1]) { end -= 1 }
+    found.push(plain(rest[..start]))
+    found.push(Span { style: :link, text: rest[start..end] })
+    rest = rest[end..]
+  }
+
+  found.push(plain(rest))
+  found
+}
+
+fn plain(text: Str) -> Span { Span { style: :plain, text } }

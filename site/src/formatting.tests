@@ -1,0 +1,45 @@
+test "lines of one kind make a block, until a blank line" {
+  expect blocks(
+    "# Before\nAsk first.\nThen wait.\n\nGo on.\n1. Open\r\n2. Close\n- Milk\n> Careful"
+  )
+    == [
+      Block { kind: :heading, lines: ["Before"] },
+      Block { kind: :text, lines: ["Ask first.", "Then wait."] },
+      Block { kind: :text, lines: ["Go on."] },
+      Block { kind: :step(1), lines: ["Open", "Close"] },
+      Block { kind: :bullet, lines: ["Milk"] },
+      Block { kind: :note, lines: ["Careful"] },
+    ]
+}
+
+test "steps that a note interrupts keep their numbers" {
+  expect blocks("1. Open\n> Careful\n2. Close").map(block => block.kind)
+    == [:step(1), :note, :step(2)]
+}
+
+test "a line that only looks marked is kept whole" {
+  line = each("-5 degrees", "#12 is the desk", "3.5 metres", "4410. Ask for Jo", "-")
+  expect blocks(line) == [Block { kind: :text, lines: [line] }]
+}
+
+test "bold, code and links are picked out" {
+  expect spans("Press **Save**, type `a**b` (see https://wiki.example/é).") == [
+    plain("Press "),
+    Span { style: :bold, text: "Save" },
+    plain(", type "),
+    Span { style: :code, text: "a**b" },
+    plain(" (see "),
+    Span { style: :link, text: "https://wiki.example/é" },
+    plain(")."),
+  ]
+}
+
+expect spans("javascript:alert(1)") == [plain("javascript:alert(1)")]
+
+test "nothing but a mark is ever left out of a line" (picks: List<u8>) {
+  pieces: [Str] = ["`", "**", "*", " ", "é", "a", ".", "http://", "https://"]
+  line = picks.map(pick => Text(pieces[Int(pick) % pieces.size])).join("")
+  expect without_marks(spans(line).map(span => span.text).join("")) == without_marks(line)
+}
+
+fn without_marks(text: Str) -> Text { text.replace("`", "").replace("*", "") }
