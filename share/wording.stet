@@ -1,4 +1,5 @@
 // What people write. A form shows the message that follows each `where`.
+import json { Json }
 
 pub type Title = Text
   where not it.is_blank() and it.char_count() <= 120, "Enter a title of up to 120 characters."
@@ -12,3 +13,5 @@ pub type Topic = Text
 
 // The part of a page that a checker vouches for.
 pub data Wording { title: Title, body: Body }
+
+pub Wording is Json

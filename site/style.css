@@ -8,6 +8,15 @@
   --font-heading: Charter, "Bitstream Charter", "Sitka Text", Cambria, Georgia, serif;
 }
 
+main.writing { max-width: 56rem }
+
+/* A main column with a narrow one beside it, which goes underneath on a small screen. */
+.with-aside { display: grid; grid-template-columns: minmax(0, 1fr); gap: 2rem; align-items: start }
+.with-aside > aside { gap: 1.75rem }
+@media (width >= 60rem) { .with-aside { grid-template-columns: minmax(0, 1fr) 21rem } }
+
+.eyebrow { color: var(--primary-text); font-size: 0.78rem; font-weight: 600; letter-spacing: 0.06em; text-transform: uppercase }
+
 .sign-in { width: 100%; max-width: 26rem; margin: 8vh auto 0 }
 .sign-in .emblem { width: 2.5rem; height: 2.5rem; color: var(--primary-text) }
 .signed-out { visibility: hidden }

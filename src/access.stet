@@ -1,10 +1,30 @@
 // Who may see and do what. Queries and mutations get their rows from these functions, and don't
 // test the user themselves. Those that are only for admins take `Staff` instead.
+import calls
 import server/backend { User }
+import ../share/wording { Topic }
+import ./records { Page }
 import ./roles { Role }
-import ./state { Page, State }
+import ./state { State }
 
 pub fn may_check(user: User) -> Bool { user.role >= Role.checker.rank() }
 pub fn is_admin(user: User) -> Bool { user.role >= Role.admin.rank() }
 
+pub fn require_checker(user: User) {
+  if not may_check(user) { fail calls.forbidden("Only checkers can do that.") }
+}
+
 pub fn pages(db: State, _user: User) -> List<(Text, Page)> { db.pages.all().to_list() }
+
+pub fn topics(db: State, user: User) -> List<Topic> {
+  var found = List<Topic>()
+  for (_, page) in pages(db, user) {
+    if not found.has(page.topic) { found.push(page.topic) }
+  }
+
+  found.sorted()
+}
+
+pub fn page_to_read(db: State, _user: User, id: Str) -> Page {
+  db.pages.get(id) else fail calls.not_found("There's no such page.")
+}

@@ -1,11 +1,14 @@
 // Finding a page.
-import server/backend { User }
+import server/backend { Now, User }
 import ./access
 import ./state { State }
+import ./summary { Summary }
 
-pub data Listing { key id: Text, title: Text, topic: Text }
+export query list(user: User, db: State, now: Now) -> List<Summary> {
+  today = db.today(now)
+  access.pages(db, user).map(((id, page)) => Summary(id, page, db.limits, today))
+}
 
-export query list(user: User, db: State) -> List<Listing> {
-  access.pages(db, user)
-    .map(((id, page)) => Listing { id, title: page.wording.title, topic: page.topic })
+export query topics(user: User, db: State) -> List<Text> {
+  access.topics(db, user).map(topic => Text(topic))
 }

@@ -4,9 +4,13 @@ import text_search
 import tzdata
 import server/backend { Staff, User }
 import ../share/intervals { Limits }
+import ./access
 import ./state { State }
 
-export query limits(_user: User, db: State) -> Limits { db.limits }
+export query limits(user: User, db: State) -> Limits {
+  access.require_checker(user)
+  db.limits
+}
 
 // allow(mass-assignment): An admin sets every one of the limits.
 export mutation set_limits(_: Staff, edit db: State, change: Edit<Limits>) -> Limits {

@@ -61,7 +61,7 @@ test "an admin picks the time zone, which has to be a real one" with test_tabs {
 test "nobody else can change the settings" {
   play(() => {
     (ann, _) = invited("ann", each(:reader, :checker))
-    saved = ann.send(Server.office.limits())
+    saved = signed_in("admin").send(Server.office.limits())
     change = Edit.of(saved, Limits { ..saved, longest: 999 })
     expect ann.send(Server.office.set_limits(change)) fails e and e.kind is :forbidden
     expect ann.send(moving_to("Asia/Tokyo")) fails e and e.kind is :forbidden

@@ -1,27 +1,60 @@
 // What the server saves, and the rules that it follows. Rows are held in memory, and each change is
 // synced to a log on disk before the reply is sent.
+import time { Date }
+import tzdata
 import server/members
 import server/saved_state
 import server/store
 import ../share/intervals { Limits }
-import ../share/wording { Topic, Wording }
+import ./page_rules
+import ./records { Action, Entry, Page }
 import ./roles { Role }
 
 // A form shows the message that follows each `where`.
 pub type UserName = Text
   where not it.is_blank() and it.char_count() <= 100, "Enter a name of up to 100 characters."
 
-pub data Page { wording: Wording, topic: Topic }
-
 pub type State {
   // By user id. Show these to others, and not email addresses.
   pub names: store.Table<Text, UserName> = store.Table(),
-  pub pages: store.Table<Text, Page> = store.Table(),  // by id
+  pub pages: store.Table<Text, Page> = store.Table(),            // by id
+  pub history: store.Table<(Text, Int), Entry> = store.Table(),  // by page id and revision
   pub limits: Limits = Limits { shortest: 3, starting: 14, longest: 180 },
   pub time_zone: Text = "UTC",
 }
 
 pub State is store.Tables
+
+pub fn State.today(self, now: Moment) -> Date { local_date(@time_zone, now) }
+
+fn local_date(zone_name: Str, now: Moment) -> Date {
+  zone = tzdata.load(zone_name) else panic("only a known time zone is saved")
+  zone.to_local(now).date
+}
+
+// Saves a page, with the entry in its history that says what was done to it.
+pub fn State.record(
+  edit self,
+  tx: saved_state.Tx,
+  id: Str,
+  take page: Page,
+  action: Action,
+  note: Str = "",
+) {
+  schedule_before = @pages.get(id)?.schedule else page.schedule
+  entry = Entry {
+    action,
+    user_id: tx.user_id,
+    day: @today(tx.now),
+    note,
+    interval_before: schedule_before.interval(@limits),
+    interval_after: page.schedule.interval(@limits),
+  }
+
+  page.revision += 1
+  @history.insert((id, page.revision), entry)
+  @pages.put(id, page)
+}
 
 pub const database = saved_state.Database<State>.new()
 
@@ -42,7 +75,7 @@ pub State is saved_state.Stored {
 
   // This runs after every change. If a rule is broken, nothing is saved.
   fn rules(before: State, after: State, edit tx: saved_state.Tx) {
-    State { names, pages: _, limits, time_zone } = after
+    State { names, pages: _, history: _, limits, time_zone } = after
     is_admin = tx.role >= Role.admin.rank()
 
     only_own_name = names.all_changes(before.names, (member_id, _, _) => member_id == tx.user_id)
@@ -51,5 +84,23 @@ pub State is saved_state.Stored {
     same_settings = limits == before.limits and time_zone == before.time_zone
     kept_settings = tx.keeps_rule("only an admin changes the settings", same_settings or is_admin)
     proved require kept_settings
+
+    kept_recorded = tx.keeps_rule(
+      "everything that's done to a page goes in its history",
+      page_rules.are_recorded(before, after),
+    )
+    proved require kept_recorded
+
+    kept_honest = tx.keeps_rule(
+      "the history is never forged or rewritten",
+      page_rules.history_is_honest(before, after, tx),
+    )
+    proved require kept_honest
+
+    kept_new_pages = tx.keeps_rule(
+      "only a checker adds a page, and it has the starting interval",
+      page_rules.new_pages_start_alike(before, after, tx),
+    )
+    proved require kept_new_pages
   }
 }

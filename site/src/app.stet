@@ -5,6 +5,8 @@ import site
 import ./layout { Layout }
 import ./account_screen
 import ./library_screen
+import ./new_page_screen
+import ./page_screen
 import ./people_screen
 import ./reset_screens
 import ./settings_screen

@@ -1,5 +1,6 @@
 // The frame around the screens that need an account.
 import avatar { Avatar }
+import drafts
 import icons { Icon }
 import router
 import widgets/dialog
@@ -25,6 +26,7 @@ pub view Shell(children: view()) in Layout {
     </header>
     children()
   </div>
+  <drafts.UnsavedDrafts/>
   <toasts.ToastList/>
   <dialog.ConfirmDialog/>
 }

@@ -1,0 +1,15 @@
+// A page's status, in the same word and color wherever it's shown.
+import ../../src/summary { Status }
+
+pub table label(status: Status) -> Str {
+  :overdue   => "Overdue"
+  :due_today => "Due today"
+  :new       => "New"
+}
+
+table tone(status: Status) -> Literal {
+  :overdue or :due_today => "warning"
+  :new                   => "primary"
+}
+
+pub view StatusBadge(status: Status) { <span class="badge {tone(status)}">{label(status)}</span> }

@@ -1,0 +1,62 @@
+// These break each rule on purpose. The mutations never do, so nothing else would notice if a rule
+// were weakened.
+import time { Date }
+import ../share/wording { Wording }
+import ./records { Entry }
+
+fn march(day: time.Day) -> Date { Date { year: 2027, month: 3, day } }
+
+// Today is March 20, and this has been due since the 16th.
+fn due_page() -> Page {
+  Page {
+    wording: Wording { title: "Wi-Fi", body: "Ask Jo." },
+    topic: "IT",
+    schedule: Schedule { earned: 15, since: march(1) },
+    revision: 1,
+  }
+}
+
+fn entry_by(user_id: Str, day: Date) -> Entry {
+  Entry { action: :added, user_id, day, note: "", interval_before: 15, interval_after: 15 }
+}
+
+// Returns the first rule that Bo breaks by an edit, or "". The State starts with `page` as "wifi".
+fn broken_by(page: Page, role: Role, make_edit: fn(edit State, Tx)) -> Text {
+  var before = State {}
+  before.pages.insert("wifi", page)
+  before.history.insert(("wifi", 1), entry_by("ann", march(1)))
+  var after = copy before, tx = saved_state.fake_tx("bo", march(20).start_of_day(), role.rank())
+  make_edit(edit after, tx)
+  saved_state.run_rules(before, after, edit tx)
+  if tx.broken_rule is some(rule) { "{rule.text()}" } else { "" }
+}
+
+test "everything that's done to a page goes in its history" {
+  rule = "everything that's done to a page goes in its history"
+  moved = Page { ..due_page(), topic: "Office", revision: each(1, 2) }
+  expect broken_by(due_page(), :admin, (db, _) => db.pages.put("wifi", moved)) == rule
+  expect broken_by(due_page(), :admin, (db, _) => db.pages.remove("wifi")) == rule
+}
+
+test "the history is never forged or rewritten" {
+  rule = "the history is never forged or rewritten"
+  (number, entry) = each(
+    (1, entry_by("bo", march(20))),
+    (2, entry_by("ann", march(20))),
+    (2, entry_by("bo", march(19))),
+  )
+  expect broken_by(due_page(), :admin, (db, _) => db.history.put(("wifi", number), entry)) == rule
+  expect broken_by(due_page(), :admin, (db, _) => db.history.remove(("wifi", 1))) == rule
+}
+
+fn broken_by_adding(role: Role, schedule: Schedule) -> Text {
+  page = Page { ..due_page(), schedule, revision: 0 }
+  broken_by(due_page(), role, (db, tx) => db.record(tx, "another", page, :added))
+}
+
+test "only a checker adds a page, and it has the starting interval" {
+  rule = "only a checker adds a page, and it has the starting interval"
+  expect broken_by_adding(:checker, Schedule { earned: 14, since: march(20) }) == ""
+  expect broken_by_adding(:reader, Schedule { earned: 14, since: march(20) }) == rule
+  expect broken_by_adding(:checker, Schedule { earned: 180, since: march(20) }) == rule
+}

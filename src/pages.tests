@@ -1,0 +1,58 @@
+import test_tabs { css }
+import server/scenarios { anonymous }
+import ./main { play }
+import ./scenes { add_page, checker, open_page, reader }
+import ./library
+
+with scenarios
+
+test "a checker writes a page, previews it and adds it" with test_tabs {
+  play(() => {
+    tab = checker("ann").open_tab("/")
+    tab.click("New page")
+    tab.type("Title", "Book a room")
+    tab.type("Topic", "Office")
+    tab.type("Text of the page", "1. Open https://rooms.example\n2. Press **Book**\n<b>Done</b>")
+    tab.click("Preview")
+    expect tab.texts(css(".prose ol li")) == ["Open https://rooms.example", "Press Book"]
+
+    tab.click("Add page")
+    expect tab.texts(css("h1")) == ["Book a room"]
+    expect tab.attribute(css(".prose a"), "href") == "https://rooms.example"
+    expect tab.texts(css(".prose p")) == ["<b>Done</b>"]
+    expect tab.texts(css(".facts dd")) == ["Mar 15, 2027", "in 14 days", "14 days"]
+  })
+}
+
+test "what a new page lacks is explained, and what was typed stays" with test_tabs {
+  play(() => {
+    tab = checker("ann").open_tab("/new")
+    tab.type("Title", "Book a room")
+    tab.click("Add page")
+    expect tab.is_visible("Enter a topic of up to 40 characters.")
+    expect tab.is_visible("Write the page, in up to 20,000 characters.")
+    expect tab.value("Title") == "Book a room"
+  })
+}
+
+test "a topic keeps the spelling that it first had" {
+  play(() => {
+    ann = checker("ann")
+    _ = add_page(ann, "Payslips", topic: " Payroll ")
+    _ = add_page(ann, "Overtime", topic: "payroll ")
+    _ = add_page(ann, "Wi-Fi", topic: "IT")
+    expect ann.send(Server.library.topics()) == ["IT", "Payroll"]
+  })
+}
+
+test "a reader reads pages but can't add one, and a visitor can do neither" with test_tabs {
+  play(() => {
+    (rae, id) = (reader("rae"), add_page(checker("ann"), "Wi-Fi"))
+    expect open_page(rae, id).wording.body == "Ask Jo."
+    expect not rae.open_tab("/").is_visible("New page")
+    expect rae.open_tab("/new").is_visible("Only checkers can do that.")
+    expect add_page(rae, "Parking") fails e and e.message == "Only checkers can do that."
+    expect open_page(anonymous(), id) fails e and e.kind is :signed_out
+    expect add_page(anonymous(), "Parking") fails e and e.kind is :signed_out
+  })
+}

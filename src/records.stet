@@ -1,0 +1,24 @@
+// What's saved about each page.
+import time { Date }
+import ../share/intervals { Days }
+import ../share/wording { Topic, Wording }
+import ./schedule { Schedule }
+
+pub data Page {
+  wording: Wording,
+  topic: Topic,
+  schedule: Schedule,
+  revision: Int = 0,  // The number of the latest entry in its history.
+}
+
+pub type Action = added
+
+// One thing that someone did to a page.
+pub data Entry {
+  action: Action,
+  user_id: Text,
+  day: Date,
+  note: Text,
+  interval_before: Days,
+  interval_after: Days,
+}

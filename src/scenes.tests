@@ -1,0 +1,23 @@
+// What the scenes share. Each starts on Monday, March 1, 2027, with limits of 3 and 180 days, and
+// 14 for a new page.
+import server/scenarios { TestClient, day, wait }
+import ../share/wording { Body, Title, Topic, Wording }
+import ./pages { NewPage, OpenPage }
+import ./people { invited }
+
+pub fn checker(name: Str) -> TestClient { invited(name, :checker).0 }
+pub fn reader(name: Str) -> TestClient { invited(name, :reader).0 }
+
+pub fn wait_days(count: Int) { wait(day * count, jumps: 1) }
+
+// Returns the new page's id.
+pub fn add_page(
+  author: TestClient,
+  title: Title,
+  topic: Topic = "Office",
+  body: Body = "Ask Jo.",
+) -> Text {
+  author.send(Server.pages.add(NewPage { wording: Wording { title, body }, topic }))
+}
+
+pub fn open_page(person: TestClient, id: Str) -> OpenPage { person.send(Server.pages.open(id)) }

@@ -1,0 +1,38 @@
+// Where a page stands today, as every list and screen shows it.
+import fields
+import time { Date }
+import ../share/intervals { Limits }
+import ./records { Page }
+
+pub type Status = overdue | due_today | new
+
+pub data Summary {
+  key id: Text,
+  title: Text,
+  topic: Text,
+  status: Status,
+  interval: Int,
+  due_on: Date,
+  days_left: Int,
+}
+
+pub Summary is fields.Fields
+
+pub fn Summary.new(id: Str, page: Page, limits: Limits, today: Date) -> Summary {
+  days_left = page.schedule.days_left(limits, today)
+  Summary {
+    id,
+    title: page.wording.title,
+    topic: page.topic,
+    status: status(days_left),
+    interval: page.schedule.interval(limits),
+    due_on: page.schedule.due_on(limits, today),
+    days_left,
+  }
+}
+
+fn status(days_left: Int) -> Status {
+  if days_left < 0 { return :overdue }
+  if days_left == 0 { return :due_today }
+  :new
+}
