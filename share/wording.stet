@@ -11,6 +11,8 @@ pub type Body = Text
 pub type Topic = Text
   where not it.is_blank() and it.char_count() <= 40, "Enter a topic of up to 40 characters."
 
+pub type Note = Text where it.char_count() <= 500, "Keep the note to 500 characters."
+
 // The part of a page that a checker vouches for.
 pub data Wording { title: Title, body: Body }
 

@@ -28,3 +28,8 @@ pub fn topics(db: State, user: User) -> List<Topic> {
 pub fn page_to_read(db: State, _user: User, id: Str) -> Page {
   db.pages.get(id) else fail calls.not_found("There's no such page.")
 }
+
+pub fn page_to_confirm(db: State, user: User, id: Str) -> Page {
+  require_checker(user)
+  page_to_read(db, user, id)
+}

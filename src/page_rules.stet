@@ -1,5 +1,7 @@
 // How a page may change. `State.rules` holds every mutation to these.
+import time { Date }
 import server/saved_state { Tx }
+import ../share/intervals { Limits }
 import ./records { Action, Page }
 import ./roles { Role }
 import ./schedule { Schedule }
@@ -31,4 +33,54 @@ pub fn new_pages_start_alike(before: State, after: State, tx: Tx) -> Bool {
     tx.role >= Role.checker.rank()
       and page.schedule == Schedule { earned: before.limits.starting, since: before.today(tx.now) }
   })
+}
+
+// One change to a page that already existed, and what its history calls that.
+pub data Step {
+  was: Page,
+  now: Page,
+  action: Action,
+  user_id: Text,
+  role: Int,
+  limits: Limits,
+  today: Date,
+}
+
+pub fn all_steps(before: State, after: State, tx: Tx, rule: fn(Step) -> Bool) -> Bool {
+  after.pages.all_changes(before.pages, (id, old_page, new_page) => {
+    (some(was), some(now)) = (old_page, new_page) else return true
+    entry = after.history.get((id, now.revision)) else return false
+    rule(Step {
+      was,
+      now,
+      action: entry.action,
+      user_id: tx.user_id,
+      role: tx.role,
+      limits: before.limits,
+      today: before.today(tx.now),
+    })
+  })
+}
+
+// The rules below do their own arithmetic, so that a slip in schedule.stet can't change them too.
+fn Step.old_interval(self) -> Int {
+  max(@limits.shortest, min(@was.schedule.earned, @limits.longest))
+}
+
+fn Step.starts_afresh_with(self, interval: Int) -> Bool {
+  Schedule { earned, since, doubted_on } = @now.schedule
+  earned == interval and since == @today and doubted_on is none
+}
+
+pub fn is_by_checker(step: Step) -> Bool { step.role >= Role.checker.rank() }
+
+pub fn confirmation_doubles(step: Step) -> Bool {
+  step.action != :confirmed
+    or step.starts_afresh_with(min(step.old_interval() * 2, step.limits.longest))
+}
+
+pub fn confirms_only_if_due(step: Step) -> Bool {
+  step.action != :confirmed
+    or step.was.schedule.doubted_on is not none
+    or time.days_between(step.was.schedule.since, step.today) >= step.old_interval()
 }

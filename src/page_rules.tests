@@ -1,8 +1,7 @@
 // These break each rule on purpose. The mutations never do, so nothing else would notice if a rule
 // were weakened.
-import time { Date }
 import ../share/wording { Wording }
-import ./records { Entry }
+import ./records { Check, Entry }
 
 fn march(day: time.Day) -> Date { Date { year: 2027, month: 3, day } }
 
@@ -59,4 +58,29 @@ test "only a checker adds a page, and it has the starting interval" {
   expect broken_by_adding(:checker, Schedule { earned: 14, since: march(20) }) == ""
   expect broken_by_adding(:reader, Schedule { earned: 14, since: march(20) }) == rule
   expect broken_by_adding(:checker, Schedule { earned: 180, since: march(20) }) == rule
+}
+
+fn broken_by_step(was: Page, now: Page, action: Action, role: Role = :checker) -> Text {
+  broken_by(was, role, (db, tx) => db.record(tx, "wifi", now, action))
+}
+
+fn confirmed(was: Page, earned: Int = 30) -> Page {
+  last_check = Check { user_id: "bo", verdict: :confirmed }
+  Page { ..was, schedule: Schedule { earned, since: march(20) }, last_check }
+}
+
+test "only a checker changes a page" {
+  expect broken_by_step(due_page(), confirmed(due_page()), :confirmed) == ""
+  expect broken_by_step(due_page(), confirmed(due_page()), :confirmed, role: :reader)
+    == "only a checker changes a page"
+}
+
+test "a confirmation doubles the interval" {
+  now = confirmed(due_page(), earned: each(15, 29, 60))
+  expect broken_by_step(due_page(), now, :confirmed) == "a confirmation doubles the interval"
+}
+
+test "only a page that's due is confirmed" {
+  was = Page { ..due_page(), schedule: Schedule { earned: 15, since: march(6) } }
+  expect broken_by_step(was, confirmed(was), :confirmed) == "only a page that's due is confirmed"
 }

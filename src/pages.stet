@@ -2,18 +2,61 @@
 import time { Date }
 import unicode
 import server/backend { Now, Tx, User }
+import ../share/intervals { Limits }
 import ../share/wording { Topic, Wording }
 import ./access
-import ./records { Page }
+import ./account
+import ./records { Page, Verdict }
 import ./schedule { Schedule }
 import ./state { State }
 import ./summary { Summary }
 
-pub data OpenPage { summary: Summary, wording: Wording, today: Date }
+// A page as someone saw it. A decision comes with this, and is refused if the page has moved on.
+pub data Version { id: Text, revision: Int }
+
+pub fn Version.new(id: Str, page: Page) -> Version { Version { id, revision: page.revision } }
+
+pub data LastCheck { name: Text, verdict: Verdict, day: Date }
+
+// What a checker may do with a page, and the interval that it would then have.
+pub data Choices { may_confirm: Bool, if_confirmed: Int }
+
+pub data OpenPage {
+  version: Version,
+  summary: Summary,
+  wording: Wording,
+  last_check: LastCheck?,
+  choices: Choices?,  // A reader has none.
+  today: Date,
+}
 
 export query open(user: User, db: State, now: Now, id: Text) -> OpenPage {
   (page, today) = (access.page_to_read(db, user, id), db.today(now))
-  OpenPage { summary: Summary(id, page, db.limits, today), wording: page.wording, today }
+  OpenPage {
+    version: Version(id, page),
+    summary: Summary(id, page, db.limits, today),
+    wording: page.wording,
+    last_check: last_check(db, page),
+    choices: choices(user, page, db.limits, today),
+    today,
+  }
+}
+
+fn last_check(db: State, page: Page) -> LastCheck? {
+  check = try page.last_check
+  LastCheck {
+    name: account.name_of(db, check.user_id),
+    verdict: check.verdict,
+    day: page.schedule.since,
+  }
+}
+
+fn choices(user: User, page: Page, limits: Limits, today: Date) -> Choices? {
+  if not access.may_check(user) { return none }
+  Choices {
+    may_confirm: page.schedule.is_due(limits, today),
+    if_confirmed: page.schedule.confirmed(limits, today).earned,
+  }
 }
 
 pub data NewPage { wording: Wording, topic: Topic }

@@ -8,10 +8,14 @@ pub data Page {
   wording: Wording,
   topic: Topic,
   schedule: Schedule,
-  revision: Int = 0,  // The number of the latest entry in its history.
+  last_check: Check? = none,  // Its day is `schedule.since`.
+  revision: Int = 0,          // The number of the latest entry in its history.
 }
 
-pub type Action = added
+pub type Verdict = confirmed
+pub data Check { user_id: Text, verdict: Verdict }
+
+pub type Action = added | confirmed
 
 // One thing that someone did to a page.
 pub data Entry {

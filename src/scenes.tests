@@ -1,9 +1,11 @@
 // What the scenes share. Each starts on Monday, March 1, 2027, with limits of 3 and 180 days, and
 // 14 for a new page.
+import calls { ExportCall, Seen }
 import server/scenarios { TestClient, day, wait }
 import ../share/wording { Body, Title, Topic, Wording }
 import ./pages { NewPage, OpenPage }
 import ./people { invited }
+import ./reviews
 
 pub fn checker(name: Str) -> TestClient { invited(name, :checker).0 }
 pub fn reader(name: Str) -> TestClient { invited(name, :reader).0 }
@@ -21,3 +23,13 @@ pub fn add_page(
 }
 
 pub fn open_page(person: TestClient, id: Str) -> OpenPage { person.send(Server.pages.open(id)) }
+
+pub fn standing(person: TestClient, id: Str) -> Text {
+  summary = open_page(person, id).summary
+  "every {summary.interval} days, due {summary.due_on}"
+}
+
+// The call that confirms a page as this person sees it now. It can be sent later.
+pub fn confirming(person: TestClient, id: Str) -> ExportCall<()> {
+  Server.reviews.confirm(Seen.of(open_page(person, id).version))
+}

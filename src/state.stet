@@ -6,7 +6,7 @@ import server/members
 import server/saved_state
 import server/store
 import ../share/intervals { Limits }
-import ./page_rules
+import ./page_rules { all_steps }
 import ./records { Action, Entry, Page }
 import ./roles { Role }
 
@@ -102,5 +102,17 @@ pub State is saved_state.Stored {
       page_rules.new_pages_start_alike(before, after, tx),
     )
     proved require kept_new_pages
+
+    by_checker = all_steps(before, after, tx, page_rules.is_by_checker)
+    kept_by_checker = tx.keeps_rule("only a checker changes a page", by_checker)
+    proved require kept_by_checker
+
+    doubles = all_steps(before, after, tx, page_rules.confirmation_doubles)
+    kept_doubles = tx.keeps_rule("a confirmation doubles the interval", doubles)
+    proved require kept_doubles
+
+    only_if_due = all_steps(before, after, tx, page_rules.confirms_only_if_due)
+    kept_only_if_due = tx.keeps_rule("only a page that's due is confirmed", only_if_due)
+    proved require kept_only_if_due
   }
 }

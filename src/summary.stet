@@ -4,13 +4,14 @@ import time { Date }
 import ../share/intervals { Limits }
 import ./records { Page }
 
-pub type Status = overdue | due_today | new
+pub type Status = overdue | due_today | new | up_to_date
 
 pub data Summary {
   key id: Text,
   title: Text,
   topic: Text,
   status: Status,
+  last_checked: Date?,
   interval: Int,
   due_on: Date,
   days_left: Int,
@@ -24,15 +25,16 @@ pub fn Summary.new(id: Str, page: Page, limits: Limits, today: Date) -> Summary 
     id,
     title: page.wording.title,
     topic: page.topic,
-    status: status(days_left),
+    status: status(page, days_left),
+    last_checked: page.last_check.map(_ => page.schedule.since),
     interval: page.schedule.interval(limits),
     due_on: page.schedule.due_on(limits, today),
     days_left,
   }
 }
 
-fn status(days_left: Int) -> Status {
+fn status(page: Page, days_left: Int) -> Status {
   if days_left < 0 { return :overdue }
   if days_left == 0 { return :due_today }
-  :new
+  if page.last_check is none { :new } else { :up_to_date }
 }

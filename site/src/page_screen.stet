@@ -1,6 +1,7 @@
 // One page, with how far it can be trusted.
 import locale
 import ../../src/pages { OpenPage }
+import ./check_panel { CheckPanel }
 import ./prose { Prose }
 import ./shell { Shell }
 import ./status { StatusBadge }
@@ -16,6 +17,7 @@ view PageScreen(id: Text) at "/pages/{id}" in Shell {
         <Article page={@page}/>
       </div>
       <aside class="stack">
+        if @page.choices is some(choices) { <CheckPanel page={@page} choices={choices}/> }
         <Facts page={@page}/>
       </aside>
     </div>
@@ -29,10 +31,17 @@ view Article(page: OpenPage) {
       <h1>{page.summary.title}</h1>
       <p class="row muted">
         <StatusBadge status={page.summary.status}/>
+        <span>{last_checked(page)}</span>
       </p>
     </header>
     <Prose body={page.wording.body}/>
   </article>
+}
+
+fn last_checked(page: OpenPage) -> Text {
+  check = page.last_check else return "Not checked yet"
+  when = "{words.relative(check.day, page.today)}, on {locale.date(check.day)}"
+  "Last checked {when}. {words.verdict(check.verdict)} by {check.name}."
 }
 
 view Facts(page: OpenPage) {

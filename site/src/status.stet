@@ -2,14 +2,16 @@
 import ../../src/summary { Status }
 
 pub table label(status: Status) -> Str {
-  :overdue   => "Overdue"
-  :due_today => "Due today"
-  :new       => "New"
+  :overdue    => "Overdue"
+  :due_today  => "Due today"
+  :new        => "New"
+  :up_to_date => "Up to date"
 }
 
 table tone(status: Status) -> Literal {
   :overdue or :due_today => "warning"
   :new                   => "primary"
+  :up_to_date            => "success"
 }
 
 pub view StatusBadge(status: Status) { <span class="badge {tone(status)}">{label(status)}</span> }

@@ -1,4 +1,6 @@
 // How days and dates are put into words.
+import time { Date }
+import ../../src/records { Verdict }
 
 pub fn days(count: Int) -> Text { count.with_noun("day", "days") }
 
@@ -11,3 +13,16 @@ pub fn from_today(offset: Int) -> Text {
     else => if offset < 0 { "{days(-offset)} ago" } else { "in {days(offset)}" }
   }
 }
+
+pub fn relative(day: Date, today: Date) -> Text { from_today(time.days_between(today, day)) }
+
+// What a check would do to a page's interval.
+pub fn effect(before: Int, after: Int) -> Text {
+  if before == after {
+    return "The interval stays at {days(after)}, which is the limit."
+  }
+
+  "The interval goes from {before} to {days(after)}."
+}
+
+pub table verdict(given: Verdict) -> Str { :confirmed => "Confirmed" }

@@ -1,0 +1,5 @@
+.check-panel { gap: 1rem }
+.check-panel.due { border-color: var(--primary); box-shadow: 0 0 0 3px color-mix(in srgb, var(--primary) 14%, transparent) }
+.choice { display: grid; gap: 0.3rem }
+.choice > :first-child { width: 100%; justify-content: center }
+.choice small { color: var(--muted-foreground); text-align: center }

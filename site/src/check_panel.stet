@@ -1,0 +1,31 @@
+// Where a checker says whether the page that she's reading is still right.
+import calls
+import icons { Icon }
+import widgets/toasts
+import ../../src/pages { Choices, OpenPage }
+import ../../src/reviews
+import ./words
+
+pub view CheckPanel(page: OpenPage, choices: Choices) {
+  live decision = calls.deciding_on(page.version)
+  live is_due = page.summary.days_left <= 0
+
+  <form
+    class="card check-panel"
+    class.due={@is_due}
+    on.submit={
+      await Server.reviews.confirm(@decision.seen)
+      toasts.show("Confirmed. Thank you for checking.", kind: :success)
+    }
+  >
+    <h2>
+      if @is_due { "Is this page still right?" } else { "This page isn't due" }
+    </h2>
+    if choices.may_confirm {
+      <div class="choice">
+        <button class="primary"><Icon name={icons.check}/>"Confirm it"</button>
+        <small>{words.effect(page.summary.interval, choices.if_confirmed)}</small>
+      </div>
+    }
+  </form>
+}

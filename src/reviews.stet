@@ -1,0 +1,33 @@
+// Checking a page.
+import calls { Seen }
+import server/backend { Tx, User }
+import ../share/wording { Note }
+import ./access
+import ./account
+import ./pages { Version }
+import ./records { Check, Page }
+import ./state { State }
+
+const changed_meanwhile = "This page has changed since you opened it. Please look at it again."
+
+export mutation confirm(
+  user: User,
+  edit db: State,
+  edit tx: Tx,
+  seen: Seen<Version>,
+  note: Note = "",
+) {
+  (id, today) = (seen.value.id, db.today(tx.now))
+  var page = access.page_to_confirm(db, user, id)
+  if not page.schedule.is_due(db.limits, today) { fail calls.invalid(why_not_due(db, page)) }
+  seen.check_unchanged(Version(id, page), message: changed_meanwhile)
+
+  page.schedule = page.schedule.confirmed(db.limits, today)
+  page.last_check = Check { user_id: user.id, verdict: :confirmed }
+  db.record(tx, id, page, :confirmed, note: note.trim())
+}
+
+fn why_not_due(db: State, page: Page) -> Text {
+  check = page.last_check else return "This page isn't due for its first check yet."
+  "{account.name_of(db, check.user_id)} has already {check.verdict.name} this page, so it's no longer due."
+}
