@@ -17,3 +17,8 @@ pub type Note = Text where it.char_count() <= 500, "Keep the note to 500 charact
 pub data Wording { title: Title, body: Body }
 
 pub Wording is Json
+
+// A stray space or line at either end makes no difference to a reader.
+pub fn Wording.reads_like(self, other: Wording) -> Bool {
+  @title.trim() == other.title.trim() and @body.trim() == other.body.trim()
+}

@@ -29,7 +29,18 @@ pub fn page_to_read(db: State, _user: User, id: Str) -> Page {
   db.pages.get(id) else fail calls.not_found("There's no such page.")
 }
 
-pub fn page_to_confirm(db: State, user: User, id: Str) -> Page {
+pub fn page_to_change(db: State, user: User, id: Str) -> Page {
   require_checker(user)
   page_to_read(db, user, id)
+}
+
+pub fn is_own_correction(user: User, page: Page) -> Bool { page.corrected_by == user.id }
+
+pub fn page_to_confirm(db: State, user: User, id: Str) -> Page {
+  page = page_to_change(db, user, id)
+  if is_own_correction(user, page) {
+    fail calls.forbidden("This is your own correction, so someone else has to confirm it.")
+  }
+
+  page
 }

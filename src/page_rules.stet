@@ -84,3 +84,21 @@ pub fn confirms_only_if_due(step: Step) -> Bool {
     or step.was.schedule.doubted_on is not none
     or time.days_between(step.was.schedule.since, step.today) >= step.old_interval()
 }
+
+pub fn correction_halves(step: Step) -> Bool {
+  step.action != :corrected
+    or step.starts_afresh_with(max(step.old_interval() / 2, step.limits.shortest))
+}
+
+// `not_own_correction` rests on this, which keeps `corrected_by` true.
+pub fn new_wording_is_correction(step: Step) -> Bool {
+  if step.now.wording == step.was.wording {
+    step.action != :corrected and step.now.corrected_by == step.was.corrected_by
+  } else {
+    step.action == :corrected and step.now.corrected_by == step.user_id
+  }
+}
+
+pub fn not_own_correction(step: Step) -> Bool {
+  step.action != :confirmed or step.was.corrected_by != step.user_id
+}

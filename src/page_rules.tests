@@ -84,3 +84,34 @@ test "only a page that's due is confirmed" {
   was = Page { ..due_page(), schedule: Schedule { earned: 15, since: march(6) } }
   expect broken_by_step(was, confirmed(was), :confirmed) == "only a page that's due is confirmed"
 }
+
+fn corrected(was: Page, earned: Int = 7) -> Page {
+  Page {
+    ..was,
+    wording: Wording { title: "Wi-Fi", body: "Ask Sam." },
+    schedule: Schedule { earned, since: march(20) },
+    last_check: Check { user_id: "bo", verdict: :corrected },
+    corrected_by: "bo",
+  }
+}
+
+test "a correction halves the interval" {
+  expect broken_by_step(due_page(), corrected(due_page()), :corrected) == ""
+  now = corrected(due_page(), earned: each(3, 8, 15))
+  expect broken_by_step(due_page(), now, :corrected) == "a correction halves the interval"
+}
+
+test "new wording is a correction by its writer" {
+  (was, rule) = (due_page(), "new wording is a correction by its writer")
+  expect broken_by_step(was, Page { ..corrected(was), corrected_by: "ann" }, :corrected) == rule
+  expect broken_by_step(was, Page { ..corrected(was), wording: was.wording }, :corrected) == rule
+  expect broken_by_step(was, Page { ..confirmed(was), wording: corrected(was).wording }, :confirmed)
+    == rule
+}
+
+test "nobody confirms her own correction" {
+  (anns, own) =
+    (Page { ..due_page(), corrected_by: "ann" }, Page { ..due_page(), corrected_by: "bo" })
+  expect broken_by_step(anns, confirmed(anns), :confirmed) == ""
+  expect broken_by_step(own, confirmed(own), :confirmed) == "nobody confirms her own correction"
+}

@@ -19,7 +19,12 @@ pub fn Version.new(id: Str, page: Page) -> Version { Version { id, revision: pag
 pub data LastCheck { name: Text, verdict: Verdict, day: Date }
 
 // What a checker may do with a page, and the interval that it would then have.
-pub data Choices { may_confirm: Bool, if_confirmed: Int }
+pub data Choices {
+  may_confirm: Bool,
+  is_own_correction: Bool,
+  if_confirmed: Int,
+  if_corrected: Int,
+}
 
 pub data OpenPage {
   version: Version,
@@ -53,9 +58,12 @@ fn last_check(db: State, page: Page) -> LastCheck? {
 
 fn choices(user: User, page: Page, limits: Limits, today: Date) -> Choices? {
   if not access.may_check(user) { return none }
+  is_own_correction = access.is_own_correction(user, page)
   Choices {
-    may_confirm: page.schedule.is_due(limits, today),
+    may_confirm: page.schedule.is_due(limits, today) and not is_own_correction,
+    is_own_correction,
     if_confirmed: page.schedule.confirmed(limits, today).earned,
+    if_corrected: page.schedule.corrected(limits, today).earned,
   }
 }
 

@@ -8,14 +8,15 @@ pub data Page {
   wording: Wording,
   topic: Topic,
   schedule: Schedule,
-  last_check: Check? = none,  // Its day is `schedule.since`.
-  revision: Int = 0,          // The number of the latest entry in its history.
+  last_check: Check? = none,   // Its day is `schedule.since`.
+  corrected_by: Text? = none,  // Who made the latest correction.
+  revision: Int = 0,           // The number of the latest entry in its history.
 }
 
-pub type Verdict = confirmed
+pub type Verdict = confirmed | corrected
 pub data Check { user_id: Text, verdict: Verdict }
 
-pub type Action = added | confirmed
+pub type Action = added | confirmed | corrected
 
 // One thing that someone did to a page.
 pub data Entry {

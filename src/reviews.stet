@@ -1,7 +1,7 @@
 // Checking a page.
-import calls { Seen }
+import calls { Edit, Seen }
 import server/backend { Tx, User }
-import ../share/wording { Note }
+import ../share/wording { Note, Wording }
 import ./access
 import ./account
 import ./pages { Version }
@@ -30,4 +30,28 @@ export mutation confirm(
 fn why_not_due(db: State, page: Page) -> Text {
   check = page.last_check else return "This page isn't due for its first check yet."
   "{account.name_of(db, check.user_id)} has already {check.verdict.name} this page, so it's no longer due."
+}
+
+// A page may be corrected whether or not it's due.
+// allow(mass-assignment): A checker writes all of the wording.
+export mutation correct(
+  user: User,
+  edit db: State,
+  edit tx: Tx,
+  id: Text,
+  change: Edit<Wording>,
+  note: Note = "",
+) -> Wording {
+  var page = access.page_to_change(db, user, id)
+  typed = change.over(page.wording)
+  if typed.reads_like(page.wording) {
+    fail calls.invalid("You haven't changed anything, so there's no correction to save.")
+  }
+
+  page.wording = typed
+  page.schedule = page.schedule.corrected(db.limits, db.today(tx.now))
+  page.last_check = Check { user_id: user.id, verdict: :corrected }
+  page.corrected_by = user.id
+  db.record(tx, id, page, :corrected, note: note.trim())
+  typed
 }

@@ -4,7 +4,9 @@ import server/scenarios { anonymous, becomes_true, kill, start, wait }
 import ./account { signed_in }
 import ./main { play }
 import ./office { change_limits, moving_to }
-import ./scenes { add_page, checker, confirming, open_page, reader, standing, wait_days }
+import ./scenes {
+  add_page, checker, confirming, correct_page, correcting, open_page, reader, standing, wait_days,
+}
 
 with scenarios
 
@@ -118,6 +120,107 @@ test "a confirmation counts once, even if the server crashes or its disk fails" 
     _ = simulate(() => same_call.post_call(call))
     same_call.send(call)
     expect standing(ann, id) == "every 28 days, due 2027-04-12"
+  })
+}
+
+// ## Correcting
+
+test "a correction halves the interval, and has to change something" with test_tabs {
+  play(() => {
+    change_limits(3, 15, 180)
+    ann = checker("ann")
+    id = add_page(ann, "Wi-Fi")
+    wait_days(2)
+    tab = ann.open_tab("/pages/{id}")
+    expect tab.is_visible("The interval goes from 15 to 7 days.")
+    tab.click("Correct it")
+    expect tab.has_text(css("hgroup"), "The interval goes from 15 to 7 days.")
+    tab.type("Text of the page", "Ask Jo. ")
+    tab.click("Save correction")
+    expect tab.is_visible("You haven't changed anything, so there's no correction to save.")
+
+    tab.type("Text of the page", "Ask Sam.")
+    tab.click("Save correction")
+    expect tab.texts(css(".prose")) == ["Ask Sam."]
+    expect tab.texts(css(".facts dd")) == ["Mar 10, 2027", "in 7 days", "7 days"]
+    expect tab.is_visible("Last checked today, on Mar 3, 2027. Corrected by ann.")
+  })
+}
+
+test "a reader can't correct a page" with test_tabs {
+  play(() => {
+    (rae, id) = (reader("rae"), add_page(checker("ann"), "Wi-Fi"))
+    expect not rae.open_tab("/pages/{id}").is_visible("Correct it")
+    expect rae.open_tab("/pages/{id}/correct").is_visible("You can't correct this page.")
+    expect correct_page(rae, id) fails e and e.kind is :forbidden
+  })
+}
+
+test "nobody confirms her own correction, until someone else's replaces it" with test_tabs {
+  play(() => {
+    (ann, bo) = (signed_in("admin"), checker("bo"))
+    id = add_page(bo, "Wi-Fi")
+    correct_page(ann, id)
+    wait_days(7)
+    (tab, refusal) = (
+      ann.open_tab("/pages/{id}"),
+      "This is your own correction, so someone else has to confirm it.",
+    )
+    expect tab.is_visible(refusal) and not tab.is_visible("Confirm it")
+    tab.close()
+    expect ann.send(confirming(ann, id)) fails e and e.message == refusal
+    bo.send(confirming(bo, id))
+
+    wait_days(14)
+    expect ann.send(confirming(ann, id)) fails e and e.message == refusal
+    correct_page(bo, id, "Ask Kim.")
+    wait_days(7)
+    expect bo.send(confirming(bo, id)) fails e and e.message == refusal
+    ann.send(confirming(ann, id))
+  })
+}
+
+test "a correction stops a confirmation or a correction of the wording that it replaced" {
+  play(() => {
+    (ann, bo) = (checker("ann"), checker("bo"))
+    id = add_page(ann, "Wi-Fi")
+    wait_days(14)
+    (confirmation, correction) = (confirming(bo, id), correcting(bo, id, "Ask Kim."))
+    correct_page(ann, id, "Ask Sam.")
+    expect bo.send(confirmation) fails e and e.message.starts_with("ann has already corrected")
+    expect bo.send(correction) fails e and e.code == "changed_elsewhere"
+    wait_days(7)
+    expect bo.send(confirmation) fails e and e.message == changed_meanwhile
+    expect open_page(bo, id).wording.body == "Ask Sam."
+  })
+}
+
+test "of two people who correct a page at once, the second is asked what to keep" with test_tabs {
+  play(() => {
+    (ann, bo) = (checker("ann"), checker("bo"))
+    id = add_page(ann, "Wi-Fi")
+    tab = bo.open_tab("/pages/{id}/correct")
+    tab.type("Text of the page", "Ask Kim.")
+    correct_page(ann, id, "Ask Sam.")
+    wait(5s)
+    tab.click("Save correction")
+    expect open_page(bo, id).wording.body == "Ask Sam."
+    tab.click("Keep mine")
+    tab.click("Save correction")
+    expect open_page(bo, id).wording.body == "Ask Kim."
+  })
+}
+
+test "a correction whose reply is lost halves the interval once" with test_tabs {
+  play(() => {
+    ann = checker("ann")
+    id = add_page(ann, "Wi-Fi")
+    tab = ann.open_tab("/pages/{id}/correct")
+    tab.type("Text of the page", "Ask Sam.")
+    tab.set_network(:lost_reply(1))
+    tab.click("Save correction")
+    expect becomes_true(45s, () => tab.address() == "/pages/{id}")
+    expect standing(ann, id) == "every 7 days, due 2027-03-08"
   })
 }
 

@@ -1,6 +1,6 @@
 // What the scenes share. Each starts on Monday, March 1, 2027, with limits of 3 and 180 days, and
 // 14 for a new page.
-import calls { ExportCall, Seen }
+import calls { Edit, ExportCall, Seen }
 import server/scenarios { TestClient, day, wait }
 import ../share/wording { Body, Title, Topic, Wording }
 import ./pages { NewPage, OpenPage }
@@ -32,4 +32,13 @@ pub fn standing(person: TestClient, id: Str) -> Text {
 // The call that confirms a page as this person sees it now. It can be sent later.
 pub fn confirming(person: TestClient, id: Str) -> ExportCall<()> {
   Server.reviews.confirm(Seen.of(open_page(person, id).version))
+}
+
+pub fn correcting(person: TestClient, id: Str, body: Body, note: Str = "") -> ExportCall<Wording> {
+  seen = open_page(person, id)
+  Server.reviews.correct(id, Edit.of(seen.wording, Wording { ..seen.wording, body }), note)
+}
+
+pub fn correct_page(person: TestClient, id: Str, body: Body = "Ask Sam.") {
+  _ = person.send(correcting(person, id, body))
 }

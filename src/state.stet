@@ -114,5 +114,17 @@ pub State is saved_state.Stored {
     only_if_due = all_steps(before, after, tx, page_rules.confirms_only_if_due)
     kept_only_if_due = tx.keeps_rule("only a page that's due is confirmed", only_if_due)
     proved require kept_only_if_due
+
+    halves = all_steps(before, after, tx, page_rules.correction_halves)
+    kept_halves = tx.keeps_rule("a correction halves the interval", halves)
+    proved require kept_halves
+
+    is_signed = all_steps(before, after, tx, page_rules.new_wording_is_correction)
+    kept_signed = tx.keeps_rule("new wording is a correction by its writer", is_signed)
+    proved require kept_signed
+
+    not_own = all_steps(before, after, tx, page_rules.not_own_correction)
+    kept_not_own = tx.keeps_rule("nobody confirms her own correction", not_own)
+    proved require kept_not_own
   }
 }

@@ -25,4 +25,7 @@ pub fn effect(before: Int, after: Int) -> Text {
   "The interval goes from {before} to {days(after)}."
 }
 
-pub table verdict(given: Verdict) -> Str { :confirmed => "Confirmed" }
+pub table verdict(given: Verdict) -> Str {
+  :confirmed => "Confirmed"
+  :corrected => "Corrected"
+}
