@@ -36,3 +36,4 @@
 - A page's next review is its interval after its last check, or after the day it was added. A late check counts from the day it was made.
 - Days begin at midnight in the office's time zone, which is UTC until an admin sets it.
 - New limits apply to every page at once. A page keeps what it has earned until its next check, so putting the limits back undoes a slip.
+- A doubt needs a reason, which everyone sees with its author's name. One person may have three waiting on a page.

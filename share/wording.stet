@@ -13,6 +13,10 @@ pub type Topic = Text
 
 pub type Note = Text where it.char_count() <= 500, "Keep the note to 500 characters."
 
+pub type Reason = Text
+  where not it.is_blank() and it.char_count() <= 500,
+    "Say what seems wrong, in up to 500 characters."
+
 // The part of a page that a checker vouches for.
 pub data Wording { title: Title, body: Body }
 

@@ -3,7 +3,7 @@
 import calls
 import server/backend { User }
 import ../share/wording { Topic }
-import ./records { Page }
+import ./records { Entry, Page }
 import ./roles { Role }
 import ./state { State }
 
@@ -27,6 +27,12 @@ pub fn topics(db: State, user: User) -> List<Topic> {
 
 pub fn page_to_read(db: State, _user: User, id: Str) -> Page {
   db.pages.get(id) else fail calls.not_found("There's no such page.")
+}
+
+// The oldest entry comes first.
+pub fn history(db: State, user: User, id: Str) -> List<Entry> {
+  _ = page_to_read(db, user, id)
+  db.history.all().under(id).values()
 }
 
 pub fn page_to_change(db: State, user: User, id: Str) -> Page {

@@ -72,7 +72,9 @@ fn Step.starts_afresh_with(self, interval: Int) -> Bool {
   earned == interval and since == @today and doubted_on is none
 }
 
-pub fn is_by_checker(step: Step) -> Bool { step.role >= Role.checker.rank() }
+pub fn readers_only_doubt(step: Step) -> Bool {
+  step.role >= Role.checker.rank() or (step.action == :doubted and step.now.topic == step.was.topic)
+}
 
 pub fn confirmation_doubles(step: Step) -> Bool {
   step.action != :confirmed
@@ -101,4 +103,16 @@ pub fn new_wording_is_correction(step: Step) -> Bool {
 
 pub fn not_own_correction(step: Step) -> Bool {
   step.action != :confirmed or step.was.corrected_by != step.user_id
+}
+
+pub fn only_checks_reschedule(step: Step) -> Bool {
+  step.action is :confirmed | :corrected
+    or (step.now.schedule.earned == step.was.schedule.earned
+      and step.now.schedule.since == step.was.schedule.since
+      and step.now.last_check == step.was.last_check)
+}
+
+pub fn doubt_lasts_until_checked(step: Step) -> Bool {
+  is_doubted = step.action == :doubted or step.was.schedule.doubted_on is not none
+  step.action is :confirmed | :corrected or (step.now.schedule.doubted_on is not none) == is_doubted
 }

@@ -69,10 +69,13 @@ fn confirmed(was: Page, earned: Int = 30) -> Page {
   Page { ..was, schedule: Schedule { earned, since: march(20) }, last_check }
 }
 
-test "only a checker changes a page" {
+fn doubted(was: Page) -> Page { Page { ..was, schedule: was.schedule.doubted(march(20)) } }
+
+test "a reader can only flag a doubt" {
+  expect broken_by_step(due_page(), doubted(due_page()), :doubted, role: :reader) == ""
   expect broken_by_step(due_page(), confirmed(due_page()), :confirmed) == ""
   expect broken_by_step(due_page(), confirmed(due_page()), :confirmed, role: :reader)
-    == "only a checker changes a page"
+    == "a reader can only flag a doubt"
 }
 
 test "a confirmation doubles the interval" {
@@ -114,4 +117,16 @@ test "nobody confirms her own correction" {
     (Page { ..due_page(), corrected_by: "ann" }, Page { ..due_page(), corrected_by: "bo" })
   expect broken_by_step(anns, confirmed(anns), :confirmed) == ""
   expect broken_by_step(own, confirmed(own), :confirmed) == "nobody confirms her own correction"
+}
+
+test "only a check starts a new interval" {
+  (earned, since) = each((7, march(1)), (15, march(20)))
+  now = doubted(Page { ..due_page(), schedule: Schedule { earned, since } })
+  expect broken_by_step(due_page(), now, :doubted) == "only a check starts a new interval"
+}
+
+test "a doubt stands until the page is checked" {
+  rule = "a doubt stands until the page is checked"
+  expect broken_by_step(due_page(), due_page(), :doubted) == rule
+  expect broken_by_step(doubted(due_page()), due_page(), :added) == rule
 }

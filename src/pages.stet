@@ -6,6 +6,7 @@ import ../share/intervals { Limits }
 import ../share/wording { Topic, Wording }
 import ./access
 import ./account
+import ./doubts { Doubt }
 import ./records { Page, Verdict }
 import ./schedule { Schedule }
 import ./state { State }
@@ -31,6 +32,8 @@ pub data OpenPage {
   summary: Summary,
   wording: Wording,
   last_check: LastCheck?,
+  doubts: List<Doubt>,
+  times_doubted: Int,
   choices: Choices?,  // A reader has none.
   today: Date,
 }
@@ -42,6 +45,8 @@ export query open(user: User, db: State, now: Now, id: Text) -> OpenPage {
     summary: Summary(id, page, db.limits, today),
     wording: page.wording,
     last_check: last_check(db, page),
+    doubts: doubts.open_on(db, user, id),
+    times_doubted: page.times_doubted,
     choices: choices(user, page, db.limits, today),
     today,
   }

@@ -10,13 +10,20 @@ pub data Page {
   schedule: Schedule,
   last_check: Check? = none,   // Its day is `schedule.since`.
   corrected_by: Text? = none,  // Who made the latest correction.
-  revision: Int = 0,           // The number of the latest entry in its history.
+  times_doubted: Int = 0,
+  revision: Int = 0,  // The number of the latest entry in its history.
 }
 
 pub type Verdict = confirmed | corrected
 pub data Check { user_id: Text, verdict: Verdict }
 
-pub type Action = added | confirmed | corrected
+pub type Action = added | confirmed | corrected | doubted
+
+pub table Action.verdict(self) -> Verdict? {
+  :confirmed => :confirmed
+  :corrected => :corrected
+  else       => none
+}
 
 // One thing that someone did to a page.
 pub data Entry {

@@ -9,6 +9,7 @@ import ./records { Check, Page }
 import ./state { State }
 
 const changed_meanwhile = "This page has changed since you opened it. Please look at it again."
+const doubted_meanwhile = "Someone has just flagged a doubt. Please read it, and then save again."
 
 export mutation confirm(
   user: User,
@@ -32,18 +33,21 @@ fn why_not_due(db: State, page: Page) -> Text {
   "{account.name_of(db, check.user_id)} has already {check.verdict.name} this page, so it's no longer due."
 }
 
-// A page may be corrected whether or not it's due.
+// A page may be corrected whether or not it's due. That settles its doubts, so the checker has to
+// have seen them all.
 // allow(mass-assignment): A checker writes all of the wording.
 export mutation correct(
   user: User,
   edit db: State,
   edit tx: Tx,
   id: Text,
+  times_doubted: Seen<Int>,
   change: Edit<Wording>,
   note: Note = "",
 ) -> Wording {
   var page = access.page_to_change(db, user, id)
   typed = change.over(page.wording)
+  times_doubted.check_unchanged(page.times_doubted, message: doubted_meanwhile)
   if typed.reads_like(page.wording) {
     fail calls.invalid("You haven't changed anything, so there's no correction to save.")
   }

@@ -36,7 +36,12 @@ pub fn confirming(person: TestClient, id: Str) -> ExportCall<()> {
 
 pub fn correcting(person: TestClient, id: Str, body: Body, note: Str = "") -> ExportCall<Wording> {
   seen = open_page(person, id)
-  Server.reviews.correct(id, Edit.of(seen.wording, Wording { ..seen.wording, body }), note)
+  Server.reviews.correct(
+    id,
+    Seen.of(seen.times_doubted),
+    Edit.of(seen.wording, Wording { ..seen.wording, body }),
+    note,
+  )
 }
 
 pub fn correct_page(person: TestClient, id: Str, body: Body = "Ask Sam.") {

@@ -103,8 +103,8 @@ pub State is saved_state.Stored {
     )
     proved require kept_new_pages
 
-    by_checker = all_steps(before, after, tx, page_rules.is_by_checker)
-    kept_by_checker = tx.keeps_rule("only a checker changes a page", by_checker)
+    by_checker = all_steps(before, after, tx, page_rules.readers_only_doubt)
+    kept_by_checker = tx.keeps_rule("a reader can only flag a doubt", by_checker)
     proved require kept_by_checker
 
     doubles = all_steps(before, after, tx, page_rules.confirmation_doubles)
@@ -126,5 +126,13 @@ pub State is saved_state.Stored {
     not_own = all_steps(before, after, tx, page_rules.not_own_correction)
     kept_not_own = tx.keeps_rule("nobody confirms her own correction", not_own)
     proved require kept_not_own
+
+    by_checks = all_steps(before, after, tx, page_rules.only_checks_reschedule)
+    kept_by_checks = tx.keeps_rule("only a check starts a new interval", by_checks)
+    proved require kept_by_checks
+
+    doubt_lasts = all_steps(before, after, tx, page_rules.doubt_lasts_until_checked)
+    kept_doubt_lasts = tx.keeps_rule("a doubt stands until the page is checked", doubt_lasts)
+    proved require kept_doubt_lasts
   }
 }

@@ -4,7 +4,7 @@ import time { Date }
 import ../share/intervals { Limits }
 import ./records { Page }
 
-pub type Status = overdue | due_today | new | up_to_date
+pub type Status = doubted | overdue | due_today | new | up_to_date
 
 pub data Summary {
   key id: Text,
@@ -34,6 +34,7 @@ pub fn Summary.new(id: Str, page: Page, limits: Limits, today: Date) -> Summary 
 }
 
 fn status(page: Page, days_left: Int) -> Status {
+  if page.schedule.doubted_on is not none { return :doubted }
   if days_left < 0 { return :overdue }
   if days_left == 0 { return :due_today }
   if page.last_check is none { :new } else { :up_to_date }

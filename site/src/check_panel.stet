@@ -14,7 +14,7 @@ pub view CheckPanel(page: OpenPage, choices: Choices) {
     class="card check-panel"
     class.due={@is_due}
     on.submit={
-      await Server.reviews.confirm(@decision.seen)
+      await Server.reviews.confirm(@decision.seen, form)
       toasts.show("Confirmed. Thank you for checking.", kind: :success)
     }
   >
@@ -22,6 +22,12 @@ pub view CheckPanel(page: OpenPage, choices: Choices) {
       if @is_due { "Is this page still right?" } else { "This page isn't due" }
     </h2>
     if choices.may_confirm {
+      if not page.doubts.is_empty() {
+        <label>
+          "Your answer"
+          <textarea name="note" rows="2" placeholder="If it's right after all, say why."></textarea>
+        </label>
+      }
       <div class="choice">
         <button class="primary"><Icon name={icons.check}/>"Confirm it"</button>
         <small>{words.effect(page.summary.interval, choices.if_confirmed)}</small>

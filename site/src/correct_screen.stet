@@ -1,10 +1,12 @@
 // Where a checker puts a page right.
+import calls
 import drafts
 import editing { Draft }
 import router
 import widgets/toasts
 import ../../src/pages { Choices, OpenPage }
 import ../../src/reviews
+import ./doubt_views { OpenDoubts }
 import ./editor { BodyField }
 import ./layout { Field }
 import ./shell { Shell }
@@ -24,6 +26,7 @@ view CorrectScreen(id: Text) at "/pages/{id}/correct" in Shell {
           </p>
         </hgroup>
       </header>
+      <OpenDoubts page={@page}/>
       <CorrectionForm page={@page}/>
     } else {
       <h1>"You can't correct this page."</h1>
@@ -34,13 +37,14 @@ view CorrectScreen(id: Text) at "/pages/{id}/correct" in Shell {
 
 view CorrectionForm(page: OpenPage) {
   live id = page.version.id
+  live decision = calls.deciding_on(page.times_doubted)
   var draft = Draft.of(page.wording)
 
   <form
     edits={edit @draft}
     key={@id}
     on.submit={
-      await Server.reviews.correct(@id, form)
+      await Server.reviews.correct(@id, @decision.seen, form)
       toasts.show("Corrected. Thank you for fixing it.", kind: :success)
       router.return_to("/pages/{@id}")
     }

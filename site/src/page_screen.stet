@@ -2,6 +2,7 @@
 import locale
 import ../../src/pages { OpenPage }
 import ./check_panel { CheckPanel }
+import ./doubt_views { FlagButton, OpenDoubts }
 import ./prose { Prose }
 import ./shell { Shell }
 import ./status { StatusBadge }
@@ -14,6 +15,7 @@ view PageScreen(id: Text) at "/pages/{id}" in Shell {
   <main class="flow">
     <div class="with-aside">
       <div class="stack">
+        <OpenDoubts page={@page}/>
         <Article page={@page}/>
       </div>
       <aside class="stack">
@@ -35,6 +37,10 @@ view Article(page: OpenPage) {
       </p>
     </header>
     <Prose body={page.wording.body}/>
+    <footer class="row">
+      <span class="muted">"Does something look out of date?"</span>
+      <FlagButton id={page.version.id}/>
+    </footer>
   </article>
 }
 

@@ -2,6 +2,7 @@
 import ../../src/summary { Status }
 
 pub table label(status: Status) -> Str {
+  :doubted    => "In doubt"
   :overdue    => "Overdue"
   :due_today  => "Due today"
   :new        => "New"
@@ -9,6 +10,7 @@ pub table label(status: Status) -> Str {
 }
 
 table tone(status: Status) -> Literal {
+  :doubted               => "danger"
   :overdue or :due_today => "warning"
   :new                   => "primary"
   :up_to_date            => "success"

@@ -1,0 +1,41 @@
+// Doubts. Each is an entry in a page's history, and is open until a check comes after it.
+import calls
+import time { Date }
+import server/backend { Tx, User }
+import ../share/wording { Reason }
+import ./access
+import ./account
+import ./records { Entry }
+import ./state { State }
+
+// Each new doubt sends a checker back to read it, so one person can't be allowed to add any number.
+const max_open_per_person = 3
+
+export mutation flag(user: User, edit db: State, edit tx: Tx, id: Text, reason: Reason) {
+  var page = access.page_to_read(db, user, id)
+  if open_entries(db, user, id).count(entry => entry.user_id == user.id) >= max_open_per_person {
+    fail calls.invalid(
+      "You already have {max_open_per_person} doubts waiting on this page. A checker will look at it."
+    )
+  }
+
+  page.schedule = page.schedule.doubted(db.today(tx.now))
+  page.times_doubted += 1
+  db.record(tx, id, page, :doubted, note: reason.trim())
+}
+
+pub data Doubt { name: Text, day: Date, reason: Text }
+
+pub fn open_on(db: State, user: User, id: Str) -> List<Doubt> {
+  open_entries(db, user, id).map(entry => Doubt {
+    name: account.name_of(db, entry.user_id),
+    day: entry.day,
+    reason: entry.note,
+  })
+}
+
+fn open_entries(db: State, user: User, id: Str) -> List<Entry> {
+  entries = access.history(db, user, id)
+  last_check = entries.find_last_where(entry => entry.action.verdict() is not none) else 0
+  entries[last_check..].filter(entry => entry.action is :doubted)
+}

@@ -1,0 +1,86 @@
+import test_tabs { css }
+import server/scenarios { anonymous, becomes_true, wait }
+import ./main { play }
+import ./scenes {
+  add_page, checker, confirming, correct_page, correcting, open_page, reader, standing, wait_days,
+}
+
+with scenarios
+
+test "a reader's doubt makes a page due at once, and a checker settles it" with test_tabs {
+  play(() => {
+    (ann, rae) = (checker("ann"), reader("rae"))
+    id = add_page(ann, "Wi-Fi")
+    wait_days(2)
+    (anns_tab, tab) = (ann.open_tab("/pages/{id}"), rae.open_tab("/pages/{id}"))
+    tab.click("Flag a doubt")
+    tab.click("Send to the checkers")
+    expect tab.is_visible("Say what seems wrong, in up to 500 characters.")
+    tab.type("What seems wrong?", "Jo has left.")
+    tab.click("Send to the checkers")
+    expect tab.is_visible("In doubt")
+    expect tab.texts(css(".facts dd")) == ["Mar 3, 2027", "today", "14 days"]
+
+    expect becomes_true(5s, () => anns_tab.is_visible("Confirm it"))
+    expect anns_tab.texts(css(".doubt > *")) == ["Jo has left.", "rae, today"]
+    anns_tab.type("Your answer", "Jo is back.")
+    anns_tab.click("Confirm it")
+    expect becomes_true(5s, () => tab.is_visible("Up to date"))
+    expect tab.count(css(".doubt")) == 0
+    expect standing(rae, id) == "every 28 days, due 2027-03-31"
+  })
+}
+
+test "nobody settles a doubt that she hasn't seen" {
+  play(() => {
+    (ann, rae) = (checker("ann"), reader("rae"))
+    id = add_page(ann, "Wi-Fi")
+    rae.send(Server.doubts.flag(id, "Jo has left."))
+    (confirmation, correction) = (confirming(ann, id), correcting(ann, id, "Ask Sam."))
+    rae.send(Server.doubts.flag(id, "So has Sam."))
+    expect ann.send(confirmation) fails e and e.code == "changed_elsewhere"
+    expect ann.send(correction) fails e and e.code == "changed_elsewhere"
+    expect open_page(ann, id).doubts.map(doubt => doubt.reason) == ["Jo has left.", "So has Sam."]
+  })
+}
+
+test "a doubt that comes during a correction is shown before that's saved" with test_tabs {
+  play(() => {
+    (ann, rae) = (checker("ann"), reader("rae"))
+    id = add_page(ann, "Wi-Fi")
+    tab = ann.open_tab("/pages/{id}/correct")
+    tab.type("Text of the page", "Ask Sam.")
+    rae.send(Server.doubts.flag(id, "Jo has left."))
+    expect becomes_true(5s, () => tab.is_visible("Jo has left."))
+    wait(2s)
+    tab.click("Save correction")
+    expect open_page(ann, id).summary.status is :doubted
+    tab.click("Save correction")
+    expect tab.is_visible("Up to date") and tab.is_visible("Ask Sam.")
+  })
+}
+
+test "doubting her own correction doesn't let a checker confirm it" {
+  play(() => {
+    ann = checker("ann")
+    id = add_page(ann, "Wi-Fi")
+    correct_page(ann, id)
+    ann.send(Server.doubts.flag(id, "Was that right?"))
+    expect ann.send(confirming(ann, id)) fails e and e.kind is :forbidden
+  })
+}
+
+test "each person may have three doubts waiting on a page, and a visitor none" {
+  play(() => {
+    (ann, rae) = (checker("ann"), reader("rae"))
+    id = add_page(ann, "Wi-Fi")
+    flagging = Server.doubts.flag(id, "Jo has left.")
+    for _ in 0..3 { rae.send(flagging) }
+    expect rae.send(flagging) fails e and e.message.starts_with("You already have 3 doubts")
+    expect anonymous().send(flagging) fails e and e.kind is :signed_out
+    ann.send(flagging)
+    correct_page(ann, id)
+    rae.send(flagging)
+    expect open_page(rae, id).doubts.size == 1
+  })
+}
