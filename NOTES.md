@@ -37,3 +37,4 @@
 - Days begin at midnight in the office's time zone, which is UTC until an admin sets it.
 - New limits apply to every page at once. A page keeps what it has earned until its next check, so putting the limits back undoes a slip.
 - A doubt needs a reason, which everyone sees with its author's name. One person may have three waiting on a page.
+- The queue goes by the day that each page fell due, which for a doubt is the day it was flagged. In a tie, a doubted page comes first, and then the shorter interval. A checker's own corrections are listed, but never offered as her next page.

@@ -15,6 +15,9 @@ main.writing { max-width: 56rem }
 .with-aside > aside { gap: 1.75rem }
 @media (width >= 60rem) { .with-aside { grid-template-columns: minmax(0, 1fr) 21rem } }
 
+/* A second line in a table's cell. */
+.under { display: block; color: var(--muted-foreground); font-weight: 400 }
+
 .eyebrow { color: var(--primary-text); font-size: 0.78rem; font-weight: 600; letter-spacing: 0.06em; text-transform: uppercase }
 
 .sign-in { width: 100%; max-width: 26rem; margin: 8vh auto 0 }

@@ -8,6 +8,7 @@ import ./library
 import ./office
 import ./pages
 import ./people
+import ./queue
 import ./reset
 import ./reviews
 import ./state { database }
@@ -27,6 +28,7 @@ pub fn add(edit router: backend.Router) {
   office.add_routes(edit router)
   pages.add_routes(edit router)
   people.add_routes(edit router)
+  queue.add_routes(edit router)
   reset.add_routes(edit router)
   reviews.add_routes(edit router)
   backend.add_sign_out(edit router, database)

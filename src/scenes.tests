@@ -1,6 +1,7 @@
 // What the scenes share. Each starts on Monday, March 1, 2027, with limits of 3 and 180 days, and
 // 14 for a new page.
 import calls { Edit, ExportCall, Seen }
+import test_tabs { BrowserTab, css }
 import server/scenarios { TestClient, day, wait }
 import ../share/wording { Body, Title, Topic, Wording }
 import ./pages { NewPage, OpenPage }
@@ -46,4 +47,14 @@ pub fn correcting(person: TestClient, id: Str, body: Body, note: Str = "") -> Ex
 
 pub fn correct_page(person: TestClient, id: Str, body: Body = "Ask Sam.") {
   _ = person.send(correcting(person, id, body))
+}
+
+// The rows of the table on the screen, with a bar between their cells.
+pub fn rows(tab: BrowserTab) -> List<Text> {
+  var found = List<Text>()
+  for cells in tab.texts(css("tbody td, tbody th")).chunks(tab.count(css("thead th"))) {
+    found.push(cells.join(" | "))
+  }
+
+  found
 }

@@ -9,6 +9,7 @@ import ./library_screen
 import ./new_page_screen
 import ./page_screen
 import ./people_screen
+import ./queue_screen
 import ./reset_screens
 import ./settings_screen
 import ./sign_in { SignInForm }

@@ -3,3 +3,6 @@
 .choice { display: grid; gap: 0.3rem }
 .choice > :first-child { width: 100%; justify-content: center }
 .choice small { color: var(--muted-foreground); text-align: center }
+.next-due { min-width: 0; padding-top: 1rem; border-top: 1px solid var(--border); text-align: center }
+.next-due a { width: 100%; justify-content: space-between }
+.next-due span { overflow: hidden; text-overflow: ellipsis; white-space: nowrap }

@@ -3,6 +3,7 @@ import calls
 import icons { Icon }
 import widgets/toasts
 import ../../src/pages { Choices, OpenPage }
+import ../../src/queue
 import ../../src/reviews
 import ./words
 
@@ -41,5 +42,21 @@ pub view CheckPanel(page: OpenPage, choices: Choices) {
       </a>
       <small>{words.effect(page.summary.interval, choices.if_corrected)}</small>
     </div>
+    if not @is_due { <NextDue/> }
   </form>
+}
+
+// This leads a checker from one page to the next, until the queue is empty.
+view NextDue() {
+  live next = Server.queue.next_up()
+
+  <div class="next-due">
+    if @next?.first is some(page) {
+      <a class="button primary" href="/pages/{page.id}">
+        <span>"Next due: {page.title}"</span><Icon name={icons.arrow_right}/>
+      </a>
+    } else if @next is not none {
+      <p class="muted">"Nothing is waiting for you to confirm."</p>
+    }
+  </div>
 }

@@ -7,6 +7,7 @@ import widgets/dialog
 import widgets/menus
 import widgets/toasts
 import ../../src/account { Me }
+import ../../src/queue
 import ./layout { Layout }
 
 pub view Shell(children: view()) in Layout {
@@ -21,6 +22,7 @@ pub view Shell(children: view()) in Layout {
         <NavLink href="/" is_current={section() is "" | "pages"}>
           <Icon name={icons.library}/>"Pages"
         </NavLink>
+        if @me.may_check { <CheckerLinks/> }
       </nav>
       <div class="row"><AccountMenu me={@me}/></div>
     </header>
@@ -32,6 +34,17 @@ pub view Shell(children: view()) in Layout {
 }
 
 fn section() -> Text { router.segments().first() else "" }
+
+view CheckerLinks() {
+  live next = Server.queue.next_up()
+  live due_count = @next?.due_count else 0
+
+  <NavLink href="/due" is_current={section() == "due"}>
+    <Icon name={icons.clipboard_check}/>
+    "Due now"
+    if @due_count > 0 { <span class="badge warning">"{@due_count}"</span> }
+  </NavLink>
+}
 
 view NavLink(is_current: Bool, children: view(), ...a) {
   <a aria-current={if is_current { "page" }} ...>
