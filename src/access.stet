@@ -2,8 +2,9 @@
 // test the user themselves. Those that are only for admins take `Staff` instead.
 import calls
 import server/backend { User }
+import server/private_rows
 import ../share/wording { Topic }
-import ./records { Entry, Page }
+import ./records { Correction, Entry, Page }
 import ./roles { Role }
 import ./state { State }
 
@@ -33,6 +34,15 @@ pub fn page_to_read(db: State, _user: User, id: Str) -> Page {
 pub fn history(db: State, user: User, id: Str) -> List<Entry> {
   _ = page_to_read(db, user, id)
   db.history.all().under(id).values()
+}
+
+pub fn correction(db: State, user: User, id: Str, revision: Int) -> Correction {
+  claim if succeeds { user.role >= Role.checker.rank() }
+
+  require_checker(user)
+  stored =
+    db.corrections.get((id, revision)) else fail calls.not_found("There's no such correction.")
+  stored.read(private_rows.read_as(stored.owner)) else panic("a row's owner can read it")
 }
 
 pub fn page_to_change(db: State, user: User, id: Str) -> Page {

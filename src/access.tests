@@ -5,6 +5,7 @@ import ./account { signed_in }
 import ./main { play }
 import ./office { moving_to }
 import ./people { invited }
+import ./scenes { add_page, checker, correcting, reader }
 
 // This fails if someone can use what their role doesn't allow. It finds each export by itself. The
 // whole office works on the same pages, so their routes are listed as shared.
@@ -14,6 +15,7 @@ test "each route keeps users apart" with scenarios {
     :shared("/_calls/reset/*"),
     :shared("/_calls/library/*"),
     :shared("/_calls/pages/*"),
+    :shared("/_calls/history/*"),
     :shared("/_calls/queue/*"),
     :shared("/_calls/doubts/flag"),
     :shared("/_calls/reviews/*"),
@@ -34,6 +36,19 @@ test "only an admin can tell what someone's email address is" with scenarios {
     )
 
     for outsider in [copy bo, anonymous()] { _ = outsider.post_call(moving_to("Asia/Tokyo")) }
+  })
+}
+
+test "a reader can't tell what a correction replaced" with scenarios {
+  set_time_limit(5m)
+  two_worlds.run(play, worlds => {
+    (ann, rae) = (checker("ann"), reader("rae"))
+    _ = worlds.secretly_either(
+      owner: ann,
+      outsiders: [rae, anonymous()],
+      () => ann.post_call(correcting(ann, add_page(ann, "Safe", body: "Dial 1234."), "Ask Jo.")),
+      () => ann.post_call(correcting(ann, add_page(ann, "Safe", body: "Dial 9876."), "Ask Jo.")),
+    )
   })
 }
 

@@ -24,7 +24,7 @@ pub fn history_is_honest(before: State, after: State, tx: Tx) -> Bool {
       and new_entry is some(entry)
       and entry.user_id == tx.user_id
       and entry.day == before.today(tx.now)
-  })
+  }) and after.corrections.all_old_rows(before.corrections, _ => false)
 }
 
 pub fn new_pages_start_alike(before: State, after: State, tx: Tx) -> Bool {

@@ -34,3 +34,5 @@ pub data Entry {
   interval_before: Days,
   interval_after: Days,
 }
+
+pub data Correction { before: Wording, after: Wording }

@@ -3,11 +3,12 @@
 import time { Date }
 import tzdata
 import server/members
+import server/private_rows { Private }
 import server/saved_state
 import server/store
 import ../share/intervals { Limits }
 import ./page_rules { all_steps }
-import ./records { Action, Entry, Page }
+import ./records { Action, Correction, Entry, Page }
 import ./roles { Role }
 
 // A form shows the message that follows each `where`.
@@ -21,6 +22,10 @@ pub type State {
   pub history: store.Table<(Text, Int), Entry> = store.Table(),  // by page id and revision
   pub limits: Limits = Limits { shortest: 3, starting: 14, longest: 180 },
   pub time_zone: Text = "UTC",
+
+  // These have the keys of their entries in the history. They're for checkers, since what was
+  // replaced may be wrong, or something that should never have been published.
+  pub corrections: store.Table<(Text, Int), Private<Correction>> = store.Table(),
 }
 
 pub State is store.Tables
@@ -41,18 +46,23 @@ pub fn State.record(
   action: Action,
   note: Str = "",
 ) {
-  schedule_before = @pages.get(id)?.schedule else page.schedule
+  previous = @pages.get(id) else page
   entry = Entry {
     action,
     user_id: tx.user_id,
     day: @today(tx.now),
     note,
-    interval_before: schedule_before.interval(@limits),
+    interval_before: previous.schedule.interval(@limits),
     interval_after: page.schedule.interval(@limits),
   }
 
   page.revision += 1
   @history.insert((id, page.revision), entry)
+  if page.wording != previous.wording {
+    correction = Correction { before: previous.wording, after: page.wording }
+    @corrections.insert((id, page.revision), Private("checkers", correction))
+  }
+
   @pages.put(id, page)
 }
 
@@ -75,7 +85,7 @@ pub State is saved_state.Stored {
 
   // This runs after every change. If a rule is broken, nothing is saved.
   fn rules(before: State, after: State, edit tx: saved_state.Tx) {
-    State { names, pages: _, history: _, limits, time_zone } = after
+    State { names, pages: _, history: _, corrections: _, limits, time_zone } = after
     is_admin = tx.role >= Role.admin.rank()
 
     only_own_name = names.all_changes(before.names, (member_id, _, _) => member_id == tx.user_id)

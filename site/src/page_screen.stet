@@ -1,15 +1,18 @@
 // One page, with how far it can be trusted.
 import locale
+import ../../src/history
 import ../../src/pages { OpenPage }
 import ./check_panel { CheckPanel }
 import ./doubt_views { FlagButton, OpenDoubts }
 import ./prose { Prose }
 import ./shell { Shell }
 import ./status { StatusBadge }
+import ./timeline { IntervalChart, Timeline }
 import ./words
 
 view PageScreen(id: Text) at "/pages/{id}" in Shell {
   live page = await Server.pages.open(id)
+  live events = await Server.history.of_page(id)
 
   <title>{@page.summary.title}</title>
   <main class="flow">
@@ -21,6 +24,8 @@ view PageScreen(id: Text) at "/pages/{id}" in Shell {
       <aside class="stack">
         if @page.choices is some(choices) { <CheckPanel page={@page} choices={choices}/> }
         <Facts page={@page}/>
+        <IntervalChart events={@events}/>
+        <Timeline id={id} events={@events} may_compare={@page.choices is not none}/>
       </aside>
     </div>
   </main>

@@ -1,6 +1,6 @@
 // How days and dates are put into words.
 import time { Date }
-import ../../src/records { Verdict }
+import ../../src/records { Action, Verdict }
 
 pub fn days(count: Int) -> Text { count.with_noun("day", "days") }
 
@@ -28,4 +28,11 @@ pub fn effect(before: Int, after: Int) -> Text {
 pub table verdict(given: Verdict) -> Str {
   :confirmed => "Confirmed"
   :corrected => "Corrected"
+}
+
+pub table action(done: Action) -> Str {
+  :added     => "Added"
+  :confirmed => "Confirmed"
+  :corrected => "Corrected"
+  :doubted   => "Doubted"
 }

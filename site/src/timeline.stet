@@ -1,0 +1,73 @@
+// How a page earned its interval.
+import icons { Icon }
+import locale
+import ../../src/history { Event }
+import ../../src/records { Action }
+import ./words
+
+const max_bars = 10
+const events_at_first = 6
+
+// A bar for the interval that the page started with, and for the one after each check.
+pub view IntervalChart(events: List<Event>) {
+  live steps = events.filter(it => it.action is :added | :confirmed | :corrected)
+  live latest: List<Event> = @steps[max(0, @steps.size - max_bars)..]
+  live tallest = @latest.map(it => it.interval_after).max() else 1
+
+  if @latest.size < 2 { return }
+
+  <figure>
+    <ol class="bars">
+      for step in @latest {
+        <li class={step.action.name} title="{words.action(step.action)} on {locale.date(step.day)}">
+          "{step.interval_after}"
+          <span style.height="{step.interval_after * 60 / @tallest}px"></span>
+        </li>
+      }
+    </ol>
+    <figcaption class="muted">"Days between checks, as they've changed"</figcaption>
+  </figure>
+}
+
+pub view Timeline(id: Str, events: List<Event>, may_compare: Bool) {
+  var shows_all = false
+
+  <div class="stack">
+    <h2>"History"</h2>
+    <ol class="timeline">
+      for i, entry in events.reversed() if @shows_all or i < events_at_first {
+        <li class={entry.action.name}>
+          <ActionIcon action={entry.action}/>
+          <div>
+            <p>"{words.action(entry.action)} by {entry.name}"</p>
+            <small class="muted">{detail(entry)}</small>
+            if not entry.note.is_empty() { <q>{entry.note}</q> }
+            if may_compare and entry.action is :corrected {
+              <a href="/pages/{id}/changes/{entry.revision}">"See what changed"</a>
+            }
+          </div>
+        </li>
+      }
+    </ol>
+    if not @shows_all and events.size > events_at_first {
+      <button class="ghost" on.click={@shows_all = true}>"Show all {events.size}"</button>
+    }
+  </div>
+}
+
+fn detail(entry: Event) -> Text {
+  day = locale.date(entry.day)
+  if entry.interval_before == entry.interval_after { return day }
+  "{day} · {entry.interval_before} → {words.days(entry.interval_after)}"
+}
+
+view ActionIcon(action: Action) {
+  <span class="dot">
+    match action {
+      :added => <Icon name={icons.plus}/>
+      :confirmed => <Icon name={icons.check}/>
+      :corrected => <Icon name={icons.pencil_line}/>
+      :doubted => <Icon name={icons.flag}/>
+    }
+  </span>
+}

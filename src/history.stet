@@ -1,0 +1,47 @@
+// What has been done to a page.
+import time { Date }
+import server/backend { User }
+import ../share/wording { Wording }
+import ./access
+import ./account
+import ./records { Action }
+import ./state { State }
+
+pub data Event {
+  key revision: Int,
+  action: Action,
+  name: Text,
+  day: Date,
+  note: Text,
+  interval_before: Int,
+  interval_after: Int,
+}
+
+// The oldest event comes first, and its revision is 1.
+export query of_page(user: User, db: State, id: Text) -> List<Event> {
+  var events = List<Event>()
+  for i, entry in access.history(db, user, id) {
+    events.push(Event {
+      revision: i + 1,
+      action: entry.action,
+      name: account.name_of(db, entry.user_id),
+      day: entry.day,
+      note: entry.note,
+      interval_before: entry.interval_before,
+      interval_after: entry.interval_after,
+    })
+  }
+
+  events
+}
+
+pub data Comparison { event: Event, before: Wording, after: Wording }
+
+export query correction(user: User, db: State, id: Text, revision: Int) -> Comparison {
+  saved = access.correction(db, user, id, revision)
+  Comparison {
+    event: of_page(user, db, id)[revision - 1],
+    before: saved.before,
+    after: saved.after,
+  }
+}

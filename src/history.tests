@@ -1,0 +1,66 @@
+import calls { Seen }
+import test_tabs { css }
+import server/scenarios
+import ./doubts
+import ./main { play }
+import ./reviews
+import ./scenes { add_page, checker, correct_page, correcting, open_page, reader, wait_days }
+
+with scenarios
+
+test "a page's history says who did what, and how its interval changed" with test_tabs {
+  play(() => {
+    (ann, bo, rae) = (checker("ann"), checker("bo"), reader("rae"))
+    id = add_page(ann, "Wi-Fi")
+    wait_days(1)
+    rae.send(Server.doubts.flag(id, "Jo has left."))
+    bo.send(Server.reviews.confirm(Seen.of(open_page(bo, id).version), "Not until Friday."))
+    wait_days(3)
+    _ = ann.send(correcting(ann, id, "Ask Sam.", note: "Sam has taken over."))
+    correct_page(bo, id, "Ask Kim.")
+
+    tab = rae.open_tab("/pages/{id}")
+    expect tab.texts(css(".timeline p")) == [
+      "Corrected by bo", "Corrected by ann", "Confirmed by bo", "Doubted by rae", "Added by ann",
+    ]
+    expect tab.texts(css(".timeline small")) == [
+      "Mar 5, 2027 · 14 → 7 days",
+      "Mar 5, 2027 · 28 → 14 days",
+      "Mar 2, 2027 · 14 → 28 days",
+      "Mar 2, 2027",
+      "Mar 1, 2027",
+    ]
+    expect tab.texts(css(".timeline q"))
+      == ["Sam has taken over.", "Not until Friday.", "Jo has left."]
+    expect tab.texts(css(".bars li")) == ["14", "28", "14", "7"]
+    expect tab.bounding_boxes(css(".bars span")).map(bar => bar.height) == [30.0, 60.0, 30.0, 15.0]
+  })
+}
+
+test "a long history starts with its latest part" with test_tabs {
+  play(() => {
+    ann = checker("ann")
+    id = add_page(ann, "Wi-Fi")
+    for room in 1..=10 { correct_page(ann, id, "Ask in room {room}.") }
+    tab = ann.open_tab("/pages/{id}")
+    expect tab.texts(css(".bars li")).join(" ") == "7 3 3 3 3 3 3 3 3 3"
+    expect tab.count(css(".timeline li")) == 6 and not tab.is_visible("Added by ann")
+    tab.click("Show all 11")
+    expect tab.count(css(".timeline li")) == 11
+  })
+}
+
+test "a checker sees what a correction changed, and a reader can't" with test_tabs {
+  play(() => {
+    (ann, rae) = (checker("ann"), reader("rae"))
+    id = add_page(ann, "Wi-Fi", body: "Ask Jo at the front desk for the password.")
+    correct_page(ann, id, "Ask Sam at the front desk for the password.")
+    tab = ann.open_tab("/pages/{id}")
+    tab.click("See what changed")
+    expect tab.texts(css("del")) == ["Jo"] and tab.texts(css("ins")) == ["Sam"]
+    expect ann.send(Server.history.correction(id, 1)) fails e and e.kind is :not_found
+
+    expect not rae.open_tab("/pages/{id}").is_visible("See what changed")
+    expect rae.send(Server.history.correction(id, 2)) fails e and e.kind is :forbidden
+  })
+}
