@@ -38,3 +38,4 @@
 - New limits apply to every page at once. A page keeps what it has earned until its next check, so putting the limits back undoes a slip.
 - A doubt needs a reason, which everyone sees with its author's name. One person may have three waiting on a page.
 - The queue goes by the day that each page fell due, which for a doubt is the day it was flagged. In a tie, a doubted page comes first, and then the shorter interval. A checker's own corrections are listed, but never offered as her next page.
+- The load covers this week and the next seven, from Monday to Sunday. Besides each page's next review, it shows the later ones that would come if every check confirmed the page on time.

@@ -15,6 +15,7 @@ test "each route keeps users apart" with scenarios {
     :shared("/_calls/reset/*"),
     :shared("/_calls/library/*"),
     :shared("/_calls/pages/*"),
+    :shared("/_calls/forecast/*"),
     :shared("/_calls/history/*"),
     :shared("/_calls/queue/*"),
     :shared("/_calls/doubts/flag"),

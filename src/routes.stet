@@ -4,6 +4,7 @@ import server/http
 import ./account
 import ./account_mail
 import ./doubts
+import ./forecast
 import ./history
 import ./library
 import ./office
@@ -25,6 +26,7 @@ pub fn config() -> http.Config {
 pub fn add(edit router: backend.Router) {
   account.add_routes(edit router)
   doubts.add_routes(edit router)
+  forecast.add_routes(edit router)
   history.add_routes(edit router)
   library.add_routes(edit router)
   office.add_routes(edit router)

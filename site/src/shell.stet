@@ -44,6 +44,9 @@ view CheckerLinks() {
     "Due now"
     if @due_count > 0 { <span class="badge warning">"{@due_count}"</span> }
   </NavLink>
+  <NavLink href="/weeks" is_current={section() == "weeks"}>
+    <Icon name={icons.calendar_range}/>"Coming weeks"
+  </NavLink>
 }
 
 view NavLink(is_current: Bool, children: view(), ...a) {

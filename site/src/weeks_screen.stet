@@ -1,0 +1,107 @@
+// How much checking each of the coming weeks will take.
+import locale
+import extra/data_table
+import ../../src/forecast { Load, Review, Week }
+import ./shell { Shell }
+
+view WeeksScreen(edit week: Int = 0) at "/weeks" in Shell {
+  live load = await Server.forecast.load()
+  live reviews = await Server.forecast.reviews_in(@week)
+
+  <title>"Coming weeks"</title>
+  <main class="flow">
+    <header>
+      <hgroup>
+        <h1>"Coming weeks"</h1>
+        <p>"How many reviews fall due in each week. Choose one to see its pages."</p>
+      </hgroup>
+    </header>
+    <LoadChart load={@load} chosen={edit @week}/>
+    if @load.weeks.get(@week) is some(chosen) {
+      <h2>{week_name(@week, chosen)}</h2>
+      <ReviewTable key={@week} reviews={@reviews}/>
+    }
+  </main>
+}
+
+fn week_name(number: Int, week: Week) -> Text {
+  match number {
+    0 => "Rest of this week"
+    1 => "Next week"
+    else => "Week of {locale.date(week.monday, :month_and_day)}"
+  }
+}
+
+view LoadChart(load: Load, edit chosen: Int) {
+  live busiest = load.weeks.map(week => week.scheduled + week.repeats).max() else 0
+  live scale = max(1, max(load.due_now, @busiest))
+
+  <figure class="card">
+    <div class="chart">
+      <a class="column" href="/due">
+        <span class="track">
+          <span class="part due" style.flex-basis="{share(load.due_now, @scale)}%"></span>
+          <b>"{load.due_now}"</b>
+        </span>
+        <span class="name">"Due now"</span>
+      </a>
+      for number, week in load.weeks key number {
+        <WeekColumn
+          name={week_name(number, week)}
+          week={week}
+          scale={@scale}
+          aria-pressed={number == @chosen}
+          on.click={@chosen = number}
+        />
+      }
+    </div>
+    <figcaption class="row muted">
+      <span><i class="scheduled"></i>"Scheduled"</span>
+      <span><i class="repeat"></i>"Expected again, if each check confirms the page on time"</span>
+    </figcaption>
+  </figure>
+}
+
+// The longest bar leaves room at its end for its number.
+fn share(count: Int, scale: Int) -> F64 { 80.0 * F64(count) / F64(scale) }
+
+view WeekColumn(name: Str, week: Week, scale: Int, ...button) {
+  <button
+    class="plain column"
+    aria-label="{name}: {week.scheduled} scheduled, {week.repeats} expected again"
+    ...
+  >
+    <span class="track">
+      <span class="part scheduled" style.flex-basis="{share(week.scheduled, scale)}%"></span>
+      <span class="part repeat" style.flex-basis="{share(week.repeats, scale)}%"></span>
+      <b>"{week.scheduled + week.repeats}"</b>
+    </span>
+    <span class="name">{name}</span>
+  </button>
+}
+
+view ReviewTable(reviews: List<Review>) {
+  live columns = [
+    data_table.column("title", "Page", cell_class: "wrap"),
+    data_table.column("topic", "Topic"),
+    data_table.column("day", "Falls due"),
+    data_table.column("is_repeat", "Review"),
+  ]
+  live table = data_table.table(reviews, review => "{review.id} {review.day}", @columns)
+
+  <data_table.Table table={@table} label="That week's reviews" empty="No page falls due then.">
+    view cell(review, field) {
+      match field {
+        "title" => <a class="row-link" href="/pages/{review.id}">{review.title}</a>
+        "topic" => "{review.topic}"
+        "day" => "{locale.weekday_name(review.day.weekday(), short: true)}, {locale.date(review.day, :month_and_day)}"
+        else => if review.is_repeat {
+          <span class="badge">"Expected again"</span>
+        } else {
+          <span class="badge primary">"Scheduled"</span>
+        }
+      }
+    }
+  </data_table.Table>
+  if @table.page_count > 1 { <data_table.Footer table={@table}/> }
+}

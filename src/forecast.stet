@@ -1,0 +1,82 @@
+// The checkers' load in the coming weeks.
+import fields
+import time { Date }
+import server/backend { Now, User }
+import ../share/intervals { Limits }
+import ./access
+import ./schedule { Schedule }
+import ./state { State }
+
+const week_count = 8
+
+// A repeat is a review after the page's next one. It's only an estimate, since its day depends on
+// how the earlier checks turn out.
+pub data Review { id: Text, title: Text, topic: Text, day: Date, is_repeat: Bool }
+
+pub Review is fields.Fields
+
+pub data Week { monday: Date, scheduled: Int = 0, repeats: Int = 0 }
+
+// The first week is the rest of this one. What's due now isn't in any of them.
+pub data Load { due_now: Int, weeks: List<Week> }
+
+export query load(user: User, db: State, now: Now) -> Load {
+  today = db.today(now)
+  var weeks = List.filled_by(week_count, i => Week {
+    monday: today.monday().plus_days(7 * i) else panic("it's before the year 10000"),
+  })
+
+  for review in coming_reviews(db, user, today) {
+    edit week = weeks[week_of(review.day, today)]
+    if review.is_repeat { week.repeats += 1 } else { week.scheduled += 1 }
+  }
+
+  due_now = access.pages(db, user).count(((_, page)) => page.schedule.is_due(db.limits, today))
+  Load { due_now, weeks }
+}
+
+export query reviews_in(user: User, db: State, now: Now, week: Int) -> List<Review> {
+  today = db.today(now)
+  coming_reviews(db, user, today)
+    .filter(review => week_of(review.day, today) == week)
+    .sorted_by(review => (review.day, review.title[..]))
+}
+
+// This week is 0.
+fn week_of(day: Date, today: Date) -> Int { time.days_between(today.monday(), day) / 7 }
+
+fn coming_reviews(db: State, user: User, today: Date) -> List<Review> {
+  access.require_checker(user)
+  var reviews = List<Review>()
+  for (id, page) in access.pages(db, user) {
+    due_on = page.schedule.due_on(db.limits, today)
+    for day in review_days(page.schedule, db.limits, today) {
+      reviews.push(Review {
+        id,
+        title: page.wording.title,
+        topic: page.topic,
+        day,
+        is_repeat: day != due_on,
+      })
+    }
+  }
+
+  reviews
+}
+
+// The days after today on which a page would fall due, if it were always confirmed without delay.
+fn review_days(schedule: Schedule, limits: Limits, today: Date) -> List<Date> {
+  var days = List<Date>()
+  var expected = if schedule.is_due(limits, today) {
+    schedule.confirmed(limits, today)
+  } else {
+    schedule
+  }
+
+  loop {
+    day = expected.due_on(limits, today)
+    if week_of(day, today) >= week_count { return days }
+    days.push(day)
+    expected = expected.confirmed(limits, day)
+  }
+}

@@ -1,0 +1,69 @@
+import test_tabs { css }
+import server/scenarios { TestClient }
+import ./doubts
+import ./main { play }
+import ./scenes { add_page, checker, correct_page, reader, rows, wait_days }
+
+with scenarios
+
+// This ends on Sunday, March 7. The eighth week ends on Sunday, April 25.
+fn add_four_pages(ann: TestClient) {
+  _ = add_page(ann, "Parking")  // Due on March 15, and again on April 12.
+  taxis = add_page(ann, "Taxis")
+  wait_days(6)
+  ann.send(Server.doubts.flag(taxis, "That firm has closed."))  // Due now, and again on April 4.
+  correct_page(ann, add_page(ann, "Wi-Fi", topic: "IT"))  // March 14, March 28 and April 25.
+  _ = add_page(ann, "Keys")  // Due on March 21, and again on April 18.
+}
+
+test "each review is counted in its own week, and drawn to scale" with test_tabs {
+  play(() => {
+    ann = checker("ann")
+    add_four_pages(ann)
+    tab = ann.open_tab("/weeks")
+    expect tab.texts(css(".chart b")).join(" ") == "1 0 1 2 1 1 0 2 1"
+    expect tab.bounding_boxes(css(".chart .scheduled")).map(bar => (bar.height / 80.0).round())
+      == [0.0, 1.0, 2.0, 0.0, 0.0, 0.0, 0.0, 0.0]
+    expect tab.bounding_boxes(css(".chart .repeat")).map(bar => (bar.height / 80.0).round())
+      == [0.0, 0.0, 0.0, 1.0, 1.0, 0.0, 2.0, 1.0]
+    expect tab.is_visible("No page falls due then.")
+
+    tab.click("Week of Mar 15: 2 scheduled, 0 expected again")
+    expect rows(tab)
+      == ["Parking | Office | Mon, Mar 15 | Scheduled", "Keys | Office | Sun, Mar 21 | Scheduled"]
+    tab.click("Week of Apr 19: 0 scheduled, 1 expected again")
+    expect rows(tab) == ["Wi-Fi | IT | Sun, Apr 25 | Expected again"]
+  })
+}
+
+test "an office with no pages has no load, and a reader can't see it" with test_tabs {
+  play(() => {
+    expect checker("ann").open_tab("/weeks").texts(css(".chart b")).join("") == "000000000"
+    rae = reader("rae")
+    expect rae.send(Server.forecast.load()) fails e and e.kind is :forbidden
+    expect rae.send(Server.forecast.reviews_in(0)) fails e and e.kind is :forbidden
+  })
+}
+
+type Few = Int where 1 <= it <= 70
+
+test "the forecast is what happens if every check confirms the page on time" (
+  earned: Few,
+  age: Few,
+  a: Few,
+  b: Few,
+  is_doubted: Bool,
+) {
+  limits = Limits { shortest: min(a, b), starting: a, longest: max(a, b) }
+  (since, today) = (Date.from_day_number(21_000), Date.from_day_number(20_999 + age))
+  start = Schedule { earned, since, doubted_on: if is_doubted { since } else { none } }
+
+  var schedule = start, lived = List<Date>()
+  for day in today.through(Date.from_day_number(today.monday().day_number() + 55)) {
+    if not schedule.is_due(limits, day) { continue }
+    if day != today { lived.push(day) }
+    schedule = schedule.confirmed(limits, day)
+  }
+
+  expect review_days(start, limits, today) == lived
+}
