@@ -1,12 +1,37 @@
 // Finding a page.
+import text_search
+import time { Date }
 import server/backend { Now, User }
 import ./access
+import ./records { Page }
 import ./state { State }
 import ./summary { Summary }
 
-export query list(user: User, db: State, now: Now) -> List<Summary> {
+// Each word means a pass over every page, so the rest of a longer search is ignored.
+const max_words = 10
+
+pub data Found { pages: List<Summary>, today: Date }
+
+// Finds the pages that have every word, by title. Those that have them all in the title come first.
+export query search(user: User, db: State, now: Now, typed: Text) -> Found {
   today = db.today(now)
-  access.pages(db, user).map(((id, page)) => Summary(id, page, db.limits, today))
+  var words = List<Text>()
+  for word in text_search.fold(typed).words() {
+    if words.size < max_words { words.push(word) }
+  }
+
+  pages = access.pages(db, user)
+    .filter(((_, page)) => words.is_empty() or has_all(all_text(page), words))
+    .map(((id, page)) => Summary(id, page, db.limits, today))
+    .sorted_by(page => (not has_all(page.title, words), text_search.fold(page.title)))
+  Found { pages, today }
+}
+
+fn all_text(page: Page) -> Text { "{page.wording.title} {page.topic} {page.wording.body}" }
+
+fn has_all(text: Str, folded_words: [Text]) -> Bool {
+  folded = text_search.fold(text)
+  folded_words.all(word => folded.contains(word))
 }
 
 export query topics(user: User, db: State) -> List<Text> {

@@ -1,7 +1,9 @@
-import test_tabs { open_tab }
+import test_tabs { css, open_tab, role }
 import server/scenarios
 import ./account { sign_in_by_form }
+import ./doubts
 import ./main { play }
+import ./scenes { add_page, checker, confirming, correct_page, reader, rows, wait_days }
 
 with scenarios
 
@@ -14,5 +16,44 @@ test "a new office has no pages, and signing out clears every tab" with test_tab
     other_tab.click("Account and settings")
     other_tab.click("Sign out")
     expect tab.is_visible("Sign in") and not tab.is_visible("There are no pages yet.")
+  })
+}
+
+test "a reader sees when each page was last checked" with test_tabs {
+  play(() => {
+    (ann, rae) = (checker("ann"), reader("rae"))
+    (wifi, parking) = (add_page(ann, "Wi-Fi", topic: "IT"), add_page(ann, "parking"))
+    _ = add_page(ann, "Keys")
+    wait_days(14)
+    ann.send(confirming(ann, wifi))
+    wait_days(2)
+    correct_page(ann, parking)
+    wait_days(1)
+    rae.send(Server.doubts.flag(parking, "The gate has moved."))
+    _ = add_page(ann, "Taxis")
+    expect rows(rae.open_tab("/")) == [
+      "Keys | Office | not yet | Overdue",
+      "parking | Office | yesterday | In doubt",
+      "Taxis | Office | not yet | New",
+      "Wi-Fi | IT | 3 days ago | Up to date",
+    ]
+  })
+}
+
+test "a search looks for every word in the whole page, and a topic narrows it" with test_tabs {
+  play(() => {
+    ann = checker("ann")
+    _ = add_page(ann, "Guests", body: "Give them the Wi-Fi password, in the café.")
+    _ = add_page(ann, "Wi-Fi password", topic: "IT")
+    _ = add_page(ann, "Reset a password", topic: "IT")
+    tab = ann.open_tab("/")
+    tab.type("Search", "PASSWORD wi-fi")
+    expect tab.texts(css("td a")) == ["Wi-Fi password", "Guests"]
+    tab.click(role(:button, "IT"))
+    expect tab.texts(css("td a")) == ["Wi-Fi password"]
+    tab.type("Search", "cafe")
+    expect tab.is_visible("No page matches that.")
+    tab.click("All topics")
+    expect tab.texts(css("td a")) == ["Guests"]
   })
 }
