@@ -8,7 +8,9 @@
   --font-heading: Charter, "Bitstream Charter", "Sitka Text", Cambria, Georgia, serif;
 }
 
-main.writing { max-width: 56rem }
+main.narrow > form { max-width: none }
+.row-link { font-weight: 600 }
+nav .badge { border-radius: 1rem; background: var(--primary); color: var(--primary-foreground) }
 
 /* A main column with a narrow one beside it, which goes underneath on a small screen. */
 .with-aside { display: grid; grid-template-columns: minmax(0, 1fr); gap: 2rem; align-items: start }
@@ -18,7 +20,7 @@ main.writing { max-width: 56rem }
 /* A second line in a table's cell. */
 .under { display: block; color: var(--muted-foreground); font-weight: 400 }
 
-.eyebrow { color: var(--primary-text); font-size: 0.78rem; font-weight: 600; letter-spacing: 0.06em; text-transform: uppercase }
+.eyebrow { margin: 0; color: var(--primary-text); font-size: 0.78rem; font-weight: 600; letter-spacing: 0.06em; text-transform: uppercase }
 
 .sign-in { width: 100%; max-width: 26rem; margin: 8vh auto 0 }
 .sign-in .emblem { width: 2.5rem; height: 2.5rem; color: var(--primary-text) }

@@ -12,7 +12,7 @@ view ChangesScreen(id: Text, revision: Int) at "/pages/{id}/changes/{revision}" 
   live made = @correction.event
 
   <title>"What changed in {@correction.after.title}"</title>
-  <main class="flow writing">
+  <main class="flow narrow">
     <header>
       <hgroup>
         <h1>"What changed"</h1>

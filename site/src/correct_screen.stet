@@ -16,13 +16,13 @@ view CorrectScreen(id: Text) at "/pages/{id}/correct" in Shell {
   live page = await Server.pages.open(id)
 
   <title>"Correct {@page.summary.title}"</title>
-  <main class="flow writing">
+  <main class="flow narrow">
     if @page.choices is some(choices) {
       <header>
         <hgroup>
           <h1>"Correct this page"</h1>
           <p>
-            "{words.effect(@page.summary.interval, choices.if_corrected)} Someone else will have to confirm it."
+            "{words.effect(@page.summary.interval, choices.if_corrected)} Readers see your change at once, and a colleague confirms it when it's next due."
           </p>
         </hgroup>
       </header>

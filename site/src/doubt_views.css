@@ -7,5 +7,6 @@
   background: color-mix(in srgb, var(--destructive) 6%, var(--card));
 }
 
-.doubts h2 { display: flex; gap: 0.5rem; align-items: center; color: var(--destructive); font-size: 1.05rem }
+.doubts h2 { display: flex; margin: 0; gap: 0.5rem; align-items: center; color: var(--destructive); font-size: 1.05rem }
 .doubt { overflow-wrap: anywhere; white-space: pre-line }
+.doubt p { margin: 0 }

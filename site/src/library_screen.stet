@@ -29,15 +29,13 @@ view LibraryScreen(edit search: Text = "", edit topic: Text = "") at "/" in Shel
       <NoPages is_admin={@me.is_admin}/>
     } else {
       <div class="stack">
-        <span class="input search">
-          <Icon name={icons.search}/>
-          <input
-            type="search"
-            aria-label="Search"
-            placeholder="Search titles and text"
-            value={edit @search}
-          />
-        </span>
+        <input
+          class="search"
+          type="search"
+          aria-label="Search"
+          placeholder="Search titles and text"
+          value={edit @search}
+        />
         <TopicButtons topics={@topics} chosen={edit @topic}/>
         <PageTable key={(@search, @topic)} pages={@shown} today={@found.today}/>
       </div>
@@ -79,7 +77,7 @@ view PageTable(pages: List<Summary>, today: Date) {
     data_table.column("title", "Page", cell_class: "wrap"),
     data_table.column("topic", "Topic"),
     data_table.column("last_checked", "Last checked"),
-    data_table.column("status", "Status"),
+    data_table.column("status", "Status", cell_class: "card-top"),
   ]
   live table = data_table.table(pages, page => page.id, @columns)
 

@@ -14,7 +14,7 @@ view NewPageScreen() at "/new" in Shell {
   var draft = Draft<NewPage>.blank()
 
   <title>"New page"</title>
-  <main class="flow writing">
+  <main class="flow narrow">
     <header>
       <hgroup>
         <h1>"New page"</h1>

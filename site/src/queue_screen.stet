@@ -57,7 +57,7 @@ view QueueTable(waiting: List<Waiting>) {
     data_table.column("page.topic", "Topic"),
     data_table.column("page.due_on", "Fell due"),
     data_table.column("page.interval", "Interval"),
-    data_table.column("page.status", "Status"),
+    data_table.column("page.status", "Status", cell_class: "card-top"),
   ]
   live table = data_table.table(waiting, it => it.page.id, @columns)
 

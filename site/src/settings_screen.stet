@@ -63,7 +63,9 @@ view DaysField(label: Str, ...input) {
   <div>
     <label>
       {label}
-      <span class="input"><input aria-label={label} inputmode="numeric" required .../>"days"</span>
+      <span class="input">
+        <input aria-label={label} inputmode="numeric" required .../><span>"days"</span>
+      </span>
     </label>
   </div>
 }

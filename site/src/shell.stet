@@ -42,7 +42,7 @@ view CheckerLinks() {
   <NavLink href="/due" is_current={section() == "due"}>
     <Icon name={icons.clipboard_check}/>
     "Due now"
-    if @due_count > 0 { <span class="badge warning">"{@due_count}"</span> }
+    if @due_count > 0 { <span class="badge">"{@due_count}"</span> }
   </NavLink>
   <NavLink href="/weeks" is_current={section() == "weeks"}>
     <Icon name={icons.calendar_range}/>"Coming weeks"
