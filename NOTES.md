@@ -39,3 +39,5 @@
 - A doubt needs a reason, which everyone sees with its author's name. One person may have three waiting on a page.
 - The queue goes by the day that each page fell due, which for a doubt is the day it was flagged. In a tie, a doubted page comes first, and then the shorter interval. A checker's own corrections are listed, but never offered as her next page.
 - The load covers this week and the next seven, from Monday to Sunday. Besides each page's next review, it shows the later ones that would come if every check confirmed the page on time.
+- Moving a page to another topic isn't a correction. Changing its title is.
+- An archived page can't be checked or doubted, but its clock keeps running, so it may come back overdue.

@@ -3,10 +3,13 @@
 import calls
 import server/backend { User }
 import server/private_rows
-import ../share/wording { Topic }
 import ./records { Correction, Entry, Page }
 import ./roles { Role }
 import ./state { State }
+
+const archived = "That page has been archived."
+
+// ## Roles
 
 pub fn may_check(user: User) -> Bool { user.role >= Role.checker.rank() }
 pub fn is_admin(user: User) -> Bool { user.role >= Role.admin.rank() }
@@ -15,19 +18,23 @@ pub fn require_checker(user: User) {
   if not may_check(user) { fail calls.forbidden("Only checkers can do that.") }
 }
 
-pub fn pages(db: State, _user: User) -> List<(Text, Page)> { db.pages.all().to_list() }
+// ## Reading
 
-pub fn topics(db: State, user: User) -> List<Topic> {
-  var found = List<Topic>()
-  for (_, page) in pages(db, user) {
-    if not found.has(page.topic) { found.push(page.topic) }
-  }
-
-  found.sorted()
+pub fn pages(db: State, _user: User) -> List<(Text, Page)> {
+  var found = db.pages.all().to_list()
+  found.retain(((_, page)) => not page.is_archived)
+  found
 }
 
-pub fn page_to_read(db: State, _user: User, id: Str) -> Page {
-  db.pages.get(id) else fail calls.not_found("There's no such page.")
+pub fn archived_pages(db: State, user: User) -> List<(Text, Page)> {
+  require_checker(user)
+  db.pages.all().to_list().filter(((_, page)) => page.is_archived)
+}
+
+pub fn page_to_read(db: State, user: User, id: Str) -> Page {
+  page = db.pages.get(id) else fail calls.not_found("There's no such page.")
+  if page.is_archived and not may_check(user) { fail calls.not_found(archived) }
+  page
 }
 
 // The oldest entry comes first.
@@ -45,9 +52,17 @@ pub fn correction(db: State, user: User, id: Str, revision: Int) -> Correction {
   stored.read(private_rows.read_as(stored.owner)) else panic("a row's owner can read it")
 }
 
+// ## Changing
+
+pub fn page_to_doubt(db: State, user: User, id: Str) -> Page {
+  page = page_to_read(db, user, id)
+  if page.is_archived { fail calls.invalid(archived) }
+  page
+}
+
 pub fn page_to_change(db: State, user: User, id: Str) -> Page {
   require_checker(user)
-  page_to_read(db, user, id)
+  page_to_doubt(db, user, id)
 }
 
 pub fn is_own_correction(user: User, page: Page) -> Bool { page.corrected_by == user.id }
@@ -58,5 +73,12 @@ pub fn page_to_confirm(db: State, user: User, id: Str) -> Page {
     fail calls.forbidden("This is your own correction, so someone else has to confirm it.")
   }
 
+  page
+}
+
+pub fn page_to_restore(db: State, user: User, id: Str) -> Page {
+  require_checker(user)
+  page = page_to_read(db, user, id)
+  if not page.is_archived { fail calls.invalid("That page isn't in the archive.") }
   page
 }

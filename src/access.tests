@@ -1,11 +1,15 @@
+import calls { Edit, Seen }
 import server/access_test { Customer }
-import server/scenarios { anonymous }
+import server/scenarios { Reply, TestClient, anonymous }
 import server/two_worlds
 import ./account { signed_in }
+import ./archive
 import ./main { play }
 import ./office { moving_to }
 import ./people { invited }
-import ./scenes { add_page, checker, correcting, reader }
+import ./scenes { add_page, checker, confirming, correcting, open_page, reader }
+import ./library
+import ./pages
 
 // This fails if someone can use what their role doesn't allow. It finds each export by itself. The
 // whole office works on the same pages, so their routes are listed as shared.
@@ -15,6 +19,7 @@ test "each route keeps users apart" with scenarios {
     :shared("/_calls/reset/*"),
     :shared("/_calls/library/*"),
     :shared("/_calls/pages/*"),
+    :shared("/_calls/archive/*"),
     :shared("/_calls/forecast/*"),
     :shared("/_calls/history/*"),
     :shared("/_calls/queue/*"),
@@ -50,8 +55,47 @@ test "a reader can't tell what a correction replaced" with scenarios {
       () => ann.post_call(correcting(ann, add_page(ann, "Safe", body: "Dial 1234."), "Ask Jo.")),
       () => ann.post_call(correcting(ann, add_page(ann, "Safe", body: "Dial 9876."), "Ask Jo.")),
     )
+
+    try_changing(ann.send(Server.library.search("")).pages[0].id, ann, [copy rae, anonymous()])
   })
 }
+
+test "a reader can't tell what an archived page says" with scenarios {
+  set_time_limit(5m)
+  two_worlds.run(play, worlds => {
+    (ann, rae) = (checker("ann"), reader("rae"))
+    _ = worlds.secretly_either(
+      owner: ann,
+      outsiders: [rae, anonymous()],
+      () => add_and_archive(ann, "Fax"),
+      () => add_and_archive(ann, "Telex"),
+    )
+
+    try_changing(ann.send(Server.archive.list())[0].id, ann, [copy rae, anonymous()])
+  })
+}
+
+fn add_and_archive(author: TestClient, word: Text) -> Reply {
+  id = add_page(author, word, topic: word, body: word)
+  author.post_call(Server.archive.put_away(Seen.of(open_page(author, id).version)))
+}
+
+// These calls need arguments that agree with the page, which two_worlds can't make up.
+fn try_changing(id: Str, insider: TestClient, outsiders: [TestClient]) {
+  page = open_page(insider, id)
+  for outsider in outsiders {
+    _ = outsider.post_call(confirming(insider, id))
+    _ = outsider.post_call(correcting(insider, id, "A guess"))
+    _ = outsider.post_call(Server.pages.move(id, Edit.of("Fax", "IT")))
+    _ = outsider.post_call(Server.archive.restore(Seen.of(page.version)))
+  }
+}
+
+// This lists what a reader may use, so that a route that's added later has to refuse them too.
+const not_for_readers = """
+  /_calls/* except /_calls/account/* /_calls/reset/* /_calls/sign_out /_calls/session /_calls/live
+  /_calls/library/* /_calls/pages/open /_calls/history/of_page /_calls/doubts/*
+  """
 
 // This is called for each of two users, on one server. If the test can't make an export work, it
 // prints a line to add here, and a release waits for that.
@@ -63,7 +107,7 @@ fn set_up_users(name: Str) -> Customer {
     people: [user],
     staff: [copy admin],
     staff_only: ["/_calls/people/*", "/_calls/office/* except /_calls/office/limits"],
-    refused: [(signed_out, "/_calls/account/me")],
+    refused: [(signed_out, "/_calls/account/me"), (reader("reader-{name}"), not_for_readers)],
     leavers: [(leaver, admin.new_call(Server.people.set_disabled(leaver_id, true)))],
   }
 }

@@ -12,7 +12,7 @@ import ./state { State }
 const max_open_per_person = 3
 
 export mutation flag(user: User, edit db: State, edit tx: Tx, id: Text, reason: Reason) {
-  var page = access.page_to_read(db, user, id)
+  var page = access.page_to_doubt(db, user, id)
   if open_entries(db, user, id).count(entry => entry.user_id == user.id) >= max_open_per_person {
     fail calls.invalid(
       "You already have {max_open_per_person} doubts waiting on this page. A checker will look at it."

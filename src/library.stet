@@ -35,5 +35,10 @@ fn has_all(text: Str, folded_words: [Text]) -> Bool {
 }
 
 export query topics(user: User, db: State) -> List<Text> {
-  access.topics(db, user).map(topic => Text(topic))
+  var found = List<Text>()
+  for (_, page) in access.pages(db, user) {
+    if not found.has(page.topic) { found.push(page.topic) }
+  }
+
+  found.sorted_by(topic => text_search.fold(topic))
 }

@@ -73,7 +73,10 @@ fn Step.starts_afresh_with(self, interval: Int) -> Bool {
 }
 
 pub fn readers_only_doubt(step: Step) -> Bool {
-  step.role >= Role.checker.rank() or (step.action == :doubted and step.now.topic == step.was.topic)
+  step.role >= Role.checker.rank()
+    or (step.action == :doubted
+      and step.now.topic == step.was.topic
+      and step.now.is_archived == step.was.is_archived)
 }
 
 pub fn confirmation_doubles(step: Step) -> Bool {

@@ -73,6 +73,9 @@ fn doubted(was: Page) -> Page { Page { ..was, schedule: was.schedule.doubted(mar
 
 test "a reader can only flag a doubt" {
   expect broken_by_step(due_page(), doubted(due_page()), :doubted, role: :reader) == ""
+  with_more = each(Page { ..due_page(), topic: "Office" }, Page { ..due_page(), is_archived: true })
+  expect broken_by_step(due_page(), doubted(with_more), :doubted, role: :reader)
+    == "a reader can only flag a doubt"
   expect broken_by_step(due_page(), confirmed(due_page()), :confirmed) == ""
   expect broken_by_step(due_page(), confirmed(due_page()), :confirmed, role: :reader)
     == "a reader can only flag a doubt"

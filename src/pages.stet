@@ -1,4 +1,5 @@
 // Reading one page, and looking after it.
+import calls { Edit }
 import time { Date }
 import unicode
 import server/backend { Now, Tx, User }
@@ -62,7 +63,7 @@ fn last_check(db: State, page: Page) -> LastCheck? {
 }
 
 fn choices(user: User, page: Page, limits: Limits, today: Date) -> Choices? {
-  if not access.may_check(user) { return none }
+  if page.is_archived or not access.may_check(user) { return none }
   is_own_correction = access.is_own_correction(user, page)
   Choices {
     may_confirm: page.schedule.is_due(limits, today) and not is_own_correction,
@@ -77,21 +78,41 @@ pub data NewPage { wording: Wording, topic: Topic }
 // allow(mass-assignment): A checker writes all of the wording.
 export mutation add(user: User, edit db: State, edit tx: Tx, typed: NewPage) -> Text {
   access.require_checker(user)
+  id = tx.new_id()
+  if db.pages.has(id) { panic("a new id isn't in use") }
+
   page = Page {
     wording: typed.wording,
-    topic: usual_spelling(db, user, typed.topic),
+    topic: usual_spelling(db, user, id, typed.topic),
     schedule: Schedule { earned: db.limits.starting, since: db.today(tx.now) },
   }
 
-  id = tx.new_id()
-  if db.pages.has(id) { panic("a new id isn't in use") }
   db.record(tx, id, page, :added)
   id
 }
 
-// This keeps "payroll" from becoming a second topic beside "Payroll".
-fn usual_spelling(db: State, user: User, typed: Topic) -> Topic {
+export mutation move(
+  user: User,
+  edit db: State,
+  edit tx: Tx,
+  id: Text,
+  change: Edit<Topic>,
+) -> Topic {
+  page = access.page_to_change(db, user, id)
+  topic = usual_spelling(db, user, id, change.over(page.topic))
+  if topic != page.topic {
+    db.record(tx, id, Page { ..page, topic }, :moved, note: "From {page.topic} to {topic}")
+  }
+
+  topic
+}
+
+// Spells a page's topic as the other pages do, so that there's no "payroll" beside "Payroll".
+fn usual_spelling(db: State, user: User, id: Str, typed: Topic) -> Topic {
   key = unicode.name_key(typed)
-  access.topics(db, user).first_where(topic => unicode.name_key(topic) == key)
-    else (Topic.of(typed.trim()) else typed)
+  for (other_id, other) in access.pages(db, user) {
+    if other_id != id and unicode.name_key(other.topic) == key { return other.topic }
+  }
+
+  Topic.of(typed.trim()) else typed
 }

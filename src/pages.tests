@@ -1,7 +1,7 @@
 import test_tabs { css }
 import server/scenarios { anonymous }
 import ./main { play }
-import ./scenes { add_page, checker, open_page, reader }
+import ./scenes { add_page, checker, open_page, reader, standing }
 import ./library
 
 with scenarios
@@ -54,5 +54,22 @@ test "a reader reads pages but can't add one, and a visitor can do neither" with
     expect add_page(rae, "Parking") fails e and e.message == "Only checkers can do that."
     expect open_page(anonymous(), id) fails e and e.kind is :signed_out
     expect add_page(anonymous(), "Parking") fails e and e.kind is :signed_out
+  })
+}
+
+test "a checker moves a page, which isn't a correction" with test_tabs {
+  play(() => {
+    ann = checker("ann")
+    (id, _) = (add_page(ann, "Overtime"), add_page(ann, "Payslips", topic: "Payroll"))
+    expect reader("rae").send(Server.pages.move(id, Edit.of("Office", "IT"))) fails e
+      and e.kind is :forbidden
+    tab = ann.open_tab("/pages/{id}")
+    tab.click("More for this page")
+    tab.click("Move to another topic")
+    tab.type("Topic", "pay")
+    tab.click("Payroll")
+    tab.click("Move")
+    expect tab.texts(css(".eyebrow")) == ["Payroll"] and tab.is_visible("From Office to Payroll")
+    expect standing(ann, id) == "every 14 days, due 2027-03-15"
   })
 }

@@ -11,13 +11,14 @@ pub data Page {
   last_check: Check? = none,   // Its day is `schedule.since`.
   corrected_by: Text? = none,  // Who made the latest correction.
   times_doubted: Int = 0,
+  is_archived: Bool = false,
   revision: Int = 0,  // The number of the latest entry in its history.
 }
 
 pub type Verdict = confirmed | corrected
 pub data Check { user_id: Text, verdict: Verdict }
 
-pub type Action = added | confirmed | corrected | doubted
+pub type Action = added | confirmed | corrected | doubted | moved | archived | restored
 
 pub table Action.verdict(self) -> Verdict? {
   :confirmed => :confirmed

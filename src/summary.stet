@@ -2,14 +2,15 @@
 import fields
 import time { Date }
 import ../share/intervals { Limits }
+import ../share/wording { Topic }
 import ./records { Page }
 
-pub type Status = doubted | overdue | due_today | new | up_to_date
+pub type Status = doubted | overdue | due_today | new | up_to_date | archived
 
 pub data Summary {
   key id: Text,
   title: Text,
-  topic: Text,
+  topic: Topic,
   status: Status,
   last_checked: Date?,
   interval: Int,
@@ -34,6 +35,7 @@ pub fn Summary.new(id: Str, page: Page, limits: Limits, today: Date) -> Summary 
 }
 
 fn status(page: Page, days_left: Int) -> Status {
+  if page.is_archived { return :archived }
   if page.schedule.doubted_on is not none { return :doubted }
   if days_left < 0 { return :overdue }
   if days_left == 0 { return :due_today }

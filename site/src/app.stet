@@ -4,6 +4,7 @@ import calls { CallError }
 import site
 import ./layout { Layout }
 import ./account_screen
+import ./archive_screen
 import ./changes_screen
 import ./correct_screen
 import ./library_screen

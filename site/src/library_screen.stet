@@ -22,6 +22,7 @@ view LibraryScreen(edit search: Text = "", edit topic: Text = "") at "/" in Shel
         <p>"The office's how-to pages, and when each was last checked."</p>
       </hgroup>
       if @me.may_check {
+        <a class="button ghost" href="/archive"><Icon name={icons.archive}/>"Archived pages"</a>
         <a class="button primary" href="/new"><Icon name={icons.plus}/>"New page"</a>
       }
     </header>

@@ -4,6 +4,7 @@ import ../../src/history
 import ../../src/pages { OpenPage }
 import ./check_panel { CheckPanel }
 import ./doubt_views { FlagButton, OpenDoubts }
+import ./page_menu { PageMenu, RestorePanel }
 import ./prose { Prose }
 import ./shell { Shell }
 import ./status { StatusBadge }
@@ -23,7 +24,11 @@ view PageScreen(id: Text) at "/pages/{id}" in Shell {
       </div>
       <aside class="stack">
         if @page.choices is some(choices) { <CheckPanel page={@page} choices={choices}/> }
-        <Facts page={@page}/>
+        if @page.summary.status is :archived {
+          <RestorePanel page={@page}/>
+        } else {
+          <Facts page={@page}/>
+        }
         <IntervalChart events={@events}/>
         <Timeline id={id} events={@events} may_compare={@page.choices is not none}/>
       </aside>
@@ -34,7 +39,10 @@ view PageScreen(id: Text) at "/pages/{id}" in Shell {
 view Article(page: OpenPage) {
   <article class="card">
     <header>
-      <p class="eyebrow">{page.summary.topic}</p>
+      <div class="row top">
+        <a class="eyebrow" href="/?topic={page.summary.topic}">{page.summary.topic}</a>
+        if page.choices is not none { <PageMenu page={page}/> }
+      </div>
       <h1>{page.summary.title}</h1>
       <p class="row muted">
         <StatusBadge status={page.summary.status}/>
@@ -42,10 +50,12 @@ view Article(page: OpenPage) {
       </p>
     </header>
     <Prose body={page.wording.body}/>
-    <footer class="row">
-      <span class="muted">"Does something look out of date?"</span>
-      <FlagButton id={page.version.id}/>
-    </footer>
+    if page.summary.status != :archived {
+      <footer class="row">
+        <span class="muted">"Does something look out of date?"</span>
+        <FlagButton id={page.version.id}/>
+      </footer>
+    }
   </article>
 }
 

@@ -7,6 +7,7 @@ pub table label(status: Status) -> Str {
   :due_today  => "Due today"
   :new        => "New"
   :up_to_date => "Up to date"
+  :archived   => "Archived"
 }
 
 table tone(status: Status) -> Literal {
@@ -14,6 +15,7 @@ table tone(status: Status) -> Literal {
   :overdue or :due_today => "warning"
   :new                   => "primary"
   :up_to_date            => "success"
+  :archived              => "muted"
 }
 
 pub view StatusBadge(status: Status) { <span class="badge {tone(status)}">{label(status)}</span> }

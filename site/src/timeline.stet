@@ -68,6 +68,9 @@ view ActionIcon(action: Action) {
       :confirmed => <Icon name={icons.check}/>
       :corrected => <Icon name={icons.pencil_line}/>
       :doubted => <Icon name={icons.flag}/>
+      :moved => <Icon name={icons.folder_input}/>
+      :archived => <Icon name={icons.archive}/>
+      :restored => <Icon name={icons.archive_restore}/>
     }
   </span>
 }

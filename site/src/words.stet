@@ -35,4 +35,7 @@ pub table action(done: Action) -> Str {
   :confirmed => "Confirmed"
   :corrected => "Corrected"
   :doubted   => "Doubted"
+  :moved     => "Moved"
+  :archived  => "Archived"
+  :restored  => "Restored"
 }

@@ -1,0 +1,70 @@
+import test_tabs { css }
+import server/scenarios
+import ./doubts
+import ./forecast
+import ./history
+import ./library
+import ./main { play }
+import ./queue
+import ./scenes { add_page, checker, confirming, correct_page, open_page, reader, wait_days }
+
+with scenarios
+
+test "an archived page is out of every list, and comes back as overdue as it has become"
+    with test_tabs {
+  play(() => {
+    ann = checker("ann")
+    id = add_page(ann, "Fax")
+    tab = ann.open_tab("/pages/{id}")
+    tab.click("More for this page")
+    tab.click("Archive")
+    tab.click("Archive it")
+    expect tab.is_visible("This page is archived") and not tab.is_visible("Correct it")
+    tab.close()
+
+    wait_days(20)
+    expect ann.send(Server.library.search("")).pages.is_empty()
+    expect ann.send(Server.library.topics()).is_empty()
+    expect ann.send(Server.queue.due()).is_empty()
+    expect ann.send(Server.forecast.load()).weeks.all(week => week.scheduled + week.repeats == 0)
+
+    later_tab = ann.open_tab("/")
+    later_tab.click("Archived pages")
+    later_tab.click("Fax")
+    later_tab.click("Restore it")
+    expect later_tab.texts(css(".facts dd")) == ["Mar 15, 2027", "6 days ago", "14 days"]
+  })
+}
+
+test "an archived page can't be checked or doubted, and a reader can't open it" {
+  play(() => {
+    (ann, rae) = (checker("ann"), reader("rae"))
+    id = add_page(ann, "Fax")
+    wait_days(14)
+    ann.send(Server.archive.put_away(Seen.of(open_page(ann, id).version)))
+    refusal = "That page has been archived."
+    expect ann.send(confirming(ann, id)) fails e and e.message == refusal
+    expect correct_page(ann, id) fails e and e.message == refusal
+    expect ann.send(Server.doubts.flag(id, "Why?")) fails e and e.message == refusal
+    expect open_page(rae, id) fails e and e.message == refusal
+    expect rae.send(Server.history.of_page(id)) fails e and e.message == refusal
+  })
+}
+
+test "only a checker who has seen the page as it is can archive or restore it" with test_tabs {
+  play(() => {
+    (ann, rae) = (checker("ann"), reader("rae"))
+    id = add_page(ann, "Fax")
+    expect not rae.open_tab("/pages/{id}").is_visible("More for this page")
+    putting_away = Server.archive.put_away(Seen.of(open_page(ann, id).version))
+    expect rae.send(putting_away) fails e and e.kind is :forbidden
+    ann.send(putting_away)
+
+    restoring = Server.archive.restore(Seen.of(open_page(ann, id).version))
+    expect rae.send(restoring) fails e and e.kind is :forbidden
+    expect rae.send(Server.archive.list()) fails e and e.kind is :forbidden
+    ann.send(restoring)
+    expect ann.send(restoring) fails e and e.message == "That page isn't in the archive."
+    expect ann.send(putting_away) fails e and e.code == "changed_elsewhere"
+  })
+}
