@@ -43,6 +43,12 @@ pub fn history(db: State, user: User, id: Str) -> List<Entry> {
   db.history.all().under(id).values()
 }
 
+// Returns the page's id, the revision and the entry for each, unless the page is archived.
+pub fn own_doubts(db: State, user: User) -> List<((Text, Int), Entry)> {
+  flagged = db.history.all_with_key(it => it.doubter, user.id).to_list()
+  flagged.filter(((key, _)) => db.pages.get(key.0)?.is_archived == false)
+}
+
 pub fn correction(db: State, user: User, id: Str, revision: Int) -> Correction {
   claim if succeeds { user.role >= Role.checker.rank() }
 

@@ -40,7 +40,7 @@ test "an archived page can't be checked or doubted, and a reader can't open it" 
   play(() => {
     (ann, rae) = (checker("ann"), reader("rae"))
     id = add_page(ann, "Fax")
-    wait_days(14)
+    rae.send(Server.doubts.flag(id, "We have no fax."))
     ann.send(Server.archive.put_away(Seen.of(open_page(ann, id).version)))
     refusal = "That page has been archived."
     expect ann.send(confirming(ann, id)) fails e and e.message == refusal
@@ -48,6 +48,7 @@ test "an archived page can't be checked or doubted, and a reader can't open it" 
     expect ann.send(Server.doubts.flag(id, "Why?")) fails e and e.message == refusal
     expect open_page(rae, id) fails e and e.message == refusal
     expect rae.send(Server.history.of_page(id)) fails e and e.message == refusal
+    expect rae.send(Server.doubts.mine()).is_empty()
   })
 }
 

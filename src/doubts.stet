@@ -5,7 +5,7 @@ import server/backend { Tx, User }
 import ../share/wording { Reason }
 import ./access
 import ./account
-import ./records { Entry }
+import ./records { Entry, Verdict }
 import ./state { State }
 
 // Each new doubt sends a checker back to read it, so one person can't be allowed to add any number.
@@ -38,4 +38,31 @@ fn open_entries(db: State, user: User, id: Str) -> List<Entry> {
   entries = access.history(db, user, id)
   last_check = entries.find_last_where(entry => entry.action.verdict() is not none) else 0
   entries[last_check..].filter(entry => entry.action is :doubted)
+}
+
+pub data Answer { name: Text, verdict: Verdict, note: Text }
+pub data OwnDoubt { page_id: Text, title: Text, day: Date, reason: Text, answer: Answer? }
+
+const max_listed = 50
+
+// The newest comes first.
+export query mine(user: User, db: State) -> List<OwnDoubt> {
+  var flagged = access.own_doubts(db, user).sorted_by(((_, entry)) => entry.day).reversed()
+  flagged.truncate(max_listed)
+  flagged.map((((page_id, revision), entry)) => OwnDoubt {
+    page_id,
+    title: access.page_to_read(db, user, page_id).wording.title,
+    day: entry.day,
+    reason: entry.note,
+    answer: first_answer(db, access.history(db, user, page_id)[revision..]),
+  })
+}
+
+fn first_answer(db: State, later: [Entry]) -> Answer? {
+  for entry in later {
+    verdict = entry.action.verdict() else continue
+    return Answer { name: account.name_of(db, entry.user_id), verdict, note: entry.note }
+  }
+
+  none
 }

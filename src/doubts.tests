@@ -84,3 +84,23 @@ test "each person may have three doubts waiting on a page, and a visitor none" {
     expect open_page(rae, id).doubts.size == 1
   })
 }
+
+test "a reader sees what came of her own doubts" with test_tabs {
+  play(() => {
+    (ann, bo, rae) = (checker("ann"), checker("bo"), reader("rae"))
+    (taxis, wifi) = (add_page(ann, "Taxis"), add_page(ann, "Wi-Fi"))
+    correct_page(ann, taxis)
+    rae.send(Server.doubts.flag(wifi, "Jo has left."))
+    _ = ann.send(correcting(ann, wifi, "Ask Sam.", note: "So she has."))
+    ann.send(Server.doubts.flag(wifi, "Is it really Sam?"))
+    bo.send(confirming(bo, wifi))
+    wait_days(1)
+    rae.send(Server.doubts.flag(taxis, "That firm has closed."))
+
+    tab = rae.open_tab("/doubts")
+    expect tab.texts(css("article h2")) == ["Taxis", "Wi-Fi"]
+    expect tab.texts(css("q")) == ["That firm has closed.", "Jo has left."]
+    expect tab.texts(css(".answer span"))
+      == ["Waiting for a checker", "Corrected by ann", "So she has."]
+  })
+}

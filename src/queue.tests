@@ -58,7 +58,7 @@ test "an empty queue says so, and a reader has none" with test_tabs {
   play(() => {
     expect checker("ann").open_tab("/due").is_visible("Nothing is due")
     rae = reader("rae")
-    expect rae.open_tab("/").texts(css("nav a")) == ["Pages"]
+    expect rae.open_tab("/").texts(css("nav a")) == ["Pages", "Your doubts"]
     expect rae.send(Server.queue.due()) fails e and e.kind is :forbidden
     expect rae.send(Server.queue.next_up()) fails e and e.kind is :forbidden
   })

@@ -1,5 +1,6 @@
 // What's saved about each page.
 import time { Date }
+import server/store
 import ../share/intervals { Days }
 import ../share/wording { Topic, Wording }
 import ./schedule { Schedule }
@@ -34,6 +35,14 @@ pub data Entry {
   note: Text,
   interval_before: Days,
   interval_after: Days,
+}
+
+pub data EntryIndexes { doubter: store.Index<Text> }
+
+pub EntryIndexes is store.Indexes<(Text, Int), Entry> {
+  fn add_keys(edit self, _key: (Text, Int), entry: Entry) {
+    if entry.action is :doubted { @doubter.add(entry.user_id) }
+  }
 }
 
 pub data Correction { before: Wording, after: Wording }

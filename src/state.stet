@@ -8,7 +8,7 @@ import server/saved_state
 import server/store
 import ../share/intervals { Limits }
 import ./page_rules { all_steps }
-import ./records { Action, Correction, Entry, Page }
+import ./records { Action, Correction, Entry, EntryIndexes, Page }
 import ./roles { Role }
 
 // A form shows the message that follows each `where`.
@@ -16,12 +16,13 @@ pub type UserName = Text
   where not it.is_blank() and it.char_count() <= 100, "Enter a name of up to 100 characters."
 
 pub type State {
-  // By user id. Show these to others, and not email addresses.
-  pub names: store.Table<Text, UserName> = store.Table(),
-  pub pages: store.Table<Text, Page> = store.Table(),            // by id
-  pub history: store.Table<(Text, Int), Entry> = store.Table(),  // by page id and revision
   pub limits: Limits = Limits { shortest: 3, starting: 14, longest: 180 },
   pub time_zone: Text = "UTC",
+  pub names: store.Table<Text, UserName> = store.Table(),  // by user id
+  pub pages: store.Table<Text, Page> = store.Table(),      // by id
+
+  // The key is the page's id and its revision.
+  pub history: store.Table<(Text, Int), Entry, store.InMemory, EntryIndexes> = store.Table(),
 
   // These have the keys of their entries in the history. They're for checkers, since what was
   // replaced may be wrong, or something that should never have been published.

@@ -8,6 +8,7 @@ import ./archive_screen
 import ./changes_screen
 import ./correct_screen
 import ./library_screen
+import ./my_doubts_screen
 import ./new_page_screen
 import ./page_screen
 import ./people_screen

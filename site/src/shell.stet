@@ -23,6 +23,9 @@ pub view Shell(children: view()) in Layout {
           <Icon name={icons.library}/>"Pages"
         </NavLink>
         if @me.may_check { <CheckerLinks/> }
+        <NavLink href="/doubts" is_current={section() == "doubts"}>
+          <Icon name={icons.flag}/>"Your doubts"
+        </NavLink>
       </nav>
       <div class="row"><AccountMenu me={@me}/></div>
     </header>
