@@ -2,7 +2,7 @@
 import calls { Edit }
 import text_search
 import tzdata
-import server/backend { Staff, User }
+import server/backend { Now, Staff, User }
 import ../share/intervals { Limits }
 import ./access
 import ./state { State }
@@ -16,6 +16,19 @@ export query limits(user: User, db: State) -> Limits {
 export mutation set_limits(_: Staff, edit db: State, change: Edit<Limits>) -> Limits {
   db.limits = change.over(db.limits)
   db.limits
+}
+
+pub data DueCounts { as_saved: Int, as_tried: Int }
+
+// How many pages would be due today under other limits.
+// allow(mass-assignment): These limits aren't saved.
+export query try_limits(staff: Staff, db: State, now: Now, tried: Limits) -> DueCounts {
+  today = db.today(now)
+  schedules = access.pages(db, User.of_staff(staff)).map(((_, page)) => page.schedule)
+  DueCounts {
+    as_saved: schedules.count(schedule => schedule.is_due(db.limits, today)),
+    as_tried: schedules.count(schedule => schedule.is_due(tried, today)),
+  }
 }
 
 export query time_zone(_: Staff, db: State) -> Text { db.time_zone }

@@ -3,6 +3,7 @@ import server/scenarios
 import ./account { signed_in }
 import ./main { play }
 import ./people { invited }
+import ./scenes { add_page, wait_days }
 
 with scenarios
 
@@ -28,6 +29,22 @@ test "an admin sees where new limits would lead, and saves them" with test_tabs 
     expect tab.texts(css(".ladders dd")) == ["11 → 22 → 30 days", "11 → 5 → 2 days"]
     tab.click("Save limits")
     expect admin.send(Server.office.limits()) == Limits { shortest: 2, starting: 11, longest: 30 }
+  })
+}
+
+test "an admin is warned if new limits would change what's due" with test_tabs {
+  play(() => {
+    admin = signed_in("admin")
+    for title in ["15 days old", "10 days old", "5 days old"] {
+      _ = add_page(admin, title)
+      wait_days(5)
+    }
+
+    tab = admin.open_tab("/settings")
+    tab.type("For a new page", "10")
+    expect tab.count(css(".alert")) == 0
+    tab.type("Longest", "10")
+    expect tab.is_visible("These limits would leave 2 pages due now, instead of 1.")
   })
 }
 

@@ -54,6 +54,7 @@ view LimitsForm(saved: Limits) {
           steps={limits.ladder(days => limits.halved(days))}
         />
       </dl>
+      if limits != saved { <QueueWarning tried={limits}/> }
     }
     <footer><button class="primary">"Save limits"</button></footer>
   </form>
@@ -73,6 +74,16 @@ view DaysField(label: Str, ...input) {
 view Ladder(label: Str, steps: List<Int>) {
   <dt>{label}</dt>
   <dd>"{steps.map(days => "{days}").join(" → ")} days"</dd>
+}
+
+view QueueWarning(tried: Limits) {
+  live counts = Server.office.try_limits(tried)
+
+  if @counts is some(due) and due.as_tried != due.as_saved {
+    <p class="alert warning" role="status">
+      "These limits would leave {due.as_tried.with_noun("page", "pages")} due now, instead of {due.as_saved}."
+    </p>
+  }
 }
 
 fn zone_option(name: Str) -> combobox.Option {
