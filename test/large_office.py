@@ -1,0 +1,61 @@
+#!/usr/bin/env python3
+"""Fills the built server with 2,000 pages, one of the largest size, and times each screen's query."""
+import http.client
+import json
+import os
+import subprocess
+import time
+
+PAGE_COUNT = 2_000
+ADMIN = {"email": "admin@example.com", "password": "a-long-password"}
+USUAL_BODY = "1. Open the form, and fill in the café's cost centre.\n" * 60
+LARGEST_BODY = "🗂" * 20_000
+
+
+class Client:
+    def __init__(self):
+        self.connection = http.client.HTTPConnection("127.0.0.1", int(os.environ["PORT"]), timeout=30)
+        self.headers = {"content-type": "application/json"}
+
+    def call(self, name, **arguments):
+        self.connection.request("POST", f"/_calls/{name}", json.dumps(arguments), self.headers)
+        reply = self.connection.getresponse()
+        body = reply.read()
+        assert reply.status == 200, f"{name} got {reply.status}: {body[:200]}"
+        if cookies := reply.headers.get_all("set-cookie"):
+            self.headers["cookie"] = "; ".join(cookie.split(";")[0] for cookie in cookies)
+        return json.loads(body)
+
+    def timed(self, name, **arguments):
+        start = time.monotonic()
+        result = self.call(name, **arguments)
+        print(f"{name} {arguments}: {(time.monotonic() - start) * 1000:.0f} ms")
+        return result
+
+    def add_page(self, title, topic, body):
+        return self.call("pages/add", typed={"wording": {"title": title, "body": body}, "topic": topic})
+
+
+def check(admin):
+    admin.call("account/sign_in", **ADMIN)
+    largest = admin.add_page("🗂" * 120, "🗂" * 40, LARGEST_BODY)
+    ids = [admin.add_page(f"Page {n}", f"Topic {n % 20}", USUAL_BODY) for n in range(1, PAGE_COUNT)]
+    for page_id in ids[:500]:
+        admin.call("doubts/flag", id=page_id, reason="Is this still right?")
+
+    assert admin.timed("pages/open", id=largest)["wording"]["body"] == LARGEST_BODY
+    assert len(admin.timed("library/topics")) == 21
+    assert len(admin.timed("library/search", typed="")["pages"]) == PAGE_COUNT
+    assert len(admin.timed("library/search", typed="cafe 1999")["pages"]) == 1
+    assert admin.timed("queue/next_up")["due_count"] == 500
+    weeks = admin.timed("forecast/load")["weeks"]
+    assert sum(week["scheduled"] for week in weeks) == PAGE_COUNT - 500
+
+
+settings = {**os.environ, "ADMIN_EMAIL": ADMIN["email"], "ADMIN_PASSWORD": ADMIN["password"]}
+with subprocess.Popen([os.environ["PROGRAM"]], env=settings, stdout=subprocess.PIPE) as server:
+    try:
+        assert server.stdout.readline().startswith(b"ready"), "the server didn't start"
+        check(Client())
+    finally:
+        server.terminate()
