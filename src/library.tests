@@ -57,3 +57,26 @@ test "a search looks for every word in the whole page, and a topic narrows it" w
     expect tab.texts(css("td a")) == ["Guests"]
   })
 }
+
+test "a long list is in pages, and a search starts again from the first" with test_tabs {
+  play(() => {
+    ann = checker("ann")
+    for number in 10..=36 { _ = add_page(ann, "Room {number}") }
+    tab = ann.open_tab("/")
+    expect tab.count(css("td a")) == 25
+    tab.click("Next page")
+    expect tab.texts(css("td a")) == ["Room 35", "Room 36"]
+    tab.type("Search", "room")
+    expect tab.texts(css("td a"))[0] == "Room 10"
+  })
+}
+
+test "a checker's links fit in the bar on any screen" with test_tabs {
+  play(() => {
+    tab = checker("alexandra-featherstonehaugh").open_tab("/")
+    for width in [360, 660, 720, 780, 930, 1_090] {
+      tab.resize(width, 800)
+      expect not tab.bounding_box("Your doubts").overlaps(tab.bounding_box("Account and settings"))
+    }
+  })
+}

@@ -75,9 +75,10 @@ test "an admin picks the time zone, which has to be a real one" with test_tabs {
   })
 }
 
-test "nobody else can change the settings" {
+test "nobody else can change the settings" with test_tabs {
   play(() => {
     (ann, _) = invited("ann", each(:reader, :checker))
+    expect ann.open_tab("/settings").texts(css("h1")) == ["You don't have permission to do that."]
     saved = signed_in("admin").send(Server.office.limits())
     change = Edit.of(saved, Limits { ..saved, longest: 999 })
     expect ann.send(Server.office.set_limits(change)) fails e and e.kind is :forbidden

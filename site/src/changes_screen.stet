@@ -35,8 +35,13 @@ fn paragraphs(wording: Wording) -> List<Paragraph> {
     Paragraph { kind: :heading(1), spans: [prose_diff.Span { text: wording.title }] },
   ]
   for block in formatting.blocks(wording.body) {
-    for line in block.lines {
-      found.push(Paragraph { kind: kind_of(block.kind), spans: formatting.spans(line).map(marked) })
+    for i, line in block.lines {
+      label: Text? = if block.kind is :step(first) { "{first + i}." } else { none }
+      found.push(Paragraph {
+        kind: kind_of(block.kind),
+        spans: formatting.spans(line).map(marked),
+        label,
+      })
     }
   }
 

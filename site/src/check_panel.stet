@@ -16,6 +16,7 @@ pub view CheckPanel(page: OpenPage, choices: Choices) {
     class.due={@is_due}
     on.submit={
       await Server.reviews.confirm(@decision.seen, form)
+      form.reset()
       toasts.show("Confirmed. Thank you for checking.", kind: :success)
     }
   >

@@ -7,8 +7,8 @@ import ../../src/office
 import ./shell { Shell }
 
 view SettingsScreen() at "/settings" in Shell {
-  live limits = await Server.office.limits()
   live time_zone = await Server.office.time_zone()
+  live limits = await Server.office.limits()
 
   <title>"Review settings"</title>
   <main class="flow narrow">

@@ -17,7 +17,9 @@ pub view Shell(children: view()) in Layout {
 
   <div class="shell">
     <header>
-      <a class="brand" href="/"><Icon name={icons.book_open_check}/>"Pages Due for Checking"</a>
+      <a class="brand" href="/" aria-label="Pages Due for Checking">
+        <Icon name={icons.book_open_check}/><span class="brand-name">"Pages Due for Checking"</span>
+      </a>
       <nav>
         <NavLink href="/" is_current={section() is "" | "pages"}>
           <Icon name={icons.library}/>"Pages"
@@ -62,7 +64,7 @@ view AccountMenu(me: Me) {
   <menus.Menu class="ghost" aria-label="Account and settings">
     view label() {
       <Avatar name={me.name}/>
-      <span class="wide-only">{me.name}</span>
+      <span class="own-name">{me.name}</span>
       <Icon name={icons.chevron_down}/>
     }
     if me.is_admin {
