@@ -41,3 +41,4 @@
 - The load covers this week and the next seven, from Monday to Sunday. Besides each page's next review, it shows the later ones that would come if every check confirmed the page on time.
 - Moving a page to another topic isn't a correction. Changing its title is.
 - An archived page can't be checked or doubted, but its clock keeps running, so it may come back overdue.
+- If a page is confirmed while someone else is correcting it, both count, in the order that they arrive.

@@ -31,6 +31,20 @@ test "a reader's doubt makes a page due at once, and a checker settles it" with 
   })
 }
 
+test "other readers see each open doubt, and how long it has waited" with test_tabs {
+  play(() => {
+    (ann, rae) = (checker("ann"), reader("rae"))
+    id = add_page(ann, "Wi-Fi")
+    rae.send(Server.doubts.flag(id, "Jo has left."))
+    wait_days(2)
+    ann.send(Server.doubts.flag(id, "So has Sam."))
+    wait_days(1)
+    tab = reader("uma").open_tab("/pages/{id}")
+    expect tab.texts(css(".doubt small")) == ["rae, 3 days ago", "ann, yesterday"]
+    expect tab.texts(css(".facts dd")) == ["Mar 1, 2027", "3 days ago", "14 days"]
+  })
+}
+
 test "nobody settles a doubt that she hasn't seen" {
   play(() => {
     (ann, rae) = (checker("ann"), reader("rae"))

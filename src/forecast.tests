@@ -1,4 +1,4 @@
-import test_tabs { css }
+import test_tabs { BrowserTab, css }
 import server/scenarios { TestClient }
 import ./doubts
 import ./main { play }
@@ -16,16 +16,20 @@ fn add_four_pages(ann: TestClient) {
   _ = add_page(ann, "Keys")  // Due on March 21, and again on April 18.
 }
 
+// One review is about 80 pixels high if the busiest week has two.
+fn bar_heights(tab: BrowserTab, selector: Str) -> Text {
+  tab.bounding_boxes(css(selector)).map(bar => (bar.height / 80.0).to_fixed(0)).join(" ")
+}
+
 test "each review is counted in its own week, and drawn to scale" with test_tabs {
   play(() => {
     ann = checker("ann")
     add_four_pages(ann)
     tab = ann.open_tab("/weeks")
     expect tab.texts(css(".chart b")).join(" ") == "1 0 1 2 1 1 0 2 1"
-    expect tab.bounding_boxes(css(".chart .scheduled")).map(bar => (bar.height / 80.0).round())
-      == [0.0, 1.0, 2.0, 0.0, 0.0, 0.0, 0.0, 0.0]
-    expect tab.bounding_boxes(css(".chart .repeat")).map(bar => (bar.height / 80.0).round())
-      == [0.0, 0.0, 0.0, 1.0, 1.0, 0.0, 2.0, 1.0]
+    expect bar_heights(tab, ".chart .due") == "1"
+    expect bar_heights(tab, ".chart .scheduled") == "0 1 2 0 0 0 0 0"
+    expect bar_heights(tab, ".chart .repeat") == "0 0 0 1 1 0 2 1"
     expect tab.is_visible("No page falls due then.")
 
     tab.click("Week of Mar 15: 2 scheduled, 0 expected again")

@@ -57,6 +57,7 @@ test "a checker sees what a correction changed, and a reader can't" with test_ta
     correct_page(ann, id, "Ask Sam at the front desk for the password.")
     tab = ann.open_tab("/pages/{id}")
     tab.click("See what changed")
+    expect tab.is_visible("Corrected by ann on Mar 1, 2027.")
     expect tab.texts(css("del")) == ["Jo"] and tab.texts(css("ins")) == ["Sam"]
     expect ann.send(Server.history.correction(id, 1)) fails e and e.kind is :not_found
 

@@ -1,7 +1,8 @@
 // These break each rule on purpose. The mutations never do, so nothing else would notice if a rule
 // were weakened.
+import server/private_rows { Private }
 import ../share/wording { Wording }
-import ./records { Check, Entry }
+import ./records { Check, Correction, Entry }
 
 fn march(day: time.Day) -> Date { Date { year: 2027, month: 3, day } }
 
@@ -24,6 +25,8 @@ fn broken_by(page: Page, role: Role, make_edit: fn(edit State, Tx)) -> Text {
   var before = State {}
   before.pages.insert("wifi", page)
   before.history.insert(("wifi", 1), entry_by("ann", march(1)))
+  correction = Correction { before: page.wording, after: page.wording }
+  before.corrections.insert(("wifi", 1), Private("checkers", correction))
   var after = copy before, tx = saved_state.fake_tx("bo", march(20).start_of_day(), role.rank())
   make_edit(edit after, tx)
   saved_state.run_rules(before, after, edit tx)
@@ -46,6 +49,7 @@ test "the history is never forged or rewritten" {
   )
   expect broken_by(due_page(), :admin, (db, _) => db.history.put(("wifi", number), entry)) == rule
   expect broken_by(due_page(), :admin, (db, _) => db.history.remove(("wifi", 1))) == rule
+  expect broken_by(due_page(), :admin, (db, _) => db.corrections.remove(("wifi", 1))) == rule
 }
 
 fn broken_by_adding(role: Role, schedule: Schedule) -> Text {

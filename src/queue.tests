@@ -34,6 +34,18 @@ test "the most overdue page comes first, and a doubt breaks a tie" with test_tab
   })
 }
 
+test "of two pages that fell due together, the one with the shorter interval comes first" {
+  play(() => {
+    ann = checker("ann")
+    _ = add_page(ann, "Every 14 days")
+    wait_days(7)
+    correct_page(ann, add_page(ann, "Every 7 days"))
+    wait_days(7)
+    expect ann.send(Server.queue.due()).map(it => it.page.title)
+      == ["Every 7 days", "Every 14 days"]
+  })
+}
+
 test "a checker works through the queue, past her own correction" with test_tabs {
   play(() => {
     ann = checker("ann")

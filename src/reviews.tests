@@ -195,6 +195,18 @@ test "a correction stops a confirmation or a correction of the wording that it r
   })
 }
 
+test "a confirmation doesn't stop a correction that was under way" {
+  play(() => {
+    (ann, bo) = (checker("ann"), checker("bo"))
+    id = add_page(ann, "Wi-Fi")
+    wait_days(14)
+    correction = correcting(bo, id, "Ask Kim.")
+    ann.send(confirming(ann, id))
+    _ = bo.send(correction)
+    expect standing(bo, id) == "every 14 days, due 2027-03-29"
+  })
+}
+
 test "of two people who correct a page at once, the second is asked what to keep" with test_tabs {
   play(() => {
     (ann, bo) = (checker("ann"), checker("bo"))
@@ -239,6 +251,22 @@ test "new limits apply at once, and putting them back undoes that" {
     wait_days(14)
     ann.send(confirming(ann, id))
     expect standing(ann, id) == "every 20 days, due 2027-04-04"
+  })
+}
+
+test "a page that's held at a limit says so, and its history agrees" with test_tabs {
+  play(() => {
+    ann = checker("ann")
+    id = add_page(ann, "Wi-Fi")
+    change_limits(8, 9, 10)
+    wait_days(10)
+    tab = ann.open_tab("/pages/{id}")
+    expect tab.texts(css(".choice small")) == [
+      "The interval stays at 10 days, which is the limit.",
+      "The interval goes from 10 to 8 days.",
+    ]
+    tab.click("Confirm it")
+    expect tab.texts(css(".timeline small")) == ["Mar 11, 2027", "Mar 1, 2027"]
   })
 }
 
