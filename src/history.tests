@@ -33,6 +33,7 @@ test "a page's history says who did what, and how its interval changed" with tes
     expect tab.texts(css(".timeline q"))
       == ["Sam has taken over.", "Not until Friday.", "Jo has left."]
     expect tab.texts(css(".bars li")) == ["14", "28", "14", "7"]
+    expect tab.attribute(css(".bars .confirmed"), "data-tip") == "Confirmed on Mar 2, 2027"
     expect tab.bounding_boxes(css(".bars span")).map(bar => bar.height) == [30.0, 60.0, 30.0, 15.0]
   })
 }

@@ -6,6 +6,7 @@ import router
 import widgets/dialog
 import widgets/menus
 import widgets/toasts
+import widgets/tooltips
 import ../../src/account { Me }
 import ../../src/queue
 import ./layout { Layout }
@@ -35,6 +36,7 @@ pub view Shell(children: view()) in Layout {
   </div>
   <drafts.UnsavedDrafts/>
   <toasts.ToastList/>
+  <tooltips.Tooltips/>
   <dialog.ConfirmDialog/>
 }
 

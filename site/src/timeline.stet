@@ -19,7 +19,10 @@ pub view IntervalChart(events: List<Event>) {
   <figure>
     <ol class="bars">
       for step in @latest {
-        <li class={step.action.name} title="{words.action(step.action)} on {locale.date(step.day)}">
+        <li
+          class={step.action.name}
+          data-tip="{words.action(step.action)} on {locale.date(step.day)}"
+        >
           "{step.interval_after}"
           <span style.height="{step.interval_after * 60 / @tallest}px"></span>
         </li>
