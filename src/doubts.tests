@@ -1,5 +1,7 @@
+import tasks
 import test_tabs { css }
 import server/scenarios { anonymous, becomes_true, wait }
+import ./account { signed_in }
 import ./main { play }
 import ./scenes {
   add_page, checker, confirming, correct_page, correcting, open_page, reader, standing, wait_days,
@@ -71,6 +73,25 @@ test "a doubt that comes during a correction is shown before that's saved" with 
     expect open_page(ann, id).summary.status is :doubted
     tab.click("Save correction")
     expect tab.is_visible("Up to date") and tab.is_visible("Ask Sam.")
+  })
+}
+
+test "a doubt that races two confirmations is never lost, and at most one of them counts" {
+  play(() => {
+    (ann, bo) = (signed_in("admin"), checker("bo"))
+    id = add_page(ann, "Wi-Fi")
+    ann.send(Server.doubts.flag(id, "Jo has left."))
+    confirmation = confirming(ann, id)
+    racing = [
+      ann.new_call(confirmation),
+      bo.new_call(Server.doubts.flag(id, "So has Sam.")),
+      bo.new_call(confirmation),
+    ]
+    replies = simulate(only: [], () => tasks.map_index(racing.size, i => racing[i].send()))
+
+    (page, accepted) = (open_page(ann, id), [0, 2].count(i => replies[i].status() == 200))
+    expect (accepted, page.summary.interval) is (0, 14) | (1, 28)
+    expect page.summary.status is :doubted and page.doubts.last()?.reason == "So has Sam."
   })
 }
 
