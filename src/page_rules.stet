@@ -2,7 +2,7 @@
 import time { Date }
 import server/saved_state { Tx }
 import ../share/intervals { Limits }
-import ./records { Action, Page }
+import ./records { Action, Check, Page }
 import ./roles { Role }
 import ./schedule { Schedule }
 import ./state { State }
@@ -118,4 +118,13 @@ pub fn only_checks_reschedule(step: Step) -> Bool {
 pub fn doubt_lasts_until_checked(step: Step) -> Bool {
   is_doubted = step.action == :doubted or step.was.schedule.doubted_on is not none
   step.action is :confirmed | :corrected or (step.now.schedule.doubted_on is not none) == is_doubted
+}
+
+// Readers are told from `last_check` whether a page has been checked, and by whom.
+pub fn check_is_signed(step: Step) -> Bool {
+  step.now.last_check == match step.action {
+    :confirmed => some(Check { user_id: step.user_id, verdict: :confirmed })
+    :corrected => some(Check { user_id: step.user_id, verdict: :corrected })
+    else => step.was.last_check
+  }
 }

@@ -2,7 +2,7 @@
 // were weakened.
 import server/private_rows { Private }
 import ../share/wording { Wording }
-import ./records { Check, Correction, Entry }
+import ./records { Check, Correction, Entry, Verdict }
 
 fn march(day: time.Day) -> Date { Date { year: 2027, month: 3, day } }
 
@@ -136,4 +136,19 @@ test "a doubt stands until the page is checked" {
   rule = "a doubt stands until the page is checked"
   expect broken_by_step(due_page(), due_page(), :doubted) == rule
   expect broken_by_step(doubted(due_page()), due_page(), :added) == rule
+}
+
+test "a page says who last checked it, and how" {
+  (was, rule) = (due_page(), "a page says who last checked it, and how")
+  (now, action, right, wrong) = each(
+    (confirmed(was), Action.confirmed, Verdict.confirmed, Verdict.corrected),
+    (corrected(was), Action.corrected, Verdict.corrected, Verdict.confirmed),
+  )
+  last_check: Check? = each(
+    none,
+    Check { user_id: "ann", verdict: right },
+    Check { user_id: "ann", verdict: wrong },
+    Check { user_id: "bo", verdict: wrong },
+  )
+  expect broken_by_step(was, Page { ..now, last_check }, action) == rule
 }

@@ -145,5 +145,9 @@ pub State is saved_state.Stored {
     doubt_lasts = all_steps(before, after, tx, page_rules.doubt_lasts_until_checked)
     kept_doubt_lasts = tx.keeps_rule("a doubt stands until the page is checked", doubt_lasts)
     proved require kept_doubt_lasts
+
+    names_checker = all_steps(before, after, tx, page_rules.check_is_signed)
+    kept_names_checker = tx.keeps_rule("a page says who last checked it, and how", names_checker)
+    proved require kept_names_checker
   }
 }
