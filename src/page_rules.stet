@@ -128,3 +128,16 @@ pub fn check_is_signed(step: Step) -> Bool {
     else => step.was.last_check
   }
 }
+
+// The queue goes by this day, so moving it would send a page down the queue, or up it.
+pub fn doubt_keeps_its_day(step: Step) -> Bool {
+  day = step.now.schedule.doubted_on else return true
+  day == (step.was.schedule.doubted_on else step.today)
+}
+
+// A correction is refused if this count has moved, so a doubt that's left out could be settled
+// unseen.
+pub fn doubts_are_counted(step: Step) -> Bool {
+  added = if step.action == :doubted { 1 } else { 0 }
+  step.now.times_doubted - added == step.was.times_doubted
+}

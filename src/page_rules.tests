@@ -73,7 +73,9 @@ fn confirmed(was: Page, earned: Int = 30) -> Page {
   Page { ..was, schedule: Schedule { earned, since: march(20) }, last_check }
 }
 
-fn doubted(was: Page) -> Page { Page { ..was, schedule: was.schedule.doubted(march(20)) } }
+fn doubted(was: Page, day: time.Day = 20) -> Page {
+  Page { ..was, schedule: was.schedule.doubted(march(day)), times_doubted: was.times_doubted + 1 }
+}
 
 test "a reader can only flag a doubt" {
   expect broken_by_step(due_page(), doubted(due_page()), :doubted, role: :reader) == ""
@@ -151,4 +153,24 @@ test "a page says who last checked it, and how" {
     Check { user_id: "bo", verdict: wrong },
   )
   expect broken_by_step(was, Page { ..now, last_check }, action) == rule
+}
+
+test "a page is in doubt from the day of its first open doubt" {
+  rule = "a page is in doubt from the day of its first open doubt"
+  misdated = doubted(due_page(), day: each(19, 21))
+  expect broken_by_step(due_page(), misdated, :doubted) == rule
+
+  was = doubted(due_page(), day: 2)
+  var now = doubted(was)
+  expect broken_by_step(was, now, :doubted) == ""
+  now.schedule.doubted_on = march(each(1, 20))
+  expect broken_by_step(was, now, :doubted) == rule
+  expect broken_by_step(was, Page { ..was, topic: "Office", schedule: now.schedule }, :moved)
+    == rule
+}
+
+test "each doubt is counted, and nothing else is" {
+  (was, rule) = (doubted(due_page()), "each doubt is counted, and nothing else is")
+  expect broken_by_step(was, Page { ..was, times_doubted: each(1, 3) }, :doubted) == rule
+  expect broken_by_step(was, Page { ..confirmed(was), times_doubted: 0 }, :confirmed) == rule
 }

@@ -149,5 +149,13 @@ pub State is saved_state.Stored {
     names_checker = all_steps(before, after, tx, page_rules.check_is_signed)
     kept_names_checker = tx.keeps_rule("a page says who last checked it, and how", names_checker)
     proved require kept_names_checker
+
+    doubt_dated = all_steps(before, after, tx, page_rules.doubt_keeps_its_day)
+    kept_doubt_dated = tx.keeps_rule("a page is in doubt from the day of its first open doubt", doubt_dated)
+    proved require kept_doubt_dated
+
+    doubt_counted = all_steps(before, after, tx, page_rules.doubts_are_counted)
+    kept_doubt_counted = tx.keeps_rule("each doubt is counted, and nothing else is", doubt_counted)
+    proved require kept_doubt_counted
   }
 }
