@@ -141,3 +141,18 @@ pub fn doubts_are_counted(step: Step) -> Bool {
   added = if step.action == :doubted { 1 } else { 0 }
   step.now.times_doubted - added == step.was.times_doubted
 }
+
+pub fn archived_is_only_restored(step: Step) -> Bool {
+  not step.was.is_archived or step.action == :restored
+}
+
+// The rules above tie a page's other fields to the action.
+pub fn action_names_change(step: Step) -> Bool {
+  is_moved = step.now.topic != step.was.topic
+  is_put_away = step.now.is_archived and not step.was.is_archived
+  is_restored = step.was.is_archived and not step.now.is_archived
+  step.action != :added
+    and is_moved == (step.action == :moved)
+    and is_put_away == (step.action == :archived)
+    and is_restored == (step.action == :restored)
+}

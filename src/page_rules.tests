@@ -35,8 +35,8 @@ fn broken_by(page: Page, role: Role, make_edit: fn(edit State, Tx)) -> Text {
 
 test "everything that's done to a page goes in its history" {
   rule = "everything that's done to a page goes in its history"
-  moved = Page { ..due_page(), topic: "Office", revision: each(1, 2) }
-  expect broken_by(due_page(), :admin, (db, _) => db.pages.put("wifi", moved)) == rule
+  edited = Page { ..due_page(), topic: "Office", revision: each(1, 2) }
+  expect broken_by(due_page(), :admin, (db, _) => db.pages.put("wifi", edited)) == rule
   expect broken_by(due_page(), :admin, (db, _) => db.pages.remove("wifi")) == rule
 }
 
@@ -173,4 +173,37 @@ test "each doubt is counted, and nothing else is" {
   (was, rule) = (doubted(due_page()), "each doubt is counted, and nothing else is")
   expect broken_by_step(was, Page { ..was, times_doubted: each(1, 3) }, :doubted) == rule
   expect broken_by_step(was, Page { ..confirmed(was), times_doubted: 0 }, :confirmed) == rule
+}
+
+fn moved(was: Page) -> Page { Page { ..was, topic: "Office" } }
+fn archived(was: Page) -> Page { Page { ..was, is_archived: true } }
+
+test "an archived page can only be restored" {
+  was = archived(due_page())
+  expect broken_by_step(was, due_page(), :restored) == ""
+  (now, action) = each(
+    (confirmed(was), Action.confirmed),
+    (corrected(was), Action.corrected),
+    (doubted(was), Action.doubted),
+    (moved(was), Action.moved),
+    (archived(was), Action.archived),
+  )
+  expect broken_by_step(was, now, action) == "an archived page can only be restored"
+}
+
+test "an entry names what was done to its page" {
+  (was, rule) = (due_page(), "an entry names what was done to its page")
+  expect broken_by_step(was, moved(was), :moved) == ""
+  expect broken_by_step(was, archived(was), :archived) == ""
+
+  // These do something that the entry doesn't say.
+  expect broken_by_step(was, archived(was), :moved) == rule
+  expect broken_by_step(was, archived(moved(was)), :moved) == rule
+  expect broken_by_step(was, archived(moved(was)), :archived) == rule
+  expect broken_by_step(was, archived(moved(confirmed(was))), :confirmed) == rule
+  expect broken_by_step(archived(was), moved(was), :restored) == rule
+
+  // These don't do what it says.
+  expect broken_by_step(archived(was), archived(was), :restored) == rule
+  expect broken_by_step(was, was, each(:added, :moved, :archived, :restored)) == rule
 }

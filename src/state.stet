@@ -157,5 +157,13 @@ pub State is saved_state.Stored {
     doubt_counted = all_steps(before, after, tx, page_rules.doubts_are_counted)
     kept_doubt_counted = tx.keeps_rule("each doubt is counted, and nothing else is", doubt_counted)
     proved require kept_doubt_counted
+
+    only_restored = all_steps(before, after, tx, page_rules.archived_is_only_restored)
+    kept_only_restored = tx.keeps_rule("an archived page can only be restored", only_restored)
+    proved require kept_only_restored
+
+    names_change = all_steps(before, after, tx, page_rules.action_names_change)
+    kept_names_change = tx.keeps_rule("an entry names what was done to its page", names_change)
+    proved require kept_names_change
   }
 }
