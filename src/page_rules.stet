@@ -35,6 +35,17 @@ pub fn new_pages_start_alike(before: State, after: State, tx: Tx) -> Bool {
   })
 }
 
+pub fn new_pages_have_no_past(before: State, after: State) -> Bool {
+  after.pages.all_changes(before.pages, (id, old_page, new_page) => {
+    (none, some(page)) = (old_page, new_page) else return true
+    after.history.get((id, page.revision))?.action == :added
+      and page.last_check is none
+      and page.corrected_by is none
+      and page.times_doubted == 0
+      and not page.is_archived
+  })
+}
+
 // One change to a page that already existed, and what its history calls that.
 pub data Step {
   was: Page,

@@ -207,3 +207,22 @@ test "an entry names what was done to its page" {
   expect broken_by_step(archived(was), archived(was), :restored) == rule
   expect broken_by_step(was, was, each(:added, :moved, :archived, :restored)) == rule
 }
+
+test "a new page has only been added" {
+  (page, rule) = (new_page(), "a new page has only been added")
+  last_check = Check { user_id: "ann", verdict: :confirmed }
+  (with_past, action) = each(
+    (Page { ..page, last_check, corrected_by: "ann" }, Action.confirmed),
+    (Page { ..page, last_check }, Action.added),
+    (Page { ..page, corrected_by: "ann" }, Action.added),
+    (Page { ..page, times_doubted: 1 }, Action.added),
+    (archived(page), Action.added),
+    (page, Action.confirmed),
+  )
+  expect broken_by(due_page(), :checker, (db, tx) => db.record(tx, "another", with_past, action))
+    == rule
+}
+
+fn new_page() -> Page {
+  Page { ..due_page(), schedule: Schedule { earned: 14, since: march(20) }, revision: 0 }
+}

@@ -165,5 +165,9 @@ pub State is saved_state.Stored {
     names_change = all_steps(before, after, tx, page_rules.action_names_change)
     kept_names_change = tx.keeps_rule("an entry names what was done to its page", names_change)
     proved require kept_names_change
+
+    no_past = page_rules.new_pages_have_no_past(before, after)
+    kept_no_past = tx.keeps_rule("a new page has only been added", no_past)
+    proved require kept_no_past
   }
 }
