@@ -1,8 +1,9 @@
 // How a page may change. `State.rules` holds every mutation to these.
 import time { Date }
+import server/private_rows { Private }
 import server/saved_state { Tx }
 import ../share/intervals { Limits }
-import ./records { Action, Check, Page }
+import ./records { Action, Check, Correction, Page }
 import ./roles { Role }
 import ./schedule { Schedule }
 import ./state { State }
@@ -25,6 +26,42 @@ pub fn history_is_honest(before: State, after: State, tx: Tx) -> Bool {
       and entry.user_id == tx.user_id
       and entry.day == before.today(tx.now)
   }) and after.corrections.all_old_rows(before.corrections, _ => false)
+}
+
+// This is the converse of `are_recorded`, so there's exactly one entry for each change.
+pub fn entries_have_changes(before: State, after: State) -> Bool {
+  after.history.all_changes(before.history, ((id, revision), _, _) => {
+    after.pages.get(id)?.revision == revision and before.pages.get(id)?.revision != revision
+  })
+}
+
+pub fn entries_give_intervals(before: State, after: State) -> Bool {
+  after.pages.all_changes(before.pages, (id, old_page, new_page) => {
+    page = new_page else return true
+    entry = after.history.get((id, page.revision)) else return false
+    entry.interval_before == interval_of(old_page else page, before.limits)
+      and entry.interval_after == interval_of(page, before.limits)
+  })
+}
+
+// New wording has a copy, and each new copy is of new wording. This compares one without opening
+// it.
+pub fn corrections_are_copied(before: State, after: State) -> Bool {
+  none_is_missing = after.pages.all_changes(before.pages, (id, old_page, new_page) => {
+    (some(was), some(now)) = (old_page, new_page) else return true
+    now.wording == was.wording
+      or (after.corrections.has((id, now.revision))
+        and not before.corrections.has((id, now.revision)))
+  })
+
+  none_is_false = after.corrections.all_changes(before.corrections, ((id, revision), _, saved) => {
+    (some(was), some(now)) = (before.pages.get(id), after.pages.get(id)) else return false
+    now.revision == revision
+      and now.wording != was.wording
+      and saved == Private("checkers", Correction { before: was.wording, after: now.wording })
+  })
+
+  none_is_missing and none_is_false
 }
 
 pub fn new_pages_start_alike(before: State, after: State, tx: Tx) -> Bool {
@@ -73,10 +110,12 @@ pub fn all_steps(before: State, after: State, tx: Tx, rule: fn(Step) -> Bool) ->
   })
 }
 
-// The rules below do their own arithmetic, so that a slip in schedule.stet can't change them too.
-fn Step.old_interval(self) -> Int {
-  max(@limits.shortest, min(@was.schedule.earned, @limits.longest))
+// These rules do their own arithmetic, so that a slip in schedule.stet can't change them too.
+fn interval_of(page: Page, limits: Limits) -> Int {
+  max(limits.shortest, min(page.schedule.earned, limits.longest))
 }
+
+fn Step.old_interval(self) -> Int { interval_of(@was, @limits) }
 
 fn Step.starts_afresh_with(self, interval: Int) -> Bool {
   Schedule { earned, since, doubted_on } = @now.schedule

@@ -1,6 +1,5 @@
 // These break each rule on purpose. The mutations never do, so nothing else would notice if a rule
 // were weakened.
-import server/private_rows { Private }
 import ../share/wording { Wording }
 import ./records { Check, Correction, Entry, Verdict }
 
@@ -225,4 +224,54 @@ test "a new page has only been added" {
 
 fn new_page() -> Page {
   Page { ..due_page(), schedule: Schedule { earned: 14, since: march(20) }, revision: 0 }
+}
+
+test "each entry comes with a change to its page" {
+  rule = "each entry comes with a change to its page"
+  entry = Entry { ..entry_by("bo", march(20)), action: :confirmed, interval_after: each(15, 999) }
+  (id, number) = each(("wifi", 0), ("wifi", 2), ("wifi", 3), ("no-such-page", 1))
+  expect broken_by(due_page(), :reader, (db, _) => db.history.insert((id, number), entry)) == rule
+
+  beside_a_real_one = broken_by(due_page(), :reader, (db, tx) => {
+    db.record(tx, "wifi", doubted(due_page()), :doubted)
+    db.history.insert(("wifi", 3), entry)
+  })
+
+  expect beside_a_real_one == rule
+}
+
+test "an entry gives its page's intervals" {
+  (interval_before, interval_after) = each((15, 999), (15, 15), (30, 30))
+  broken = broken_by(due_page(), :checker, (db, tx) => {
+    db.record(tx, "wifi", confirmed(due_page()), :confirmed)
+    _ = db.history.update(("wifi", 2), entry => {
+      entry = Entry { ..entry, interval_before, interval_after }
+    })
+  })
+
+  expect broken == "an entry gives its page's intervals"
+
+  past_limits = Page { ..due_page(), schedule: Schedule { earned: each(1, 999), since: march(1) } }
+  expect broken_by_step(past_limits, moved(past_limits), :moved) == ""
+}
+
+test "each correction has a true copy of what it changed" {
+  (was, now, rule) =
+    (due_page(), corrected(due_page()), "each correction has a true copy of what it changed")
+  true_copy = Private("checkers", Correction { before: was.wording, after: now.wording })
+  expect broken_by(was, :checker, (db, _) => db.corrections.insert(("wifi", 2), true_copy)) == rule
+
+  wording = each(none, some(was.wording), some(now.wording))
+  lost_or_false = broken_by(was, :checker, (db, tx) => {
+    db.record(tx, "wifi", now, :corrected)
+    db.corrections.remove(("wifi", 2))
+    if wording is some(both) {
+      db.corrections.insert(("wifi", 2), Private("checkers", Correction {
+        before: both,
+        after: both,
+      }))
+    }
+  })
+
+  expect lost_or_false == rule
 }

@@ -169,5 +169,17 @@ pub State is saved_state.Stored {
     no_past = page_rules.new_pages_have_no_past(before, after)
     kept_no_past = tx.keeps_rule("a new page has only been added", no_past)
     proved require kept_no_past
+
+    no_strays = page_rules.entries_have_changes(before, after)
+    kept_no_strays = tx.keeps_rule("each entry comes with a change to its page", no_strays)
+    proved require kept_no_strays
+
+    true_intervals = page_rules.entries_give_intervals(before, after)
+    kept_true_intervals = tx.keeps_rule("an entry gives its page's intervals", true_intervals)
+    proved require kept_true_intervals
+
+    true_copies = page_rules.corrections_are_copied(before, after)
+    kept_true_copies = tx.keeps_rule("each correction has a true copy of what it changed", true_copies)
+    proved require kept_true_copies
   }
 }
