@@ -275,3 +275,61 @@ test "each correction has a true copy of what it changed" {
 
   expect lost_or_false == rule
 }
+
+// The tests above try the mistakes that someone thought of. This one looks for a field that an
+// action leaves free, since a rule that allows too much is proved too.
+test "no action can slip in a change to another field" {
+  last_check = Check { user_id: "ann", verdict: :corrected }
+  page = each(due_page(), doubted(Page { ..due_page(), last_check, corrected_by: "ann" }, day: 2))
+  for action in Action.all {
+    (was, now) = match action {
+      :added => (page, new_page())
+      :confirmed => (page, confirmed(page))
+      :corrected => (page, corrected(page))
+      :doubted => (page, doubted(page))
+      :moved => (page, moved(page))
+      :archived => (page, archived(page))
+      :restored => (archived(page), page)
+    }
+
+    id = if action is :added { "another" } else { "wifi" }
+    expect broken_by(was, :admin, (db, tx) => db.record(tx, id, now, action)) == ""
+    for slipped in with_one_slip(now, action) {
+      expect broken_by(was, :admin, (db, tx) => db.record(tx, id, slipped, action)) != ""
+    }
+  }
+}
+
+// Each of these differs from `page` in one field that isn't the action's to choose.
+fn with_one_slip(page: Page, action: Action) -> List<Page> {
+  // A new field won't compile until it's listed here. Give it a slip too.
+  Page {
+    wording,
+    topic: _,
+    schedule,
+    last_check: _,
+    corrected_by: _,
+    times_doubted,
+    is_archived,
+    revision,
+  } = page
+
+  Schedule { earned, since: _, doubted_on: _ } = schedule
+  var slips: List<Page> = [
+    Page { ..page, schedule: Schedule { ..schedule, earned: earned + 1 } },
+    Page { ..page, schedule: Schedule { ..schedule, since: march(9) } },
+    Page { ..page, schedule: Schedule { ..schedule, doubted_on: march(9) } },
+    Page { ..page, last_check: Check { user_id: "cy", verdict: :confirmed } },
+    Page { ..page, corrected_by: "cy" },
+    Page { ..page, times_doubted: times_doubted + 1 },
+    Page { ..page, is_archived: not is_archived },
+    Page { ..page, revision: revision + 1 },
+  ]
+
+  if action is not :added | :corrected {
+    slips.push(Page { ..page, wording: Wording { ..wording, title: "Fax" } })
+  }
+
+  if action is not :added | :moved { slips.push(Page { ..page, topic: "Travel" }) }
+  slips
+}
