@@ -96,6 +96,11 @@ pub State is saved_state.Stored {
     kept_settings = tx.keeps_rule("only an admin changes the settings", same_settings or is_admin)
     proved require kept_settings
 
+    // With any other, `today` would panic on every screen that shows a page.
+    is_known_zone = time_zone == before.time_zone or tzdata.load(time_zone) is not none
+    kept_known_zone = tx.keeps_rule("only a known time zone is saved", is_known_zone)
+    proved require kept_known_zone
+
     kept_recorded = tx.keeps_rule(
       "everything that's done to a page goes in its history",
       page_rules.are_recorded(before, after),
@@ -151,7 +156,8 @@ pub State is saved_state.Stored {
     proved require kept_names_checker
 
     doubt_dated = all_steps(before, after, tx, page_rules.doubt_keeps_its_day)
-    kept_doubt_dated = tx.keeps_rule("a page is in doubt from the day of its first open doubt", doubt_dated)
+    kept_doubt_dated =
+      tx.keeps_rule("a page is in doubt from the day of its first open doubt", doubt_dated)
     proved require kept_doubt_dated
 
     doubt_counted = all_steps(before, after, tx, page_rules.doubts_are_counted)
@@ -179,7 +185,8 @@ pub State is saved_state.Stored {
     proved require kept_true_intervals
 
     true_copies = page_rules.corrections_are_copied(before, after)
-    kept_true_copies = tx.keeps_rule("each correction has a true copy of what it changed", true_copies)
+    kept_true_copies =
+      tx.keeps_rule("each correction has a true copy of what it changed", true_copies)
     proved require kept_true_copies
   }
 }

@@ -21,3 +21,8 @@ test "only an admin changes the settings" {
   expect not is_allowed("bo", Role.checker.rank(), current => { current.limits.longest = 90 })
   expect not is_allowed("bo", Role.checker.rank(), current => { current.time_zone = "Asia/Tokyo" })
 }
+
+test "only a known time zone is saved" {
+  expect is_allowed("ann", Role.admin.rank(), current => { current.time_zone = "Asia/Tokyo" })
+  expect not is_allowed("ann", Role.admin.rank(), current => { current.time_zone = "Tokyo" })
+}
