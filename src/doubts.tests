@@ -76,6 +76,22 @@ test "a doubt that comes during a correction is shown before that's saved" with 
   })
 }
 
+test "a doubt that comes while a checker is reading stops her next confirmation" with test_tabs {
+  play(() => {
+    (ann, rae) = (checker("ann"), reader("rae"))
+    id = add_page(ann, "Wi-Fi")
+    wait_days(14)
+    tab = ann.open_tab("/pages/{id}")
+    rae.send(Server.doubts.flag(id, "Jo has left."))
+    expect becomes_true(5s, () => tab.is_visible("Jo has left."))
+    wait(2s)
+    tab.click("Confirm it")
+    expect open_page(ann, id).summary.status is :doubted
+    tab.click("Confirm it")
+    expect tab.is_visible("Up to date")
+  })
+}
+
 test "a doubt that races two confirmations is never lost, and at most one of them counts" {
   play(() => {
     (ann, bo) = (signed_in("admin"), checker("bo"))

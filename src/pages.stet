@@ -40,6 +40,15 @@ pub data OpenPage {
 }
 
 export query open(user: User, db: State, now: Now, id: Text) -> OpenPage {
+  // A check sends these back to say what was on the screen, so they have to be of the same page.
+  claim if succeeds {
+    db.pages.row(id) is some(saved)
+      and result.version == Version { id, revision: saved.revision }
+      and result.wording == saved.wording
+      and result.summary.title == saved.wording.title
+      and result.times_doubted == saved.times_doubted
+  }
+
   (page, today) = (access.page_to_read(db, user, id), db.today(now))
   OpenPage {
     version: Version(id, page),

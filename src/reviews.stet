@@ -6,10 +6,15 @@ import ./access
 import ./account
 import ./pages { Version }
 import ./records { Check, Page }
+import ./roles { Role }
 import ./state { State }
 
 const changed_meanwhile = "This page has changed since you opened it. Please look at it again."
 const doubted_meanwhile = "Someone has just flagged a doubt. Please read it, and then save again."
+
+spec fn may_check(user: User, page: Page) -> Bool {
+  user.role >= Role.checker.rank() and not page.is_archived
+}
 
 export mutation confirm(
   user: User,
@@ -18,6 +23,16 @@ export mutation confirm(
   seen: Seen<Version>,
   note: Note = "",
 ) {
+  // It's accepted exactly when she may confirm the page, and nothing has been done to it since she
+  // saw it. Each change to a page raises its revision (`page_rules.are_recorded`).
+  claim succeeds
+    == ((old db).pages.row(seen.value.id) is some(was)
+      and was.revision == seen.value.revision
+      and may_check(user, was)
+      and was.corrected_by != user.id
+      and was.schedule.is_due(db.limits, db.today(tx.now)))
+  claim if succeeds { db.only_did(old db, seen.value.id, :confirmed) }
+
   (id, today) = (seen.value.id, db.today(tx.now))
   var page = access.page_to_confirm(db, user, id)
   if not page.schedule.is_due(db.limits, today) { fail calls.invalid(why_not_due(db, page)) }
@@ -45,6 +60,18 @@ export mutation correct(
   change: Edit<Wording>,
   note: Note = "",
 ) -> Wording {
+  // It's accepted exactly when it changes the wording that she saw, and no doubt has come since.
+  claim succeeds
+    == ((old db).pages.row(id) is some(was)
+      and was.times_doubted == times_doubted.value
+      and may_check(user, was)
+      and written_over(was.wording, change) is some(written)
+      and not written.reads_like(was.wording))
+  claim if succeeds { db.only_did(old db, id, :corrected) }
+  claim if succeeds and (old db).pages.row(id) is some(was) {
+    db.pages.row(id)?.wording == written_over(was.wording, change)
+  }
+
   var page = access.page_to_change(db, user, id)
   typed = change.over(page.wording)
   times_doubted.check_unchanged(page.times_doubted, message: doubted_meanwhile)
@@ -58,4 +85,9 @@ export mutation correct(
   page.corrected_by = user.id
   db.record(tx, id, page, :corrected, note: note.trim())
   typed
+}
+
+// What someone wrote in a form, or none if that began with other wording.
+spec fn written_over(wording: Wording, change: Edit<Wording>) -> Wording? {
+  change.over(wording) catch _ { return none }
 }

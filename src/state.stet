@@ -67,6 +67,14 @@ pub fn State.record(
   @pages.put(id, page)
 }
 
+// One page has changed since `before`, and its history calls that `action`. The rules say the rest.
+pub spec fn State.only_did(self, before: State, id: Str, action: Action) -> Bool {
+  @pages.differs_only_at(before.pages, id)
+    and @pages.row(id) is some(page)
+    and page.revision != before.pages.row(id)?.revision
+    and @history.row((id, page.revision))?.action == action
+}
+
 pub const database = saved_state.Database<State>.new()
 
 // Users sign in with an email address that they've shown is theirs. Their session is in a cookie.
