@@ -13,12 +13,32 @@ import server/http
 import server/private_rows
 import server/saved_state
 import ./access
+import ./archive
+import ./doubts
+import ./pages
 import ./people
+import ./reviews
 import ./routes
 import ./state { database }
 
 // Wording that has been replaced is only read by a function that refuses readers.
 claim never uses private_rows.read_as except [access.correction]
+
+// No check is recorded until the page has been compared with what was on the checker's screen. A
+// new mutation that records anything has to be listed here, and is then held to that too.
+claim before state.State.record(db, _, id, _, action, _) inside pages.add,
+    pages.move,
+    reviews.confirm,
+    reviews.correct,
+    doubts.flag,
+    archive.put_away,
+    archive.restore {
+  match (action, db.pages.row(id)) {
+    (:confirmed, some(page)) => reviews.saw_version(id, page)
+    (:corrected, some(page)) => reviews.saw_wording_and_doubts(page)
+    else => true
+  }
+}
 
 fn main() {
   system.private_file_modes()  // so that this machine's other users can't read what it saves

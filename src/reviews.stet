@@ -91,3 +91,15 @@ export mutation correct(
 spec fn written_over(wording: Wording, change: Edit<Wording>) -> Wording? {
   change.over(wording) catch _ { return none }
 }
+
+// main.stet asks one of these before any check is recorded.
+pub spec fn saw_version(id: Str, page: Page) -> Bool {
+  any Seen<Version>.check_unchanged(seen, _, _) returned _ {
+    seen.value.id == id and seen.value.revision == page.revision
+  }
+}
+
+pub spec fn saw_wording_and_doubts(page: Page) -> Bool {
+  Edit<Wording>.over(_, page.wording, _) returned _
+    and any Seen<Int>.check_unchanged(seen, _, _) returned _ { seen.value == page.times_doubted }
+}
