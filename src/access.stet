@@ -7,6 +7,7 @@ import ./records { Correction, Entry, Page }
 import ./roles { Role }
 import ./state { State }
 
+const missing = "There's no such page."
 const archived = "That page has been archived."
 
 // ## Roles
@@ -20,33 +21,75 @@ pub fn require_checker(user: User) {
 
 // ## Reading
 
+// The claims use this, and not `may_check`, so that a slip there can't change them too.
+pub spec fn is_reader(user: User) -> Bool { user.role < Role.checker.rank() }
+
+spec fn may_read(db: State, user: User, id: Str) -> Bool {
+  db.pages.row(id) is some(page) and not (page.is_archived and is_reader(user))
+}
+
+pub spec fn page_rows(db: State) -> [(Text, Page)] {
+  db.pages.entries().filter(((_, page)) => not page.is_archived)
+}
+
+pub spec fn history_rows(db: State, id: Str) -> [((Text, Int), Entry)] {
+  db.history.entries().filter(((key, _)) => key.0 == id)
+}
+
+pub spec fn doubt_rows(db: State, user: User) -> [((Text, Int), Entry)] {
+  db.history.entries().filter(((key, entry)) => {
+    entry.action is :doubted
+      and entry.user_id == user.id
+      and db.pages.row(key.0)?.is_archived == false
+  })
+}
+
 pub fn pages(db: State, _user: User) -> List<(Text, Page)> {
+  claim identical(result, page_rows(db))
+
   var found = db.pages.all().to_list()
   found.retain(((_, page)) => not page.is_archived)
   found
 }
 
 pub fn archived_pages(db: State, user: User) -> List<(Text, Page)> {
+  claim fails == is_reader(user)
+
   require_checker(user)
   db.pages.all().to_list().filter(((_, page)) => page.is_archived)
 }
 
 pub fn page_to_read(db: State, user: User, id: Str) -> Page {
-  page = db.pages.get(id) else fail calls.not_found("There's no such page.")
+  claim succeeds == may_read(db, user, id)
+  claim if succeeds { db.pages.row(id) == result }
+
+  page = db.pages.get(id) else fail calls.not_found(missing)
   if page.is_archived and not may_check(user) { fail calls.not_found(archived) }
   page
 }
 
 // The oldest entry comes first.
 pub fn history(db: State, user: User, id: Str) -> List<Entry> {
+  claim succeeds == may_read(db, user, id)
+  claim if succeeds { identical(result, history_rows(db, id).map(row => row.1)) }
+  claim if fails refusal {
+    identical(refusal, calls.not_found(if db.pages.row(id) is none { missing } else { archived }))
+  }
+
   _ = page_to_read(db, user, id)
-  db.history.all().under(id).values()
+  rows = db.history.all().under(id).to_list()
+  proof same_members_sorted(rows, history_rows(db, id), (a, b) => a.0 < b.0)
+  rows.map(row => row.1)
 }
 
 // Returns the page's id, the revision and the entry for each, unless the page is archived.
 pub fn own_doubts(db: State, user: User) -> List<((Text, Int), Entry)> {
+  claim identical(result, doubt_rows(db, user))
+
   flagged = db.history.all_with_key(it => it.doubter, user.id).to_list()
-  flagged.filter(((key, _)) => db.pages.get(key.0)?.is_archived == false)
+  shown = flagged.filter(((key, _)) => db.pages.get(key.0)?.is_archived == false)
+  proof same_members_sorted(shown, doubt_rows(db, user), (a, b) => a.0 < b.0)
+  shown
 }
 
 pub fn correction(db: State, user: User, id: Str, revision: Int) -> Correction {

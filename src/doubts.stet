@@ -47,22 +47,33 @@ const max_listed = 50
 
 // The newest comes first.
 export query mine(user: User, db: State) -> List<OwnDoubt> {
+  claim succeeds and every doubt in result { db.pages.row(doubt.page_id)?.is_archived == false }
+
   var flagged = access.own_doubts(db, user).sorted_by(((_, entry)) => entry.day).reversed()
   flagged.truncate(max_listed)
-  flagged.map((((page_id, revision), entry)) => OwnDoubt {
+  flagged.map((((page_id, revision), entry)) => {
+    own_doubt(db, user, page_id, revision, entry) catch _ {
+      prove false  // This is never reached.
+      panic("`own_doubts` only gives pages that she may read")
+    }
+  })
+}
+
+fn own_doubt(db: State, user: User, page_id: Str, revision: Int, entry: Entry) -> OwnDoubt {
+  OwnDoubt {
     page_id,
     title: access.page_to_read(db, user, page_id).wording.title,
     day: entry.day,
     reason: entry.note,
     answer: first_answer(db, access.history(db, user, page_id)[revision..]),
-  })
+  }
 }
 
 fn first_answer(db: State, later: [Entry]) -> Answer? {
-  for entry in later {
-    verdict = entry.action.verdict() else continue
-    return Answer { name: account.name_of(db, entry.user_id), verdict, note: entry.note }
+  check = try later.first_where(entry => entry.action.verdict() is not none)
+  Answer {
+    name: account.name_of(db, check.user_id),
+    verdict: try check.action.verdict(),
+    note: check.note,
   }
-
-  none
 }

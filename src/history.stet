@@ -4,7 +4,7 @@ import server/backend { User }
 import ../share/wording { Wording }
 import ./access
 import ./account
-import ./records { Action }
+import ./records { Action, Entry }
 import ./state { State }
 
 pub data Event {
@@ -19,20 +19,20 @@ pub data Event {
 
 // The oldest event comes first, and its revision is 1.
 export query of_page(user: User, db: State, id: Text) -> List<Event> {
-  var events = List<Event>()
-  for i, entry in access.history(db, user, id) {
-    events.push(Event {
-      revision: i + 1,
-      action: entry.action,
-      name: account.name_of(db, entry.user_id),
-      day: entry.day,
-      note: entry.note,
-      interval_before: entry.interval_before,
-      interval_after: entry.interval_after,
-    })
-  }
+  entries = access.history(db, user, id)
+  List.filled_by(entries.size, i => event(db, i + 1, entries[i]))
+}
 
-  events
+fn event(db: State, revision: Int, entry: Entry) -> Event {
+  Event {
+    revision,
+    action: entry.action,
+    name: account.name_of(db, entry.user_id),
+    day: entry.day,
+    note: entry.note,
+    interval_before: entry.interval_before,
+    interval_after: entry.interval_after,
+  }
 }
 
 pub data Comparison { event: Event, before: Wording, after: Wording }

@@ -2,6 +2,7 @@
 import text_search
 import time { Date }
 import server/backend { Now, User }
+import ../share/intervals { Limits }
 import ./access
 import ./records { Page }
 import ./state { State }
@@ -15,16 +16,20 @@ pub data Found { pages: List<Summary>, today: Date }
 // Finds the pages that have every word, by title. Those that have them all in the title come first.
 export query search(user: User, db: State, now: Now, typed: Text) -> Found {
   today = db.today(now)
+  Found { pages: matching(access.pages(db, user), typed, db.limits, today), today }
+}
+
+// This and `topics_of` aren't given the State, so they can't depend on a page that's hidden.
+fn matching(pages: [(Text, Page)], typed: Str, limits: Limits, today: Date) -> List<Summary> {
   var words = List<Text>()
   for word in text_search.fold(typed).words() {
     if words.size < max_words { words.push(word) }
   }
 
-  pages = access.pages(db, user)
+  pages
     .filter(((_, page)) => words.is_empty() or has_all(all_text(page), words))
-    .map(((id, page)) => Summary(id, page, db.limits, today))
+    .map(((id, page)) => Summary(id, page, limits, today))
     .sorted_by(page => (not has_all(page.title, words), text_search.fold(page.title)))
-  Found { pages, today }
 }
 
 fn all_text(page: Page) -> Text { "{page.wording.title} {page.topic} {page.wording.body}" }
@@ -34,9 +39,11 @@ fn has_all(text: Str, folded_words: [Text]) -> Bool {
   folded_words.all(word => folded.contains(word))
 }
 
-export query topics(user: User, db: State) -> List<Text> {
+export query topics(user: User, db: State) -> List<Text> { topics_of(access.pages(db, user)) }
+
+fn topics_of(pages: [(Text, Page)]) -> List<Text> {
   var found = List<Text>()
-  for (_, page) in access.pages(db, user) {
+  for (_, page) in pages {
     if not found.has(page.topic) { found.push(page.topic) }
   }
 

@@ -17,6 +17,7 @@ import ./archive
 import ./doubts
 import ./pages
 import ./people
+import ./privacy  // so that its claims are proved
 import ./reviews
 import ./routes
 import ./state { database }
