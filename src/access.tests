@@ -10,6 +10,7 @@ import ./people { invited }
 import ./scenes { add_page, checker, confirming, correcting, open_page, reader }
 import ./library
 import ./pages
+import ./doubts
 
 // This fails if someone can use what their role doesn't allow. It finds each export by itself. The
 // whole office works on the same pages, so their routes are listed as shared.
@@ -76,8 +77,34 @@ test "a reader can't tell what an archived page says" with scenarios {
 }
 
 fn add_and_archive(author: TestClient, word: Text) -> Reply {
-  id = add_page(author, word, topic: word, body: word)
-  author.post_call(Server.archive.put_away(Seen.of(open_page(author, id).version)))
+  archive_page(author, add_page(author, word, topic: word, body: word))
+}
+
+test "a reader can't tell what was done to an archived page that she had doubted" with scenarios {
+  set_time_limit(5m)
+  two_worlds.run(play, worlds => {
+    (ann, rae) = (checker("ann"), reader("rae"))
+    (id, shown_id) = (add_page(ann, "Fax"), add_page(ann, "Wi-Fi"))
+    for doubted in [copy id, shown_id] { rae.send(Server.doubts.flag(doubted, "Jo has left.")) }
+    _ = worlds.secretly_either(
+      owner: ann,
+      outsiders: [rae],
+      () => {
+        ann.send(confirming(ann, id))
+        archive_page(ann, id)
+      },
+      () => {
+        _ = ann.send(correcting(ann, id, "Ask Sam.", note: "So she has."))
+        archive_page(ann, id)
+      },
+    )
+
+    try_changing(id, ann, [copy rae])
+  })
+}
+
+fn archive_page(person: TestClient, id: Str) -> Reply {
+  person.post_call(Server.archive.put_away(Seen.of(open_page(person, id).version)))
 }
 
 // These calls need arguments that agree with the page, which two_worlds can't make up.

@@ -1,10 +1,12 @@
 import test_tabs { css }
-import server/scenarios
+import server/scenarios { becomes_true }
+import ./account { signed_in }
 import ./doubts
 import ./forecast
 import ./history
 import ./library
 import ./main { play }
+import ./people { invited }
 import ./queue
 import ./scenes { add_page, checker, confirming, correct_page, open_page, reader, wait_days }
 
@@ -49,6 +51,29 @@ test "an archived page can't be checked or doubted, and a reader can't open it" 
     expect open_page(rae, id) fails e and e.message == refusal
     expect rae.send(Server.history.of_page(id)) fails e and e.message == refusal
     expect rae.send(Server.doubts.mine()).is_empty()
+  })
+}
+
+test "a page leaves a reader's open screens when it's archived" with test_tabs {
+  play(() => {
+    (ann, rae) = (checker("ann"), reader("rae"))
+    id = add_page(ann, "Fax")
+    rae.send(Server.doubts.flag(id, "We have none."))
+    tab = rae.open_tab(each("/pages/{id}", "/", "/doubts"))
+    expect tab.screen().contains("Fax")
+    ann.send(Server.archive.put_away(Seen.of(open_page(ann, id).version)))
+    expect becomes_true(10s, () => not tab.screen().contains("Fax"))
+  })
+}
+
+test "a checker who is made a reader no longer sees the archive" {
+  play(() => {
+    (ann, ann_id) = invited("ann", :checker)
+    id = add_page(ann, "Fax")
+    ann.send(Server.archive.put_away(Seen.of(open_page(ann, id).version)))
+    signed_in("admin").send(Server.people.set_role(ann_id, :reader))
+    expect open_page(ann, id) fails e and e.kind is :not_found
+    expect ann.send(Server.archive.list()) fails e and e.kind is :forbidden
   })
 }
 
