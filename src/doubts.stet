@@ -26,7 +26,25 @@ export mutation flag(user: User, edit db: State, edit tx: Tx, id: Text, reason: 
 
 pub data Doubt { name: Text, day: Date, reason: Text }
 
+// Whether the entry at this position in a page's history is a doubt that no check has followed.
+spec fn is_open(rows: [((Text, Int), Entry)], at: Int) -> Bool {
+  0 <= at < rows.size
+    and rows[at].1.action is :doubted
+    and every later in at..rows.size { rows[later].1.action is not :confirmed | :corrected }
+}
+
+pub spec fn has_every_open(shown: [Doubt], db: State, id: Str) -> Bool {
+  rows = access.history_rows(db, id)
+  every at in 0..rows.size {
+    if is_open(rows, at) {
+      any doubt in shown { doubt.reason == rows[at].1.note }
+    }
+  }
+}
+
 pub fn open_on(db: State, user: User, id: Str) -> List<Doubt> {
+  claim if succeeds { has_every_open(result, db, id) }
+
   open_entries(db, user, id).map(entry => Doubt {
     name: account.name_of(db, entry.user_id),
     day: entry.day,
@@ -35,6 +53,13 @@ pub fn open_on(db: State, user: User, id: Str) -> List<Doubt> {
 }
 
 fn open_entries(db: State, user: User, id: Str) -> List<Entry> {
+  spec rows = access.history_rows(db, id)
+  claim if succeeds {
+    every at in 0..rows.size {
+      if is_open(rows, at) { result.has(rows[at].1) }
+    }
+  }
+
   entries = access.history(db, user, id)
   last_check = entries.find_last_where(entry => entry.action.verdict() is not none) else 0
   entries[last_check..].filter(entry => entry.action is :doubted)

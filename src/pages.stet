@@ -49,6 +49,9 @@ export query open(user: User, db: State, now: Now, id: Text) -> OpenPage {
       and result.times_doubted == saved.times_doubted
   }
 
+  // A check settles all of the open doubts, so none may be left off the screen.
+  claim if succeeds { doubts.has_every_open(result.doubts, db, id) }
+
   (page, today) = (access.page_to_read(db, user, id), db.today(now))
   OpenPage {
     version: Version(id, page),
