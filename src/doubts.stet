@@ -12,6 +12,16 @@ import ./state { State }
 const max_open_per_person = 3
 
 export mutation flag(user: User, edit db: State, edit tx: Tx, id: Text, reason: Reason) {
+  claim if succeeds { db.only_did(old db, id, :doubted) }
+
+  // Anyone may doubt a page that's in use, at least if she has no doubt waiting on it.
+  spec rows = access.history_rows(old db, id)
+  spec has_one_waiting = any at in 0..rows.size {
+    is_open(rows, at) and rows[at].1.user_id == user.id
+  }
+
+  claim if (old db).pages.row(id)?.is_archived == false and not has_one_waiting { succeeds }
+
   var page = access.page_to_doubt(db, user, id)
   if open_entries(db, user, id).count(entry => entry.user_id == user.id) >= max_open_per_person {
     fail calls.invalid(
@@ -57,6 +67,12 @@ fn open_entries(db: State, user: User, id: Str) -> List<Entry> {
   claim if succeeds {
     every at in 0..rows.size {
       if is_open(rows, at) { result.has(rows[at].1) }
+    }
+  }
+
+  claim if succeeds {
+    every entry in result {
+      any at in 0..rows.size { rows[at].1 == entry and is_open(rows, at) }
     }
   }
 

@@ -89,6 +89,11 @@ pub data NewPage { wording: Wording, topic: Topic }
 
 // allow(mass-assignment): A checker writes all of the wording.
 export mutation add(user: User, edit db: State, edit tx: Tx, typed: NewPage) -> Text {
+  claim fails == access.is_reader(user)
+  claim if succeeds {
+    db.only_did(old db, result, :added) and db.pages.row(result)?.wording == typed.wording
+  }
+
   access.require_checker(user)
   id = tx.new_id()
   if db.pages.has(id) { panic("a new id isn't in use") }

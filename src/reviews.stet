@@ -6,14 +6,13 @@ import ./access
 import ./account
 import ./pages { Version }
 import ./records { Check, Page }
-import ./roles { Role }
 import ./state { State }
 
 const changed_meanwhile = "This page has changed since you opened it. Please look at it again."
 const doubted_meanwhile = "Someone has just flagged a doubt. Please read it, and then save again."
 
 spec fn may_check(user: User, page: Page) -> Bool {
-  user.role >= Role.checker.rank() and not page.is_archived
+  not access.is_reader(user) and not page.is_archived
 }
 
 export mutation confirm(
