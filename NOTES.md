@@ -5,6 +5,7 @@
 - **May the person who added a page confirm it?** The brief only bars her own correction, so she may, once it's due.
 - **How long is a correction "her own"?** Until someone else corrects the page, even after a colleague has confirmed it. So an office needs two people who can check.
 - **May a page be confirmed before it's due?** No, since a second person could then lengthen the interval again for the same review. It may be corrected at any time.
+- **May a reader know that a page was archived?** An old link tells her so, and nothing else about the page. To hide that too, it would have to say that there's no such page.
 
 ## Rules that always hold
 
@@ -27,9 +28,11 @@
 - A page's wording changes only by a correction, and a correction has to change it.
 - Nobody confirms her own correction.
 - Only a page that's due can be confirmed, and it's then no longer due. So two people who confirm the same review lengthen the interval once.
-- A doubt makes a page due at once, and it stays due until someone confirms or corrects it.
+- A doubt makes a page due at once, and it stays due until someone confirms or corrects it. A later doubt doesn't move the day on which it fell due.
 - Nobody confirms wording, or settles a doubt, that wasn't on her screen.
-- Everything that's done to a page goes in its history, under the name of whoever did it. The history is never rewritten, and no page is deleted.
+- A page says truly who last checked it, and how. A new page hasn't been checked.
+- Nothing is done to an archived page but restoring it.
+- Everything that's done to a page goes in its history, as what it was and under the name of whoever did it, and nothing else goes there. The history is never rewritten, and no page is deleted.
 
 ## Other rules
 - A new office has limits of 3 and 180 days, and a new page starts at 14.
@@ -40,5 +43,5 @@
 - The queue goes by the day that each page fell due, which for a doubt is the day it was flagged. In a tie, a doubted page comes first, and then the shorter interval. A checker's own corrections are listed, but never offered as her next page.
 - The load covers this week and the next seven, from Monday to Sunday. Besides each page's next review, it shows the later ones that would come if every check confirmed the page on time.
 - Moving a page to another topic isn't a correction. Changing its title is.
-- An archived page can't be checked or doubted, but its clock keeps running, so it may come back overdue.
+- An archived page's clock keeps running, so it may come back overdue.
 - If a page is confirmed while someone else is correcting it, both count, in the order that they arrive.

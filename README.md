@@ -20,21 +20,44 @@ To check a change, run `stet prove --thorough` and `stet test --thorough --scrip
 
 **Proved for every change that the server can save** (src/page_rules.stet):
 - A confirmation doubles the interval and a correction halves it, rounded down and within the limits. Nothing else that's done to a page starts a new interval.
-- New wording is always saved as a correction by whoever wrote it, and she can't confirm the page until someone else has corrected it.
+- New wording is always saved as a correction by whoever wrote it, with a true copy of what it replaced. She can't confirm the page until someone else has corrected it.
 - Only a page that's due is confirmed, and its interval then starts again from today. So one review can't lengthen it twice.
-- A doubt that has been saved stands until the page is confirmed or corrected.
-- A reader can't add, check, move or archive a page, and only an admin changes the limits or the time zone.
-- Each change to a page is in its history, under the account that made it. No entry is rewritten, and no page is deleted.
+- A page records who last checked it, and whether she confirmed or corrected it. A new page has no check, corrector or doubt.
+- A page is in doubt from the day of its first open doubt until it's confirmed or corrected. A later doubt doesn't move that day.
+- Nothing is done to an archived page but restoring it.
+- A reader can't add, check, move, archive or restore a page. Only an admin changes the limits or the time zone, and only to a zone that's known.
+- Each change to a page has exactly one entry in its history, and there are no other entries. It says truly what was done, by which account, on which day, and the interval before and after. No entry is rewritten, and no page is deleted.
+
+These are checked again as each change is saved. They say nothing of rows that another release saved, or of the note in an entry.
+
+**Proved: nobody confirms wording, or settles a doubt, that she wasn't sent** (src/pages.stet, src/reviews.stet, src/main.stet):
+- An opened page comes with its wording, the reason for every open doubt, and the version of the page that those belong to.
+- A confirmation is refused if anything has been done to the page since the version that it names. A correction is refused if it began from other wording than the page has, or if a doubt has come since.
+- A mutation that's added later has to make the same comparison, unless it writes the tables by hand in place of `State.record`.
+
+The proof stops at the server. That the screen draws what it was sent, and sends back the version that it drew, is only tested.
+
+**Proved: a reader is never sent anything of an archived page** (src/privacy.stet):
+- Whatever the archived pages and their histories hold, she gets the same reply or the same refusal when she searches, lists the topics, opens a page or its history, lists her doubts, flags one or asks for the archive.
+
+She can still tell that a page has been archived. The proof says nothing of timing or panics, and covers just those seven calls. That the others tell her nothing is only tested, by a test that finds new ones by itself.
 
 **Proved of the functions that decide:**
 - An interval is within the limits, and a page is due exactly when that has run out or it's in doubt (src/schedule.stet).
+- A checker's request to add, confirm, correct, archive or restore a page is accepted whenever the rules allow it and her screen is up to date. So is a doubt on a page in use, from anyone who has none waiting on it. Each changes that page and no other. Telling whether a correction changes more than the spaces at either end is only tested.
 - The saved copies of replaced wording are only opened for a checker or an admin (src/access.stet).
 
+All of the proofs trust Stet's store, and its sign-in to say who is calling. No change skips them.
+
+**Only checked at run time,** as each change is saved: that only an admin sets someone else's name.
+
 **Only tested:**
-- That a proper request is accepted, and which day it is in the office's time zone.
-- That nobody confirms wording or settles a doubt that wasn't on her screen, and that a call counts once through lost replies and crashes.
-- That a visitor sees no pages, that a reader can't tell what an archived page or an old wording said, and that only admins see email addresses.
-- The queue's order, the forecast, the search, the formatting and everything that the screens show.
+- That the rules are strict enough. src/page_rules.tests breaks each one, and tries a slip in every field of a page under every action.
+- That a move, a further doubt and an admin's requests are accepted, and which day it is in the office's time zone.
+- That a call counts once through lost replies and crashes.
+- That a visitor sees no pages, that a reader sees neither the queue nor the load and can't tell what an old wording said, and that only admins see email addresses.
+- The queue's order, and the days, names and history that people are told. src/model.tests compares those with a plain model of the office, through stale screens, new limits and restarts.
+- The forecast, the search, the formatting and everything that the screens show.
 - That the built server copes with 2,000 pages. Each list reads every page, so it isn't meant for many times that.
 
 ## The code

@@ -28,6 +28,7 @@ spec fn may_read(db: State, user: User, id: Str) -> Bool {
   db.pages.row(id) is some(page) and not (page.is_archived and is_reader(user))
 }
 
+// The rows that `pages`, `history` and `own_doubts` give. privacy.stet rests on these.
 pub spec fn page_rows(db: State) -> [(Text, Page)] {
   db.pages.entries().filter(((_, page)) => not page.is_archived)
 }

@@ -44,8 +44,7 @@ pub fn entries_give_intervals(before: State, after: State) -> Bool {
   })
 }
 
-// New wording has a copy, and each new copy is of new wording. This compares one without opening
-// it.
+// New wording has a copy, and each new copy is of new wording. No copy is opened to tell.
 pub fn corrections_are_copied(before: State, after: State) -> Bool {
   none_is_missing = after.pages.all_changes(before.pages, (id, old_page, new_page) => {
     (some(was), some(now)) = (old_page, new_page) else return true
@@ -185,8 +184,7 @@ pub fn doubt_keeps_its_day(step: Step) -> Bool {
   day == (step.was.schedule.doubted_on else step.today)
 }
 
-// A correction is refused if this count has moved, so a doubt that's left out could be settled
-// unseen.
+// A correction is refused if this count has moved, so an uncounted doubt could be settled unseen.
 pub fn doubts_are_counted(step: Step) -> Bool {
   added = if step.action == :doubted { 1 } else { 0 }
   step.now.times_doubted - added == step.was.times_doubted
