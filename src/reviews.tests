@@ -2,6 +2,7 @@ import tasks
 import test_tabs { css }
 import server/scenarios { anonymous, becomes_true, kill, start, wait }
 import ./account { signed_in }
+import ./doubts
 import ./main { play }
 import ./office { change_limits, moving_to }
 import ./scenes {
@@ -144,6 +145,19 @@ test "a correction halves the interval, and has to change something" with test_t
     expect tab.texts(css(".prose")) == ["Ask Sam."]
     expect tab.texts(css(".facts dd")) == ["Mar 10, 2027", "in 7 days", "7 days"]
     expect tab.is_visible("Last checked today, on Mar 3, 2027. Corrected by ann.")
+  })
+}
+
+test "a stray space isn't a correction, so it doesn't let the last corrector confirm" {
+  play(() => {
+    (ann, bo) = (checker("ann"), checker("bo"))
+    id = add_page(ann, "Wi-Fi")
+    correct_page(ann, id, "Ask Sam.\nThen wait.")
+    bo.send(Server.doubts.flag(id, "Sam has left."))
+    expect correct_page(bo, id, "Ask Sam. \nThen wait.") fails e
+      and e.message == "You haven't changed anything, so there's no correction to save."
+    expect standing(ann, id) == "every 7 days, due 2027-03-01"
+    expect ann.send(confirming(ann, id)) fails e and e.kind is :forbidden
   })
 }
 
