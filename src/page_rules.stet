@@ -153,6 +153,10 @@ pub fn new_wording_is_correction(step: Step) -> Bool {
   }
 }
 
+pub fn correction_is_visible(step: Step) -> Bool {
+  step.action != :corrected or not step.now.wording.reads_like(step.was.wording)
+}
+
 pub fn not_own_correction(step: Step) -> Bool {
   step.action != :confirmed or step.was.corrected_by != step.user_id
 }

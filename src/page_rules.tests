@@ -120,6 +120,12 @@ test "new wording is a correction by its writer" {
     == rule
 }
 
+test "a correction changes more than stray spaces" {
+  now = Page { ..corrected(due_page()), wording: Wording { title: "Wi-Fi", body: "Ask  Jo." } }
+  expect broken_by_step(due_page(), now, :corrected)
+    == "a correction changes more than stray spaces"
+}
+
 test "nobody confirms her own correction" {
   (anns, own) =
     (Page { ..due_page(), corrected_by: "ann" }, Page { ..due_page(), corrected_by: "bo" })

@@ -147,6 +147,10 @@ pub State is saved_state.Stored {
     kept_signed = tx.keeps_rule("new wording is a correction by its writer", is_signed)
     proved require kept_signed
 
+    is_visible = all_steps(before, after, tx, page_rules.correction_is_visible)
+    kept_visible = tx.keeps_rule("a correction changes more than stray spaces", is_visible)
+    proved require kept_visible
+
     not_own = all_steps(before, after, tx, page_rules.not_own_correction)
     kept_not_own = tx.keeps_rule("nobody confirms her own correction", not_own)
     proved require kept_not_own
