@@ -25,7 +25,7 @@
 - A correction halves it, rounded down to whole days, and no lower than the shortest limit.
 - Nothing else changes what a page has earned, or the day on which it was last checked.
 - A page's interval is always within today's limits.
-- A page's wording changes only by a correction, and a correction has to change it.
+- A page's wording changes only by a correction, and a correction has to change it. Spaces and blank lines that a reader can't see don't count.
 - Nobody confirms her own correction.
 - Only a page that's due can be confirmed, and it's then no longer due. So two people who confirm the same review lengthen the interval once.
 - A doubt makes a page due at once, and it stays due until someone confirms or corrects it. A later doubt doesn't move the day on which it fell due.

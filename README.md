@@ -21,6 +21,7 @@ To check a change, run `stet prove --thorough` and `stet test --thorough --scrip
 **Proved for every change that the server can save** (src/page_rules.stet):
 - A confirmation doubles the interval and a correction halves it, rounded down and within the limits. Nothing else that's done to a page starts a new interval.
 - New wording is always saved as a correction by whoever wrote it, with a true copy of what it replaced. She can't confirm the page until someone else has corrected it.
+- A correction is never only stray spaces. Telling which spaces a reader can't see is only tested.
 - Only a page that's due is confirmed, and its interval then starts again from today. So one review can't lengthen it twice.
 - A page records who last checked it, and whether she confirmed or corrected it. A new page has no check, corrector or doubt.
 - A page is in doubt from the day of its first open doubt until it's confirmed or corrected. A later doubt doesn't move that day.
@@ -44,7 +45,7 @@ She can still tell that a page has been archived. The proof says nothing of timi
 
 **Proved of the functions that decide:**
 - An interval is within the limits, and a page is due exactly when that has run out or it's in doubt (src/schedule.stet).
-- A checker's request to add, confirm, correct, archive or restore a page is accepted whenever the rules allow it and her screen is up to date. So is a doubt on a page in use, from anyone who has none waiting on it. Each changes that page and no other. Telling whether a correction changes more than the spaces at either end is only tested.
+- A checker's request to add, confirm, correct, archive or restore a page is accepted whenever the rules allow it and her screen is up to date. So is a doubt on a page in use, from anyone who has none waiting on it. Each changes that page and no other.
 - The saved copies of replaced wording are only opened for a checker or an admin (src/access.stet).
 
 All of the proofs trust Stet's store, and its sign-in to say who is calling. No change skips them.

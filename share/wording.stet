@@ -1,5 +1,6 @@
 // What people write. A form shows the message that follows each `where`.
 import json { Json }
+import unicode
 
 pub type Title = Text
   where not it.is_blank() and it.char_count() <= 120, "Enter a title of up to 120 characters."
@@ -22,7 +23,28 @@ pub data Wording { title: Title, body: Body }
 
 pub Wording is Json
 
-// A stray space or line at either end makes no difference to a reader.
+// Whether the two differ at most in spaces and blank lines that a reader can't see.
 pub fn Wording.reads_like(self, other: Wording) -> Bool {
-  @title.trim() == other.title.trim() and @body.trim() == other.body.trim()
+  as_shown(@title) == as_shown(other.title) and as_shown(@body) == as_shown(other.body)
+}
+
+// A run of spaces is shown as one, and so is a run of blank lines. Neither shows at an end.
+fn as_shown(text: Str) -> Text {
+  var shown = "", follows_gap = false
+  for line in text.lines() {
+    if line.is_blank() {
+      follows_gap = true
+      continue
+    }
+
+    if not shown.is_empty() {
+      shown.add(if follows_gap { "\n\n" } else { "\n" })
+    }
+
+    (written, _) = unicode.split_suffix_where(line, c => c.is_space())
+    shown.add(written.words().list().join(" "))
+    follows_gap = false
+  }
+
+  shown
 }
