@@ -17,6 +17,10 @@ test "steps that a note interrupts keep their numbers" {
     == [:step(1), :note, :step(2)]
 }
 
+test "a number that skips ahead starts a new list" {
+  expect blocks("1. January\n25. December").map(block => block.kind) == [:step(1), :step(25)]
+}
+
 test "a line that only looks marked is kept whole" {
   line = each("-5 degrees", "#12 is the desk", "3.5 metres", "4410. Ask for Jo", "-")
   expect blocks(line) == [Block { kind: :text, lines: [line] }]
