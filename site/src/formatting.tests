@@ -21,6 +21,21 @@ test "a number that skips ahead starts a new list" {
   expect blocks("1. January\n25. December").map(block => block.kind) == [:step(1), :step(25)]
 }
 
+type StepNumber = Int where 0 <= it <= 5
+
+test "every step is drawn with the number that was typed" (numbers: List<StepNumber>) {
+  typed = numbers.map(number => "{number}. Wait")
+  var drawn = List<Text>()
+  for block in blocks(typed.join("\n")) {
+    :step(first) = block.kind else panic("every line is a step")
+
+    // A browser counts on from a list's first number.
+    for i, line in block.lines { drawn.push("{first + i}. {line}") }
+  }
+
+  expect drawn == typed
+}
+
 test "a line that only looks marked is kept whole" {
   line = each("-5 degrees", "#12 is the desk", "3.5 metres", "4410. Ask for Jo", "-")
   expect blocks(line) == [Block { kind: :text, lines: [line] }]
