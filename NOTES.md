@@ -45,3 +45,4 @@
 - Moving a page to another topic isn't a correction. Changing its title is.
 - An archived page's clock keeps running, so it may come back overdue.
 - If a page is confirmed while someone else is correcting it, both count, in the order that they arrive.
+- Each step of a list is shown with the number that was typed, so "1. 1. 1." isn't renumbered as it is in Markdown.

@@ -3,7 +3,8 @@
 pub type LineKind = text | heading | step(number: Int) | bullet | note
 pub data Line { kind: LineKind, text: Text }
 
-// Neighboring lines of one kind, such as a list. Its kind is that of its first line.
+// Neighboring lines of one kind, such as a list. Its kind is that of its first line, and a list's
+// steps count on from that.
 pub data Block { kind: LineKind, lines: List<Text> }
 
 pub type Style = plain | bold | code | link
@@ -18,7 +19,7 @@ pub fn blocks(body: Str) -> List<Block> {
     }
 
     Line { kind, text } = read_line(typed.trim())
-    if not follows_gap and found.last() is some(last) and continues(last.kind, kind) {
+    if not follows_gap and found.last() is some(last) and continues(last, kind) {
       found[found.size - 1].lines.push(text)
     } else {
       found.push(Block { kind, lines: [text] })
@@ -30,11 +31,11 @@ pub fn blocks(body: Str) -> List<Block> {
   found
 }
 
-fn continues(previous: LineKind, next: LineKind) -> Bool {
+fn continues(block: Block, next: LineKind) -> Bool {
   match next {
     :heading => false
-    :step(_) => previous is :step(_)
-    else => previous == next
+    :step(number) => block.kind == :step(number - block.lines.size)
+    else => block.kind == next
   }
 }
 
