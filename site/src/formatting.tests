@@ -53,6 +53,10 @@ test "bold, code and links are picked out" {
   ]
 }
 
+test "an address keeps a bracket that it opened" {
+  expect spans("See https://wiki.example/Leave_(UK).")[1].text == "https://wiki.example/Leave_(UK)"
+}
+
 expect spans("javascript:alert(1)") == [plain("javascript:alert(1)")]
 
 test "nothing but a mark is ever left out of a line" (picks: List<u8>) {
