@@ -57,6 +57,25 @@ test "an address keeps a bracket that it opened" {
   expect spans("See https://wiki.example/Leave_(UK).")[1].text == "https://wiki.example/Leave_(UK)"
 }
 
+test "a link is exactly its address, however a sentence wraps that" {
+  address = each(
+    "http://wiki.example",
+    "https://wiki.example/é/",
+    "https://wiki.example/Leave_(UK)",
+    "https://wiki.example/(old)/Jo's,Sam’s.pdf",
+    "https://wiki.example/?a=1&b[]",
+  )
+
+  brackets: [(Str, Str)] = [("", ""), ("(", ")"), ("(see ", ".)"), ("[", "]"), ("<", ">")]
+  quotes: [(Str, Str)] = [("\"", "\""), ("'", "'"), ("“", "”"), ("‘", "’"), ("„", "“"), ("«", "»")]
+  for (opening, closing) in brackets + quotes {
+    for ending in ["", ".", ", or ask", "?!", "\u{a0}today", "。次に"] {
+      links = spans("Open {opening}{address}{closing}{ending}").filter(span => span.style is :link)
+      expect links.map(link => link.text) == [address]
+    }
+  }
+}
+
 expect spans("javascript:alert(1)") == [plain("javascript:alert(1)")]
 
 test "nothing but a mark is ever left out of a line" (picks: List<u8>) {
