@@ -1,4 +1,5 @@
 // Reads the little bit of Markdown that a how-to page needs. Anything else is shown as it's typed.
+import unicode
 
 pub type LineKind = text | heading | step(number: Int) | bullet | note
 pub data Line { kind: LineKind, text: Text }
@@ -82,21 +83,38 @@ fn between(text: Str, mark: Str, style: Style) -> List<Span> {
   found
 }
 
-const address_end = ascii_set(" \t<>\"")
-const punctuation = ascii_set(".,;:!?)")
-
 fn with_links(text: Str) -> List<Span> {
   var found = List<Span>(), rest = text
   while ["https://", "http://"].filter_map(scheme => rest.find_bytes(scheme)).min() is some(start) {
-    var end = start + (rest[start..].find_in(address_end) else (rest.size - start))
-    while punctuation.has(rest[end - 1]) { end -= 1 }
+    address = leading_address(rest[start..])
     found.push(plain(rest[..start]))
-    found.push(Span { style: :link, text: rest[start..end] })
-    rest = rest[end..]
+    found.push(Span { style: :link, text: address })
+    rest = rest[start + address.size..]
   }
 
   found.push(plain(rest))
   found
+}
+
+// Punctuation after an address belongs to the sentence, and so does a bracket that it didn't open.
+fn leading_address(text: Str) -> Str {
+  (word, _) = unicode.split_prefix_where(text, c => not ends_address(c))
+  unopened = word.bytes.count(c => c is ')' | ']') - word.bytes.count(c => c is '(' | '[')
+  var address = without_punctuation(word)
+  for _ in 0..unopened {
+    inside = (address.strip_suffix(")") else address.strip_suffix("]")) else break
+    address = without_punctuation(inside)
+  }
+
+  address
+}
+
+fn ends_address(c: Char) -> Bool {
+  c.is_space() or c is '<' | '>' | '"' | '“' | '”' | '«' | '»' | '。'
+}
+
+fn without_punctuation(text: Str) -> Str {
+  unicode.split_suffix_where(text, c => c is '.' | ',' | ';' | ':' | '!' | '?' | '\'' | '’').0
 }
 
 fn plain(text: Str) -> Span { Span { style: :plain, text } }
