@@ -1,5 +1,7 @@
+import calls { Seen }
 import test_tabs { css }
 import server/scenarios { anonymous }
+import ./archive
 import ./main { play }
 import ./scenes { add_page, checker, open_page, reader, standing }
 import ./library
@@ -42,6 +44,17 @@ test "a topic keeps the spelling that it first had" {
     _ = add_page(ann, "Overtime", topic: "payroll ")
     _ = add_page(ann, "Wi-Fi", topic: "IT")
     expect ann.send(Server.library.topics()) == ["IT", "Payroll"]
+  })
+}
+
+test "a page that's restored doesn't split its topic in two" {
+  play(() => {
+    ann = checker("ann")
+    id = add_page(ann, "Payslips", topic: "Payroll")
+    ann.send(Server.archive.put_away(Seen.of(open_page(ann, id).version)))
+    _ = add_page(ann, "Overtime", topic: "payroll")
+    ann.send(Server.archive.restore(Seen.of(open_page(ann, id).version)))
+    expect ann.send(Server.library.topics()) == ["Payroll"]
   })
 }
 
