@@ -1,5 +1,6 @@
 import calls { Seen }
 import test_tabs { css }
+import text_search
 import server/scenarios { anonymous }
 import ./archive
 import ./main { play }
@@ -55,6 +56,31 @@ test "a page that's restored doesn't split its topic in two" {
     _ = add_page(ann, "Overtime", topic: "payroll")
     ann.send(Server.archive.restore(Seen.of(open_page(ann, id).version)))
     expect ann.send(Server.library.topics()) == ["Payroll"]
+  })
+}
+
+type Filing = add | move | archive_or_restore
+
+test "no topic is listed twice, whatever is done to its pages" (steps: [(Filing, u8, u8); 20]) {
+  play(() => {
+    spellings: List<Topic> = ["Café", "café", " CAFE\u{301} ", "IT", "it"]
+    ann = checker("ann")
+    var ids: List<Text> = [add_page(ann, "Lunch", topic: "Café")]
+    for (filing, which_page, which_spelling) in steps {
+      page = open_page(ann, ids[Int(which_page) % ids.size])
+      topic = spellings[Int(which_spelling) % spellings.size]
+      match filing {
+        :add => ids.push(add_page(ann, "Lunch", topic: topic))
+        _ if page.summary.status is :archived =>
+          ann.send(Server.archive.restore(Seen.of(page.version)))
+        :move =>
+          _ = ann.send(Server.pages.move(page.version.id, Edit.of(page.summary.topic, topic)))
+        :archive_or_restore => ann.send(Server.archive.put_away(Seen.of(page.version)))
+      }
+
+      listed = ann.send(Server.library.topics())
+      expect Set.of(listed.map(name => text_search.fold(name.trim()))).size == listed.size
+    }
   })
 }
 
