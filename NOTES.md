@@ -43,6 +43,7 @@
 - The queue goes by the day that each page fell due, which for a doubt is the day it was flagged. In a tie, a doubted page comes first, and then the shorter interval. A checker's own corrections are listed, but never offered as her next page.
 - The load covers this week and the next seven, from Monday to Sunday. Besides each page's next review, it shows the later ones that would come if every check confirmed the page on time.
 - Moving a page to another topic isn't a correction. Changing its title is.
+- A topic is spelled as any other page already spells it, even an archived one, whatever capitals are typed.
 - An archived page's clock keeps running, so it may come back overdue.
 - If a page is confirmed while someone else is correcting it, both count, in the order that they arrive.
 - Each step of a list is shown with the number that was typed, so "1. 1. 1." isn't renumbered as it is in Markdown.

@@ -53,11 +53,15 @@ pub fn pages(db: State, _user: User) -> List<(Text, Page)> {
   found
 }
 
+pub fn pages_with_archive(db: State, user: User) -> List<(Text, Page)> {
+  require_checker(user)
+  db.pages.all().to_list()
+}
+
 pub fn archived_pages(db: State, user: User) -> List<(Text, Page)> {
   claim fails == is_reader(user)
 
-  require_checker(user)
-  db.pages.all().to_list().filter(((_, page)) => page.is_archived)
+  pages_with_archive(db, user).filter(((_, page)) => page.is_archived)
 }
 
 pub fn page_to_read(db: State, user: User, id: Str) -> Page {

@@ -125,9 +125,10 @@ export mutation move(
 }
 
 // Spells a page's topic as the other pages do, so that there's no "payroll" beside "Payroll".
+// Archived pages count, since they may come back.
 fn usual_spelling(db: State, user: User, id: Str, typed: Topic) -> Topic {
   key = unicode.name_key(typed)
-  for (other_id, other) in access.pages(db, user) {
+  for (other_id, other) in access.pages_with_archive(db, user) {
     if other_id != id and unicode.name_key(other.topic) == key { return other.topic }
   }
 
