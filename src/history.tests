@@ -1,6 +1,7 @@
 import calls { Seen }
 import test_tabs { css }
 import server/scenarios
+import ./archive
 import ./doubts
 import ./main { play }
 import ./reviews
@@ -64,5 +65,18 @@ test "a checker sees what a correction changed, and a reader can't" with test_ta
 
     expect not rae.open_tab("/pages/{id}").is_visible("See what changed")
     expect rae.send(Server.history.correction(id, 2)) fails e and e.kind is :forbidden
+  })
+}
+
+test "a checker sees what changed on an archived page too" with test_tabs {
+  play(() => {
+    ann = checker("ann")
+    id = add_page(ann, "Fax")
+    correct_page(ann, id)
+    ann.send(Server.archive.put_away(Seen.of(open_page(ann, id).version)))
+    tab = ann.open_tab("/pages/{id}")
+    expect tab.is_visible("See what changed")
+    tab.click("See what changed")
+    expect tab.is_visible("Corrected by ann on Mar 1, 2027.")
   })
 }
