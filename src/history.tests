@@ -4,8 +4,10 @@ import server/scenarios
 import ./archive
 import ./doubts
 import ./main { play }
+import ./people { invited }
 import ./reviews
 import ./scenes { add_page, checker, correct_page, correcting, open_page, reader, wait_days }
+import ./summary { Status }
 
 with scenarios
 
@@ -78,5 +80,28 @@ test "a checker sees what changed on an archived page too" with test_tabs {
     expect tab.is_visible("See what changed")
     tab.click("See what changed")
     expect tab.is_visible("Corrected by ann on Mar 1, 2027.")
+  })
+}
+
+test "a page links to a correction for just those who may open it, however it stands"
+    with test_tabs {
+  play(() => {
+    (ann, (viewer, _)) = (checker("ann"), invited("vi", each(:reader, :checker, :admin)))
+    id = add_page(ann, "Fax")
+    correct_page(ann, id)
+    for status in [Status.up_to_date, :overdue, :doubted, :archived] {
+      match status {
+        :overdue => wait_days(8)
+        :doubted => ann.send(Server.doubts.flag(id, "We have none."))
+        :archived => ann.send(Server.archive.put_away(Seen.of(open_page(ann, id).version)))
+        else => {}
+      }
+
+      expect open_page(ann, id).summary.status == status
+      may_open = viewer.post_call(Server.history.correction(id, 2)).status() == 200
+      tab = viewer.open_tab("/pages/{id}")
+      expect tab.is_visible("See what changed") == may_open
+      tab.close()
+    }
   })
 }
