@@ -1,5 +1,6 @@
 // One page, with how far it can be trusted.
 import locale
+import ../../src/account
 import ../../src/history
 import ../../src/pages { OpenPage }
 import ./check_panel { CheckPanel }
@@ -12,6 +13,7 @@ import ./timeline { IntervalChart, Timeline }
 import ./words
 
 view PageScreen(id: Text) at "/pages/{id}" in Shell {
+  live me = await Server.account.me()
   live page = await Server.pages.open(id)
   live events = await Server.history.of_page(id)
 
@@ -30,7 +32,7 @@ view PageScreen(id: Text) at "/pages/{id}" in Shell {
           <Facts page={@page}/>
         }
         <IntervalChart events={@events}/>
-        <Timeline id={id} events={@events} may_compare={@page.choices is not none}/>
+        <Timeline id={id} events={@events} may_compare={@me.may_check}/>
       </aside>
     </div>
   </main>
