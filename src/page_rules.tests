@@ -2,6 +2,7 @@
 // were weakened.
 import ../share/wording { Wording }
 import ./records { Check, Correction, Entry, Verdict }
+import ./state { empty_state, raw_corrections, raw_history, raw_pages }
 
 fn march(day: time.Day) -> Date { Date { year: 2027, month: 3, day } }
 
@@ -21,11 +22,11 @@ fn entry_by(user_id: Str, day: Date) -> Entry {
 
 // Returns the first rule that Bo breaks by an edit, or "". The State starts with `page` as "wifi".
 fn broken_by(page: Page, role: Role, make_edit: fn(edit State, Tx)) -> Text {
-  var before = State {}
-  before.pages.insert("wifi", page)
-  before.history.insert(("wifi", 1), entry_by("ann", march(1)))
+  var before = empty_state()
+  raw_pages(edit before).insert("wifi", page)
+  raw_history(edit before).insert(("wifi", 1), entry_by("ann", march(1)))
   correction = Correction { before: page.wording, after: page.wording }
-  before.corrections.insert(("wifi", 1), Private("checkers", correction))
+  raw_corrections(edit before).insert(("wifi", 1), Private("checkers", correction))
   var after = copy before, tx = saved_state.fake_tx("bo", march(20).start_of_day(), role.rank())
   make_edit(edit after, tx)
   saved_state.run_rules(before, after, edit tx)
@@ -35,8 +36,8 @@ fn broken_by(page: Page, role: Role, make_edit: fn(edit State, Tx)) -> Text {
 test "everything that's done to a page goes in its history" {
   rule = "everything that's done to a page goes in its history"
   edited = Page { ..due_page(), topic: "Office", revision: each(1, 2) }
-  expect broken_by(due_page(), :admin, (db, _) => db.pages.put("wifi", edited)) == rule
-  expect broken_by(due_page(), :admin, (db, _) => db.pages.remove("wifi")) == rule
+  expect broken_by(due_page(), :admin, (db, _) => raw_pages(edit db).put("wifi", edited)) == rule
+  expect broken_by(due_page(), :admin, (db, _) => raw_pages(edit db).remove("wifi")) == rule
 }
 
 test "the history is never forged or rewritten" {
@@ -46,9 +47,11 @@ test "the history is never forged or rewritten" {
     (2, entry_by("ann", march(20))),
     (2, entry_by("bo", march(19))),
   )
-  expect broken_by(due_page(), :admin, (db, _) => db.history.put(("wifi", number), entry)) == rule
-  expect broken_by(due_page(), :admin, (db, _) => db.history.remove(("wifi", 1))) == rule
-  expect broken_by(due_page(), :admin, (db, _) => db.corrections.remove(("wifi", 1))) == rule
+  expect broken_by(due_page(), :admin, (db, _) => raw_history(edit db).put(("wifi", number), entry))
+    == rule
+  expect broken_by(due_page(), :admin, (db, _) => raw_history(edit db).remove(("wifi", 1))) == rule
+  expect broken_by(due_page(), :admin, (db, _) => raw_corrections(edit db).remove(("wifi", 1)))
+    == rule
 }
 
 fn broken_by_adding(role: Role, schedule: Schedule) -> Text {
@@ -236,11 +239,12 @@ test "each entry comes with a change to its page" {
   rule = "each entry comes with a change to its page"
   entry = Entry { ..entry_by("bo", march(20)), action: :confirmed, interval_after: each(15, 999) }
   (id, number) = each(("wifi", 0), ("wifi", 2), ("wifi", 3), ("no-such-page", 1))
-  expect broken_by(due_page(), :reader, (db, _) => db.history.insert((id, number), entry)) == rule
+  expect broken_by(due_page(), :reader, (db, _) => raw_history(edit db).insert((id, number), entry))
+    == rule
 
   beside_a_real_one = broken_by(due_page(), :reader, (db, tx) => {
     db.record(tx, "wifi", doubted(due_page()), :doubted)
-    db.history.insert(("wifi", 3), entry)
+    raw_history(edit db).insert(("wifi", 3), entry)
   })
 
   expect beside_a_real_one == rule
@@ -250,9 +254,8 @@ test "an entry gives its page's intervals" {
   (interval_before, interval_after) = each((15, 999), (15, 15), (30, 30))
   broken = broken_by(due_page(), :checker, (db, tx) => {
     db.record(tx, "wifi", confirmed(due_page()), :confirmed)
-    _ = db.history.update(("wifi", 2), entry => {
-      entry = Entry { ..entry, interval_before, interval_after }
-    })
+    _ = raw_history(edit db)
+      .update(("wifi", 2), entry => { entry = Entry { ..entry, interval_before, interval_after } })
   })
 
   expect broken == "an entry gives its page's intervals"
@@ -265,17 +268,19 @@ test "each correction has a true copy of what it changed" {
   (was, now, rule) =
     (due_page(), corrected(due_page()), "each correction has a true copy of what it changed")
   true_copy = Private("checkers", Correction { before: was.wording, after: now.wording })
-  expect broken_by(was, :checker, (db, _) => db.corrections.insert(("wifi", 2), true_copy)) == rule
+  expect broken_by(
+    was,
+    :checker,
+    (db, _) => raw_corrections(edit db).insert(("wifi", 2), true_copy),
+  ) == rule
 
   wording = each(none, some(was.wording), some(now.wording))
   lost_or_false = broken_by(was, :checker, (db, tx) => {
     db.record(tx, "wifi", now, :corrected)
-    db.corrections.remove(("wifi", 2))
+    raw_corrections(edit db).remove(("wifi", 2))
     if wording is some(both) {
-      db.corrections.insert(("wifi", 2), Private("checkers", Correction {
-        before: both,
-        after: both,
-      }))
+      raw_corrections(edit db)
+        .insert(("wifi", 2), Private("checkers", Correction { before: both, after: both }))
     }
   })
 

@@ -19,14 +19,17 @@ pub type State {
   pub limits: Limits = Limits { shortest: 3, starting: 14, longest: 180 },
   pub time_zone: Text = "UTC",
   pub names: store.Table<Text, UserName> = store.Table(),  // by user id
-  pub pages: store.Table<Text, Page> = store.Table(),      // by id
+
+  // Other modules change these three only by `record`, which the claim in main.stet is about.
+  pub readonly pages: store.Table<Text, Page> = store.Table(),  // by id
 
   // The key is the page's id and its revision.
-  pub history: store.Table<(Text, Int), Entry, store.InMemory, EntryIndexes> = store.Table(),
+  pub readonly history: store.Table<(Text, Int), Entry, store.InMemory, EntryIndexes> =
+    store.Table(),
 
   // These have the keys of their entries in the history. They're for checkers, since what was
   // replaced may be wrong, or something that should never have been published.
-  pub corrections: store.Table<(Text, Int), Private<Correction>> = store.Table(),
+  pub readonly corrections: store.Table<(Text, Int), Private<Correction>> = store.Table(),
 }
 
 pub State is store.Tables

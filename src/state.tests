@@ -1,6 +1,21 @@
 // These tests break each rule in `State.rules` on purpose. The mutations never do, so nothing else
 // would notice if a rule were weakened or removed. The same works for a rule that you add.
 
+// These let page_rules.tests make edits that `State.record` never would.
+pub fn empty_state() -> State { State {} }
+pub fn raw_pages(edit db: State) -> edit store.Table<Text, Page> { db.pages }
+
+pub fn raw_history(edit db: State) -> edit store.Table<(
+  Text,
+  Int,
+), Entry, store.InMemory, EntryIndexes> {
+  db.history
+}
+
+pub fn raw_corrections(edit db: State) -> edit store.Table<(Text, Int), Private<Correction>> {
+  db.corrections
+}
+
 // Returns whether the rules let `user_id` make this edit.
 fn is_allowed(user_id: Str, role: Int = 0, make_edit: fn(edit State)) -> Bool {
   before = State {}
