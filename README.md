@@ -34,7 +34,7 @@ These are checked again as each change is saved. They say nothing of rows that a
 **Proved: nobody confirms wording, or settles a doubt, that she wasn't sent** (src/pages.stet, src/reviews.stet, src/main.stet):
 - An opened page comes with its wording, the reason for every open doubt, and the version of the page that those belong to.
 - A confirmation is refused if anything has been done to the page since the version that it names. A correction is refused if it began from other wording than the page has, or if a doubt has come since.
-- A mutation that's added later has to make the same comparison. Outside src/state.stet, it can only change a page by `State.record`.
+- A mutation that's added later has to make the same comparison, with a version that the browser sent. Outside src/state.stet, it can only change a page by `State.record`.
 
 The proof stops at the server. That the screen draws what it was sent, and sends back the version that it drew, is only tested.
 

@@ -1,6 +1,7 @@
 // Starts the server, which embeds the built page. Its settings are HOST, PORT, HOSTS, DATA,
 // STET_BEHIND_PROXY, ADMIN_NAME, ADMIN_EMAIL, ADMIN_PASSWORD and those in mail_settings.stet.
 
+import calls
 import cores
 import settings
 import system
@@ -40,6 +41,10 @@ claim before state.State.record(db, _, id, _, action, _) inside pages.add,
     else => true
   }
 }
+
+// What was on the screen has to come from the browser, or a page could be compared with itself.
+claim never uses calls.Seen.of
+claim never uses calls.Edit.of
 
 fn main() {
   system.private_file_modes()  // so that this machine's other users can't read what it saves
