@@ -51,6 +51,10 @@ def check(admin):
     weeks = admin.timed("forecast/load")["weeks"]
     assert sum(week["scheduled"] for week in weeks) == PAGE_COUNT - 500
 
+    start = time.monotonic()
+    assert admin.call("office/find_time_zones", typed="é" * 300_000) == []
+    assert time.monotonic() - start < 1, "a long search for a time zone kept the server busy"
+
 
 settings = {**os.environ, "ADMIN_EMAIL": ADMIN["email"], "ADMIN_PASSWORD": ADMIN["password"]}
 with subprocess.Popen([os.environ["PROGRAM"]], env=settings, stdout=subprocess.PIPE) as server:
