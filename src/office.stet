@@ -35,8 +35,8 @@ export query time_zone(_: Staff, db: State) -> Text { db.time_zone }
 
 // The first few zones whose names have what was typed.
 export query find_time_zones(_: Staff, typed: Text) -> List<Text> {
-  wanted = typed.replace(" ", "_")
-  var found = tzdata.names().filter(name => text_search.contains(name, wanted))
+  wanted = text_search.fold(typed.replace(" ", "_"))
+  var found = tzdata.names().filter(name => text_search.fold(name).contains(wanted))
   found.truncate(20)
   found
 }
