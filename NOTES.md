@@ -39,7 +39,7 @@
 - A page's next review is its interval after its last check, or after the day it was added. A late check counts from the day it was made.
 - Days begin at midnight in the office's time zone, which is UTC until an admin sets it.
 - New limits apply to every page at once. A page keeps what it has earned until its next check, so putting the limits back undoes a slip.
-- A doubt needs a reason, which everyone sees with its author's name. One person may have three waiting on a page. Each sees what came of their latest 50, apart from those on archived pages.
+- A doubt needs a reason, which everyone sees with its author's name. One person may have three waiting on a page. Each sees what came of their latest 50, apart from those on archived pages. Only a doubt's day is saved, so those of one day are listed by page, the newest page first.
 - The queue goes by the day that each page fell due, which for a doubt is the day it was flagged. In a tie, a doubted page comes first, and then the shorter interval. A checker's own corrections are listed, but never offered as her next page.
 - The load covers this week and the next seven, from Monday to Sunday. Besides each page's next review, it shows the later ones that would come if every check confirmed the page on time.
 - Moving a page to another topic isn't a correction. Changing its title is.

@@ -46,6 +46,7 @@ She can still tell that a page has been archived. The proof says nothing of timi
 **Proved of the functions that decide:**
 - An interval is within the limits, and a page is due exactly when that has run out or it's in doubt (src/schedule.stet).
 - A checker's request to add, confirm, correct, archive or restore a page is accepted whenever the rules allow it and her screen is up to date. So is a doubt on a page in use, from anyone who has none waiting on it. Each changes that page and no other.
+- Someone's list of her doubts has as many as she has flagged on pages in use, up to 50. What it says of each is only tested.
 - The saved copies of replaced wording are only opened for a checker or an admin (src/access.stet).
 
 All of the proofs trust Stet's store, and its sign-in to say who is calling. No change skips them.

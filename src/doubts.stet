@@ -86,9 +86,10 @@ pub data OwnDoubt { page_id: Text, title: Text, day: Date, reason: Text, answer:
 
 const max_listed = 50
 
-// The newest comes first.
+// The latest day comes first. An entry has no time, so one day's doubts go by their pages.
 export query mine(user: User, db: State) -> List<OwnDoubt> {
   claim succeeds and every doubt in result { db.pages.row(doubt.page_id)?.is_archived == false }
+  claim succeeds and result.size == min(access.doubt_rows(db, user).size, 50)
 
   var flagged = access.own_doubts(db, user).sorted_by(((_, entry)) => entry.day).reversed()
   flagged.truncate(max_listed)
