@@ -1,10 +1,14 @@
 #!/usr/bin/env python3
-"""Fills the built server with 2,000 pages, one of the largest size, and times each screen's query."""
+"""Fills the built server with 2,000 pages, one of the largest size, and times each screen's query.
+
+It then races confirmations on real cores, since a scene gets through only a few orders.
+"""
 import http.client
 import json
 import os
 import subprocess
 import time
+from concurrent.futures import ThreadPoolExecutor
 
 PAGE_COUNT = 2_000
 ADMIN = {"email": "admin@example.com", "password": "a-long-password"}
@@ -17,10 +21,13 @@ class Client:
         self.connection = http.client.HTTPConnection("127.0.0.1", int(os.environ["PORT"]), timeout=30)
         self.headers = {"content-type": "application/json"}
 
-    def call(self, name, **arguments):
+    def post(self, name, **arguments):
         self.connection.request("POST", f"/_calls/{name}", json.dumps(arguments), self.headers)
         reply = self.connection.getresponse()
-        body = reply.read()
+        return reply, reply.read()
+
+    def call(self, name, **arguments):
+        reply, body = self.post(name, **arguments)
         assert reply.status == 200, f"{name} got {reply.status}: {body[:200]}"
         if cookies := reply.headers.get_all("set-cookie"):
             self.headers["cookie"] = "; ".join(cookie.split(";")[0] for cookie in cookies)
@@ -56,10 +63,26 @@ def check(admin):
     assert time.monotonic() - start < 1, "a long search for a time zone kept the server busy"
 
 
+def race_confirmations(admin):
+    racers = [Client() for _ in range(8)]
+    for racer in racers:
+        racer.headers = dict(admin.headers)
+
+    with ThreadPoolExecutor(len(racers)) as pool:
+        for waiting in admin.call("queue/due")[:200]:
+            seen = admin.call("pages/open", id=waiting["page"]["id"])["version"]
+            replies = pool.map(lambda racer: racer.post("reviews/confirm", seen=seen), racers)
+            statuses = sorted(reply.status for reply, _ in replies)
+            assert statuses == [200] + [400] * 7, statuses
+            assert admin.call("pages/open", id=seen["id"])["summary"]["interval"] == 28
+
+
 settings = {**os.environ, "ADMIN_EMAIL": ADMIN["email"], "ADMIN_PASSWORD": ADMIN["password"]}
 with subprocess.Popen([os.environ["PROGRAM"]], env=settings, stdout=subprocess.PIPE) as server:
     try:
         assert server.stdout.readline().startswith(b"ready"), "the server didn't start"
-        check(Client())
+        admin = Client()
+        check(admin)
+        race_confirmations(admin)
     finally:
         server.terminate()
