@@ -1,9 +1,12 @@
 # Notes
 
 ## Open questions
-- **Should confirming a doubted page double its interval?** The brief says that a doubt makes a page due and that a confirmation doubles, so it does. A page that's doubted and confirmed again and again therefore reaches the longest interval without having stood for long. Each of those steps is in its history.
+The first three each allow a harm, so please answer them before a release.
+
+- **Should confirming a doubted page double its interval?** The brief says that a doubt makes a page due and that a confirmation doubles, so it does, even on the day of its last check. One checker can therefore add a page, doubt and confirm it four times, and take it from 14 days to 180 in a minute, with nobody else having read it. Each step is in its history. The alternative is that such a confirmation settles the doubt, and only doubles an interval that has run out.
+- **What counts as confirming "her own correction"?** She can't confirm a page until someone else corrects it, even after a colleague has confirmed it. So an office needs two people who can check. But any visible change is a correction, even a full stop. After a colleague's, she may confirm words that are nearly all hers. With one of her own, she settles a doubt about her last correction, and readers see "Up to date". The alternatives are to bar everyone who has corrected the page since it was last confirmed, and to keep such a doubt open for a colleague.
+- **Should anyone be able to hide a doubt's reason, or a checker's note?** Nobody can, and every reader sees them in the history. So if a doubt quotes a door code that a correction then removes, or insults someone, the only cure is to archive the page and write it again. The alternative is to let an admin hide one from readers.
 - **May the person who added a page confirm it?** The brief only bars her own correction, so she may, once it's due.
-- **How long is a correction "her own"?** Until someone else corrects the page, even after a colleague has confirmed it. So an office needs two people who can check.
 - **May a page be confirmed before it's due?** No, since a second person could then lengthen the interval again for the same review. It may be corrected at any time.
 - **May a reader know that a page was archived?** An old link tells her so, and nothing else about the page. To hide that too, it would have to say that there's no such page.
 
@@ -18,7 +21,7 @@
 | An admin, who is in charge | Also set the limits and the time zone, invite people, give roles and disable accounts. |
 
 - Only admins see email addresses.
-- A reader never sees an archived page, or wording that a correction has replaced.
+- A reader never sees an archived page, or wording that a correction has replaced, unless a doubt or a note quotes it.
 
 ### Reviews
 - A confirmation doubles the page's interval, up to the longest limit.
@@ -37,7 +40,7 @@
 ## Other rules
 - A new office has limits of 3 and 180 days, and a new page starts at 14.
 - A page's next review is its interval after its last check, or after the day it was added. A late check counts from the day it was made.
-- Days begin at midnight in the office's time zone, which is UTC until an admin sets it.
+- Days begin at midnight in the office's time zone, which is UTC until an admin sets it. Changing it leaves saved days alone, so for some hours a page may say that it was checked "tomorrow".
 - New limits apply to every page at once. A page keeps what it has earned until its next check, so putting the limits back undoes a slip.
 - A doubt needs a reason, which everyone sees with its author's name. One person may have three waiting on a page. Each sees what came of their latest 50, apart from those on archived pages. Only a doubt's day is saved, so those of one day are listed by page, the newest page first.
 - The queue goes by the day that each page fell due, which for a doubt is the day it was flagged. In a tie, a doubted page comes first, and then the shorter interval. A checker's own corrections are listed, but never offered as her next page.
@@ -47,3 +50,4 @@
 - An archived page's clock keeps running, so it may come back overdue.
 - If a page is confirmed while someone else is correcting it, both count, in the order that they arrive.
 - Each step of a list is shown with the number that was typed, so "1. 1. 1." isn't renumbered as it is in Markdown.
+- A search looks for its first ten words, and ignores the rest.

@@ -22,7 +22,7 @@ To check a change, run `stet prove --thorough` and `stet test --thorough --scrip
 - A confirmation doubles the interval and a correction halves it, rounded down and within the limits. Nothing else that's done to a page starts a new interval.
 - New wording is always saved as a correction by whoever wrote it, with a true copy of what it replaced. She can't confirm the page until someone else has corrected it.
 - A correction is never only stray spaces. Telling which spaces a reader can't see is only tested.
-- Only a page that's due is confirmed, and its interval then starts again from today. So one review can't lengthen it twice.
+- Only a page that's due is confirmed, and its interval then starts again from today. So one review can't lengthen it twice. Each doubt can start another review, though, so nothing limits how fast an interval grows (see NOTES.md).
 - A page records who last checked it, and whether she confirmed or corrected it. A new page has no check, corrector or doubt.
 - A page is in doubt from the day of its first open doubt until it's confirmed or corrected. A later doubt doesn't move that day.
 - Nothing is done to an archived page but restoring it.
@@ -56,11 +56,11 @@ All of the proofs trust Stet's store, and its sign-in to say who is calling. No 
 **Only tested:**
 - That the rules are strict enough. src/page_rules.tests breaks each one, and tries a slip in every field of a page under every action.
 - That a move, a further doubt and an admin's requests are accepted, and which day it is in the office's time zone.
-- That a call counts once through lost replies and crashes.
+- That a call counts once through lost replies and crashes, and that calls which arrive together take turns.
 - That a visitor sees no pages, that a reader sees neither the queue nor the load and can't tell what an old wording said, and that only admins see email addresses.
 - The queue's order, and the days, names and history that people are told. src/model.tests compares those with a plain model of the office, through stale screens, new limits and restarts.
 - The forecast, the search, the formatting and everything that the screens show.
-- That the built server copes with 2,000 pages. Each list reads every page, so it isn't meant for many times that.
+- That the built server copes with 2,000 pages. Each list reads every page, and an open one does that every two seconds, so it isn't meant for many times that.
 
 ## The code
 
