@@ -33,6 +33,18 @@ test "a reader's doubt makes a page due at once, and a checker settles it" with 
   })
 }
 
+test "a reason that can't be seen is blank" with test_tabs {
+  play(() => {
+    (rae, id) = (reader("rae"), add_page(checker("ann"), "Wi-Fi"))
+    tab = rae.open_tab("/pages/{id}")
+    tab.click("Flag a doubt")
+    tab.type("What seems wrong?", "\u{200e}")
+    tab.click("Send to the checkers")
+    expect tab.is_visible("Say what seems wrong, in up to 500 characters.")
+    expect open_page(rae, id).summary.status is :new
+  })
+}
+
 test "other readers see each open doubt, and how long it has waited" with test_tabs {
   play(() => {
     (ann, rae) = (checker("ann"), reader("rae"))

@@ -38,6 +38,18 @@ test "what a new page lacks is explained, and what was typed stays" with test_ta
   })
 }
 
+test "a title, a topic or a text that can't be seen is blank" {
+  play(() => {
+    ann = checker("ann")
+    expect add_page(ann, "\u{ad}") fails e and e.message == "Enter a title of up to 120 characters."
+    expect add_page(ann, "Wi-Fi", topic: " \u{200f}") fails e
+      and e.message == "Enter a topic of up to 40 characters."
+    expect add_page(ann, "Wi-Fi", body: "\u{200e}") fails e
+      and e.message == "Write the page, in up to 20,000 characters."
+    expect open_page(ann, add_page(ann, "Holi\u{ad}days")).wording.title == "Holi\u{ad}days"
+  })
+}
+
 test "a topic keeps the spelling that it first had" {
   play(() => {
     ann = checker("ann")

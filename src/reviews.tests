@@ -161,6 +161,16 @@ test "a stray space isn't a correction, so it doesn't let the last corrector con
   })
 }
 
+test "a zero-width space isn't a correction" {
+  play(() => {
+    ann = checker("ann")
+    id = add_page(ann, "Wi-Fi", body: "Ask Sam.")
+    expect correct_page(ann, id, "Ask Sam\u{200b}.") fails e
+      and e.message == "You haven't changed anything, so there's no correction to save."
+    expect standing(ann, id) == "every 14 days, due 2027-03-15"
+  })
+}
+
 test "a reader can't correct a page" with test_tabs {
   play(() => {
     (rae, id) = (reader("rae"), add_page(checker("ann"), "Wi-Fi"))
