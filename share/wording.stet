@@ -23,6 +23,20 @@ pub data Wording { title: Title, body: Body }
 
 pub Wording is Json
 
+// Unlike `is_blank`, this also sees through soft hyphens and direction marks.
+pub fn looks_blank(text: Str) -> Bool { without_unseen(text).is_blank() }
+
+fn without_unseen(text: Str) -> Text {
+  var kept = ""
+  for c in text.chars {
+    if c is not '\u{ad}' | '\u{200b}' | '\u{200e}' | '\u{200f}' | '\u{2060}' | '\u{feff}' {
+      kept.push_char(c)
+    }
+  }
+
+  kept
+}
+
 // Whether the two differ at most in spaces and blank lines that a reader can't see.
 pub fn Wording.reads_like(self, other: Wording) -> Bool {
   as_shown(@title) == as_shown(other.title) and as_shown(@body) == as_shown(other.body)

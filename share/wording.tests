@@ -47,3 +47,19 @@ test "any other change to a title or a body counts, but its stray spaces don't" 
   expect was.reads_like(Wording { ..was, title: text }) == is_alike
   expect was.reads_like(Wording { ..was, body: text }) == is_alike
 }
+
+const unseen: List<Text> = ["\u{ad}", "\u{200b}", "\u{200e}", "\u{200f}", "\u{2060}", "\u{feff}"]
+const others: List<Text> = ["a", "é", ".", " ", "\u{a0}", "\r", "\n"]
+
+test "unseen characters count as nothing, wherever they're put" (picks: List<u8>) {
+  pieces = picks.map(pick => (unseen + others)[Int(pick) % (unseen.size + others.size)])
+  (typed, seen) = (pieces.join(""), pieces.filter(piece => others.has(piece)).join(""))
+  expect looks_blank(typed) == seen.is_blank()
+
+  was = Wording { title: "Wi-Fi", body: "{seen}Jo{seen}" }
+  expect was.reads_like(Wording { ..was, body: "{typed}Jo{typed}" })
+  expect not was.reads_like(Wording { ..was, body: "{typed}Jo.{typed}" })
+  for mark in unseen {
+    expect looks_blank(" {mark}") and was.reads_like(Wording { ..was, title: "Wi{mark}-Fi {mark}" })
+  }
+}

@@ -3,6 +3,7 @@ import time { Date }
 import server/private_rows { Private }
 import server/saved_state { Tx }
 import ../share/intervals { Limits }
+import ../share/wording { looks_blank }
 import ./records { Action, Check, Correction, Page }
 import ./roles { Role }
 import ./schedule { Schedule }
@@ -80,6 +81,18 @@ pub fn new_pages_have_no_past(before: State, after: State) -> Bool {
       and page.times_doubted == 0
       and not page.is_archived
   })
+}
+
+// Only new values are tested, since an earlier release saved some that look blank.
+pub fn nothing_looks_blank(before: State, after: State) -> Bool {
+  after.pages.all_new_values(before.pages, page => page.topic, topic => not looks_blank(topic))
+    and after.pages.all_new_values(
+      before.pages,
+      page => page.wording,
+      written => {
+        not looks_blank(written.title) and not looks_blank(written.body)
+      },
+    )
 }
 
 // One change to a page that already existed, and what its history calls that.

@@ -129,6 +129,21 @@ test "a correction changes more than stray spaces" {
     == "a correction changes more than stray spaces"
 }
 
+test "no page is given a blank title, topic or text" {
+  (was, rule) = (due_page(), "no page is given a blank title, topic or text")
+  wording =
+    each(Wording { title: "\u{ad}", body: "Ask Jo." }, Wording { title: "Fax", body: "\u{ad}" })
+  expect broken_by_step(was, Page { ..corrected(was), wording }, :corrected) == rule
+  expect broken_by_step(was, Page { ..was, topic: "\u{ad}" }, :moved) == rule
+  for page in [Page { ..new_page(), wording }, Page { ..new_page(), topic: "\u{ad}" }] {
+    expect broken_by(was, :checker, (db, tx) => db.record(tx, "another", page, :added)) == rule
+  }
+
+  saved_earlier = Page { ..was, wording, topic: "\u{ad}" }
+  expect broken_by_step(saved_earlier, doubted(saved_earlier), :doubted) == ""
+  expect broken_by_step(saved_earlier, corrected(saved_earlier), :corrected) == ""
+}
+
 test "nobody confirms her own correction" {
   (anns, own) =
     (Page { ..due_page(), corrected_by: "ann" }, Page { ..due_page(), corrected_by: "bo" })

@@ -130,6 +130,10 @@ pub State is saved_state.Stored {
     )
     proved require kept_new_pages
 
+    has_words = page_rules.nothing_looks_blank(before, after)
+    kept_has_words = tx.keeps_rule("no page is given a blank title, topic or text", has_words)
+    proved require kept_has_words
+
     by_checker = all_steps(before, after, tx, page_rules.readers_only_doubt)
     kept_by_checker = tx.keeps_rule("a reader can only flag a doubt", by_checker)
     proved require kept_by_checker
