@@ -21,7 +21,7 @@ To check a change, run `stet prove --thorough` and `stet test --thorough --scrip
 **Proved for every change that the server can save** (src/page_rules.stet):
 - A confirmation doubles the interval and a correction halves it, rounded down and within the limits. Nothing else that's done to a page starts a new interval.
 - New wording is always saved as a correction by whoever wrote it, with a true copy of what it replaced. She can't confirm the page until someone else has corrected it.
-- A correction is never only stray spaces. Telling which spaces a reader can't see is only tested.
+- A correction is never only stray spaces or unseen characters, and no page is given a blank title, topic or text. Telling what a reader can't see is only tested. U+00AD, U+200B, U+200E, U+200F, U+2060 and U+FEFF count as nothing, but other unseen characters may still count.
 - Only a page that's due is confirmed, and its interval then starts again from today. So one review can't lengthen it twice. Each doubt can start another review, though, so nothing limits how fast an interval grows (see NOTES.md).
 - A page records who last checked it, and whether she confirmed or corrected it. A new page has no check, corrector or doubt.
 - A page is in doubt from the day of its first open doubt until it's confirmed or corrected. A later doubt doesn't move that day.
@@ -51,7 +51,7 @@ She can still tell that a page has been archived. The proof says nothing of timi
 
 All of the proofs trust Stet's store, and its sign-in to say who is calling. No change skips them.
 
-**Only checked at run time,** as each change is saved: that only an admin sets someone else's name.
+**Only checked at run time,** as each change is saved: that only an admin sets someone else's name, and that a new page's topic isn't made blank by taking another page's spelling.
 
 **Only tested:**
 - That the rules are strict enough. src/page_rules.tests breaks each one, and tries a slip in every field of a page under every action.

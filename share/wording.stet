@@ -12,10 +12,16 @@ pub type Body = Text
 pub type Topic = Text
   where not it.is_blank() and it.char_count() <= 40, "Enter a topic of up to 40 characters."
 
+// Those three types have to fit what's already saved. So it's the mutations that refuse one that
+// `looks_blank`, in the same words, which a `where` can't take from a constant.
+pub const title_needed = "Enter a title of up to 120 characters."
+pub const body_needed = "Write the page, in up to 20,000 characters."
+pub const topic_needed = "Enter a topic of up to 40 characters."
+
 pub type Note = Text where it.char_count() <= 500, "Keep the note to 500 characters."
 
 pub type Reason = Text
-  where not it.is_blank() and it.char_count() <= 500,
+  where not looks_blank(it) and it.char_count() <= 500,
     "Say what seems wrong, in up to 500 characters."
 
 // The part of a page that a checker vouches for.
@@ -37,7 +43,7 @@ fn without_unseen(text: Str) -> Text {
   kept
 }
 
-// Whether the two differ at most in spaces and blank lines that a reader can't see.
+// Whether the two differ at most in characters, spaces and blank lines that a reader can't see.
 pub fn Wording.reads_like(self, other: Wording) -> Bool {
   as_shown(@title) == as_shown(other.title) and as_shown(@body) == as_shown(other.body)
 }
@@ -45,7 +51,7 @@ pub fn Wording.reads_like(self, other: Wording) -> Bool {
 // A run of spaces is shown as one, and so is a run of blank lines. Neither shows at an end.
 fn as_shown(text: Str) -> Text {
   var shown = "", follows_gap = false
-  for line in text.lines() {
+  for line in without_unseen(text).lines() {
     if line.is_blank() {
       follows_gap = true
       continue

@@ -1,9 +1,12 @@
 // Signing in, and a user's own account.
 import server/backend { Password, Session, User }
+import ../share/wording { looks_blank }
 import ./access
 import ./state { database, State }
 
+// A new name. One that's already saved may look blank.
 pub type UserName = state.UserName
+  where not looks_blank(it), "Enter a name of up to 100 characters."
 
 pub fn name_of(db: State, user_id: Str) -> Text { db.names.get(user_id) else "" }
 

@@ -4,7 +4,7 @@ import time { Date }
 import unicode
 import server/backend { Now, Tx, User }
 import ../share/intervals { Limits }
-import ../share/wording { Topic, Wording }
+import ../share/wording { Topic, Wording, body_needed, looks_blank, title_needed, topic_needed }
 import ./access
 import ./account
 import ./doubts { Doubt }
@@ -85,22 +85,38 @@ fn choices(user: User, page: Page, limits: Limits, today: Date) -> Choices? {
   }
 }
 
+// The message is shown at the form's `field`.
+pub fn refuse_blank(text: Str, message: Str, field: Str? = none) {
+  if looks_blank(text) { fail calls.invalid(message, field: field) }
+}
+
 pub data NewPage { wording: Wording, topic: Topic }
 
 // allow(mass-assignment): A checker writes all of the wording.
 export mutation add(user: User, edit db: State, edit tx: Tx, typed: NewPage) -> Text {
-  claim fails == access.is_reader(user)
+  claim fails
+    == (access.is_reader(user)
+      or looks_blank(typed.wording.title)
+      or looks_blank(typed.topic)
+      or looks_blank(typed.wording.body))
   claim if succeeds {
     db.only_did(old db, result, :added) and db.pages.row(result)?.wording == typed.wording
   }
 
   access.require_checker(user)
+  refuse_blank(typed.wording.title, title_needed, field: "wording.title")
+  refuse_blank(typed.topic, topic_needed, field: "topic")
+  refuse_blank(typed.wording.body, body_needed, field: "wording.body")
+
   id = tx.new_id()
   if db.pages.has(id) { panic("a new id isn't in use") }
 
+  topic = usual_spelling(db, user, id, typed.topic)
+  if looks_blank(topic) { panic("another spelling of a topic has the same letters") }
+
   page = Page {
     wording: typed.wording,
-    topic: usual_spelling(db, user, id, typed.topic),
+    topic,
     schedule: Schedule { earned: db.limits.starting, since: db.today(tx.now) },
   }
 
@@ -117,6 +133,7 @@ export mutation move(
 ) -> Topic {
   page = access.page_to_change(db, user, id)
   topic = usual_spelling(db, user, id, change.over(page.topic))
+  refuse_blank(topic, topic_needed)
   if topic != page.topic {
     db.record(tx, id, Page { ..page, topic }, :moved, note: "From {page.topic} to {topic}")
   }

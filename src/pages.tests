@@ -46,7 +46,32 @@ test "a title, a topic or a text that can't be seen is blank" {
       and e.message == "Enter a topic of up to 40 characters."
     expect add_page(ann, "Wi-Fi", body: "\u{200e}") fails e
       and e.message == "Write the page, in up to 20,000 characters."
-    expect open_page(ann, add_page(ann, "Holi\u{ad}days")).wording.title == "Holi\u{ad}days"
+
+    id = add_page(ann, "Holi\u{ad}days")
+    expect open_page(ann, id).wording.title == "Holi\u{ad}days"
+    expect ann.send(Server.pages.move(id, Edit.of("Office", "\u{ad}"))) fails e
+      and e.message == "Enter a topic of up to 40 characters."
+  })
+}
+
+test "a field that only has unseen characters is marked" with test_tabs {
+  play(() => {
+    ann = checker("ann")
+    (address, button, field) = each(
+      ("/new", "Add page", "Title"),
+      ("/new", "Add page", "Topic"),
+      ("/new", "Add page", "Text of the page"),
+      ("/pages/ID/correct", "Save correction", "Title"),
+      ("/pages/ID/correct", "Save correction", "Text of the page"),
+    )
+    tab = ann.open_tab(address.replace("ID", add_page(ann, "Wi-Fi")))
+    if address == "/new" {
+      for label in ["Title", "Topic", "Text of the page"] { tab.type(label, "Fax") }
+    }
+
+    tab.type(field, "\u{ad}")
+    tab.click(button)
+    expect tab.attribute(field, "aria-invalid") == "true"
   })
 }
 

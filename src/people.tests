@@ -64,6 +64,17 @@ test "an admin can disable another, even the first, but not themselves" with sce
   })
 }
 
+test "a name that can't be seen is blank" with scenarios, test_tabs {
+  play(() => {
+    tab = signed_in("admin").open_tab("/people")
+    tab.click("Invite someone")
+    tab.type("Their name", "\u{ad}")
+    tab.type("Their email", "ann@example.com")
+    tab.click("Invite")
+    expect tab.is_visible("Enter a name of up to 100 characters.")
+  })
+}
+
 test "the first admin has the name that the settings give" with scenarios {
   play(() => {
     expect signed_in("admin").send(Server.account.me()).name == "Ada"

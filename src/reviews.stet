@@ -1,7 +1,7 @@
 // Checking a page.
 import calls { Edit, Seen }
 import server/backend { Tx, User }
-import ../share/wording { Note, Wording }
+import ../share/wording { Note, Wording, body_needed, looks_blank, title_needed }
 import ./access
 import ./account
 import ./pages { Version }
@@ -59,12 +59,15 @@ export mutation correct(
   change: Edit<Wording>,
   note: Note = "",
 ) -> Wording {
-  // It's accepted exactly when it changes the wording that she saw, and no doubt has come since.
+  // It's accepted exactly when it changes the wording that she saw, leaves none of that blank, and
+  // no doubt has come since.
   claim succeeds
     == ((old db).pages.row(id) is some(was)
       and was.times_doubted == times_doubted.value
       and may_check(user, was)
       and written_over(was.wording, change) is some(written)
+      and not looks_blank(written.title)
+      and not looks_blank(written.body)
       and not written.reads_like(was.wording))
   claim if succeeds { db.only_did(old db, id, :corrected) }
   claim if succeeds and (old db).pages.row(id) is some(was) {
@@ -74,6 +77,8 @@ export mutation correct(
   var page = access.page_to_change(db, user, id)
   typed = change.over(page.wording)
   times_doubted.check_unchanged(page.times_doubted, message: doubted_meanwhile)
+  pages.refuse_blank(typed.title, title_needed, field: "title")
+  pages.refuse_blank(typed.body, body_needed, field: "body")
   if typed.reads_like(page.wording) {
     fail calls.invalid("You haven't changed anything, so there's no correction to save.")
   }

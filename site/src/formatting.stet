@@ -1,5 +1,6 @@
 // Reads the little bit of Markdown that a how-to page needs. Anything else is shown as it's typed.
 import unicode
+import ../../share/wording { looks_blank }
 
 pub type LineKind = text | heading | step(number: Int) | bullet | note
 pub data Line { kind: LineKind, text: Text }
@@ -14,7 +15,7 @@ pub data Span { style: Style, text: Text }
 pub fn blocks(body: Str) -> List<Block> {
   var found = List<Block>(), follows_gap = true
   for typed in body.lines() {
-    if typed.is_blank() {
+    if looks_blank(typed) {
       follows_gap = true
       continue
     }

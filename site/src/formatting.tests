@@ -12,6 +12,10 @@ test "lines of one kind make a block, until a blank line" {
     ]
 }
 
+test "a line of unseen characters is a blank line" {
+  expect blocks("Ask.\n{each("\u{ad}", " \u{200e}")}\nWait.") == blocks("Ask.\n\nWait.")
+}
+
 test "steps that a note interrupts keep their numbers" {
   expect blocks("1. Open\n> Careful\n2. Close").map(block => block.kind)
     == [:step(1), :note, :step(2)]
