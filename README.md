@@ -20,7 +20,7 @@ To check a change, run `stet prove --thorough` and `stet test --thorough --scrip
 
 **Proved for every change that the server can save** (src/page_rules.stet):
 - A confirmation doubles the interval and a correction halves it, rounded down and within the limits. Nothing else that's done to a page starts a new interval.
-- New wording is always saved as a correction by whoever wrote it, with a true copy of what it replaced. She can't confirm the page until someone else has corrected it.
+- New wording is always saved as a correction by whoever wrote it, with a true copy of what it replaced. She can't confirm the page until someone else has confirmed or corrected it.
 - A correction is never only stray spaces or unseen characters, and no page is given a blank title, topic or text. Telling what a reader can't see is only tested. U+00AD, U+200B, U+200E, U+200F, U+2060 and U+FEFF count as nothing, but other unseen characters may still count.
 - Only a page that's due is confirmed, and its interval then starts again from today. So one review can't lengthen it twice. Each doubt can start another review, though, so nothing limits how fast an interval grows (see NOTES.md).
 - A page records who last checked it, and whether she confirmed or corrected it. A new page has no check, corrector or doubt.

@@ -119,7 +119,10 @@ pub fn page_to_change(db: State, user: User, id: Str) -> Page {
   page_to_doubt(db, user, id)
 }
 
-pub fn is_own_correction(user: User, page: Page) -> Bool { page.corrected_by == user.id }
+// A correction stops being her own once a colleague has confirmed it.
+pub fn is_own_correction(user: User, page: Page) -> Bool {
+  page.corrected_by == user.id and page.last_check?.verdict != :confirmed
+}
 
 pub fn page_to_confirm(db: State, user: User, id: Str) -> Page {
   page = page_to_change(db, user, id)

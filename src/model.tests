@@ -35,7 +35,11 @@ fn Story.open_doubts(self) -> List<Deed> {
   @deeds[@last_start()..].filter(deed => deed.action is :doubted)
 }
 
-fn Story.corrector(self) -> Person? { @deeds.last_where(deed => deed.action is :corrected)?.person }
+// The author of a correction that no check has followed.
+fn Story.corrector(self) -> Person? {
+  deed = @deeds[@last_start()]
+  if deed.action is :corrected { deed.person } else { none }
+}
 
 fn Story.is_archived(self) -> Bool { @deeds.last()?.action == :archived }
 

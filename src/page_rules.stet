@@ -171,7 +171,8 @@ pub fn correction_is_visible(step: Step) -> Bool {
 }
 
 pub fn not_own_correction(step: Step) -> Bool {
-  step.action != :confirmed or step.was.corrected_by != step.user_id
+  is_first_confirmation = step.action == :confirmed and step.was.last_check?.verdict != :confirmed
+  not is_first_confirmation or step.was.corrected_by != step.user_id
 }
 
 pub fn only_checks_reschedule(step: Step) -> Bool {
@@ -187,6 +188,7 @@ pub fn doubt_lasts_until_checked(step: Step) -> Bool {
 }
 
 // Readers are told from `last_check` whether a page has been checked, and by whom.
+// `not_own_correction` rests on this too.
 pub fn check_is_signed(step: Step) -> Bool {
   step.now.last_check == match step.action {
     :confirmed => some(Check { user_id: step.user_id, verdict: :confirmed })

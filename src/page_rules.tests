@@ -149,6 +149,11 @@ test "nobody confirms her own correction" {
     (Page { ..due_page(), corrected_by: "ann" }, Page { ..due_page(), corrected_by: "bo" })
   expect broken_by_step(anns, confirmed(anns), :confirmed) == ""
   expect broken_by_step(own, confirmed(own), :confirmed) == "nobody confirms her own correction"
+
+  fresh = Page { ..own, last_check: Check { user_id: "bo", verdict: :corrected } }
+  expect broken_by_step(fresh, confirmed(fresh), :confirmed) == "nobody confirms her own correction"
+  seconded = Page { ..own, last_check: Check { user_id: "ann", verdict: :confirmed } }
+  expect broken_by_step(seconded, confirmed(seconded), :confirmed) == ""
 }
 
 test "only a check starts a new interval" {

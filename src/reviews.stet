@@ -28,7 +28,7 @@ export mutation confirm(
     == ((old db).pages.row(seen.value.id) is some(was)
       and was.revision == seen.value.revision
       and may_check(user, was)
-      and was.corrected_by != user.id
+      and (was.corrected_by != user.id or was.last_check?.verdict == :confirmed)
       and was.schedule.is_due(db.limits, db.today(tx.now)))
   claim if succeeds { db.only_did(old db, seen.value.id, :confirmed) }
 

@@ -5,6 +5,7 @@ import ./account { signed_in }
 import ./doubts
 import ./main { play }
 import ./office { change_limits, moving_to }
+import ./queue
 import ./scenes {
   add_page, checker, confirming, correct_page, correcting, open_page, reader, standing, wait_days,
 }
@@ -193,14 +194,37 @@ test "nobody confirms her own correction, until someone else's replaces it" with
     expect tab.is_visible(refusal) and not tab.is_visible("Confirm it")
     tab.close()
     expect ann.send(confirming(ann, id)) fails e and e.message == refusal
-    bo.send(confirming(bo, id))
 
-    wait_days(14)
-    expect ann.send(confirming(ann, id)) fails e and e.message == refusal
     correct_page(bo, id, "Ask Kim.")
     wait_days(7)
     expect bo.send(confirming(bo, id)) fails e and e.message == refusal
     ann.send(confirming(ann, id))
+  })
+}
+
+test "a correction stops being her own once a colleague has confirmed it" {
+  play(() => {
+    (ann, bo) = (checker("ann"), checker("bo"))
+    id = add_page(ann, "Wi-Fi")
+    correct_page(ann, id)
+    expect standing(ann, id) == "every 7 days, due 2027-03-08"
+    wait_days(7)
+    expect ann.send(confirming(ann, id)) fails e and e.kind is :forbidden
+    bo.send(confirming(bo, id))
+    expect standing(ann, id) == "every 14 days, due 2027-03-22"
+
+    wait_days(14)
+    expect ann.send(Server.queue.next_up()).first?.id == id
+    expect open_page(ann, id).choices?.may_confirm == true
+    ann.send(confirming(ann, id))
+    expect standing(ann, id) == "every 28 days, due 2027-04-19"
+
+    wait_days(1)
+    correct_page(ann, id, "Ask Kim.")
+    expect standing(ann, id) == "every 14 days, due 2027-04-06"
+    wait_days(14)
+    ann_in_april = signed_in("ann")
+    expect ann_in_april.send(confirming(ann_in_april, id)) fails e and e.kind is :forbidden
   })
 }
 
