@@ -12,7 +12,7 @@ NOTES.md has the rules, and the questions that the brief leaves open.
 
     ADMIN_NAME=Ada ADMIN_EMAIL=ada@example.com ADMIN_PASSWORD=… stet run --watch
 
-That needs Node 22.15 or later. Sign in at http://127.0.0.1:8081, and invite people from the menu under your name. `stet run` prints their invitations in place of mailing them. The server also starts with no settings, but nobody can sign in until it has an admin. To try a review on the first day, add a page and flag a doubt on it.
+That needs Node 22.15 or later. Sign in at http://127.0.0.1:8081, and invite people from the menu under your name. `stet run` prints their invitations in place of mailing them. The server also starts with no settings, but nobody can sign in until it has an admin. To try a review on the first day, add a page and have someone else flag a doubt on it.
 
 To check a change, run `stet prove --thorough` and `stet test --thorough --scripts`. If it changes a saved type, run `stet accept` too.
 
@@ -22,7 +22,8 @@ To check a change, run `stet prove --thorough` and `stet test --thorough --scrip
 - A confirmation doubles the interval and a correction halves it, rounded down and within the limits. Nothing else that's done to a page starts a new interval.
 - New wording is always saved as a correction by whoever wrote it, with a true copy of what it replaced. She can't confirm the page until someone else has confirmed or corrected it.
 - A correction is never only stray spaces or unseen characters, and no page is given a blank title, topic or text. Telling what a reader can't see is only tested. U+00AD, U+200B, U+200E, U+200F, U+2060 and U+FEFF count as nothing, but other unseen characters may still count.
-- Only a page that's due is confirmed, and its interval then starts again from today. So one review can't lengthen it twice. Each doubt can start another review, though, so nothing limits how fast an interval grows (see NOTES.md).
+- Only a page that's due is confirmed, and its interval then starts again from today. So one review can't lengthen it twice.
+- Nobody confirms a page, or does anything else to it that lengthens its interval, before that has run out, unless someone else has a doubt waiting on it. New limits still apply to every page at once.
 - A page records who last checked it, and whether she confirmed or corrected it. A new page has no check, corrector or doubt.
 - A page is in doubt from the day of its first open doubt until it's confirmed or corrected. A later doubt doesn't move that day.
 - Nothing is done to an archived page but restoring it.

@@ -1,8 +1,10 @@
 // Who may see and do what. Queries and mutations get their rows from these functions, and don't
 // test the user themselves. Those that are only for admins take `Staff` instead.
 import calls
+import time { Date }
 import server/backend { User }
 import server/private_rows
+import ../share/bars { Bar }
 import ./records { Correction, Entry, Page }
 import ./roles { Role }
 import ./state { State }
@@ -119,17 +121,20 @@ pub fn page_to_change(db: State, user: User, id: Str) -> Page {
   page_to_doubt(db, user, id)
 }
 
-// A correction stops being her own once a colleague has confirmed it.
-pub fn is_own_correction(user: User, page: Page) -> Bool {
-  page.corrected_by == user.id and page.last_check?.verdict != :confirmed
-}
-
-pub fn page_to_confirm(db: State, user: User, id: Str) -> Page {
-  page = page_to_change(db, user, id)
-  if is_own_correction(user, page) {
-    fail calls.forbidden("This is your own correction, so someone else has to confirm it.")
+pub fn bar_to_confirming(db: State, user: User, id: Str, page: Page, today: Date) -> Bar? {
+  // A correction stops being her own once a colleague has confirmed it.
+  if page.corrected_by == user.id and page.last_check?.verdict != :confirmed {
+    return :own_correction
   }
 
+  is_early =
+    page.schedule.doubted_on is not none and not page.schedule.has_run_out(db.limits, today)
+  if is_early and not db.is_doubted_by_other(id, page, user.id) { :own_doubt } else { none }
+}
+
+pub fn page_to_confirm(db: State, user: User, id: Str, today: Date) -> Page {
+  page = page_to_change(db, user, id)
+  if bar_to_confirming(db, user, id, page, today) is some(bar) { fail calls.forbidden(bar.message) }
   page
 }
 

@@ -108,7 +108,7 @@ test "a doubt that races two confirmations is never lost, and at most one of the
   play(() => {
     (ann, bo) = (signed_in("admin"), checker("bo"))
     id = add_page(ann, "Wi-Fi")
-    ann.send(Server.doubts.flag(id, "Jo has left."))
+    reader("rae").send(Server.doubts.flag(id, "Jo has left."))
     confirmation = confirming(ann, id)
     racing = [
       ann.new_call(confirmation),
@@ -120,6 +120,60 @@ test "a doubt that races two confirmations is never lost, and at most one of the
     (page, accepted) = (open_page(ann, id), [0, 2].count(i => replies[i].status() == 200))
     expect (accepted, page.summary.interval) is (0, 14) | (1, 28)
     expect page.summary.status is :doubted and page.doubts.last()?.reason == "So has Sam."
+  })
+}
+
+test "a checker's own doubt leaves the page for a colleague to confirm" with test_tabs {
+  play(() => {
+    (ann, bo) = (checker("ann"), checker("bo"))
+    id = add_page(ann, "Wi-Fi")
+    ann.send(Server.doubts.flag(id, "Is Jo still here?"))
+    tab = ann.open_tab("/due")
+    expect tab.texts(css("td a")) == ["Wi-Fi"] and not tab.is_visible("Check this page")
+    expect tab.is_visible("Your doubt, for a colleague to confirm")
+
+    refusal = "Only you have doubted this page, so a colleague has to confirm it."
+    tab.click("Wi-Fi")
+    expect tab.is_visible(refusal) and not tab.is_visible("Confirm it")
+    expect ann.send(confirming(ann, id)) fails e and e.message == refusal
+
+    bos_tab = bo.open_tab("/due")
+    bos_tab.click("Check this page")
+    bos_tab.click("Confirm it")
+    expect standing(ann, id) == "every 28 days, due 2027-03-29"
+  })
+}
+
+test "she may confirm beside someone else's doubt, or once the interval has run out" {
+  play(() => {
+    (ann, rae) = (checker("ann"), reader("rae"))
+    (first, second) = (add_page(ann, "Taxis"), add_page(ann, "Wi-Fi"))
+    wait_days(1)
+    for doubter in each([ann, rae], [rae, ann]) { doubter.send(Server.doubts.flag(first, "Sure?")) }
+    ann.send(Server.doubts.flag(second, "Sure?"))
+    ann.send(confirming(ann, first))
+    expect standing(ann, first) == "every 28 days, due 2027-03-30"
+    expect ann.send(Server.doubts.mine()).map(it => it.answer?.verdict) == [none, some(:confirmed)]
+    expect rae.send(Server.doubts.mine()).map(it => it.answer?.verdict) == [some(:confirmed)]
+
+    wait_days(12)
+    expect ann.send(confirming(ann, second)) fails e and e.kind is :forbidden
+    wait_days(1)
+    ann.send(confirming(ann, second))
+    expect standing(ann, second) == "every 28 days, due 2027-04-12"
+  })
+}
+
+test "someone else's settled doubt doesn't let her confirm her own, but she may correct it" {
+  play(() => {
+    (ann, rae) = (checker("ann"), reader("rae"))
+    id = add_page(ann, "Wi-Fi")
+    rae.send(Server.doubts.flag(id, "Jo has left."))
+    ann.send(confirming(ann, id))
+    for _ in 0..2 { ann.send(Server.doubts.flag(id, "Or has she?")) }
+    expect ann.send(confirming(ann, id)) fails e and e.kind is :forbidden
+    correct_page(ann, id)
+    expect standing(ann, id) == "every 14 days, due 2027-03-15"
   })
 }
 

@@ -52,13 +52,19 @@ fn Model.days_left(self, story: Story) -> Int {
   min(review_day, story.open_doubts().first()?.day else review_day) - @today
 }
 
+fn Model.may_confirm(self, story: Story, person: Person) -> Bool {
+  has_run_out = @today >= story.deeds[story.last_start()].day + @interval(story)
+  story.corrector() != person
+    and (has_run_out or story.open_doubts().any(deed => deed.person != person))
+}
+
 // `missed` is what has been done to the page since this person's screen was drawn.
 fn Model.accepts(self, story: Story, person: Person, action: Action, missed: [Deed]) -> Bool {
   if story.is_archived() != (action is :restored) { return false }
   if person is :rae and action != :doubted { return false }
 
   match action {
-    :confirmed => missed.is_empty() and @days_left(story) <= 0 and story.corrector() != person
+    :confirmed => missed.is_empty() and @may_confirm(story, person)
     :corrected => not missed.any(deed => deed.action is :corrected | :doubted)
     :doubted => story.open_doubts().count(deed => deed.person == person) < 3
     :moved => not missed.any(deed => deed.action is :moved)
@@ -134,7 +140,7 @@ fn compare_lists(model: Model, ann: TestClient, rae: TestClient) {
     )
   expect ann.send(Server.queue.due()).map(it => it.page.id) == due.map(story => story.id)
   expect ann.send(Server.queue.next_up()).first?.id
-    == due.first_where(story => story.corrector() != :ann)?.id
+    == due.first_where(story => model.may_confirm(story, :ann))?.id
 }
 
 // Checks and doubts come up most, and no page stays archived for long.

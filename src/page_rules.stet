@@ -95,6 +95,20 @@ pub fn nothing_looks_blank(before: State, after: State) -> Bool {
     )
 }
 
+// Any action that lengthens an interval is held to this. So is a confirmation at the longest limit,
+// which puts off the next review without lengthening anything.
+pub fn nobody_lengthens_alone(before: State, after: State, tx: Tx) -> Bool {
+  after.pages.all_changes(before.pages, (id, old_page, new_page) => {
+    (some(was), some(now)) = (old_page, new_page) else return true
+    interval = interval_of(was, before.limits)
+    gains_time = interval_of(now, before.limits) > interval
+      or after.history.get((id, now.revision))?.action == :confirmed
+    not gains_time
+      or time.days_between(was.schedule.since, before.today(tx.now)) >= interval
+      or before.is_doubted_by_other(id, was, tx.user_id)
+  })
+}
+
 // One change to a page that already existed, and what its history calls that.
 pub data Step {
   was: Page,

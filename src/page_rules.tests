@@ -22,9 +22,24 @@ fn entry_by(user_id: Str, day: Date) -> Entry {
 
 // Returns the first rule that Bo breaks by an edit, or "". The State starts with `page` as "wifi".
 fn broken_by(page: Page, role: Role, make_edit: fn(edit State, Tx)) -> Text {
+  broken_after([], page, role, make_edit)
+}
+
+// `past` is who has done what since the page was added.
+fn broken_after(
+  past: [(Str, Action)],
+  page: Page,
+  role: Role,
+  make_edit: fn(edit State, Tx),
+) -> Text {
   var before = empty_state()
   raw_pages(edit before).insert("wifi", page)
   raw_history(edit before).insert(("wifi", 1), entry_by("ann", march(1)))
+  for i, (user_id, action) in past {
+    raw_history(edit before)
+      .insert(("wifi", i + 2), Entry { ..entry_by(user_id, march(1)), action })
+  }
+
   correction = Correction { before: page.wording, after: page.wording }
   raw_corrections(edit before).insert(("wifi", 1), Private("checkers", correction))
   var after = copy before, tx = saved_state.fake_tx("bo", march(20).start_of_day(), role.rank())
@@ -97,6 +112,29 @@ test "a confirmation doubles the interval" {
 test "only a page that's due is confirmed" {
   was = Page { ..due_page(), schedule: Schedule { earned: 15, since: march(6) } }
   expect broken_by_step(was, confirmed(was), :confirmed) == "only a page that's due is confirmed"
+}
+
+test "only someone else's doubt lets a page be confirmed or lengthened early" {
+  rule = "only someone else's doubt lets a page be confirmed or lengthened early"
+  cases: List<(List<(Str, Action)>, Str)> = [
+    ([("bo", :doubted)], rule),
+    ([("bo", :doubted), ("ann", :moved)], rule),
+    ([("ann", :doubted), ("ann", :confirmed), ("bo", :doubted)], rule),
+    ([("ann", :doubted), ("ann", :corrected), ("bo", :doubted)], rule),
+    ([("ann", :doubted), ("ann", :moved), ("bo", :doubted)], ""),
+  ]
+
+  (earned, doubled) = each((15, 30), (180, 180))
+  early = Page { ..due_page(), schedule: Schedule { earned, since: march(6) } }
+  for (past, expected) in cases {
+    was = doubted(Page { ..early, revision: past.size + 1 })
+    now = confirmed(was, earned: doubled)
+    expect broken_after(past, was, :checker, (db, tx) => db.record(tx, "wifi", now, :confirmed))
+      == expected
+  }
+
+  shorter = Page { ..early, schedule: Schedule { earned: 14, since: march(7) } }
+  expect broken_by_step(shorter, corrected(shorter, earned: 15), :corrected) == rule
 }
 
 fn corrected(was: Page, earned: Int = 7) -> Page {

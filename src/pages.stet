@@ -3,7 +3,7 @@ import calls { Edit }
 import time { Date }
 import unicode
 import server/backend { Now, Tx, User }
-import ../share/intervals { Limits }
+import ../share/bars { Bar }
 import ../share/wording { Topic, Wording, body_needed, looks_blank, title_needed, topic_needed }
 import ./access
 import ./account
@@ -21,12 +21,7 @@ pub fn Version.new(id: Str, page: Page) -> Version { Version { id, revision: pag
 pub data LastCheck { name: Text, verdict: Verdict, day: Date }
 
 // What a checker may do with a page, and the interval that it would then have.
-pub data Choices {
-  may_confirm: Bool,
-  is_own_correction: Bool,
-  if_confirmed: Int,
-  if_corrected: Int,
-}
+pub data Choices { may_confirm: Bool, bar: Bar?, if_confirmed: Int, if_corrected: Int }
 
 pub data OpenPage {
   version: Version,
@@ -60,7 +55,7 @@ export query open(user: User, db: State, now: Now, id: Text) -> OpenPage {
     last_check: last_check(db, page),
     doubts: doubts.open_on(db, user, id),
     times_doubted: page.times_doubted,
-    choices: choices(user, page, db.limits, today),
+    choices: choices(db, user, id, page, today),
     today,
   }
 }
@@ -74,14 +69,14 @@ fn last_check(db: State, page: Page) -> LastCheck? {
   }
 }
 
-fn choices(user: User, page: Page, limits: Limits, today: Date) -> Choices? {
+fn choices(db: State, user: User, id: Str, page: Page, today: Date) -> Choices? {
   if page.is_archived or not access.may_check(user) { return none }
-  is_own_correction = access.is_own_correction(user, page)
+  bar = access.bar_to_confirming(db, user, id, page, today)
   Choices {
-    may_confirm: page.schedule.is_due(limits, today) and not is_own_correction,
-    is_own_correction,
-    if_confirmed: page.schedule.confirmed(limits, today).earned,
-    if_corrected: page.schedule.corrected(limits, today).earned,
+    may_confirm: page.schedule.is_due(db.limits, today) and bar is none,
+    bar,
+    if_confirmed: page.schedule.confirmed(db.limits, today).earned,
+    if_corrected: page.schedule.corrected(db.limits, today).earned,
   }
 }
 

@@ -1,11 +1,12 @@
 // The pages that are due, in the order that checkers should take them.
 import fields
 import server/backend { Now, User }
+import ../share/bars { Bar }
 import ./access
 import ./state { State }
 import ./summary { Summary }
 
-pub data Waiting { page: Summary, is_own_correction: Bool }
+pub data Waiting { page: Summary, bar: Bar? }
 
 pub Waiting is fields.Fields
 
@@ -18,7 +19,7 @@ export query due(user: User, db: State, now: Now) -> List<Waiting> {
     .filter(((_, page)) => page.schedule.is_due(db.limits, today))
     .map(((id, page)) => Waiting {
       page: Summary(id, page, db.limits, today),
-      is_own_correction: access.is_own_correction(user, page),
+      bar: access.bar_to_confirming(db, user, id, page, today),
     })
     .sorted_by(it => (it.page.days_left, it.page.status != :doubted, it.page.interval))
 }
@@ -28,8 +29,5 @@ pub data NextUp { due_count: Int, first: Summary? }
 
 export query next_up(user: User, db: State, now: Now) -> NextUp {
   waiting = due(user, db, now)
-  NextUp {
-    due_count: waiting.size,
-    first: waiting.first_where(it => not it.is_own_correction)?.page,
-  }
+  NextUp { due_count: waiting.size, first: waiting.first_where(it => it.bar is none)?.page }
 }

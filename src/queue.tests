@@ -14,7 +14,7 @@ fn fall_behind(ann: TestClient) {
   _ = add_page(ann, "Post")  // Due on the 17th.
   wait_days(14)
   _ = add_page(ann, "Keys")
-  ann.send(Server.doubts.flag(add_page(ann, "Taxis"), "That firm has closed."))
+  reader("rae").send(Server.doubts.flag(add_page(ann, "Taxis"), "That firm has closed."))
 }
 
 test "the most overdue page comes first, and a doubt breaks a tie" with test_tabs {

@@ -29,11 +29,13 @@ export mutation confirm(
       and was.revision == seen.value.revision
       and may_check(user, was)
       and (was.corrected_by != user.id or was.last_check?.verdict == :confirmed)
-      and was.schedule.is_due(db.limits, db.today(tx.now)))
+      and was.schedule.is_due(db.limits, db.today(tx.now))
+      and (was.schedule.has_run_out(db.limits, db.today(tx.now))
+        or (old db).is_doubted_by_other(seen.value.id, was, user.id)))
   claim if succeeds { db.only_did(old db, seen.value.id, :confirmed) }
 
   (id, today) = (seen.value.id, db.today(tx.now))
-  var page = access.page_to_confirm(db, user, id)
+  var page = access.page_to_confirm(db, user, id, today)
   if not page.schedule.is_due(db.limits, today) { fail calls.invalid(why_not_due(db, page)) }
   seen.check_unchanged(Version(id, page), message: changed_meanwhile)
 

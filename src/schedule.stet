@@ -36,6 +36,11 @@ pub fn Schedule.is_due(self, limits: Limits, today: Date) -> Bool {
   @days_left(limits, today) <= 0
 }
 
+// Whether the page would be due with no doubt.
+pub fn Schedule.has_run_out(self, limits: Limits, today: Date) -> Bool {
+  time.days_between(@since, today) >= @interval(limits)
+}
+
 pub fn Schedule.due_on(self, limits: Limits, today: Date) -> Date {
   today.plus_days(@days_left(limits, today)) else panic("a review is due before the year 10000")
 }

@@ -41,6 +41,32 @@ fn local_date(zone_name: Str, now: Moment) -> Date {
   zone.to_local(now).date
 }
 
+// Whether this entry in a page's history is a doubt that no check has followed.
+spec fn State.is_waiting(self, id: Str, page: Page, revision: Int) -> Bool {
+  @history.row((id, revision))?.action == :doubted and every later in revision..=page.revision {
+    @history.row((id, later))?.action is not some(:confirmed | :corrected)
+  }
+}
+
+// The queue asks this of many pages, so it reads back no further than the last check.
+pub fn State.is_doubted_by_other(self, id: Str, page: Page, user_id: Str) -> Bool {
+  claim result == any revision in 1..=page.revision {
+    @is_waiting(id, page, revision) and @history.row((id, revision))?.user_id != user_id
+  }
+
+  for revision in reverse 1..=page.revision {
+    invariant every later in revision + 1..=page.revision {
+      @history.row((id, later))?.action is not some(:confirmed | :corrected)
+    }
+
+    entry = @history.get((id, revision)) else panic("each revision has an entry")
+    if entry.action.verdict() is not none { return false }
+    if entry.action is :doubted and entry.user_id != user_id { return true }
+  }
+
+  false
+}
+
 // Saves a page, with the entry in its history that says what was done to it.
 pub fn State.record(
   edit self,
@@ -145,6 +171,12 @@ pub State is saved_state.Stored {
     only_if_due = all_steps(before, after, tx, page_rules.confirms_only_if_due)
     kept_only_if_due = tx.keeps_rule("only a page that's due is confirmed", only_if_due)
     proved require kept_only_if_due
+
+    kept_not_alone = tx.keeps_rule(
+      "only someone else's doubt lets a page be confirmed or lengthened early",
+      page_rules.nobody_lengthens_alone(before, after, tx),
+    )
+    proved require kept_not_alone
 
     halves = all_steps(before, after, tx, page_rules.correction_halves)
     kept_halves = tx.keeps_rule("a correction halves the interval", halves)

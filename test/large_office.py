@@ -6,12 +6,16 @@ It then races confirmations on real cores, since a scene gets through only a few
 import http.client
 import json
 import os
+import re
 import subprocess
 import time
 from concurrent.futures import ThreadPoolExecutor
+from pathlib import Path
 
 PAGE_COUNT = 2_000
 ADMIN = {"email": "admin@example.com", "password": "a-long-password"}
+READER = {"email": "rae@example.com", "password": "another-password"}
+LOG = Path("server.log")
 USUAL_BODY = "1. Open the form, and fill in the café's cost centre.\n" * 60
 LARGEST_BODY = "🗂" * 20_000
 
@@ -21,12 +25,12 @@ class Client:
         self.connection = http.client.HTTPConnection("127.0.0.1", int(os.environ["PORT"]), timeout=30)
         self.headers = {"content-type": "application/json"}
 
-    def post(self, name, **arguments):
+    def post(self, name, /, **arguments):
         self.connection.request("POST", f"/_calls/{name}", json.dumps(arguments), self.headers)
         reply = self.connection.getresponse()
         return reply, reply.read()
 
-    def call(self, name, **arguments):
+    def call(self, name, /, **arguments):
         reply, body = self.post(name, **arguments)
         assert reply.status == 200, f"{name} got {reply.status}: {body[:200]}"
         if cookies := reply.headers.get_all("set-cookie"):
@@ -43,12 +47,24 @@ class Client:
         return self.call("pages/add", typed={"wording": {"title": title, "body": body}, "topic": topic})
 
 
-def check(admin):
-    admin.call("account/sign_in", **ADMIN)
+def invited_reader(admin):
+    admin.call("people/invite", name="Rae", email=READER["email"], role="reader")
+    deadline = time.monotonic() + 30
+    while not (link := re.search(r"/reset#(\w+)\W", LOG.read_text())):
+        assert time.monotonic() < deadline, "the invitation wasn't printed"
+        time.sleep(0.1)
+
+    reader = Client()
+    reader.call("reset/set_password", code=link[1], password=READER["password"])
+    reader.call("account/sign_in", **READER)
+    return reader
+
+
+def check(admin, reader):
     largest = admin.add_page("🗂" * 120, "🗂" * 40, LARGEST_BODY)
     ids = [admin.add_page(f"Page {n}", f"Topic {n % 20}", USUAL_BODY) for n in range(1, PAGE_COUNT)]
     for page_id in ids[:500]:
-        admin.call("doubts/flag", id=page_id, reason="Is this still right?")
+        reader.call("doubts/flag", id=page_id, reason="Is this still right?")
 
     assert admin.timed("pages/open", id=largest)["wording"]["body"] == LARGEST_BODY
     assert len(admin.timed("library/topics")) == 21
@@ -77,12 +93,14 @@ def race_confirmations(admin):
             assert admin.call("pages/open", id=seen["id"])["summary"]["interval"] == 28
 
 
-settings = {**os.environ, "ADMIN_EMAIL": ADMIN["email"], "ADMIN_PASSWORD": ADMIN["password"]}
-with subprocess.Popen([os.environ["PROGRAM"]], env=settings, stdout=subprocess.PIPE) as server:
+settings = {**os.environ, "ADMIN_EMAIL": ADMIN["email"], "ADMIN_PASSWORD": ADMIN["password"], "SMTP": "log"}
+with subprocess.Popen([os.environ["PROGRAM"]], env=settings, stdout=subprocess.PIPE, stderr=LOG.open("w")) as server:
     try:
         assert server.stdout.readline().startswith(b"ready"), "the server didn't start"
         admin = Client()
-        check(admin)
+        admin.call("account/sign_in", **ADMIN)
+        reader = invited_reader(admin)
+        check(admin, reader)
         race_confirmations(admin)
     finally:
         server.terminate()

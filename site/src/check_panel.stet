@@ -34,8 +34,8 @@ pub view CheckPanel(page: OpenPage, choices: Choices) {
         <button class="primary"><Icon name={icons.check}/>"Confirm it"</button>
         <small>{words.effect(page.summary.interval, choices.if_confirmed)}</small>
       </div>
-    } else if @is_due and choices.is_own_correction {
-      <p class="muted">"This is your own correction, so someone else has to confirm it."</p>
+    } else if @is_due and choices.bar is some(bar) {
+      <p class="muted">{bar.message}</p>
     }
     <div class="choice">
       <a class="button" href="/pages/{page.version.id}/correct">

@@ -1,6 +1,7 @@
 // What checkers have to do today.
 import icons { Icon }
 import extra/data_table
+import ../../share/bars { Bar }
 import ../../src/queue { Waiting }
 import ../../src/summary { Summary }
 import ./shell { Shell }
@@ -66,8 +67,8 @@ view QueueTable(waiting: List<Waiting>) {
       match field {
         "page.title" => {
           <a class="row-link" href="/pages/{row.page.id}">{row.page.title}</a>
-          if row.is_own_correction {
-            <small class="under">"Your correction, for a colleague to confirm"</small>
+          if row.bar is some(bar) {
+            <small class="under">"{own_part(bar)}, for a colleague to confirm"</small>
           }
         }
         "page.topic" => "{row.page.topic}"
@@ -78,4 +79,9 @@ view QueueTable(waiting: List<Waiting>) {
     }
   </data_table.Table>
   if @table.page_count > 1 { <data_table.Footer table={@table}/> }
+}
+
+table own_part(bar: Bar) -> Str {
+  :own_correction => "Your correction"
+  :own_doubt      => "Your doubt"
 }
