@@ -2,10 +2,10 @@
 // test the user themselves. Those that are only for admins take `Staff` instead.
 import calls
 import time { Date }
-import server/backend { User }
+import server/backend { Staff, User }
 import server/private_rows
 import ../share/bars { Bar }
-import ./records { Correction, Entry, Page }
+import ./records { Action, Correction, Entry, Page }
 import ./roles { Role }
 import ./state { State }
 
@@ -30,7 +30,11 @@ spec fn may_read(db: State, user: User, id: Str) -> Bool {
   db.pages.row(id) is some(page) and not (page.is_archived and is_reader(user))
 }
 
-// The rows that `pages`, `history` and `own_doubts` give. privacy.stet rests on these.
+pub spec fn is_hidden(db: State, key: (Text, Int)) -> Bool {
+  db.pages.row(key.0) is some(page) and page.hidden.has(key.1)
+}
+
+// The rows behind `pages`, `history` and `own_doubts`. privacy.stet rests on these.
 pub spec fn page_rows(db: State) -> [(Text, Page)] {
   db.pages.entries().filter(((_, page)) => not page.is_archived)
 }
@@ -75,28 +79,68 @@ pub fn page_to_read(db: State, user: User, id: Str) -> Page {
   page
 }
 
+// A reason or a note, as someone is sent it. What's `hidden` for a checker is `withheld` from a
+// reader.
+pub type Remark = open(Text) | hidden(Text) | withheld
+
+// What one person may know of an entry.
+pub data ShownEntry {
+  revision: Int,
+  action: Action,
+  user_id: Text,
+  day: Date,
+  note: Remark,
+  interval_before: Int,
+  interval_after: Int,
+}
+
+fn shown_to(user: User, page: Page, revision: Int, entry: Entry) -> ShownEntry {
+  ShownEntry {
+    revision,
+    action: entry.action,
+    user_id: entry.user_id,
+    day: entry.day,
+    note: match (page.hidden.has(revision), may_check(user)) {
+      (false, _) => :open(entry.note)
+      (true, true) => :hidden(entry.note)
+      (true, false) => :withheld
+    },
+    interval_before: entry.interval_before,
+    interval_after: entry.interval_after,
+  }
+}
+
+pub spec fn shown_history(db: State, user: User, id: Str) -> [ShownEntry] {
+  page = db.pages.row(id) else return []
+  history_rows(db, id).map(((key, entry)) => shown_to(user, page, key.1, entry))
+}
+
 // The oldest entry comes first.
-pub fn history(db: State, user: User, id: Str) -> List<Entry> {
+pub fn history(db: State, user: User, id: Str) -> List<ShownEntry> {
   claim succeeds == may_read(db, user, id)
-  claim if succeeds { identical(result, history_rows(db, id).map(row => row.1)) }
+  claim if succeeds { identical(result, shown_history(db, user, id)) }
   claim if fails refusal {
     identical(refusal, calls.not_found(if db.pages.row(id) is none { missing } else { archived }))
   }
 
-  _ = page_to_read(db, user, id)
+  page = page_to_read(db, user, id)
   rows = db.history.all().under(id).to_list()
   proof same_members_sorted(rows, history_rows(db, id), (a, b) => a.0 < b.0)
-  rows.map(row => row.1)
+  rows.map(((key, entry)) => shown_to(user, page, key.1, entry))
 }
 
-// Returns the page's id, the revision and the entry for each, unless the page is archived.
-pub fn own_doubts(db: State, user: User) -> List<((Text, Int), Entry)> {
-  claim identical(result, doubt_rows(db, user))
+pub spec fn doubt_days(db: State, user: User) -> [((Text, Int), Date)] {
+  doubt_rows(db, user).map(((key, entry)) => (key, entry.day))
+}
+
+// Returns the page's id, the revision and the day for each, unless the page is archived.
+pub fn own_doubts(db: State, user: User) -> List<((Text, Int), Date)> {
+  claim identical(result, doubt_days(db, user))
 
   flagged = db.history.all_with_key(it => it.doubter, user.id).to_list()
   shown = flagged.filter(((key, _)) => db.pages.get(key.0)?.is_archived == false)
   proof same_members_sorted(shown, doubt_rows(db, user), (a, b) => a.0 < b.0)
-  shown
+  shown.map(((key, entry)) => (key, entry.day))
 }
 
 pub fn correction(db: State, user: User, id: Str, revision: Int) -> Correction {
@@ -135,6 +179,13 @@ pub fn bar_to_confirming(db: State, user: User, id: Str, page: Page, today: Date
 pub fn page_to_confirm(db: State, user: User, id: Str, today: Date) -> Page {
   page = page_to_change(db, user, id)
   if bar_to_confirming(db, user, id, page, today) is some(bar) { fail calls.forbidden(bar.message) }
+  page
+}
+
+pub fn page_with_words(db: State, staff: Staff, id: Str, revision: Int) -> Page {
+  page = page_to_change(db, User.of_staff(staff), id)
+  entry = db.history.get((id, revision)) else fail calls.not_found("There's no such entry.")
+  if not entry.has_words() { fail calls.invalid("That entry has no reason or note.") }
   page
 }
 

@@ -4,6 +4,7 @@ import server/scenarios { Reply, TestClient, anonymous }
 import server/two_worlds
 import ./account { signed_in }
 import ./archive
+import ./hiding
 import ./main { play }
 import ./office { moving_to }
 import ./people { invited }
@@ -103,6 +104,32 @@ test "a reader can't tell what was done to an archived page that she had doubted
   })
 }
 
+test "a reader can't tell what a hidden reason or note says" with scenarios {
+  set_time_limit(5m)
+  two_worlds.run(play, worlds => {
+    (admin, rae) = (signed_in("admin"), reader("rae"))
+    id = add_page(admin, "Safe")
+    rae.send(Server.doubts.flag(id, "It won't open."))
+    _ = worlds.secretly_either(
+      owner: admin,
+      outsiders: [rae, anonymous()],
+      () => write_and_hide(admin, id, "Dial 1234."),
+      () => write_and_hide(admin, id, "Dial 987654."),
+    )
+
+    try_changing(id, admin, [copy rae, anonymous()])
+    for outsider in [copy rae, anonymous()] { _ = outsider.post_call(moving_to("Asia/Tokyo")) }
+  })
+}
+
+// The words go in the answer to the page's first doubt, and then in a doubt that's left open.
+fn write_and_hide(admin: TestClient, id: Str, words: Text) -> Reply {
+  _ = admin.send(correcting(admin, id, "Ask Sam.", note: words))
+  admin.send(Server.doubts.flag(id, words))
+  admin.send(Server.hiding.hide(id, 3))
+  admin.post_call(Server.hiding.hide(id, 4))
+}
+
 fn archive_page(person: TestClient, id: Str) -> Reply {
   person.post_call(Server.archive.put_away(Seen.of(open_page(person, id).version)))
 }
@@ -130,10 +157,21 @@ fn set_up_users(name: Str) -> Customer {
   ((user, _), (signed_out, _)) = (invited(name, :checker), invited("old-{name}"))
   expect signed_out.post("/_calls/sign_out", "").status() == 204
   (admin, (leaver, leaver_id)) = (signed_in("admin"), invited("left-{name}", :admin))
+
+  // The test can't make up these calls, since their arguments have to agree with the page.
+  id = add_page(user, "{name}'s page")
+  _ = user.send(correcting(user, id, "Ask {name}.", note: "It's {name} now."))
+  admin.send(Server.hiding.hide(id, 2))
+  admin.send(Server.hiding.show(id, 2))
+
   Customer {
     people: [user],
     staff: [copy admin],
-    staff_only: ["/_calls/people/*", "/_calls/office/* except /_calls/office/limits"],
+    staff_only: [
+      "/_calls/hiding/*",
+      "/_calls/people/*",
+      "/_calls/office/* except /_calls/office/limits",
+    ],
     refused: [(signed_out, "/_calls/account/me"), (reader("reader-{name}"), not_for_readers)],
     leavers: [(leaver, admin.new_call(Server.people.set_disabled(leaver_id, true)))],
   }

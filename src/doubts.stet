@@ -3,7 +3,7 @@ import calls
 import time { Date }
 import server/backend { Tx, User }
 import ../share/wording { Reason }
-import ./access
+import ./access { Remark, ShownEntry }
 import ./account
 import ./records { Entry, Verdict }
 import ./state { State }
@@ -34,7 +34,7 @@ export mutation flag(user: User, edit db: State, edit tx: Tx, id: Text, reason: 
   db.record(tx, id, page, :doubted, note: reason.trim())
 }
 
-pub data Doubt { name: Text, day: Date, reason: Text }
+pub data Doubt { name: Text, day: Date, reason: Remark }
 
 // Whether the entry at this position in a page's history is a doubt that no check has followed.
 spec fn is_open(rows: [((Text, Int), Entry)], at: Int) -> Bool {
@@ -43,17 +43,23 @@ spec fn is_open(rows: [((Text, Int), Entry)], at: Int) -> Bool {
     and every later in at..rows.size { rows[later].1.action is not :confirmed | :corrected }
 }
 
-pub spec fn has_every_open(shown: [Doubt], db: State, id: Str) -> Bool {
+// Each comes with its reason, unless that's hidden and she's a reader.
+pub spec fn has_every_open(shown: [Doubt], db: State, user: User, id: Str) -> Bool {
   rows = access.history_rows(db, id)
   every at in 0..rows.size {
     if is_open(rows, at) {
-      any doubt in shown { doubt.reason == rows[at].1.note }
+      any doubt in shown {
+        match doubt.reason {
+          :open(words) | :hidden(words) => words == rows[at].1.note
+          :withheld => access.is_reader(user) and access.is_hidden(db, rows[at].0)
+        }
+      }
     }
   }
 }
 
 pub fn open_on(db: State, user: User, id: Str) -> List<Doubt> {
-  claim if succeeds { has_every_open(result, db, id) }
+  claim if succeeds { has_every_open(result, db, user, id) }
 
   open_entries(db, user, id).map(entry => Doubt {
     name: account.name_of(db, entry.user_id),
@@ -62,17 +68,18 @@ pub fn open_on(db: State, user: User, id: Str) -> List<Doubt> {
   })
 }
 
-fn open_entries(db: State, user: User, id: Str) -> List<Entry> {
+fn open_entries(db: State, user: User, id: Str) -> List<ShownEntry> {
   spec rows = access.history_rows(db, id)
+  spec shown = access.shown_history(db, user, id)
   claim if succeeds {
     every at in 0..rows.size {
-      if is_open(rows, at) { result.has(rows[at].1) }
+      if is_open(rows, at) { result.has(shown[at]) }
     }
   }
 
   claim if succeeds {
     every entry in result {
-      any at in 0..rows.size { rows[at].1 == entry and is_open(rows, at) }
+      any at in 0..rows.size { shown[at] == entry and is_open(rows, at) }
     }
   }
 
@@ -81,8 +88,8 @@ fn open_entries(db: State, user: User, id: Str) -> List<Entry> {
   entries[last_check..].filter(entry => entry.action is :doubted)
 }
 
-pub data Answer { name: Text, verdict: Verdict, note: Text }
-pub data OwnDoubt { page_id: Text, title: Text, day: Date, reason: Text, answer: Answer? }
+pub data Answer { name: Text, verdict: Verdict, note: Remark }
+pub data OwnDoubt { page_id: Text, title: Text, day: Date, reason: Remark, answer: Answer? }
 
 const max_listed = 50
 
@@ -91,27 +98,29 @@ export query mine(user: User, db: State) -> List<OwnDoubt> {
   claim succeeds and every doubt in result { db.pages.row(doubt.page_id)?.is_archived == false }
   claim succeeds and result.size == min(access.doubt_rows(db, user).size, 50)
 
-  var flagged = access.own_doubts(db, user).sorted_by(((_, entry)) => entry.day).reversed()
+  var flagged = access.own_doubts(db, user).sorted_by(((_, day)) => day).reversed()
   flagged.truncate(max_listed)
-  flagged.map((((page_id, revision), entry)) => {
-    own_doubt(db, user, page_id, revision, entry) catch _ {
+  flagged.map((((page_id, revision), _)) => {
+    own_doubt(db, user, page_id, revision) catch _ {
       prove false  // This is never reached.
       panic("`own_doubts` only gives pages that she may read")
     }
   })
 }
 
-fn own_doubt(db: State, user: User, page_id: Str, revision: Int, entry: Entry) -> OwnDoubt {
+fn own_doubt(db: State, user: User, page_id: Str, revision: Int) -> OwnDoubt {
+  entries = access.history(db, user, page_id)
+  entry = entries[revision - 1]
   OwnDoubt {
     page_id,
     title: access.page_to_read(db, user, page_id).wording.title,
     day: entry.day,
     reason: entry.note,
-    answer: first_answer(db, access.history(db, user, page_id)[revision..]),
+    answer: first_answer(db, entries[revision..]),
   }
 }
 
-fn first_answer(db: State, later: [Entry]) -> Answer? {
+fn first_answer(db: State, later: [ShownEntry]) -> Answer? {
   check = try later.first_where(entry => entry.action.verdict() is not none)
   Answer {
     name: account.name_of(db, check.user_id),

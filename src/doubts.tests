@@ -68,7 +68,8 @@ test "nobody settles a doubt that she hasn't seen" {
     rae.send(Server.doubts.flag(id, "So has Sam."))
     expect ann.send(confirmation) fails e and e.code == "changed_elsewhere"
     expect ann.send(correction) fails e and e.code == "changed_elsewhere"
-    expect open_page(ann, id).doubts.map(doubt => doubt.reason) == ["Jo has left.", "So has Sam."]
+    expect open_page(ann, id).doubts.map(doubt => doubt.reason)
+      == [:open("Jo has left."), :open("So has Sam.")]
   })
 }
 
@@ -119,7 +120,7 @@ test "a doubt that races two confirmations is never lost, and at most one of the
 
     (page, accepted) = (open_page(ann, id), [0, 2].count(i => replies[i].status() == 200))
     expect (accepted, page.summary.interval) is (0, 14) | (1, 28)
-    expect page.summary.status is :doubted and page.doubts.last()?.reason == "So has Sam."
+    expect page.summary.status is :doubted and page.doubts.last()?.reason == :open("So has Sam.")
   })
 }
 

@@ -2,9 +2,9 @@
 import time { Date }
 import server/backend { User }
 import ../share/wording { Wording }
-import ./access
+import ./access { Remark, ShownEntry }
 import ./account
-import ./records { Action, Entry }
+import ./records { Action }
 import ./state { State }
 
 pub data Event {
@@ -12,20 +12,19 @@ pub data Event {
   action: Action,
   name: Text,
   day: Date,
-  note: Text,
+  note: Remark,
   interval_before: Int,
   interval_after: Int,
 }
 
 // The oldest event comes first, and its revision is 1.
 export query of_page(user: User, db: State, id: Text) -> List<Event> {
-  entries = access.history(db, user, id)
-  List.filled_by(entries.size, i => event(db, i + 1, entries[i]))
+  access.history(db, user, id).map(entry => event(db, entry))
 }
 
-fn event(db: State, revision: Int, entry: Entry) -> Event {
+fn event(db: State, entry: ShownEntry) -> Event {
   Event {
-    revision,
+    revision: entry.revision,
     action: entry.action,
     name: account.name_of(db, entry.user_id),
     day: entry.day,

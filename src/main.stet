@@ -16,6 +16,7 @@ import server/saved_state
 import ./access
 import ./archive
 import ./doubts
+import ./hiding
 import ./pages
 import ./people
 import ./privacy  // so that its claims are proved
@@ -33,6 +34,8 @@ claim before state.State.record(db, _, id, _, action, _) inside pages.add,
     reviews.confirm,
     reviews.correct,
     doubts.flag,
+    hiding.hide,
+    hiding.show,
     archive.put_away,
     archive.restore {
   match (action, db.pages.row(id)) {

@@ -5,6 +5,7 @@ import calls { Edit, Seen }
 import random
 import server/scenarios { TestClient, kill, start }
 import ../share/wording { Wording }
+import ./access { Remark }
 import ./account { signed_in }
 import ./archive
 import ./doubts
@@ -69,7 +70,7 @@ fn Model.accepts(self, story: Story, person: Person, action: Action, missed: [De
     :doubted => story.open_doubts().count(deed => deed.person == person) < 3
     :moved => not missed.any(deed => deed.action is :moved)
     :archived | :restored => missed.is_empty()
-    :added => panic("the pages are added first")
+    :added | :words_hidden | :words_shown => panic("it isn't among the likely actions")
   }
 }
 
@@ -101,7 +102,7 @@ fn is_accepted(client: TestClient, action: Action, shown: OpenPage, text: Text) 
     :moved => client.post_call(Server.pages.move(id, Edit.of(shown.summary.topic, text)))
     :archived => client.post_call(Server.archive.put_away(version))
     :restored => client.post_call(Server.archive.restore(version))
-    :added => panic("the pages are added first")
+    :added | :words_hidden | :words_shown => panic("it isn't among the likely actions")
   }
 
   expect reply.status() is 200 | 400..=499
@@ -114,8 +115,8 @@ fn compare_page(model: Model, story: Story, client: TestClient) {
   page = open_page(client, story.id)
   expect page.summary.interval == model.interval(story)
   expect page.summary.days_left == model.days_left(story)
-  expect page.doubts.map(doubt => "{doubt.name}: {doubt.reason}")
-    == story.open_doubts().map(deed => "{deed.person.name}: {deed.note}")
+  expect page.doubts.map(doubt => (doubt.name, doubt.reason))
+    == story.open_doubts().map(deed => (Text(deed.person.name), Remark.open(deed.note)))
   expect page.last_check.map(
     check => "{check.verdict.name} by {check.name}, {page.today.day_number() - check.day.day_number()} ago"
   )

@@ -80,6 +80,7 @@ pub fn new_pages_have_no_past(before: State, after: State) -> Bool {
       and page.corrected_by is none
       and page.times_doubted == 0
       and not page.is_archived
+      and page.hidden.is_empty()
   })
 }
 
@@ -114,6 +115,7 @@ pub data Step {
   was: Page,
   now: Page,
   action: Action,
+  about: Int?,
   user_id: Text,
   role: Int,
   limits: Limits,
@@ -128,6 +130,7 @@ pub fn all_steps(before: State, after: State, tx: Tx, rule: fn(Step) -> Bool) ->
       was,
       now,
       action: entry.action,
+      about: entry.about,
       user_id: tx.user_id,
       role: tx.role,
       limits: before.limits,
@@ -225,6 +228,20 @@ pub fn doubts_are_counted(step: Step) -> Bool {
 
 pub fn archived_is_only_restored(step: Step) -> Bool {
   not step.was.is_archived or step.action == :restored
+}
+
+pub fn only_admins_hide(step: Step) -> Bool {
+  step.now.hidden == step.was.hidden or step.role >= Role.admin.rank()
+}
+
+pub fn hiding_is_named(step: Step) -> Bool {
+  (was, now) = (step.was.hidden, step.now.hidden)
+  match step.action {
+    :words_hidden => step.about is some(about) and not was.has(about) and now == was + [about]
+    :words_shown =>
+      step.about is some(about) and was.has(about) and now == was.filter(it => it != about)
+    else => step.about is none and now == was
+  }
 }
 
 // The rules above tie a page's other fields to the action.

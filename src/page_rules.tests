@@ -274,6 +274,30 @@ test "an entry names what was done to its page" {
   expect broken_by_step(was, was, each(:added, :moved, :archived, :restored)) == rule
 }
 
+fn broken_by_hiding(hidden: List<Int>, action: Action, about: Int?, role: Role = :admin) -> Text {
+  was = Page { ..due_page(), hidden: [2, 3] }
+  broken_by(
+    was,
+    role,
+    (db, tx) => db.record(tx, "wifi", Page { ..was, hidden }, action, about: about),
+  )
+}
+
+test "only an admin hides or shows words" {
+  (role, rule) = each((Role.admin, ""), (Role.checker, "only an admin hides or shows words"))
+  expect broken_by_hiding([2, 3, 4], :words_hidden, 4, role: role) == rule
+  expect broken_by_hiding([3], :words_shown, 2, role: role) == rule
+}
+
+test "an entry names the words that it hid or showed" {
+  rule = "an entry names the words that it hid or showed"
+  expect broken_by_hiding([2, 3, 4], :words_hidden, each(none, some(5))) == rule
+  expect broken_by_hiding([2, 3, 3], :words_hidden, 3) == rule
+  expect broken_by_hiding([3, 4], :words_hidden, 4) == rule
+  expect broken_by_hiding([2, 3], each(:words_hidden, :words_shown), each(3, 4)) == rule
+  expect broken_by_hiding([], :words_shown, 2) == rule
+}
+
 test "a new page has only been added" {
   (page, rule) = (new_page(), "a new page has only been added")
   last_check = Check { user_id: "ann", verdict: :confirmed }
@@ -359,12 +383,16 @@ test "no action can slip in a change to another field" {
       :moved => (page, moved(page))
       :archived => (page, archived(page))
       :restored => (archived(page), page)
+      :words_hidden => (page, Page { ..page, hidden: [1] })
+      :words_shown => (Page { ..page, hidden: [1] }, page)
     }
 
     id = if action is :added { "another" } else { "wifi" }
-    expect broken_by(was, :admin, (db, tx) => db.record(tx, id, now, action)) == ""
+    about: Int? = if action is :words_hidden | :words_shown { 1 } else { none }
+    expect broken_by(was, :admin, (db, tx) => db.record(tx, id, now, action, about: about)) == ""
     for slipped in with_one_slip(now, action) {
-      expect broken_by(was, :admin, (db, tx) => db.record(tx, id, slipped, action)) != ""
+      expect broken_by(was, :admin, (db, tx) => db.record(tx, id, slipped, action, about: about))
+        != ""
     }
   }
 }
@@ -381,6 +409,7 @@ fn with_one_slip(page: Page, action: Action) -> List<Page> {
     times_doubted,
     is_archived,
     revision,
+    hidden,
   } = page
 
   Schedule { earned, since: _, doubted_on: _ } = schedule
@@ -393,6 +422,7 @@ fn with_one_slip(page: Page, action: Action) -> List<Page> {
     Page { ..page, times_doubted: times_doubted + 1 },
     Page { ..page, is_archived: not is_archived },
     Page { ..page, revision: revision + 1 },
+    Page { ..page, hidden: hidden + [9] },
   ]
 
   if action is not :added | :corrected {

@@ -45,7 +45,7 @@ export query open(user: User, db: State, now: Now, id: Text) -> OpenPage {
   }
 
   // A check settles all of the open doubts, so none may be left off the screen.
-  claim if succeeds { doubts.has_every_open(result.doubts, db, id) }
+  claim if succeeds { doubts.has_every_open(result.doubts, db, user, id) }
 
   (page, today) = (access.page_to_read(db, user, id), db.today(now))
   OpenPage {

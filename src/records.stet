@@ -2,7 +2,7 @@
 import time { Date }
 import server/store
 import ../share/intervals { Days }
-import ../share/wording { Topic, Wording }
+import ../share/wording { Topic, Wording, looks_blank }
 import ./schedule { Schedule }
 
 pub data Page {
@@ -13,13 +13,23 @@ pub data Page {
   corrected_by: Text? = none,  // Who made the latest correction.
   times_doubted: Int = 0,
   is_archived: Bool = false,
-  revision: Int = 0,  // The number of the latest entry in its history.
+  revision: Int = 0,       // The number of the latest entry in its history.
+  hidden: List<Int> = [],  // The numbers of the entries whose words are hidden from readers.
 }
 
 pub type Verdict = confirmed | corrected
 pub data Check { user_id: Text, verdict: Verdict }
 
-pub type Action = added | confirmed | corrected | doubted | moved | archived | restored
+pub type Action =
+  | added
+  | confirmed
+  | corrected
+  | doubted
+  | moved
+  | archived
+  | restored
+  | words_hidden
+  | words_shown
 
 pub table Action.verdict(self) -> Verdict? {
   :confirmed => :confirmed
@@ -35,6 +45,12 @@ pub data Entry {
   note: Text,
   interval_before: Days,
   interval_after: Days,
+  about: Int? = none,  // The number of the entry whose words this one hid or showed.
+}
+
+// Whether it has a doubt's reason or a checker's note. A move's note is written by the server.
+pub fn Entry.has_words(self) -> Bool {
+  @action is :doubted | :confirmed | :corrected and not looks_blank(@note)
 }
 
 pub data EntryIndexes { doubter: store.Index<Text> }

@@ -6,6 +6,7 @@ import ./account_mail
 import ./archive
 import ./doubts
 import ./forecast
+import ./hiding
 import ./history
 import ./library
 import ./office
@@ -29,6 +30,7 @@ pub fn add(edit router: backend.Router) {
   archive.add_routes(edit router)
   doubts.add_routes(edit router)
   forecast.add_routes(edit router)
+  hiding.add_routes(edit router)
   history.add_routes(edit router)
   library.add_routes(edit router)
   office.add_routes(edit router)

@@ -75,6 +75,7 @@ pub fn State.record(
   take page: Page,
   action: Action,
   note: Str = "",
+  about: Int? = none,
 ) {
   previous = @pages.get(id) else page
   entry = Entry {
@@ -84,6 +85,7 @@ pub fn State.record(
     note,
     interval_before: previous.schedule.interval(@limits),
     interval_after: page.schedule.interval(@limits),
+    about,
   }
 
   page.revision += 1
@@ -222,6 +224,14 @@ pub State is saved_state.Stored {
     names_change = all_steps(before, after, tx, page_rules.action_names_change)
     kept_names_change = tx.keeps_rule("an entry names what was done to its page", names_change)
     proved require kept_names_change
+
+    by_admin = all_steps(before, after, tx, page_rules.only_admins_hide)
+    kept_by_admin = tx.keeps_rule("only an admin hides or shows words", by_admin)
+    proved require kept_by_admin
+
+    names_words = all_steps(before, after, tx, page_rules.hiding_is_named)
+    kept_names_words = tx.keeps_rule("an entry names the words that it hid or showed", names_words)
+    proved require kept_names_words
 
     no_past = page_rules.new_pages_have_no_past(before, after)
     kept_no_past = tx.keeps_rule("a new page has only been added", no_past)

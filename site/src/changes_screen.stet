@@ -5,6 +5,7 @@ import extra/prose_diff { Paragraph }
 import ../../share/wording { Wording }
 import ../../src/history
 import ./formatting { LineKind, Span }
+import ./remark_text { RemarkText }
 import ./shell { Shell }
 
 view ChangesScreen(id: Text, revision: Int) at "/pages/{id}/changes/{revision}" in Shell {
@@ -16,7 +17,10 @@ view ChangesScreen(id: Text, revision: Int) at "/pages/{id}/changes/{revision}" 
     <header>
       <hgroup>
         <h1>"What changed"</h1>
-        <p>"Corrected by {@made.name} on {locale.date(@made.day)}. {@made.note}"</p>
+        <p>
+          "Corrected by {@made.name} on {locale.date(@made.day)}. "
+          <RemarkText remark={@made.note}/>
+        </p>
       </hgroup>
       <a class="button" href="/pages/{id}">"Back to the page"</a>
     </header>

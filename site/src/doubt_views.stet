@@ -4,6 +4,7 @@ import widgets/dialog
 import widgets/toasts
 import ../../src/doubts
 import ../../src/pages { OpenPage }
+import ./remark_text { RemarkText }
 import ./words
 
 pub view OpenDoubts(page: OpenPage) {
@@ -13,7 +14,7 @@ pub view OpenDoubts(page: OpenPage) {
     <h2><Icon name={icons.flag}/>"This page may be wrong"</h2>
     for i, doubt in page.doubts key i {
       <div class="doubt">
-        <p>{doubt.reason}</p>
+        <p><RemarkText remark={doubt.reason}/></p>
         <small class="muted">"{doubt.name}, {words.relative(doubt.day, page.today)}"</small>
       </div>
     }

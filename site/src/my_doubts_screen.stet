@@ -1,6 +1,7 @@
 // What came of the doubts that someone has flagged.
 import locale
 import ../../src/doubts { OwnDoubt }
+import ./remark_text { RemarkText }
 import ./shell { Shell }
 import ./words
 
@@ -30,11 +31,11 @@ view DoubtCard(doubt: OwnDoubt) {
       <h2><a href="/pages/{doubt.page_id}">{doubt.title}</a></h2>
       <small class="muted end">{locale.date(doubt.day)}</small>
     </div>
-    <q>{doubt.reason}</q>
+    <div><RemarkText remark={doubt.reason} is_quoted={true}/></div>
     <div class="row answer">
       if doubt.answer is some(answer) {
         <span class="badge success">"{words.verdict(answer.verdict)} by {answer.name}"</span>
-        if not answer.note.is_empty() { <span>{answer.note}</span> }
+        <RemarkText remark={answer.note}/>
       } else {
         <span class="badge warning">"Waiting for a checker"</span>
       }

@@ -12,7 +12,7 @@ figcaption { margin-top: 0.4rem; font-size: 0.85rem }
 .timeline li { position: relative; display: flex; gap: 0.75rem; margin: 0; padding-bottom: 1rem }
 .timeline li > div { display: grid; min-width: 0; overflow-wrap: anywhere }
 .timeline p { margin: 0 }
-.timeline q { margin-top: 0.2rem; font-size: 0.92rem; font-style: italic }
+.remark:not(:empty) { margin-top: 0.2rem; font-size: 0.92rem }
 .timeline a { font-size: 0.88rem }
 
 .timeline li:not(:last-child)::before {

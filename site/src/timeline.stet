@@ -3,6 +3,7 @@ import icons { Icon }
 import locale
 import ../../src/history { Event }
 import ../../src/records { Action }
+import ./remark_text { RemarkText }
 import ./words
 
 const max_bars = 10
@@ -44,7 +45,7 @@ pub view Timeline(id: Str, events: List<Event>, may_compare: Bool) {
           <div>
             <p>"{words.action(entry.action)} by {entry.name}"</p>
             <small class="muted">{detail(entry)}</small>
-            if not entry.note.is_empty() { <q>{entry.note}</q> }
+            <div class="remark"><RemarkText remark={entry.note} is_quoted={true}/></div>
             if may_compare and entry.action is :corrected {
               <a href="/pages/{id}/changes/{entry.revision}">"See what changed"</a>
             }
@@ -74,6 +75,8 @@ view ActionIcon(action: Action) {
       :moved => <Icon name={icons.folder_input}/>
       :archived => <Icon name={icons.archive}/>
       :restored => <Icon name={icons.archive_restore}/>
+      :words_hidden => <Icon name={icons.eye_off}/>
+      :words_shown => <Icon name={icons.eye}/>
     }
   </span>
 }

@@ -31,11 +31,13 @@ pub table verdict(given: Verdict) -> Str {
 }
 
 pub table action(done: Action) -> Str {
-  :added     => "Added"
-  :confirmed => "Confirmed"
-  :corrected => "Corrected"
-  :doubted   => "Doubted"
-  :moved     => "Moved"
-  :archived  => "Archived"
-  :restored  => "Restored"
+  :added        => "Added"
+  :confirmed    => "Confirmed"
+  :corrected    => "Corrected"
+  :doubted      => "Doubted"
+  :moved        => "Moved"
+  :archived     => "Archived"
+  :restored     => "Restored"
+  :words_hidden => "Words hidden"
+  :words_shown  => "Words shown again"
 }

@@ -1,0 +1,1 @@
+q { font-style: italic }
