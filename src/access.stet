@@ -92,6 +92,8 @@ pub data ShownEntry {
   note: Remark,
   interval_before: Int,
   interval_after: Int,
+  about: Int?,
+  may_hide_or_show: Bool,
 }
 
 fn shown_to(user: User, page: Page, revision: Int, entry: Entry) -> ShownEntry {
@@ -107,6 +109,8 @@ fn shown_to(user: User, page: Page, revision: Int, entry: Entry) -> ShownEntry {
     },
     interval_before: entry.interval_before,
     interval_after: entry.interval_after,
+    about: entry.about,
+    may_hide_or_show: is_admin(user) and not page.is_archived and entry.has_words(),
   }
 }
 

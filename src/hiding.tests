@@ -82,6 +82,33 @@ test "a note stays hidden through a restart, until it's shown again" with test_t
   })
 }
 
+test "an admin hides and shows words from the history, and nobody else is offered that"
+    with test_tabs {
+  play(() => {
+    (ada, bo, rae) = (signed_in("admin"), checker("bo"), reader("rae"))
+    id = add_page(bo, "Side door")
+    rae.send(Server.doubts.flag(id, reason))
+    bo.send(confirming(bo, id))
+    wait_days(1)
+    _ = bo.send(correcting(bo, id, "Ask Sam.", note: "Took out 4417"))
+    (tab, buttons) = (ada.open_tab("/pages/{id}"), css(".timeline button"))
+    expect tab.texts(buttons) == ["Hide from readers", "Hide from readers"]
+
+    tab.click("Hide from readers: rae's reason of Mar 1, 2027")
+    expect tab.texts(buttons) == ["Hide from readers", "Show to readers"]
+    expect tab.texts(css(".words_hidden small")) == ["Mar 2, 2027", "rae's reason of Mar 1, 2027"]
+    expect rae.send(Server.doubts.mine())[0].reason is :withheld
+    for other in [bo, rae] { expect other.open_tab("/pages/{id}").count(buttons) == 0 }
+
+    tab.click("Show to readers: rae's reason of Mar 1, 2027")
+    tab.click("Show them")
+    expect rae.send(Server.doubts.mine())[0].reason == :open(reason)
+
+    bo.send(Server.archive.put_away(Seen.of(open_page(bo, id).version)))
+    expect becomes_true(5s, () => tab.count(buttons) == 0)
+  })
+}
+
 test "only an admin hides or shows words, only once, and not on an archived page" {
   play(() => {
     (ada, bo, rae) = (signed_in("admin"), checker("bo"), reader("rae"))

@@ -15,6 +15,8 @@ pub data Event {
   note: Remark,
   interval_before: Int,
   interval_after: Int,
+  about: Int?,  // The revision whose words this hid or showed.
+  may_hide_or_show: Bool,
 }
 
 // The oldest event comes first, and its revision is 1.
@@ -31,6 +33,8 @@ fn event(db: State, entry: ShownEntry) -> Event {
     note: entry.note,
     interval_before: entry.interval_before,
     interval_after: entry.interval_after,
+    about: entry.about,
+    may_hide_or_show: entry.may_hide_or_show,
   }
 }
 

@@ -13,7 +13,7 @@ figcaption { margin-top: 0.4rem; font-size: 0.85rem }
 .timeline li > div { display: grid; min-width: 0; overflow-wrap: anywhere }
 .timeline p { margin: 0 }
 .remark:not(:empty) { margin-top: 0.2rem; font-size: 0.92rem }
-.timeline a { font-size: 0.88rem }
+.timeline :is(a, button) { justify-self: start; font-size: 0.88rem }
 
 .timeline li:not(:last-child)::before {
   content: "";

@@ -1,6 +1,8 @@
 // How a page earned its interval.
 import icons { Icon }
 import locale
+import widgets/dialog
+import ../../src/hiding
 import ../../src/history { Event }
 import ../../src/records { Action }
 import ./remark_text { RemarkText }
@@ -45,10 +47,14 @@ pub view Timeline(id: Str, events: List<Event>, may_compare: Bool) {
           <div>
             <p>"{words.action(entry.action)} by {entry.name}"</p>
             <small class="muted">{detail(entry)}</small>
+            if entry.about is some(revision) {
+              <small class="muted">{whose_words(events[revision - 1])}</small>
+            }
             <div class="remark"><RemarkText remark={entry.note} is_quoted={true}/></div>
             if may_compare and entry.action is :corrected {
               <a href="/pages/{id}/changes/{entry.revision}">"See what changed"</a>
             }
+            if entry.may_hide_or_show { <HideOrShow id={id} entry={entry}/> }
           </div>
         </li>
       }
@@ -57,6 +63,36 @@ pub view Timeline(id: Str, events: List<Event>, may_compare: Bool) {
       <button class="ghost" on.click={@shows_all = true}>"Show all {events.size}"</button>
     }
   </div>
+}
+
+view HideOrShow(id: Str, entry: Event) {
+  if entry.note is :hidden(_) {
+    <button
+      class="link"
+      aria-label="Show to readers: {whose_words(entry)}"
+      on.click={
+        // This asks first, or a double click on Hide could show the words again.
+        if await dialog.confirm("Show these words to readers again?", accept: "Show them") {
+          await Server.hiding.show(id, entry.revision)
+        }
+      }
+    >
+      "Show to readers"
+    </button>
+  } else {
+    <button
+      class="link"
+      aria-label="Hide from readers: {whose_words(entry)}"
+      on.click={await Server.hiding.hide(id, entry.revision)}
+    >
+      "Hide from readers"
+    </button>
+  }
+}
+
+fn whose_words(entry: Event) -> Text {
+  kind = if entry.action is :doubted { "reason" } else { "note" }
+  "{entry.name}'s {kind} of {locale.date(entry.day)}"
 }
 
 fn detail(entry: Event) -> Text {
