@@ -4,7 +4,7 @@ An office's how-to pages, each of which earns its own review interval. A confirm
 
 - **Readers** search the pages, see when each was last checked, flag a doubt that makes one due at once, and see what came of it.
 - **Checkers** also write pages, are led from one overdue page to the next, see what each correction changed, and see eight weeks of load.
-- **Admins** also set the limits and the time zone, and invite everyone else. Any admin can demote or disable another.
+- **Admins** also set the limits and the time zone, hide a doubt's reason or a checker's note from readers, and invite everyone else. Any admin can demote or disable another.
 
 NOTES.md has the rules, and the questions that the brief leaves open.
 
@@ -28,25 +28,26 @@ To check a change, run `stet prove --thorough` and `stet test --thorough --scrip
 - A page is in doubt from the day of its first open doubt until it's confirmed or corrected. A later doubt doesn't move that day.
 - Nothing is done to an archived page but restoring it.
 - A reader can't add, check, move, archive or restore a page. Only an admin changes the limits or the time zone, and only to a zone that's known.
+- Only an admin hides or shows a reason or a note, one at a time, and the history says which. That leaves the page's interval, its last check and the day of its doubt as they were.
 - Each change to a page has exactly one entry in its history, and there are no other entries. It says truly what was done, by which account, on which day, and the interval before and after. No entry is rewritten, and no page is deleted.
 
 These are checked again as each change is saved. They say nothing of rows that another release saved, or of the note in an entry.
 
 **Proved: nobody confirms wording, or settles a doubt, that she wasn't sent** (src/pages.stet, src/reviews.stet, src/main.stet):
-- An opened page comes with its wording, the reason for every open doubt, and the version of the page that those belong to.
+- An opened page comes with its wording, the reason for every open doubt, and the version of the page that those belong to. A reason is only left out if it's hidden and she's a reader.
 - A confirmation is refused if anything has been done to the page since the version that it names. A correction is refused if it began from other wording than the page has, or if a doubt has come since.
 - A mutation that's added later has to make the same comparison, with a version that the browser sent. Outside src/state.stet, it can only change a page by `State.record`.
 
 The proof stops at the server. That the screen draws what it was sent, and sends back the version that it drew, is only tested.
 
-**Proved: a reader is never sent anything of an archived page** (src/privacy.stet):
-- Whatever the archived pages and their histories hold, she gets the same reply or the same refusal when she searches, lists the topics, opens a page or its history, lists her doubts, flags one or asks for the archive.
+**Proved: a reader is never sent anything of an archived page, or the words of a hidden reason or note** (src/privacy.stet):
+- Whatever the archived pages and their histories hold, and whatever the hidden words are, she gets the same reply or the same refusal when she searches, lists the topics, opens a page or its history, lists her doubts, flags one or asks for the archive.
 
-She can still tell that a page has been archived. The proof says nothing of timing or panics, and covers just those seven calls. That the others tell her nothing is only tested, by a test that finds new ones by itself.
+She can still tell that a page has been archived, and whose words are hidden. If the same words are also in a page or another note, she sees them there. The proof says nothing of timing or panics, and covers just those seven calls. That the others tell her nothing is only tested, by a test that finds new ones by itself.
 
 **Proved of the functions that decide:**
 - An interval is within the limits, and a page is due exactly when that has run out or it's in doubt (src/schedule.stet).
-- A checker's request to add, confirm, correct, archive or restore a page is accepted whenever the rules allow it and her screen is up to date. So is a doubt on a page in use, from anyone who has none waiting on it. Each changes that page and no other.
+- A checker's request to add, confirm, correct, archive or restore a page is accepted whenever the rules allow it and her screen is up to date. So is a doubt on a page in use, from anyone who has none waiting on it. So is an admin's request to hide or show words on a page in use, unless they're already as asked. Each changes that page and no other. Which entries have words, and which text is blank, is only tested.
 - Someone's list of her doubts has as many as she has flagged on pages in use, up to 50. What it says of each is only tested.
 - The saved copies of replaced wording are only opened for a checker or an admin (src/access.stet).
 
@@ -56,10 +57,10 @@ All of the proofs trust Stet's store, and its sign-in to say who is calling. No 
 
 **Only tested:**
 - That the rules are strict enough. src/page_rules.tests breaks each one, and tries a slip in every field of a page under every action.
-- That a move, a further doubt and an admin's requests are accepted, and which day it is in the office's time zone.
+- That a move, a further doubt and an admin's other requests are accepted, and which day it is in the office's time zone.
 - That a call counts once through lost replies and crashes, and that calls which arrive together take turns.
 - That a visitor sees no pages, that a reader sees neither the queue nor the load and can't tell what an old wording said, and that only admins see email addresses.
-- The queue's order, and the days, names and history that people are told. src/model.tests compares those with a plain model of the office, through stale screens, new limits and restarts.
+- The queue's order, which page a checker is offered next, and the days, names and history that people are told. src/model.tests compares those with a plain model of the office, through stale screens, new limits and restarts.
 - The forecast, the search, the formatting and everything that the screens show.
 - That the built server copes with 2,000 pages. Each list reads every page, and an open one does that every two seconds, so it isn't meant for many times that.
 

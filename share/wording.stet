@@ -30,14 +30,23 @@ pub data Wording { title: Title, body: Body }
 pub Wording is Json
 
 // Unlike `is_blank`, this also sees through soft hyphens and direction marks.
-pub fn looks_blank(text: Str) -> Bool { without_unseen(text).is_blank() }
+pub fn looks_blank(text: Str) -> Bool {
+  for c in text.chars {
+    is_joiner = c is '\u{200c}' | '\u{200d}'  // These only show in how their neighbors are drawn.
+    if not (c.is_space() or is_unseen(c) or is_joiner) { return false }
+  }
+
+  true
+}
+
+fn is_unseen(c: Char) -> Bool {
+  c is '\u{ad}' | '\u{200b}' | '\u{200e}' | '\u{200f}' | '\u{2060}' | '\u{feff}'
+}
 
 fn without_unseen(text: Str) -> Text {
   var kept = ""
   for c in text.chars {
-    if c is not '\u{ad}' | '\u{200b}' | '\u{200e}' | '\u{200f}' | '\u{2060}' | '\u{feff}' {
-      kept.push_char(c)
-    }
+    if not is_unseen(c) { kept.push_char(c) }
   }
 
   kept

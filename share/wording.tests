@@ -63,3 +63,10 @@ test "unseen characters count as nothing, wherever they're put" (picks: List<u8>
     expect looks_blank(" {mark}") and was.reads_like(Wording { ..was, title: "Wi{mark}-Fi {mark}" })
   }
 }
+
+test "a character looks blank exactly when it's blank or one of the unseen six" {
+  for code in 0..0x10000 {
+    text: Text = "{Char.of(code) else continue}"
+    expect looks_blank(text) == (text.is_blank() or unseen.has(text))
+  }
+}

@@ -115,6 +115,13 @@ fn shown_to(user: User, page: Page, revision: Int, entry: Entry) -> ShownEntry {
 }
 
 pub spec fn shown_history(db: State, user: User, id: Str) -> [ShownEntry] {
+  claim if db.pages.row(id) is some(saved) {
+    rows = history_rows(db, id)
+    result.size == rows.size and every at in 0..rows.size {
+      result[at] == shown_to(user, saved, rows[at].0.1, rows[at].1)
+    }
+  }
+
   page = db.pages.row(id) else return []
   history_rows(db, id).map(((key, entry)) => shown_to(user, page, key.1, entry))
 }
@@ -186,8 +193,9 @@ pub fn page_to_confirm(db: State, user: User, id: Str, today: Date) -> Page {
   page
 }
 
-pub fn page_with_words(db: State, staff: Staff, id: Str, revision: Int) -> Page {
-  page = page_to_change(db, User.of_staff(staff), id)
+pub fn page_with_words(db: State, _: Staff, id: Str, revision: Int) -> Page {
+  page = db.pages.get(id) else fail calls.not_found(missing)
+  if page.is_archived { fail calls.invalid(archived) }
   entry = db.history.get((id, revision)) else fail calls.not_found("There's no such entry.")
   if not entry.has_words() { fail calls.invalid("That entry has no reason or note.") }
   page

@@ -38,6 +38,8 @@ pub fn Schedule.is_due(self, limits: Limits, today: Date) -> Bool {
 
 // Whether the page would be due with no doubt.
 pub fn Schedule.has_run_out(self, limits: Limits, today: Date) -> Bool {
+  claim result == (today.day_number() >= @since.day_number() + @interval(limits))
+
   time.days_between(@since, today) >= @interval(limits)
 }
 
