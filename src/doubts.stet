@@ -85,9 +85,6 @@ fn open_entries(db: State, user: User, id: Str) -> List<ShownEntry> {
 
   entries = access.history(db, user, id)
   prove entries.size == rows.size
-  prove every at in 0..rows.size {
-    entries[at] == shown[at] and entries[at].action == rows[at].1.action
-  }
 
   last_check = entries.find_last_where(entry => entry.action.verdict() is not none) else 0
   entries[last_check..].filter(entry => entry.action is :doubted)

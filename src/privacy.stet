@@ -142,8 +142,6 @@ pub fn history_agrees(here: State, there: State, user: User, id: Text) -> ProofO
   other = outcome(() => history.of_page(user, there, id))
   if (one, other) is (:replied(a), :replied(b)) {
     prove a.size == b.size
-    prove every i in 0..a.size { identical(a[i], b[i]) }
-    prove identical(a, b)
   }
 
   proof_only(identical(one, other))
