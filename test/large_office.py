@@ -18,6 +18,7 @@ READER = {"email": "rae@example.com", "password": "another-password"}
 LOG = Path("server.log")
 USUAL_BODY = "1. Open the form, and fill in the café's cost centre.\n" * 60
 LARGEST_BODY = "🗂" * 20_000
+LARGEST_NOTE = "🔑" * 500
 
 
 class Client:
@@ -79,6 +80,29 @@ def check(admin, reader):
     assert time.monotonic() - start < 1, "a long search for a time zone kept the server busy"
 
 
+def check_long_history(admin, reader):
+    page_id = admin.add_page("Side door", "Office", LARGEST_BODY[:10_000])
+
+    def correct(body):
+        page = admin.call("pages/open", id=page_id)
+        change = {"was": page["wording"], "now": {**page["wording"], "body": body}}
+        reply, _ = admin.post(
+            "reviews/correct", id=page_id, times_doubted=page["times_doubted"], change=change, note=LARGEST_NOTE
+        )
+        return reply.status
+
+    assert correct("🗂\u200b" * 10_000) == 400
+    assert correct("\u00ad" * 20_000) == 400
+    for n in range(100):
+        reader.call("doubts/flag", id=page_id, reason=LARGEST_NOTE)
+        assert correct(f"{n:02}{LARGEST_BODY[2:]}") == 200
+    for revision in range(2, 202):
+        admin.call("hiding/hide", id=page_id, revision=revision)
+
+    assert str(admin.timed("history/of_page", id=page_id)).count(LARGEST_NOTE) == 200
+    assert "🔑" not in str([reader.timed("history/of_page", id=page_id), reader.timed("doubts/mine")])
+
+
 def race_confirmations(admin):
     racers = [Client() for _ in range(8)]
     for racer in racers:
@@ -102,5 +126,6 @@ with subprocess.Popen([os.environ["PROGRAM"]], env=settings, stdout=subprocess.P
         reader = invited_reader(admin)
         check(admin, reader)
         race_confirmations(admin)
+        check_long_history(admin, reader)
     finally:
         server.terminate()
