@@ -3,6 +3,7 @@
 ## Open questions
 - **May new limits lengthen an interval before it has run out?** They do, since an interval is always within today's limits. An admin who raises the shortest to 30 days makes a 14-day page wait for 30. So "nobody lengthens an interval" is taken to be about what's done to a page. The alternative is for a longer limit to wait for each page's next check.
 - **Should an admin be able to hide a move's "From Office to Payroll"?** She can't, since it's neither a reason nor a checker's note. So readers can still see a topic that should never have been typed.
+- **Is it a correction to take out an unseen character that does harm?** One that's pasted into a link breaks it, and one before "# " keeps the line from being a heading. The six count as nothing wherever they are, so she has to make some other change with it. The alternative is to leave them out of links and marks as a page is drawn.
 
 ## Rules that always hold
 
@@ -51,7 +52,7 @@
 - An admin hides or shows one reason or note at a time, from the page's history. That's refused for an entry with no words, and for one that's already as asked.
 - In place of hidden words a reader sees "Hidden by an admin", and still sees who did what, and when. Checkers and admins see the words, marked "Hidden from readers". The history says whose words were hidden or shown, and doesn't quote them.
 - Hiding or showing words is a change to the page, as a move is. So a checker who already had it open is asked to look again before she confirms.
-- A page that was saved with an unseen title, topic or text still opens. Its next correction has to leave a title and a text that aren't blank.
+- A page that was saved with an unseen title, topic or text still opens, and is listed as it was saved. Its next correction has to leave a title and a text that aren't blank.
 - An old link tells a reader that its page was archived, and nothing else about it.
 - An archived page's clock keeps running, so it may come back overdue.
 - If a page is confirmed while someone else is correcting it, both count, in the order that they arrive.
