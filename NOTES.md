@@ -1,9 +1,8 @@
 # Notes
 
 ## Open questions
-- **May new limits lengthen an interval before it has run out?** They do, since an interval is always within today's limits. An admin who raises the shortest to 30 days makes a 14-day page wait for 30. So "nobody lengthens an interval" is taken to be about what's done to a page. The alternative is for a longer limit to wait for each page's next check.
-- **Should an admin be able to hide a move's "From Office to Payroll"?** She can't, since it's neither a reason nor a checker's note. So readers can still see a topic that should never have been typed.
-- **Is it a correction to take out an unseen character that does harm?** One that's pasted into a link breaks it, and one before "# " keeps the line from being a heading. The six count as nothing wherever they are, so she has to make some other change with it. The alternative is to leave them out of links and marks as a page is drawn.
+- **Should a pass end when its checker is disabled or made a reader?** It doesn't, since only a check or taking it back ends one. So "All" still names her, and if she returns the page still isn't hers. The alternative is to drop her passes with her topics.
+- **Should a new doubt end a page's passes?** It doesn't, for the same reason. So a page that everyone has passed stays with the admins, even if the doubt is one that a checker could answer.
 
 ## Rules that always hold
 
@@ -12,10 +11,11 @@
 |-|-|
 | A visitor | Sign in, and nothing else. People join by invitation. |
 | A reader | Read and search the pages, see when each was last checked and its history, and flag a doubt. |
-| A checker | Also add, confirm, correct, move, archive and restore pages, and see what's due, the coming weeks, the archive and what each correction changed. |
-| An admin, who is in charge | Also set the limits and the time zone, invite people, give roles, disable accounts, and hide a doubt's reason or a checker's note from readers or show it again. |
+| A checker | Also add, confirm, correct, move, archive and restore pages, pass a due page, and see what's due, the coming weeks, the topics' keepers, the archive and what each correction changed. |
+| An admin, who is in charge | Also set the limits and the time zone, invite people, give roles, disable accounts, name and remove keepers, and hide a doubt's reason or a checker's note from readers or show it again. |
 
 - Only admins see email addresses.
+- What a reader is sent is the same whoever keeps or has passed anything.
 - A reader never sees an archived page, or wording that a correction has replaced, unless a doubt or a note that isn't hidden quotes it.
 - While a reason or a note is hidden, no reader is sent its words, even if she wrote them. Checkers and admins still are.
 
@@ -26,10 +26,10 @@
 - A page's interval is always within today's limits.
 - A page's wording changes only by a correction, and a correction has to change it. Spaces and blank lines that a reader can't see don't count. Any visible change does, even a full stop.
 - Nobody saves a blank title, topic, text, reason or name.
-- In judging whether something is blank, or whether a correction changes anything, U+00AD, U+200B, U+200E, U+200F, U+2060 and U+FEFF count as nothing.
+- In judging whether something is blank, or whether a correction changes anything, U+00AD, U+200B, U+200E, U+200F, U+2060 and U+FEFF count as nothing. So taking out only one of those is no change, even where it breaks a link or a heading.
 - The first confirmation after a correction is never by that correction's author. Once a colleague has confirmed it, she may confirm at later reviews.
 - A correction's author vouches for the whole page. So it settles the doubts, and only she is barred, and not the authors of earlier corrections.
-- Nobody lengthens an interval before it has run out, unless someone else has a doubt waiting on that page. So a checker can't confirm a page that's due only through her own doubts, though she may correct it.
+- Nobody does anything to a page that lengthens its interval before that has run out, unless someone else has a doubt waiting on it. So a checker can't confirm a page that's due only through her own doubts, though she may correct it.
 - Only a page that's due can be confirmed, and it's then no longer due. So two people who confirm the same review lengthen the interval once.
 - A doubt makes a page due at once, and it stays due until someone confirms or corrects it. A later doubt doesn't move the day on which it fell due.
 - Nobody confirms wording, or settles a doubt, that wasn't on her screen.
@@ -38,18 +38,34 @@
 - Nothing is done to an archived page but restoring it.
 - Everything that's done to a page goes in its history, as what it was and under the name of whoever did it, and nothing else goes there. The history is never rewritten, and no page is deleted.
 
+### Keepers and passes
+Here a checker is a checker or an admin who has joined and isn't disabled.
+- Every due page in use is in the "Yours" of at least one person who can sign in, and of someone who may confirm it whenever such a checker hasn't passed it.
+- Keepers and passes never change a page's interval, the day it's due, its doubts, or who may confirm or correct it. They go in no history, and never make a colleague look again.
+- Only a checker is a keeper. Someone who's disabled or made a reader loses her topics at once, and doesn't get them back by returning.
+- A topic keeps its keepers while any page has it, even an archived one, and through a change of capitals. With no page it has none, and can't be given any.
+- A checker passes only a due page that she may confirm, and only once. Her pass lasts until the page is next confirmed or corrected, or she takes it back.
+
 ## Other rules
 - A new office has limits of 3 and 180 days, and a new page starts at 14.
 - Whoever added a page may confirm it.
 - A page's next review is its interval after its last check, or after the day it was added. A late check counts from the day it was made.
 - Days begin at midnight in the office's time zone, which is UTC until an admin sets it. Changing it leaves saved days alone, so for some hours a page may say that it was checked "tomorrow".
-- New limits apply to every page at once. A page keeps what it has earned until its next check, so putting the limits back undoes a slip.
+- New limits apply to every page at once, even where that lengthens an interval that hasn't run out. A page keeps what it has earned until its next check, so putting the limits back undoes a slip.
 - A doubt needs a reason, which everyone sees with its author's name, unless it's hidden. One person may have three waiting on a page. Each sees what came of their latest 50, apart from those on archived pages. Only a doubt's day is saved, so those of one day are listed by page, the newest page first.
-- The queue goes by the day that each page fell due, which for a doubt is the day it was flagged. In a tie, a doubted page comes first, and then the shorter interval. A page that a checker can't confirm, for her own correction or her own doubts, is listed and says that a colleague has to confirm it. It's never offered as her next page.
+- The queue goes by the day that each page fell due, which for a doubt is the day it was flagged. In a tie, a doubted page comes first, and then the shorter interval. A page that a checker can't confirm, for her own correction or her own doubts, is listed in "All" and says that a colleague has to confirm it. It's never offered as her next page.
+- Of the checkers who may confirm a due page and haven't passed it, it belongs to those who keep the topic that it has now. If none of them does, or it fell due seven or more days ago, it belongs to all of them. If there are none at all, it belongs to every admin, is marked "Nobody left to check this", and is nobody's next page.
+- Due now opens on "Yours": her pages in the topics that she keeps, and then her others, each part in the queue's order. Her next page comes from that list, and the number beside "Due now" counts it. If it's empty while other pages are due, it says so.
+- "All" says who has passed each page, and whom it's waiting for: the keepers that it belongs to, "Anyone", or the mark. Keepers are listed in the order that they were named, and passes in the order that they were made.
+- After a pass, as after a check, the page stays open with a button to her next one. She takes a pass back there too, even if new limits have left the page no longer due. Taking back one that isn't there is refused.
+- Topics lists a topic whose pages are all archived, with none in use. Naming someone who's already its keeper, or removing someone who isn't, is accepted and changes nothing.
 - The load covers this week and the next seven, from Monday to Sunday. Besides each page's next review, it shows the later ones that would come if every check confirmed the page on time.
+- The load is everyone's, one keeper's, or that of topics with no keeper. It goes by topic alone, whatever the passes and whoever may confirm. A shared topic counts in full for each keeper, and once for everyone. The "Due now" bar leads to "All", whoever's load it counts.
+- Until a week is chosen, Coming weeks shows the first in which that load has a review, whether scheduled or expected again, or else this week.
+- A page that's due says when it "Fell due", and any other gives its "Next review".
 - Moving a page to another topic isn't a correction. Changing its title is.
 - A topic is spelled as any other page already spells it, even an archived one, whatever capitals are typed.
-- An admin hides or shows one reason or note at a time, from the page's history. That's refused for an entry with no words, and for one that's already as asked.
+- An admin hides or shows one reason or note at a time, from the page's history. That's refused for an entry with no words, and for one that's already as asked. A move's "From Office to Payroll" is neither, so it can't be hidden.
 - In place of hidden words a reader sees "Hidden by an admin", and still sees who did what, and when. Checkers and admins see the words, marked "Hidden from readers". The history says whose words were hidden or shown, and doesn't quote them.
 - Hiding or showing words is a change to the page, as a move is. So a checker who already had it open is asked to look again before she confirms.
 - A page that was saved with an unseen title, topic or text still opens, and is listed as it was saved. Its next correction has to leave a title and a text that aren't blank.

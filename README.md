@@ -6,6 +6,8 @@ An office's how-to pages, each of which earns its own review interval. A confirm
 - **Checkers** also write pages, are led from one overdue page to the next, see what each correction changed, and see eight weeks of load.
 - **Admins** also set the limits and the time zone, hide a doubt's reason or a checker's note from readers, and invite everyone else. Any admin can demote or disable another.
 
+Taking out only an unseen character, such as a soft hyphen that breaks a link, is refused as no change. Make a visible change with it.
+
 NOTES.md has the rules, and the questions that the brief leaves open.
 
 ## Starting it
