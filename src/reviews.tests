@@ -50,6 +50,22 @@ test "a page can't be confirmed before it's due, or by a reader or a visitor" wi
   })
 }
 
+test "a page says when it fell due, from that day until it's checked" with test_tabs {
+  play(() => {
+    ann = checker("ann")
+    id = add_page(ann, "Wi-Fi")
+    for (days, label) in [(13, "Next review"), (1, "Fell due"), (9, "Fell due")] {
+      wait_days(days)
+      tab = ann.open_tab("/pages/{id}")
+      expect tab.texts(css(".facts dt"))[0] == label
+      tab.close()
+    }
+
+    ann.send(confirming(ann, id))
+    expect ann.open_tab("/pages/{id}").texts(css(".facts dt"))[0] == "Next review"
+  })
+}
+
 test "four checkers confirm one review at once, and it's lengthened once" {
   play(() => {
     checkers = ["ann", "bo", "cy", "di"].map(name => checker(name))
