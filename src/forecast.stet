@@ -35,10 +35,13 @@ export query load(user: User, db: State, now: Now) -> Load {
   Load { due_now, weeks }
 }
 
-export query reviews_in(user: User, db: State, now: Now, week: Int) -> List<Review> {
+// With no week, it's the first that has a review.
+export query reviews_in(user: User, db: State, now: Now, week: Int?) -> List<Review> {
   today = db.today(now)
-  coming_reviews(db, user, today)
-    .filter(review => week_of(review.day, today) == week)
+  reviews = coming_reviews(db, user, today)
+  shown = week else week_of(reviews.map(review => review.day).min() else today, today)
+  reviews
+    .filter(review => week_of(review.day, today) == shown)
     .sorted_by(review => (review.day, review.title[..]))
 }
 

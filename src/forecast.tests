@@ -30,8 +30,13 @@ test "each review is counted in its own week, and drawn to scale" with test_tabs
     expect bar_heights(tab, ".chart .due") == "1"
     expect bar_heights(tab, ".chart .scheduled") == "0 1 2 0 0 0 0 0"
     expect bar_heights(tab, ".chart .repeat") == "0 0 0 1 1 0 2 1"
-    expect tab.is_visible("No page falls due then.")
 
+    // It opens on the first week that has a review.
+    expect tab.texts(css(".chart [aria-pressed=true] .name, main h2")) == ["Next week", "Next week"]
+    expect rows(tab) == ["Wi-Fi | IT | Sun, Mar 14 | Scheduled"]
+
+    tab.click("Rest of this week: 0 scheduled, 0 expected again")
+    expect tab.is_visible("No page falls due then.")
     tab.click("Week of Mar 15: 2 scheduled, 0 expected again")
     expect rows(tab)
       == ["Parking | Office | Mon, Mar 15 | Scheduled", "Keys | Office | Sun, Mar 21 | Scheduled"]
@@ -42,7 +47,9 @@ test "each review is counted in its own week, and drawn to scale" with test_tabs
 
 test "an office with no pages has no load, and a reader can't see it" with test_tabs {
   play(() => {
-    expect checker("ann").open_tab("/weeks").texts(css(".chart b")).join("") == "000000000"
+    tab = checker("ann").open_tab("/weeks")
+    expect tab.texts(css(".chart b")).join("") == "000000000"
+    expect tab.texts(css("main h2")) == ["Rest of this week"]
     rae = reader("rae")
     expect rae.send(Server.forecast.load()) fails e and e.kind is :forbidden
     expect rae.send(Server.forecast.reviews_in(0)) fails e and e.kind is :forbidden

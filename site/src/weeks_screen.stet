@@ -4,9 +4,11 @@ import extra/data_table
 import ../../src/forecast { Load, Review, Week }
 import ./shell { Shell }
 
-view WeeksScreen(edit week: Int = 0) at "/weeks" in Shell {
+view WeeksScreen(edit week: Int? = none) at "/weeks" in Shell {
   live load = await Server.forecast.load()
   live reviews = await Server.forecast.reviews_in(@week)
+  live first_busy = @load.weeks.find_where(it => it.scheduled + it.repeats > 0) else 0
+  live shown = @week else @first_busy
 
   <title>"Coming weeks"</title>
   <main class="flow">
@@ -16,10 +18,10 @@ view WeeksScreen(edit week: Int = 0) at "/weeks" in Shell {
         <p>"How many reviews fall due in each week. Choose one to see its pages."</p>
       </hgroup>
     </header>
-    <LoadChart load={@load} chosen={edit @week}/>
-    if @load.weeks.get(@week) is some(chosen) {
-      <h2>{week_name(@week, chosen)}</h2>
-      <ReviewTable key={@week} reviews={@reviews}/>
+    <LoadChart load={@load} chosen={@shown} on.choose={@week = value}/>
+    if @load.weeks.get(@shown) is some(chosen) {
+      <h2>{week_name(@shown, chosen)}</h2>
+      <ReviewTable key={@shown} reviews={@reviews}/>
     }
   </main>
 }
@@ -32,7 +34,7 @@ fn week_name(number: Int, week: Week) -> Text {
   }
 }
 
-view LoadChart(load: Load, edit chosen: Int) {
+view LoadChart(load: Load, chosen: Int, on.choose: Int) {
   live busiest = load.weeks.map(week => week.scheduled + week.repeats).max() else 0
   live scale = max(1, max(load.due_now, @busiest))
 
@@ -50,8 +52,8 @@ view LoadChart(load: Load, edit chosen: Int) {
           name={week_name(number, week)}
           week={week}
           scale={@scale}
-          aria-pressed={number == @chosen}
-          on.click={@chosen = number}
+          aria-pressed={number == chosen}
+          on.click={on.choose(number)}
         />
       }
     </div>
