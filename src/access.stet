@@ -3,6 +3,7 @@
 import calls
 import time { Date }
 import server/backend { Staff, User }
+import server/members { Member, Members }
 import server/private_rows
 import ../share/bars { Bar }
 import ./records { Action, Correction, Entry, Page }
@@ -19,6 +20,19 @@ pub fn is_admin(user: User) -> Bool { user.role >= Role.admin.rank() }
 
 pub fn require_checker(user: User) {
   if not may_check(user) { fail calls.forbidden("Only checkers can do that.") }
+}
+
+fn is_active_checker(member: Member) -> Bool {
+  member.role >= Role.checker.rank() and not member.invited and not member.disabled
+}
+
+// The ids of the checkers and admins who have joined and aren't disabled.
+pub fn checkers(everyone: Members) -> List<Text> {
+  everyone.list().items.filter(is_active_checker).map(member => member.id)
+}
+
+pub fn may_keep(everyone: Members, user_id: Str) -> Bool {
+  everyone.get(user_id) is some(member) and is_active_checker(member)
 }
 
 // ## Reading

@@ -12,6 +12,7 @@ import ./scenes { add_page, checker, confirming, correcting, open_page, reader }
 import ./library
 import ./pages
 import ./doubts
+import ./topics
 
 // This fails if someone can use what their role doesn't allow. It finds each export by itself. The
 // whole office works on the same pages, so their routes are listed as shared.
@@ -27,6 +28,7 @@ test "each route keeps users apart" with scenarios {
     :shared("/_calls/queue/*"),
     :shared("/_calls/doubts/flag"),
     :shared("/_calls/reviews/*"),
+    :shared("/_calls/topics/list"),
   ])
 }
 
@@ -154,7 +156,7 @@ const not_for_readers = """
 // This is called for each of two users, on one server. If the test can't make an export work, it
 // prints a line to add here, and a release waits for that.
 fn set_up_users(name: Str) -> Customer {
-  ((user, _), (signed_out, _)) = (invited(name, :checker), invited("old-{name}"))
+  ((user, user_id), (signed_out, _)) = (invited(name, :checker), invited("old-{name}"))
   expect signed_out.post("/_calls/sign_out", "").status() == 204
   (admin, (leaver, leaver_id)) = (signed_in("admin"), invited("left-{name}", :admin))
 
@@ -163,6 +165,7 @@ fn set_up_users(name: Str) -> Customer {
   _ = user.send(correcting(user, id, "Ask {name}.", note: "It's {name} now."))
   admin.send(Server.hiding.hide(id, 2))
   admin.send(Server.hiding.show(id, 2))
+  admin.send(Server.topics.name_keeper("Office", user_id))
 
   Customer {
     people: [user],
@@ -171,6 +174,7 @@ fn set_up_users(name: Str) -> Customer {
       "/_calls/hiding/*",
       "/_calls/people/*",
       "/_calls/office/* except /_calls/office/limits",
+      "/_calls/topics/* except /_calls/topics/list",
     ],
     refused: [(signed_out, "/_calls/account/me"), (reader("reader-{name}"), not_for_readers)],
     leavers: [(leaver, admin.new_call(Server.people.set_disabled(leaver_id, true)))],

@@ -1,7 +1,6 @@
 // Reading one page, and looking after it.
 import calls { Edit }
 import time { Date }
-import unicode
 import server/backend { Now, Tx, User }
 import ../share/bars { Bar }
 import ../share/wording { Topic, Wording, body_needed, looks_blank, title_needed, topic_needed }
@@ -10,7 +9,7 @@ import ./account
 import ./doubts { Doubt }
 import ./records { Page, Verdict }
 import ./schedule { Schedule }
-import ./state { State }
+import ./state { State, topic_key }
 import ./summary { Summary }
 
 // A page as someone saw it. A decision comes with this, and is refused if the page has moved on.
@@ -131,6 +130,8 @@ export mutation move(
   refuse_blank(topic, topic_needed)
   if topic != page.topic {
     db.record(tx, id, Page { ..page, topic }, :moved, note: "From {page.topic} to {topic}")
+    left = topic_key(page.topic)
+    if db.keepers.has(left) and not db.has_topic(left) { db.keepers.remove(left) }
   }
 
   topic
@@ -139,9 +140,9 @@ export mutation move(
 // Spells a page's topic as the other pages do, so that there's no "payroll" beside "Payroll".
 // Archived pages count, since they may come back.
 fn usual_spelling(db: State, user: User, id: Str, typed: Topic) -> Topic {
-  key = unicode.name_key(typed)
+  key = topic_key(typed)
   for (other_id, other) in access.pages_with_archive(db, user) {
-    if other_id != id and unicode.name_key(other.topic) == key { return other.topic }
+    if other_id != id and topic_key(other.topic) == key { return other.topic }
   }
 
   Topic.of(typed.trim()) else typed

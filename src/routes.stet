@@ -16,6 +16,7 @@ import ./queue
 import ./reset
 import ./reviews
 import ./state { database }
+import ./topics
 
 // To keep one user from filling the server, add `calls_per_tenant` (`stet doc OVERLOAD`).
 pub fn config() -> http.Config {
@@ -39,6 +40,7 @@ pub fn add(edit router: backend.Router) {
   queue.add_routes(edit router)
   reset.add_routes(edit router)
   reviews.add_routes(edit router)
+  topics.add_routes(edit router)
   backend.add_sign_out(edit router, database)
   router.background(() => account_mail.send_links(database))
 }

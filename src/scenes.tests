@@ -4,9 +4,12 @@ import calls { Edit, ExportCall, Seen }
 import test_tabs { BrowserTab, css }
 import server/scenarios { TestClient, day, wait }
 import ../share/wording { Body, Title, Topic, Wording }
+import ./account { signed_in }
+import ./archive
 import ./pages { NewPage, OpenPage }
-import ./people { invited }
+import ./people { id_of, invited }
 import ./reviews
+import ./topics
 
 pub fn checker(name: Str) -> TestClient { invited(name, :checker).0 }
 pub fn reader(name: Str) -> TestClient { invited(name, :reader).0 }
@@ -47,6 +50,49 @@ pub fn correcting(person: TestClient, id: Str, body: Body, note: Str = "") -> Ex
 
 pub fn correct_page(person: TestClient, id: Str, body: Body = "Ask Sam.") {
   _ = person.send(correcting(person, id, body))
+}
+
+pub fn move_page(person: TestClient, id: Str, topic: Topic) {
+  _ = person.send(Server.pages.move(id, Edit.of(open_page(person, id).summary.topic, topic)))
+}
+
+pub fn archive_page(person: TestClient, id: Str) {
+  person.send(Server.archive.put_away(Seen.of(open_page(person, id).version)))
+}
+
+pub fn restore_page(person: TestClient, id: Str) {
+  person.send(Server.archive.restore(Seen.of(open_page(person, id).version)))
+}
+
+// Ada is the admin, Ann and Bo are checkers, and Rae is a reader. The last three are pages' ids.
+pub data Team {
+  ada: TestClient,
+  ann: TestClient,
+  bo: TestClient,
+  rae: TestClient,
+  ada_id: Text,
+  ann_id: Text,
+  bo_id: Text,
+  wifi: Text,
+  parking: Text,
+  expenses: Text,
+}
+
+// This ends on March 3. Ann keeps Finance, Bo keeps IT, and Office has no keeper.
+pub fn share_out() -> Team {
+  (ada, rae) = (signed_in("admin"), reader("rae"))
+  ((ann, ann_id), (bo, bo_id)) = (invited("ann", :checker), invited("bo", :checker))
+  ada_id = id_of(ada, "admin")
+
+  wifi = add_page(ada, "Wi-Fi", topic: "IT")  // Due on the 15th.
+  wait_days(1)
+  parking = add_page(ada, "Parking", topic: "Office")  // Due on the 16th.
+  wait_days(1)
+  expenses = add_page(ada, "Expenses", topic: "Finance")  // Due on the 17th.
+
+  ada.send(Server.topics.name_keeper("Finance", ann_id))
+  ada.send(Server.topics.name_keeper("IT", bo_id))
+  Team { ada, ann, bo, rae, ada_id, ann_id, bo_id, wifi, parking, expenses }
 }
 
 // The rows of the table on the screen, with a bar between their cells.

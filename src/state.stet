@@ -2,11 +2,13 @@
 // synced to a log on disk before the reply is sent.
 import time { Date }
 import tzdata
+import unicode
 import server/members
 import server/private_rows { Private }
 import server/saved_state
 import server/store
 import ../share/intervals { Limits }
+import ./access
 import ./page_rules { all_steps }
 import ./records { Action, Correction, Entry, EntryIndexes, Page }
 import ./roles { Role }
@@ -30,6 +32,9 @@ pub type State {
   // These have the keys of their entries in the history. They're for checkers, since what was
   // replaced may be wrong, or something that should never have been published.
   pub readonly corrections: store.Table<(Text, Int), Private<Correction>> = store.Table(),
+
+  // The ids of a topic's keepers, by its `topic_key`. A topic with none has no row.
+  pub keepers: store.Table<Text, List<Text>> = store.Table(),
 }
 
 pub State is store.Tables
@@ -40,6 +45,16 @@ fn local_date(zone_name: Str, now: Moment) -> Date {
   zone = tzdata.load(zone_name) else panic("only a known time zone is saved")
   zone.to_local(now).date
 }
+
+// Every spelling of a topic has the same key.
+pub fn topic_key(topic: Str) -> Text { unicode.name_key(topic) }
+
+// Archived pages count, since they may come back.
+pub fn State.has_topic(self, key: Str) -> Bool {
+  @pages.all().values().any(page => topic_key(page.topic) == key)
+}
+
+pub fn State.keepers_of(self, topic: Str) -> List<Text> { @keepers.get(topic_key(topic)) else [] }
 
 // Whether this entry in a page's history is a doubt that no check has followed.
 spec fn State.is_waiting(self, id: Str, page: Page, revision: Int) -> Bool {
@@ -125,7 +140,7 @@ pub State is saved_state.Stored {
 
   // This runs after every change. If a rule is broken, nothing is saved.
   fn rules(before: State, after: State, edit tx: saved_state.Tx) {
-    State { names, pages: _, history: _, corrections: _, limits, time_zone } = after
+    State { names, pages: _, history: _, corrections: _, keepers, limits, time_zone } = after
     is_admin = tx.role >= Role.admin.rank()
 
     only_own_name = names.all_changes(before.names, (member_id, _, _) => member_id == tx.user_id)
@@ -139,6 +154,14 @@ pub State is saved_state.Stored {
     is_known_zone = time_zone == before.time_zone or tzdata.load(time_zone) is not none
     kept_known_zone = tx.keeps_rule("only a known time zone is saved", is_known_zone)
     proved require kept_known_zone
+
+    only_checkers_named = keepers.all_changes(before.keepers, (_, was, now) => {
+      (now else []).all(
+        id => (was else []).has(id) or (is_admin and access.may_keep(tx.members, id))
+      )
+    })
+
+    tx.guard_rule("only an admin names a keeper, who has to be a checker", only_checkers_named)
 
     kept_recorded = tx.keeps_rule(
       "everything that's done to a page goes in its history",

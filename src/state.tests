@@ -41,3 +41,7 @@ test "only a known time zone is saved" {
   expect is_allowed("ann", Role.admin.rank(), current => { current.time_zone = "Asia/Tokyo" })
   expect not is_allowed("ann", Role.admin.rank(), current => { current.time_zone = "Tokyo" })
 }
+
+test "nobody is named as a keeper who isn't a checker" {
+  expect not is_allowed("ann", Role.admin.rank(), current => current.keepers.put("it", ["nobody"]))
+}

@@ -1,0 +1,66 @@
+// Who keeps each topic.
+import calls
+import fields
+import text_search
+import server/backend { Now, Staff, Tx, User }
+import ../share/wording { Topic }
+import ./access
+import ./account
+import ./state { database, State, topic_key }
+
+pub data Checker { key id: Text, name: Text }
+
+fn named(db: State, ids: [Text]) -> List<Checker> {
+  ids.map(id => Checker { id, name: account.name_of(db, id) })
+}
+
+pub data KeptTopic { name: Topic, keepers: List<Checker>, in_use: Int = 0, due: Int = 0 }
+
+pub KeptTopic is fields.Fields
+
+export query list(user: User, db: State, now: Now) -> List<KeptTopic> {
+  today = db.today(now)
+  var found = Map<Text, KeptTopic>()
+  for (_, page) in access.pages_with_archive(db, user) {
+    edit topic =
+      found.get_or_insert(topic_key(page.topic), KeptTopic { name: page.topic, keepers: [] })
+    if page.is_archived { continue }
+    topic.in_use += 1
+    if page.schedule.is_due(db.limits, today) { topic.due += 1 }
+  }
+
+  found
+    .map((_, topic) => KeptTopic { ..topic, keepers: named(db, db.keepers_of(topic.name)) })
+    .sorted_by(topic => text_search.fold(topic.name))
+}
+
+// Everyone who can be named as a keeper.
+export query candidates(_: Staff) -> List<Checker> {
+  named(database.state(), access.checkers(database.members()))
+}
+
+export mutation name_keeper(_: Staff, edit db: State, edit tx: Tx, topic: Topic, user_id: Text) {
+  if not access.may_keep(tx.members, user_id) {
+    fail calls.invalid("A keeper has to be a checker who has joined and isn't disabled.")
+  }
+
+  if not db.has_topic(topic_key(topic)) { fail calls.invalid("No page has that topic.") }
+  keepers = db.keepers_of(topic)
+  if not keepers.has(user_id) { db.keepers.put(topic_key(topic), keepers + [user_id]) }
+}
+
+export mutation remove_keeper(_: Staff, edit db: State, topic: Topic, user_id: Text) {
+  remove_from(edit db, topic_key(topic), user_id)
+}
+
+// For someone who's no longer a checker.
+pub fn remove_from_all(edit db: State, user_id: Str) {
+  for key in db.keepers.all().keys() { remove_from(edit db, key, user_id) }
+}
+
+fn remove_from(edit db: State, key: Str, user_id: Str) {
+  keepers = db.keepers.get(key) else return
+  if not keepers.has(user_id) { return }
+  others = keepers.filter(id => id != user_id)
+  if others.is_empty() { db.keepers.remove(key) } else { db.keepers.put(key, others) }
+}

@@ -1,0 +1,125 @@
+import server/scenarios { TestClient, kill, start }
+import ./main { play }
+import ./people { id_of }
+import ./scenes { add_page, archive_page, move_page, restore_page, share_out, wait_days }
+
+with scenarios
+
+fn listed(person: TestClient) -> List<Text> {
+  person.send(Server.topics.list()).map(topic => {
+    names = topic.keepers.map(keeper => keeper.name).join(", ")
+    "{topic.name} ({names}): {topic.in_use} in use, {topic.due} due"
+  })
+}
+
+test "each topic is listed with its keepers and its pages, after a restart too" {
+  play(() => {
+    team = share_out()
+    team.ada.send(Server.topics.name_keeper(" FINANCE", team.bo_id))
+    _ = add_page(team.ann, "VPN", topic: "it")
+    archive_page(team.ann, team.parking)
+    wait_days(13)
+    kill()
+    start([])
+    expect listed(team.ann) == [
+      "Finance (ann, bo): 1 in use, 0 due",
+      "IT (bo): 2 in use, 1 due",
+      "Office (): 0 in use, 0 due",
+    ]
+  })
+}
+
+test "naming or removing a keeper a second time changes nothing" {
+  play(() => {
+    team = share_out()
+    for _ in 0..2 {
+      team.ada.send(Server.topics.name_keeper("Finance", team.bo_id))
+    }
+
+    expect listed(team.ann)[0] == "Finance (ann, bo): 1 in use, 0 due"
+    for _ in 0..2 {
+      team.ada.send(Server.topics.remove_keeper("finance", team.bo_id))
+    }
+
+    expect listed(team.ann)[..2] == ["Finance (ann): 1 in use, 0 due", "IT (bo): 1 in use, 0 due"]
+  })
+}
+
+test "someone who's disabled or made a reader loses her topics, and doesn't get them back" {
+  play(() => {
+    team = share_out()
+    (ada, bo_id) = (team.ada, team.bo_id)
+    ada.send(Server.topics.name_keeper("Finance", bo_id))
+
+    // None of these stops him being a checker.
+    ada.send(Server.people.set_role(bo_id, :admin))
+    ada.send(Server.people.set_role(bo_id, :checker))
+    ada.send(Server.people.set_disabled(bo_id, false))
+    expect listed(ada)[..2] == ["Finance (ann, bo): 1 in use, 0 due", "IT (bo): 1 in use, 0 due"]
+
+    leaving_and_returning = if each(true, false) {
+      [Server.people.set_disabled(bo_id, true), Server.people.set_disabled(bo_id, false)]
+    } else {
+      [Server.people.set_role(bo_id, :reader), Server.people.set_role(bo_id, :checker)]
+    }
+
+    for call in leaving_and_returning {
+      ada.send(call)
+      expect listed(ada)[..2] == ["Finance (ann): 1 in use, 0 due", "IT (): 1 in use, 0 due"]
+    }
+  })
+}
+
+test "a topic keeps its keepers while any page has it, even an archived one" {
+  play(() => {
+    team = share_out()
+    bo = team.bo
+    archive_page(bo, team.expenses)
+    expect listed(bo)[0] == "Finance (ann): 0 in use, 0 due"
+    move_page(bo, team.wifi, "finance")
+    expect listed(bo) == ["Finance (ann): 1 in use, 0 due", "Office (): 1 in use, 0 due"]
+    move_page(bo, team.wifi, "Office")
+    expect listed(bo)[0] == "Finance (ann): 0 in use, 0 due"
+
+    restore_page(bo, team.expenses)
+    move_page(bo, team.expenses, "Office")
+    _ = add_page(bo, "Invoices", topic: "Finance")
+    expect listed(bo) == ["Finance (): 1 in use, 0 due", "Office (): 3 in use, 0 due"]
+  })
+}
+
+test "a topic keeps its keepers through a change of capitals" {
+  play(() => {
+    team = share_out()
+    move_page(team.bo, team.expenses, "FINANCE")
+    expect listed(team.bo)[0] == "FINANCE (ann): 1 in use, 0 due"
+  })
+}
+
+test "only an admin names keepers, who have to be checkers, for a topic that a page has" {
+  play(() => {
+    team = share_out()
+    ada = team.ada
+    ada.send(Server.people.invite("Cy", "cy@example.com", :checker))
+    ada.send(Server.people.set_disabled(team.bo_id, true))
+    before = listed(ada)
+
+    for call in [
+      Server.topics.name_keeper("Office", team.ann_id),
+      Server.topics.remove_keeper("Finance", team.ann_id),
+    ] {
+      expect team.ann.send(call) fails e and e.kind is :forbidden
+    }
+
+    for id in [id_of(ada, "rae"), id_of(ada, "cy"), copy team.bo_id, Text("nobody")] {
+      expect ada.send(Server.topics.name_keeper("Office", id)) fails e
+        and e.message == "A keeper has to be a checker who has joined and isn't disabled."
+    }
+
+    expect ada.send(Server.topics.name_keeper("Legal", team.ann_id)) fails e
+      and e.message == "No page has that topic."
+    expect listed(ada) == before
+    expect ada.send(Server.topics.candidates()).map(it => it.name) == ["Ada", "ann"]
+    expect team.rae.send(Server.topics.list()) fails e and e.kind is :forbidden
+  })
+}
