@@ -73,8 +73,11 @@ test "a long list is in pages, and a search starts again from the first" with te
 
 test "a checker's links fit in the bar on any screen" with test_tabs {
   play(() => {
-    tab = checker("alexandra-featherstonehaugh").open_tab("/")
-    for width in [360, 660, 720, 780, 930, 1_090] {
+    alexandra = checker("alexandra-featherstonehaugh")
+    _ = add_page(alexandra, "Wi-Fi")
+    wait_days(14)  // The number beside "Due now" takes room too.
+    tab = alexandra.open_tab("/")
+    for width in [360, 660, 720, 765, 780, 900, 930, 1_060, 1_090, 1_220] {
       tab.resize(width, 800)
       expect not tab.bounding_box("Your doubts").overlaps(tab.bounding_box("Account and settings"))
     }

@@ -1,7 +1,10 @@
-import server/scenarios { TestClient, kill, start }
+import test_tabs { css }
+import server/scenarios { TestClient, kill, start, wait }
 import ./main { play }
 import ./people { id_of }
-import ./scenes { add_page, archive_page, move_page, restore_page, share_out, wait_days }
+import ./scenes {
+  add_page, archive_page, checker, move_page, reader, restore_page, rows, share_out, wait_days,
+}
 
 with scenarios
 
@@ -121,5 +124,35 @@ test "only an admin names keepers, who have to be checkers, for a topic that a p
     expect listed(ada) == before
     expect ada.send(Server.topics.candidates()).map(it => it.name) == ["Ada", "ann"]
     expect team.rae.send(Server.topics.list()) fails e and e.kind is :forbidden
+  })
+}
+
+test "an admin names and removes keepers on the screen that checkers read" with test_tabs {
+  play(() => {
+    team = share_out()
+    wait_days(13)
+    (tab, anns_tab) = (team.ada.open_tab("/topics"), team.ann.open_tab("/due"))
+    anns_tab.click("Topics")
+    expect rows(anns_tab)
+      == ["Finance | ann | 1 | 0", "IT | bo | 1 | 1", "Office | No keeper | 1 | 1"]
+    expect anns_tab.count(css("tbody input, tbody button")) == 0
+
+    for name in ["bo", "Ada"] {
+      tab.type("Keepers of Finance", name)
+      tab.click(css("[role=option]", text: name))
+      wait(1s)
+    }
+
+    tab.click("Remove: ann")
+    wait(3s)
+    expect rows(anns_tab)[0] == "Finance | bo, Ada | 1 | 0"
+    expect tab.count(css(".chip")) == 3
+  })
+}
+
+test "an office with no pages has no topics, and a reader can't open them" with test_tabs {
+  play(() => {
+    expect checker("cy").open_tab("/topics").is_visible("There are no topics until a page has one.")
+    expect reader("rae").open_tab("/topics").is_visible("Only checkers can do that.")
   })
 }

@@ -16,6 +16,7 @@ import ./queue_screen
 import ./reset_screens
 import ./settings_screen
 import ./sign_in { SignInForm }
+import ./topics_screen
 import ./weeks_screen
 
 // The page's settings, which an ordinary app leaves as they are.

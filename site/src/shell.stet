@@ -54,6 +54,9 @@ view CheckerLinks() {
   <NavLink href="/weeks" is_current={section() == "weeks"}>
     <Icon name={icons.calendar_range}/>"Coming weeks"
   </NavLink>
+  <NavLink href="/topics" is_current={section() == "topics"}>
+    <Icon name={icons.tags}/>"Topics"
+  </NavLink>
 }
 
 view NavLink(is_current: Bool, children: view(), ...a) {

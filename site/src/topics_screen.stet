@@ -1,0 +1,89 @@
+// Who keeps each topic. Checkers read this, and admins change it.
+import text_search
+import extra/data_table
+import widgets/combobox { Option }
+import ../../src/account
+import ../../src/topics { Checker, KeptTopic }
+import ./shell { Shell }
+
+view TopicsScreen() at "/topics" in Shell {
+  live me = await Server.account.me()
+  live listed = await Server.topics.list()
+
+  <title>"Topics"</title>
+  <main class="flow">
+    <header>
+      <hgroup>
+        <h1>"Topics"</h1>
+        <p>"A due page goes to its topic's keepers first, and to every checker after a week."</p>
+      </hgroup>
+    </header>
+    if @me.is_admin { <EditableTable listed={@listed}/> } else { <TopicTable listed={@listed}/> }
+  </main>
+}
+
+view EditableTable(listed: List<KeptTopic>) {
+  live candidates = Server.topics.candidates()
+
+  <TopicTable listed={listed} may_change={true} candidates={@candidates}/>
+}
+
+view TopicTable(listed: List<KeptTopic>, may_change: Bool = false, candidates: List<Checker>? = none) {
+  live columns = [
+    data_table.column("name", "Topic", cell_class: "wrap"),
+    data_table.column("keepers", "Keepers", cell_class: "wrap", has_data: false),
+    data_table.column("in_use", "Pages in use", numeric: true),
+    data_table.column("due", "Due", numeric: true),
+  ]
+  live table = data_table.table(listed, topic => topic.name, @columns)
+
+  <data_table.Table table={@table} label="Topics" empty="There are no topics until a page has one.">
+    view cell(topic, field) {
+      match field {
+        "name" => <strong>{topic.name}</strong>
+        "in_use" => "{topic.in_use}"
+        "due" => "{topic.due}"
+        else => if may_change {
+          <KeepersField topic={topic} candidates={candidates}/>
+        } else if topic.keepers.is_empty() {
+          <span class="muted">"No keeper"</span>
+        } else {
+          "{topic.keepers.map(keeper => keeper.name).join(", ")}"
+        }
+      }
+    }
+  </data_table.Table>
+  if @table.page_count > 1 { <data_table.Footer table={@table}/> }
+}
+
+fn option(checker: Checker) -> Option { Option { value: checker.id, label: checker.name } }
+
+view KeepersField(topic: KeptTopic, candidates: List<Checker>?) {
+  var typed = ""
+  live chosen = topic.keepers.map(option)
+  live options =
+    candidates.map(all => all.filter(it => text_search.contains(it.name, @typed)).map(option))
+
+  // Only the difference is sent, so that this can't undo another admin's change.
+  action save(was: List<Option>, now: List<Option>) {
+    queue if running
+
+    for keeper in was.filter(it => not now.has(it)) {
+      await Server.topics.remove_keeper(topic.name, keeper.value)
+    }
+
+    for keeper in now.filter(it => not was.has(it)) {
+      await Server.topics.name_keeper(topic.name, keeper.value)
+    }
+  }
+
+  <combobox.MultiSelect
+    aria-label="Keepers of {topic.name}"
+    placeholder="Name a keeper"
+    chosen={@chosen}
+    options={@options}
+    no_options="No other checker matches."
+    on.search={@typed = value}
+    on.change={save(@chosen, value)}
+  />
+}
