@@ -190,20 +190,20 @@ pub fn page_to_change(db: State, user: User, id: Str) -> Page {
   page_to_doubt(db, user, id)
 }
 
-pub fn bar_to_confirming(db: State, user: User, id: Str, page: Page, today: Date) -> Bar? {
+pub fn bar_to_confirming(db: State, user_id: Str, id: Str, page: Page, today: Date) -> Bar? {
   // A correction stops being her own once a colleague has confirmed it.
-  if page.corrected_by == user.id and page.last_check?.verdict != :confirmed {
+  if page.corrected_by == user_id and page.last_check?.verdict != :confirmed {
     return :own_correction
   }
 
   is_early =
     page.schedule.doubted_on is not none and not page.schedule.has_run_out(db.limits, today)
-  if is_early and not db.is_doubted_by_other(id, page, user.id) { :own_doubt } else { none }
+  if is_early and not db.is_doubted_by_other(id, page, user_id) { :own_doubt } else { none }
 }
 
 pub fn page_to_confirm(db: State, user: User, id: Str, today: Date) -> Page {
   page = page_to_change(db, user, id)
-  if bar_to_confirming(db, user, id, page, today) is some(bar) { fail calls.forbidden(bar.message) }
+  if bar_to_confirming(db, user.id, id, page, today) is some(bar) { fail calls.forbidden(bar.message) }
   page
 }
 

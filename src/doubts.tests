@@ -130,6 +130,7 @@ test "a checker's own doubt leaves the page for a colleague to confirm" with tes
     id = add_page(ann, "Wi-Fi")
     ann.send(Server.doubts.flag(id, "Is Jo still here?"))
     tab = ann.open_tab("/due")
+    tab.click("All")
     expect tab.texts(css("td a")) == ["Wi-Fi"] and not tab.is_visible("Check this page")
     expect tab.is_visible("Your doubt, for a colleague to confirm")
 

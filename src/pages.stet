@@ -70,7 +70,7 @@ fn last_check(db: State, page: Page) -> LastCheck? {
 
 fn choices(db: State, user: User, id: Str, page: Page, today: Date) -> Choices? {
   if page.is_archived or not access.may_check(user) { return none }
-  bar = access.bar_to_confirming(db, user, id, page, today)
+  bar = access.bar_to_confirming(db, user.id, id, page, today)
   Choices {
     may_confirm: page.schedule.is_due(db.limits, today) and bar is none,
     bar,

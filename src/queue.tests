@@ -61,6 +61,8 @@ test "a checker works through the queue, past her own correction" with test_tabs
     tab.click("Confirm it")
     expect tab.is_visible("Nothing is waiting for you to confirm.")
     tab.visit("/due")
+    expect tab.is_visible("Nothing is waiting for you")
+    tab.click("All")
     expect tab.texts(css("td a")) == ["Wi-Fi"] and not tab.is_visible("Check this page")
     expect tab.is_visible("Your correction, for a colleague to confirm")
   })

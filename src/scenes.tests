@@ -8,6 +8,7 @@ import ./account { signed_in }
 import ./archive
 import ./pages { NewPage, OpenPage }
 import ./people { id_of, invited }
+import ./queue
 import ./reviews
 import ./topics
 
@@ -93,6 +94,18 @@ pub fn share_out() -> Team {
   ada.send(Server.topics.name_keeper("Finance", ann_id))
   ada.send(Server.topics.name_keeper("IT", bo_id))
   Team { ada, ann, bo, rae, ada_id, ann_id, bo_id, wifi, parking, expenses }
+}
+
+// The titles in her "Yours".
+pub fn list_of(person: TestClient) -> List<Text> {
+  person.send(Server.queue.due(:yours)).map(it => it.page.title)
+}
+
+// The names of those who have this page in their "Yours".
+pub fn owners_of(team: Team, title: Str) -> List<Text> {
+  [team.ada, team.ann, team.bo]
+    .filter(person => list_of(person).has(title))
+    .map(person => person.send(Server.account.me()).name)
 }
 
 // The rows of the table on the screen, with a bar between their cells.

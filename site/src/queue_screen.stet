@@ -1,15 +1,16 @@
 // What checkers have to do today.
 import icons { Icon }
 import extra/data_table
+import widgets/tabs
 import ../../share/bars { Bar }
-import ../../src/queue { Waiting }
+import ../../src/queue { Scope, Waiting, WaitingFor }
 import ../../src/summary { Summary }
 import ./shell { Shell }
 import ./status { StatusBadge }
 import ./words
 
-view QueueScreen() at "/due" in Shell {
-  live waiting = await Server.queue.due()
+view QueueScreen(edit list: Scope = :yours) at "/due" in Shell {
+  live waiting = await Server.queue.due(@list)
   live next = await Server.queue.next_up()
 
   <title>"Due now"</title>
@@ -17,20 +18,38 @@ view QueueScreen() at "/due" in Shell {
     <header>
       <hgroup>
         <h1>"Due now"</h1>
-        if not @waiting.is_empty() { <p>{tally(@waiting)}</p> }
+        if @next.due_count > 0 { <p>{tally(@waiting)}</p> }
       </hgroup>
     </header>
     if @next.first is some(page) { <NextCard page={page}/> }
-    if @waiting.is_empty() {
-      <div class="empty">
-        <Icon name={icons.circle_check}/>
-        <h2>"Nothing is due"</h2>
-        <p>"A page shows up here when its interval runs out, or when a reader doubts it."</p>
-      </div>
-    } else {
-      <QueueTable waiting={@waiting}/>
-    }
+    <div>
+      <tabs.Tabs id="queue" aria-label="Whose pages" items={Scope.all} selected={@list} on.select={@list = value}>
+        view label(scope) { if scope is :yours { "Yours" } else { "All" } }
+      </tabs.Tabs>
+      <tabs.Panel id="queue">
+        if @waiting.is_empty() {
+          <NoPages others={@next.due_count}/>
+        } else {
+          <QueueTable key={@list} waiting={@waiting} scope={@list}/>
+        }
+      </tabs.Panel>
+    </div>
   </main>
+}
+
+view NoPages(others: Int) {
+  <div class="empty">
+    <Icon name={icons.circle_check}/>
+    if others == 0 {
+      <h2>"Nothing is due"</h2>
+      <p>"A page shows up here when its interval runs out, or when a reader doubts it."</p>
+    } else {
+      <h2>"Nothing is waiting for you"</h2>
+      <a href="/due?list=everyones">
+        "See the {others.with_noun("other page that's", "other pages that are")} due"
+      </a>
+    }
+  </div>
 }
 
 fn tally(waiting: [Waiting]) -> Text {
@@ -52,14 +71,15 @@ view NextCard(page: Summary) {
   </div>
 }
 
-view QueueTable(waiting: List<Waiting>) {
+view QueueTable(waiting: List<Waiting>, scope: Scope) {
   live columns = [
     data_table.column("page.title", "Page", cell_class: "wrap"),
     data_table.column("page.topic", "Topic"),
     data_table.column("page.due_on", "Fell due"),
     data_table.column("page.interval", "Interval"),
+    data_table.column("waiting_for", "Waiting for", cell_class: "wrap", has_data: false),
     data_table.column("page.status", "Status", cell_class: "card-top"),
-  ]
+  ].filter(column => scope is :everyones or column.field != "waiting_for")
   live table = data_table.table(waiting, it => it.page.id, @columns)
 
   <data_table.Table table={@table} label="Pages that are due">
@@ -70,15 +90,27 @@ view QueueTable(waiting: List<Waiting>) {
           if row.bar is some(bar) {
             <small class="under">"{own_part(bar)}, for a colleague to confirm"</small>
           }
+          if scope is :yours and row.waiting_for is :nobody_left {
+            <div><Awaited whom={row.waiting_for}/></div>
+          }
         }
         "page.topic" => "{row.page.topic}"
         "page.due_on" => "{words.from_today(row.page.days_left)}"
         "page.interval" => "{words.days(row.page.interval)}"
+        "waiting_for" => <Awaited whom={row.waiting_for}/>
         else => <StatusBadge status={row.page.status}/>
       }
     }
   </data_table.Table>
   if @table.page_count > 1 { <data_table.Footer table={@table}/> }
+}
+
+view Awaited(whom: WaitingFor) {
+  match whom {
+    :keepers(names) => "{names.join(", ")}"
+    :anyone => "Anyone"
+    :nobody_left => <span class="badge danger">"Nobody left to check this"</span>
+  }
 }
 
 table own_part(bar: Bar) -> Str {

@@ -44,12 +44,12 @@ fn section() -> Text { router.segments().first() else "" }
 
 view CheckerLinks() {
   live next = Server.queue.next_up()
-  live due_count = @next?.due_count else 0
+  live own_count = @next?.own_count else 0
 
   <NavLink href="/due" is_current={section() == "due"}>
     <Icon name={icons.clipboard_check}/>
     "Due now"
-    if @due_count > 0 { <span class="badge">"{@due_count}"</span> }
+    if @own_count > 0 { <span class="badge">"{@own_count}"</span> }
   </NavLink>
   <NavLink href="/weeks" is_current={section() == "weeks"}>
     <Icon name={icons.calendar_range}/>"Coming weeks"
