@@ -203,7 +203,10 @@ pub fn bar_to_confirming(db: State, user_id: Str, id: Str, page: Page, today: Da
 
 pub fn page_to_confirm(db: State, user: User, id: Str, today: Date) -> Page {
   page = page_to_change(db, user, id)
-  if bar_to_confirming(db, user.id, id, page, today) is some(bar) { fail calls.forbidden(bar.message) }
+  if bar_to_confirming(db, user.id, id, page, today) is some(bar) {
+    fail calls.forbidden(bar.message)
+  }
+
   page
 }
 

@@ -12,6 +12,7 @@ import ./scenes { add_page, checker, confirming, correcting, open_page, reader }
 import ./library
 import ./pages
 import ./doubts
+import ./passes
 import ./topics
 
 // This fails if someone can use what their role doesn't allow. It finds each export by itself. The
@@ -28,6 +29,7 @@ test "each route keeps users apart" with scenarios {
     :shared("/_calls/queue/*"),
     :shared("/_calls/doubts/flag"),
     :shared("/_calls/reviews/*"),
+    :shared("/_calls/passes/*"),
     :shared("/_calls/topics/list"),
   ])
 }
@@ -132,6 +134,30 @@ fn write_and_hide(admin: TestClient, id: Str, words: Text) -> Reply {
   admin.post_call(Server.hiding.hide(id, 4))
 }
 
+test "a reader can't tell who keeps a topic or has passed a page" with scenarios {
+  set_time_limit(5m)
+  two_worlds.run(play, worlds => {
+    (admin, (ann, ann_id), rae) = (signed_in("admin"), invited("ann", :checker), reader("rae"))
+    id = add_page(admin, "Wi-Fi", topic: "IT")
+    rae.send(Server.doubts.flag(id, "Jo has left."))
+    _ = worlds.secretly_either(
+      owner: admin,
+      outsiders: [rae, anonymous()],
+      () => {
+        ann.send(Server.passes.pass(id))
+        admin.post_call(Server.topics.name_keeper("IT", ann_id))
+      },
+      () => {
+        admin.send(Server.passes.pass(id))
+        admin.post_call(Server.passes.take_back(id))
+      },
+    )
+
+    try_changing(id, admin, [copy rae, anonymous()])
+    for outsider in [copy rae, anonymous()] { _ = outsider.post_call(moving_to("Asia/Tokyo")) }
+  })
+}
+
 fn archive_page(person: TestClient, id: Str) -> Reply {
   person.post_call(Server.archive.put_away(Seen.of(open_page(person, id).version)))
 }
@@ -144,6 +170,8 @@ fn try_changing(id: Str, insider: TestClient, outsiders: [TestClient]) {
     _ = outsider.post_call(correcting(insider, id, "A guess"))
     _ = outsider.post_call(Server.pages.move(id, Edit.of("Fax", "IT")))
     _ = outsider.post_call(Server.archive.restore(Seen.of(page.version)))
+    _ = outsider.post_call(Server.passes.pass(id))
+    _ = outsider.post_call(Server.passes.take_back(id))
   }
 }
 
@@ -166,6 +194,10 @@ fn set_up_users(name: Str) -> Customer {
   admin.send(Server.hiding.hide(id, 2))
   admin.send(Server.hiding.show(id, 2))
   admin.send(Server.topics.name_keeper("Office", user_id))
+  doubted = add_page(user, "{name}'s other page")
+  admin.send(Server.doubts.flag(doubted, "Jo has left."))
+  user.send(Server.passes.pass(doubted))
+  user.send(Server.passes.take_back(doubted))
 
   Customer {
     people: [user],

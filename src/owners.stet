@@ -25,7 +25,7 @@ pub fn of_page(db: State, checkers: Set<Text>, id: Str, page: Page, today: Date)
 }
 
 pub fn can_take(db: State, user_id: Str, id: Str, page: Page, today: Date) -> Bool {
-  access.bar_to_confirming(db, user_id, id, page, today) is none
+  not db.has_passed(user_id, id) and access.bar_to_confirming(db, user_id, id, page, today) is none
 }
 
 pub fn Owners.include(self, user_id: Str, can_take_it: Bool, is_admin: Bool) -> Bool {

@@ -20,7 +20,7 @@ pub fn Version.new(id: Str, page: Page) -> Version { Version { id, revision: pag
 pub data LastCheck { name: Text, verdict: Verdict, day: Date }
 
 // What a checker may do with a page, and the interval that it would then have.
-pub data Choices { may_confirm: Bool, bar: Bar?, if_confirmed: Int, if_corrected: Int }
+pub data Choices { may_confirm: Bool, bar: Bar?, has_passed: Bool, if_confirmed: Int, if_corrected: Int }
 
 pub data OpenPage {
   version: Version,
@@ -74,6 +74,7 @@ fn choices(db: State, user: User, id: Str, page: Page, today: Date) -> Choices? 
   Choices {
     may_confirm: page.schedule.is_due(db.limits, today) and bar is none,
     bar,
+    has_passed: db.has_passed(user.id, id),
     if_confirmed: page.schedule.confirmed(db.limits, today).earned,
     if_corrected: page.schedule.corrected(db.limits, today).earned,
   }

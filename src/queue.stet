@@ -17,6 +17,7 @@ pub data Waiting {
   page: Summary,
   bar: Bar?,
   waiting_for: WaitingFor,
+  passed_by: List<Text>,
   is_yours: Bool,
   is_your_topic: Bool,
 }
@@ -40,6 +41,7 @@ fn Waiting.new(
       :anyone => :anyone
       :nobody_left => :nobody_left
     },
+    passed_by: db.passers_of(id).map(passer => account.name_of(db, passer)),
     is_yours: whose.include(
       user.id,
       owners.can_take(db, user.id, id, page, today),

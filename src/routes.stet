@@ -11,6 +11,7 @@ import ./history
 import ./library
 import ./office
 import ./pages
+import ./passes
 import ./people
 import ./queue
 import ./reset
@@ -36,6 +37,7 @@ pub fn add(edit router: backend.Router) {
   library.add_routes(edit router)
   office.add_routes(edit router)
   pages.add_routes(edit router)
+  passes.add_routes(edit router)
   people.add_routes(edit router)
   queue.add_routes(edit router)
   reset.add_routes(edit router)

@@ -35,6 +35,9 @@ pub type State {
 
   // The ids of a topic's keepers, by its `topic_key`. A topic with none has no row.
   pub keepers: store.Table<Text, List<Text>> = store.Table(),
+
+  // The ids of those who have passed a page since its last check, by the page's id.
+  pub passes: store.Table<Text, List<Text>> = store.Table(),
 }
 
 pub State is store.Tables
@@ -55,6 +58,12 @@ pub fn State.has_topic(self, key: Str) -> Bool {
 }
 
 pub fn State.keepers_of(self, topic: Str) -> List<Text> { @keepers.get(topic_key(topic)) else [] }
+pub fn State.passers_of(self, id: Str) -> List<Text> { @passes.get(id) else [] }
+
+// The queue may ask this of every checker, so it doesn't copy the list.
+pub fn State.has_passed(self, user_id: Str, id: Str) -> Bool {
+  @passes.read(id, passers => passers.has(user_id)) == true
+}
 
 // Whether this entry in a page's history is a doubt that no check has followed.
 spec fn State.is_waiting(self, id: Str, page: Page, revision: Int) -> Bool {
@@ -110,6 +119,7 @@ pub fn State.record(
     @corrections.insert((id, page.revision), Private("checkers", correction))
   }
 
+  if action.verdict() is not none { @passes.remove(id) }
   @pages.put(id, page)
 }
 
@@ -140,7 +150,7 @@ pub State is saved_state.Stored {
 
   // This runs after every change. If a rule is broken, nothing is saved.
   fn rules(before: State, after: State, edit tx: saved_state.Tx) {
-    State { names, pages: _, history: _, corrections: _, keepers, limits, time_zone } = after
+    State { names, pages: _, history: _, corrections: _, keepers, passes: _, limits, time_zone } = after
     is_admin = tx.role >= Role.admin.rank()
 
     only_own_name = names.all_changes(before.names, (member_id, _, _) => member_id == tx.user_id)

@@ -3,6 +3,7 @@ import calls
 import icons { Icon }
 import widgets/toasts
 import ../../src/pages { Choices, OpenPage }
+import ../../src/passes
 import ../../src/queue
 import ../../src/reviews
 import ./words
@@ -43,7 +44,22 @@ pub view CheckPanel(page: OpenPage, choices: Choices) {
       </a>
       <small>{words.effect(page.summary.interval, choices.if_corrected)}</small>
     </div>
-    if not @is_due { <NextDue/> }
+    if choices.has_passed {
+      // The words take the other button's place, so that a double click doesn't undo a pass.
+      <div class="choice">
+        <p class="passed muted" role="status">"You've passed this page."</p>
+        <button type="button" class="ghost" on.click={await Server.passes.take_back(page.version.id)}>
+          "Take back your pass"
+        </button>
+      </div>
+    } else if choices.may_confirm {
+      <div class="choice">
+        <button type="button" class="ghost" on.click={await Server.passes.pass(page.version.id)}>
+          "I can't judge this"
+        </button>
+      </div>
+    }
+    if not @is_due or choices.has_passed { <NextDue/> }
   </form>
 }
 

@@ -97,7 +97,12 @@ view QueueTable(waiting: List<Waiting>, scope: Scope) {
         "page.topic" => "{row.page.topic}"
         "page.due_on" => "{words.from_today(row.page.days_left)}"
         "page.interval" => "{words.days(row.page.interval)}"
-        "waiting_for" => <Awaited whom={row.waiting_for}/>
+        "waiting_for" => {
+          <Awaited whom={row.waiting_for}/>
+          if not row.passed_by.is_empty() {
+            <small class="under">"Passed by {row.passed_by.join(", ")}"</small>
+          }
+        }
         else => <StatusBadge status={row.page.status}/>
       }
     }
