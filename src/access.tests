@@ -8,7 +8,7 @@ import ./hiding
 import ./main { play }
 import ./office { moving_to }
 import ./people { invited }
-import ./scenes { add_page, checker, confirming, correcting, open_page, reader }
+import ./scenes { add_page, checker, confirming, correcting, open_page, reader, restore_page }
 import ./library
 import ./pages
 import ./doubts
@@ -31,6 +31,7 @@ test "each route keeps users apart" with scenarios {
     :shared("/_calls/reviews/*"),
     :shared("/_calls/passes/*"),
     :shared("/_calls/topics/list"),
+    :shared("/_calls/topics/all_keepers"),
   ])
 }
 
@@ -47,6 +48,13 @@ test "only an admin can tell what someone's email address is" with scenarios {
       () => admin.post_call(Server.people.invite("Ann", "amy@example.com", :reader)),
     )
 
+    // two_worlds can't make up these calls.
+    id = add_page(admin, "Wi-Fi")
+    admin.send(Server.doubts.flag(id, "Jo has left."))
+    for call in [Server.passes.pass(id), Server.passes.take_back(id)] { bo.send(call) }
+    _ = archive_page(bo, id)
+    restore_page(bo, id)
+    try_changing(id, admin, [copy bo, anonymous()])
     for outsider in [copy bo, anonymous()] { _ = outsider.post_call(moving_to("Asia/Tokyo")) }
   })
 }
@@ -206,7 +214,7 @@ fn set_up_users(name: Str) -> Customer {
       "/_calls/hiding/*",
       "/_calls/people/*",
       "/_calls/office/* except /_calls/office/limits",
-      "/_calls/topics/* except /_calls/topics/list",
+      "/_calls/topics/* except /_calls/topics/list /_calls/topics/all_keepers",
     ],
     refused: [(signed_out, "/_calls/account/me"), (reader("reader-{name}"), not_for_readers)],
     leavers: [(leaver, admin.new_call(Server.people.set_disabled(leaver_id, true)))],

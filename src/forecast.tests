@@ -2,7 +2,9 @@ import test_tabs { BrowserTab, css }
 import server/scenarios { TestClient }
 import ./doubts
 import ./main { play }
-import ./scenes { add_page, checker, correct_page, reader, rows, wait_days }
+import ./passes
+import ./scenes { add_page, checker, correct_page, reader, rows, share_out, wait_days }
+import ./topics
 
 with scenarios
 
@@ -53,6 +55,55 @@ test "an office with no pages has no load, and a reader can't see it" with test_
     rae = reader("rae")
     expect rae.send(Server.forecast.load()) fails e and e.kind is :forbidden
     expect rae.send(Server.forecast.reviews_in(0)) fails e and e.kind is :forbidden
+  })
+}
+
+test "a shared topic counts in full for each keeper, and once for everyone" with test_tabs {
+  play(() => {
+    team = share_out()
+    team.ada.send(Server.topics.name_keeper("Finance", team.bo_id))
+    tab = team.ann.open_tab("/weeks")
+    expect tab.texts(css("header option")) == ["Everyone", "ann", "bo", "Topics with no keeper"]
+    for (choice, bars, titles) in [
+      ("Everyone", "0 0 0 3 0 0 0 3 0", "Wi-Fi, Parking, Expenses"),
+      ("ann", "0 0 0 1 0 0 0 1 0", "Expenses"),
+      ("bo", "0 0 0 2 0 0 0 2 0", "Wi-Fi, Expenses"),
+      ("Topics with no keeper", "0 0 0 1 0 0 0 1 0", "Parking"),
+    ] {
+      tab.type("Whose load", choice)
+      expect tab.texts(css(".chart b")).join(" ") == bars
+      expect tab.texts(css("main h2")) == ["Week of Mar 15"]
+      expect tab.texts(css("td a")).join(", ") == titles
+    }
+
+    tab.click("Week of Apr 12: 0 scheduled, 1 expected again")
+    expect rows(tab) == ["Parking | Office | Tue, Apr 13 | Expected again"]
+
+    tab.visit("/weeks?keeper={team.ada_id}")
+    expect tab.texts(css(".chart b")).join("") == "000000000"
+    expect tab.texts(css("header option")).has("Someone who keeps no topic")
+  })
+}
+
+test "a keeper's load has her topics' due pages, whoever they belong to" with test_tabs {
+  play(() => {
+    team = share_out()
+    correct_page(team.ann, team.expenses)
+    wait_days(20)
+    team.bo.send(Server.passes.pass(team.wifi))
+    loads: [Whose] = [
+      :everyone,
+      :keeper(team.ann_id),
+      :keeper(team.bo_id),
+      :keeper(team.ada_id),
+      :no_keeper,
+    ]
+    expect loads.map(whose => team.ada.send(Server.forecast.load(whose)).due_now) == [3, 1, 1, 0, 1]
+
+    tab = team.ann.open_tab("/weeks?keeper={team.bo_id}")
+    expect rows(tab) == ["Wi-Fi | IT | Tue, Apr 20 | Expected again"]
+    tab.click(css("a.column"))
+    expect tab.texts(css("td a")) == ["Expenses", "Wi-Fi", "Parking"]
   })
 }
 

@@ -34,6 +34,13 @@ export query list(user: User, db: State, now: Now) -> List<KeptTopic> {
     .sorted_by(topic => text_search.fold(topic.name))
 }
 
+// Everyone who keeps a topic, by name.
+export query all_keepers(user: User, db: State) -> List<Checker> {
+  access.require_checker(user)
+  ids = Set.of(db.keepers.all().values().flat_map(keepers => keepers))
+  named(db, ids.into_list()).sorted_by(keeper => text_search.fold(keeper.name))
+}
+
 // Everyone who can be named as a keeper.
 export query candidates(_: Staff) -> List<Checker> {
   named(database.state(), access.checkers(database.members()))

@@ -1,12 +1,14 @@
 // How much checking each of the coming weeks will take.
 import locale
 import extra/data_table
-import ../../src/forecast { Load, Review, Week }
+import ../../src/forecast { Load, Review, Week, Whose }
+import ../../src/topics { Checker }
 import ./shell { Shell }
 
-view WeeksScreen(edit week: Int? = none) at "/weeks" in Shell {
-  live load = await Server.forecast.load()
-  live reviews = await Server.forecast.reviews_in(@week)
+view WeeksScreen(edit week: Int? = none, edit keeper: Text = "") at "/weeks" in Shell {
+  live load = await Server.forecast.load(whose(@keeper))
+  live reviews = await Server.forecast.reviews_in(@week, whose(@keeper))
+  live keepers = await Server.topics.all_keepers()
   live first_busy = @load.weeks.find_where(it => it.scheduled + it.repeats > 0) else 0
   live shown = @week else @first_busy
 
@@ -17,13 +19,37 @@ view WeeksScreen(edit week: Int? = none) at "/weeks" in Shell {
         <h1>"Coming weeks"</h1>
         <p>"How many reviews fall due in each week. Choose one to see its pages."</p>
       </hgroup>
+      <WhoseField keepers={@keepers} chosen={edit @keeper}/>
     </header>
     <LoadChart load={@load} chosen={@shown} on.choose={@week = value}/>
     if @load.weeks.get(@shown) is some(chosen) {
       <h2>{week_name(@shown, chosen)}</h2>
-      <ReviewTable key={@shown} reviews={@reviews}/>
+      <ReviewTable key={(@shown, @keeper)} reviews={@reviews}/>
     }
   </main>
+}
+
+// The address has a keeper's id, or one of these two.
+fn whose(keeper: Str) -> Whose {
+  match keeper {
+    "" => :everyone
+    "none" => :no_keeper
+    else => :keeper(keeper)
+  }
+}
+
+view WhoseField(keepers: List<Checker>, edit chosen: Text) {
+  <label>
+    "Whose load"
+    <select value={edit @chosen}>
+      <option value="">"Everyone"</option>
+      for keeper in keepers { <option value={keeper.id}>{keeper.name}</option> }
+      if whose(@chosen) is :keeper(id) and not keepers.any(keeper => keeper.id == id) {
+        <option value={id}>"Someone who keeps no topic"</option>
+      }
+      <option value="none">"Topics with no keeper"</option>
+    </select>
+  </label>
 }
 
 fn week_name(number: Int, week: Week) -> Text {
@@ -40,7 +66,7 @@ view LoadChart(load: Load, chosen: Int, on.choose: Int) {
 
   <figure class="card">
     <div class="chart">
-      <a class="column" href="/due">
+      <a class="column" href="/due?list=everyones">
         <span class="track">
           <span class="part due" style.flex-basis="{share(load.due_now, @scale)}%"></span>
           <b>"{load.due_now}"</b>
