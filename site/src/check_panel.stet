@@ -47,14 +47,14 @@ pub view CheckPanel(page: OpenPage, choices: Choices) {
     if choices.has_passed {
       // The words take the other button's place, so that a double click doesn't undo a pass.
       <div class="choice">
-        <p class="passed muted" role="status">"You've passed this page."</p>
-        <button type="button" class="ghost" on.click={await Server.passes.take_back(page.version.id)}>
+        <p class="passed muted" role="status">"You've said that you can't judge this."</p>
+        <button type="button" on.click={await Server.passes.take_back(page.version.id)}>
           "Take back your pass"
         </button>
       </div>
     } else if choices.may_confirm {
       <div class="choice">
-        <button type="button" class="ghost" on.click={await Server.passes.pass(page.version.id)}>
+        <button type="button" on.click={await Server.passes.pass(page.version.id)}>
           "I can't judge this"
         </button>
       </div>
