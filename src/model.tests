@@ -4,30 +4,43 @@
 import calls { Edit, Seen }
 import random
 import server/scenarios { TestClient, kill, start }
-import ../share/wording { Wording }
+import ../share/wording { Topic, Wording }
 import ./access { Remark }
 import ./account { signed_in }
 import ./archive
 import ./doubts
+import ./forecast { Whose }
 import ./hiding
 import ./history
 import ./library
 import ./main { play }
 import ./office { change_limits }
 import ./pages { OpenPage }
-import ./people { invited }
-import ./queue
+import ./passes
+import ./people { id_of, invited }
+import ./queue { WaitingFor }
 import ./records { Action }
 import ./reviews
+import ./roles { Role }
 import ./scenes { add_page, checker, open_page, reader, wait_days }
+import ./topics
 
-type Person = ann | bo | rae  // Bo is an admin, and Rae is the reader.
+type Person = ann | bo | rae | admin  // Bo starts as an admin too, and Rae as a reader.
 
 // ## The model
 
 data Deed { action: Action, person: Person, day: Int, earned: Int, note: Text = "", about: Int = 0 }
-data Story { id: Text, deeds: List<Deed> }
-data Model { stories: List<Story>, today: Int = 0, shortest: Int = 3, longest: Int = 180 }
+data Story { id: Text, deeds: List<Deed>, topic: Text = "office", passers: List<Person> = [] }
+
+data Model {
+  stories: List<Story>,
+  today: Int = 0,
+  shortest: Int = 3,
+  longest: Int = 180,
+  roles: List<Role> = [:checker, :admin, :reader, :admin],  // One for each Person.
+  disabled: List<Person> = [],
+  keeping: List<(Person, Text)> = [],  // The model's topics are in lower case.
+}
 
 fn Deed.is_check(self) -> Bool { @action is :confirmed | :corrected }
 fn Deed.has_words(self) -> Bool { @is_check() or @action is :doubted }
@@ -86,7 +99,7 @@ fn Model.accepts(
   missed: [Deed],
 ) -> Bool {
   if story.is_archived() != (action is :restored) { return false }
-  if person is :rae and action != :doubted { return false }
+  if @roles[Int(person)] is :reader and action != :doubted { return false }
 
   match action {
     :confirmed => missed.is_empty() and @may_confirm(story, person)
@@ -110,6 +123,42 @@ fn Model.record(edit self, page: Int, person: Person, action: Action, about: Int
   }
 
   @stories[page].deeds.push(Deed { action, person, day: @today, earned, note, about })
+  if action is :confirmed | :corrected { @stories[page].passers.clear() }
+}
+
+fn Model.due(self) -> List<Story> {
+  @stories
+    .filter(story => not story.is_archived() and @days_left(story) <= 0)
+    .sorted_by(story => (@days_left(story), story.open_doubts().is_empty(), @interval(story)))
+}
+
+fn Model.checkers(self) -> List<Person> {
+  Person.all.filter(person => @roles[Int(person)] != :reader and not @disabled.has(person))
+}
+
+fn Model.keepers(self, topic: Str) -> List<Person> {
+  @keeping.filter(((_, kept)) => kept == topic).map(((person, _)) => person)
+}
+
+fn Model.may_keep(self, person: Person, topic: Str) -> Bool {
+  @checkers().has(person) and @stories.any(story => story.topic == topic)
+}
+
+// Whose a due page is, and what "All" says of that.
+fn Model.owners(self, story: Story) -> (List<Person>, WaitingFor) {
+  able = @checkers().filter(person => @may_confirm(story, person) and not story.passers.has(person))
+  keepers = @keepers(story.topic).filter(person => able.has(person))
+  if able.is_empty() {
+    (@checkers().filter(person => @roles[Int(person)] is :admin), :nobody_left)
+  } else if keepers.is_empty() or -@days_left(story) >= 7 {
+    (able, :anyone)
+  } else {
+    (keepers, :keepers(keepers.map(shown_name)))
+  }
+}
+
+fn shown_name(person: Person) -> Text {
+  if person is :admin { "Ada" } else { person.name }
 }
 
 // ## The server
@@ -181,11 +230,7 @@ fn compare_lists(model: Model, ann: TestClient, rae: TestClient) {
   expect rae.send(Server.library.search("")).pages.map(page => page.id)
     == in_use.map(story => story.id)
 
-  due = in_use
-    .filter(story => model.days_left(story) <= 0)
-    .sorted_by(
-      story => (model.days_left(story), story.open_doubts().is_empty(), model.interval(story))
-    )
+  due = model.due()
   expect ann.send(Server.queue.due()).map(it => it.page.id) == due.map(story => story.id)
   expect ann.send(Server.queue.next_up()).first?.id
     == due.first_where(story => model.may_confirm(story, :ann))?.id
@@ -228,7 +273,7 @@ test "the server agrees with a plain model of the office" (seed: u32) with scena
         else => {}
       }
 
-      (page, person) = (rng.below(ids.size), Person.all[rng.below(Person.all.size)])
+      (page, person) = (rng.below(ids.size), Person.all[rng.below(3)])
       (story, action) = (copy model.stories[page], likely_actions[rng.below(likely_actions.size)])
 
       // One turn in three is taken on whatever screen was last drawn.
@@ -254,6 +299,145 @@ test "the server agrees with a plain model of the office" (seed: u32) with scena
       compare_words(model.stories[page], :ann, ann)
       if not model.stories[page].is_archived() { compare_words(model.stories[page], :rae, rae) }
       compare_lists(model, ann, rae)
+    }
+  })
+}
+
+// ## Sharing out the work
+
+fn compare_shares(model: Model, clients: [TestClient]) {
+  (admin, due) = (clients[Int(Person.admin)], model.due())
+  expect admin.send(Server.queue.due()).map(it => (it.page.id, it.waiting_for, it.passed_by))
+    == due.map(story => (story.id, model.owners(story).1, story.passers.map(shown_name)))
+
+  var covered = Set<Text>()
+  for person in model.checkers() {
+    owned = due.filter(story => model.owners(story).0.has(person))
+    hers = owned.filter(story => model.keepers(story.topic).has(person))
+      + owned.filter(story => not model.keepers(story.topic).has(person))
+    listed = clients[Int(person)].send(Server.queue.due(:yours)).map(it => it.page.id)
+    expect listed == hers.map(story => story.id)
+    for id in listed { _ = covered.add(id) }
+
+    next = clients[Int(person)].send(Server.queue.next_up())
+    expect next.own_count == hers.size
+    expect next.first?.id == hers.first_where(story => model.owners(story).1 != :nobody_left)?.id
+  }
+
+  expect covered.size == due.size
+}
+
+fn compare_topics(model: Model, admin: TestClient, user_ids: [Text]) {
+  listed = admin.send(Server.topics.list())
+  expect listed.map(topic => topic.name.lower_ascii())
+    == Set.of(model.stories.map(story => story.topic)).into_list().sorted()
+  for topic in listed {
+    name = topic.name.lower_ascii()
+    expect topic.keepers.map(keeper => keeper.name) == model.keepers(name).map(shown_name)
+    expect topic.in_use
+      == model.stories.count(story => story.topic == name and not story.is_archived())
+    expect topic.due == model.due().count(story => story.topic == name)
+  }
+
+  keepers = model.due().map(story => model.keepers(story.topic))
+  anns = Whose.keeper(user_ids[Int(Person.ann)])
+  expect admin.send(Server.forecast.load(anns)).due_now == keepers.count(it => it.has(:ann))
+  expect admin.send(Server.forecast.load(:no_keeper)).due_now == keepers.count(it => it.is_empty())
+}
+
+// Sends a call, which has to be accepted just if it's proper. Returns whether it was.
+fn tried(client: TestClient, call: calls.ExportCall<()>, is_proper: Bool) -> Bool {
+  status = client.post_call(call).status()
+  expect if is_proper { status == 200 } else { status is 400..=499 }
+  is_proper
+}
+
+const spellings: List<Topic> = ["Office", "OFFICE", "IT", "it"]
+
+const page_actions: List<Action> = [
+  :confirmed, :corrected, :doubted, :doubted, :doubted, :moved, :moved, :archived, :restored,
+  :restored,
+]
+
+test "the server shares out the work as the model does" (seed: u32) with scenarios {
+  set_time_limit(5m)
+  play(() => {
+    var clients = [checker("ann"), invited("bo", :admin).0, reader("rae"), signed_in("admin")]
+    user_ids = Person.all.map(person => id_of(clients[Int(Person.admin)], person.name))
+    added = Deed { action: :added, person: :ann, day: 0, earned: 14 }
+    ids = ["Fax", "Taxis", "Wi-Fi"].map(title => add_page(clients[Int(Person.ann)], title))
+    var model = Model { stories: ids.map(id => Story { id, deeds: [added] }) }
+    var rng = random.new(seed)
+    for turn in 0..80 {
+      (page, person) = (rng.below(ids.size), Person.all[rng.below(Person.all.size)])
+      (story, topic) = (copy model.stories[page], spellings[rng.below(spellings.size)])
+      (client, admin) = (copy clients[Int(person)], copy clients[Int(Person.admin)])
+      (user_id, is_checker) = (user_ids[Int(person)], model.checkers().has(person))
+      keeping = (person, topic.lower_ascii())
+
+      match rng.below(20) {
+        0..=1 => {
+          days = 1 + rng.below(7)
+          wait_days(days)
+          model.today += days
+          for other in Person.all.filter(it => not model.disabled.has(it)) {
+            clients[Int(other)] = signed_in(other.name)
+          }
+        }
+        2..=4 => {
+          call = Server.topics.name_keeper(topic, user_id)
+          if tried(admin, call, model.may_keep(person, keeping.1))
+              and not model.keeping.has(keeping) {
+            model.keeping.push(keeping)
+          }
+        }
+        5 => {
+          admin.send(Server.topics.remove_keeper(topic, user_id))
+          model.keeping.retain(other => other != keeping)
+        }
+        6..=9 => {
+          may_pass = is_checker and not story.is_archived() and model.may_confirm(story, person)
+          if tried(
+            client,
+            Server.passes.pass(story.id),
+            may_pass and not story.passers.has(person),
+          ) {
+            model.stories[page].passers.push(person)
+          }
+        }
+        10 => if tried(
+          client,
+          Server.passes.take_back(story.id),
+          is_checker and story.passers.has(person),
+        ) {
+          model.stories[page].passers.retain(other => other != person)
+        }
+        11 if person != :admin => {
+          model.roles[Int(person)] = Role.all[rng.below(Role.all.size)]
+          admin.send(Server.people.set_role(user_id, model.roles[Int(person)]))
+        }
+        12 if person != :admin and not model.disabled.has(person) => {
+          admin.send(Server.people.set_disabled(user_id, true))
+          model.disabled.push(person)
+        }
+        _ if model.disabled.has(person) => {
+          admin.send(Server.people.set_disabled(user_id, false))
+          model.disabled.retain(other => other != person)
+          clients[Int(person)] = signed_in(person.name)
+        }
+        else => {
+          action = page_actions[rng.below(page_actions.size)]
+          text: Text = if action is :moved { topic } else { "Turn {turn}" }
+          is_proper = model.accepts(story, person, action, 0, [])
+          expect is_accepted(client, action, 0, open_page(admin, story.id), text) == is_proper
+          if is_proper { model.record(page, person, action, 0, text) }
+          if is_proper and action is :moved { model.stories[page].topic = topic.lower_ascii() }
+        }
+      }
+
+      model.keeping = model.keeping.filter(((keeper, kept)) => model.may_keep(keeper, kept))
+      compare_shares(model, clients)
+      compare_topics(model, clients[Int(Person.admin)], user_ids)
     }
   })
 }
