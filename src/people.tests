@@ -1,3 +1,4 @@
+import tasks
 import test_tabs { css }
 import server/scenarios { TestClient, anonymous, checkpoint }
 import ./account { mailed_code, signed_in }
@@ -61,6 +62,30 @@ test "an admin can disable another, even the first, but not themselves" with sce
     ann.send(Server.people.set_disabled(id_of(ann, "admin"), true))
     expect first.send(Server.people.list()) fails e and e.kind is :signed_out
     expect ann.send(Server.people.set_disabled(ann_id, true)) fails e and e.kind is :forbidden
+  })
+}
+
+// A page with nobody left to check it goes to the admins, so there always has to be one.
+test "one admin is left when two remove each other at once, and she can't step down"
+    with scenarios {
+  play(() => {
+    ((ann, ann_id), ada) = (invited("ann", :admin), signed_in("admin"))
+    (ids, is_disabling) = ([ann_id, id_of(ada, "admin")], each(true, false))
+    admins = [ann, ada]
+    removals = ids.map(id => {
+      if is_disabling {
+        Server.people.set_disabled(id, true)
+      } else {
+        Server.people.set_role(id, :checker)
+      }
+    })
+
+    simulate(only: [], () => {
+      _ = tasks.map_index(2, i => admins[i].post_call(removals[1 - i]))
+    })
+
+    for i, admin in admins { _ = admin.post_call(removals[i]) }
+    expect admins.count(admin => admin.post_call(Server.people.list()).status() == 200) == 1
   })
 }
 

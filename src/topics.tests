@@ -1,3 +1,4 @@
+import tasks
 import test_tabs { css }
 import server/scenarios { TestClient, kill, start, wait }
 import ./main { play }
@@ -70,6 +71,22 @@ test "someone who's disabled or made a reader loses her topics, and doesn't get 
       ada.send(call)
       expect listed(ada)[..2] == ["Finance (ann): 1 in use, 0 due", "IT (): 1 in use, 0 due"]
     }
+  })
+}
+
+test "someone who's named as she's disabled isn't left as a keeper" {
+  play(() => {
+    team = share_out()
+    racing = [
+      Server.topics.name_keeper("Office", team.bo_id),
+      Server.people.set_disabled(team.bo_id, true),
+      Server.topics.name_keeper("Office", team.ann_id),
+    ]
+    simulate(only: [], () => {
+      _ = tasks.map_index(racing.size, i => team.ada.post_call(racing[i]))
+    })
+
+    expect listed(team.ada)[2] == "Office (ann): 1 in use, 0 due"
   })
 }
 
