@@ -13,8 +13,8 @@ from concurrent.futures import ThreadPoolExecutor
 from pathlib import Path
 
 PAGE_COUNT = 2_000
+CHECKER_COUNT = 10
 ADMIN = {"email": "admin@example.com", "password": "a-long-password"}
-READER = {"email": "rae@example.com", "password": "another-password"}
 LOG = Path("server.log")
 USUAL_BODY = "1. Open the form, and fill in the café's cost centre.\n" * 60
 LARGEST_BODY = "🗂" * 20_000
@@ -48,17 +48,19 @@ class Client:
         return self.call("pages/add", typed={"wording": {"title": title, "body": body}, "topic": topic})
 
 
-def invited_reader(admin):
-    admin.call("people/invite", name="Rae", email=READER["email"], role="reader")
+def invited(admin, name, role):
+    login = {"email": f"{name}@example.com", "password": "another-password"}
+    logged = len(LOG.read_bytes())
+    admin.call("people/invite", name=name, email=login["email"], role=role)
     deadline = time.monotonic() + 30
-    while not (link := re.search(r"/reset#(\w+)\W", LOG.read_text())):
+    while not (link := re.search(rb"/reset#(\w+)\W", LOG.read_bytes()[logged:])):
         assert time.monotonic() < deadline, "the invitation wasn't printed"
-        time.sleep(0.1)
+        time.sleep(0.05)
 
-    reader = Client()
-    reader.call("reset/set_password", code=link[1], password=READER["password"])
-    reader.call("account/sign_in", **READER)
-    return reader
+    person = Client()
+    person.call("reset/set_password", code=link[1].decode(), password=login["password"])
+    person.call("account/sign_in", **login)
+    return person
 
 
 def check(admin, reader):
@@ -117,15 +119,48 @@ def race_confirmations(admin):
             assert admin.call("pages/open", id=seen["id"])["summary"]["interval"] == 28
 
 
+def check_sharing(admin, reader):
+    """Every page is due, every checker keeps every topic, and they all pass 200 pages at once."""
+    checkers = [admin] + [invited(admin, f"checker{n}", "checker") for n in range(1, CHECKER_COUNT)]
+    ids = [page["id"] for page in admin.call("library/search", typed="")["pages"]]
+    for page_id in ids:
+        reader.call("doubts/flag", id=page_id, reason="Is this still right?")
+
+    candidates = admin.timed("topics/candidates")
+    for topic in admin.call("topics/list"):
+        for candidate in candidates:
+            admin.call("topics/name_keeper", topic=topic["name"], user_id=candidate["id"])
+    with ThreadPoolExecutor(len(checkers)) as pool:
+        for page_id in ids[:200]:
+            list(pool.map(lambda checker: checker.call("passes/pass", id=page_id), checkers))
+
+    topics = admin.timed("topics/list")
+    assert sum(topic["due"] for topic in topics) == len(ids)
+    assert all(topic["keepers"] == candidates for topic in topics)
+    assert sum(len(waiting["passed_by"]) for waiting in admin.timed("queue/due")) == 200 * CHECKER_COUNT
+
+    # The admin has all that are passed, but not her own correction.
+    assert [it["page"]["title"] for it in admin.call("queue/due") if not it["is_yours"]] == ["Side door"]
+    assert admin.timed("queue/next_up")["own_count"] == len(ids) - 1
+    assert len(checkers[1].timed("queue/due", scope="yours")) == len(ids) - 200
+
+    leaver = candidates[-1]["id"]
+    assert admin.timed("forecast/load", whose={"keeper": leaver})["due_now"] == len(ids)
+    assert admin.timed("forecast/reviews_in", week=None, whose="no_keeper") == []
+    admin.timed("people/set_disabled", id=leaver, is_disabled=True)
+    assert len(admin.timed("topics/all_keepers")) == CHECKER_COUNT - 1
+
+
 settings = {**os.environ, "ADMIN_EMAIL": ADMIN["email"], "ADMIN_PASSWORD": ADMIN["password"], "SMTP": "log"}
 with subprocess.Popen([os.environ["PROGRAM"]], env=settings, stdout=subprocess.PIPE, stderr=LOG.open("w")) as server:
     try:
         assert server.stdout.readline().startswith(b"ready"), "the server didn't start"
         admin = Client()
         admin.call("account/sign_in", **ADMIN)
-        reader = invited_reader(admin)
+        reader = invited(admin, "rae", "reader")
         check(admin, reader)
         race_confirmations(admin)
         check_long_history(admin, reader)
+        check_sharing(admin, reader)
     finally:
         server.terminate()
