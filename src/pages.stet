@@ -20,7 +20,13 @@ pub fn Version.new(id: Str, page: Page) -> Version { Version { id, revision: pag
 pub data LastCheck { name: Text, verdict: Verdict, day: Date }
 
 // What a checker may do with a page, and the interval that it would then have.
-pub data Choices { may_confirm: Bool, bar: Bar?, has_passed: Bool, if_confirmed: Int, if_corrected: Int }
+pub data Choices {
+  may_confirm: Bool,
+  bar: Bar?,
+  has_passed: Bool,
+  if_confirmed: Int,
+  if_corrected: Int,
+}
 
 pub data OpenPage {
   version: Version,

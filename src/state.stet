@@ -150,7 +150,8 @@ pub State is saved_state.Stored {
 
   // This runs after every change. If a rule is broken, nothing is saved.
   fn rules(before: State, after: State, edit tx: saved_state.Tx) {
-    State { names, pages: _, history: _, corrections: _, keepers, passes: _, limits, time_zone } = after
+    State { names, pages: _, history: _, corrections: _, keepers, passes: _, limits, time_zone } =
+      after
     is_admin = tx.role >= Role.admin.rank()
 
     only_own_name = names.all_changes(before.names, (member_id, _, _) => member_id == tx.user_id)

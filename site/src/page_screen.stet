@@ -72,7 +72,9 @@ view Facts(page: OpenPage) {
 
   <dl class="facts">
     <div>
-      <dt>if @summary.days_left <= 0 { "Fell due" } else { "Next review" }</dt>
+      <dt>
+        if @summary.days_left <= 0 { "Fell due" } else { "Next review" }
+      </dt>
       <dd>{locale.date(@summary.due_on)}</dd>
       <dd class="muted">{words.from_today(@summary.days_left)}</dd>
     </div>

@@ -23,8 +23,16 @@ view QueueScreen(edit list: Scope = :yours) at "/due" in Shell {
     </header>
     if @next.first is some(page) { <NextCard page={page}/> }
     <div>
-      <tabs.Tabs id="queue" aria-label="Whose pages" items={Scope.all} selected={@list} on.select={@list = value}>
-        view label(scope) { if scope is :yours { "Yours" } else { "All" } }
+      <tabs.Tabs
+        id="queue"
+        aria-label="Whose pages"
+        items={Scope.all}
+        selected={@list}
+        on.select={@list = value}
+      >
+        view label(scope) {
+          if scope is :yours { "Yours" } else { "All" }
+        }
       </tabs.Tabs>
       <tabs.Panel id="queue">
         if @waiting.is_empty() {

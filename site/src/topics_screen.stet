@@ -28,7 +28,11 @@ view EditableTable(listed: List<KeptTopic>) {
   <TopicTable listed={listed} may_change={true} candidates={@candidates}/>
 }
 
-view TopicTable(listed: List<KeptTopic>, may_change: Bool = false, candidates: List<Checker>? = none) {
+view TopicTable(
+  listed: List<KeptTopic>,
+  may_change: Bool = false,
+  candidates: List<Checker>? = none,
+) {
   live columns = [
     data_table.column("name", "Topic", cell_class: "wrap"),
     data_table.column("keepers", "Keepers", cell_class: "wrap", has_data: false),
