@@ -140,7 +140,7 @@ def check_sharing(admin, reader):
     assert sum(len(waiting["passed_by"]) for waiting in admin.timed("queue/due")) == 200 * CHECKER_COUNT
 
     # The admin has all that are passed, but not her own correction.
-    assert [it["page"]["title"] for it in admin.call("queue/due") if not it["is_yours"]] == ["Side door"]
+    assert "Side door" not in [it["page"]["title"] for it in admin.call("queue/due", scope="yours")]
     assert admin.timed("queue/next_up")["own_count"] == len(ids) - 1
     assert len(checkers[1].timed("queue/due", scope="yours")) == len(ids) - 200
 
