@@ -190,6 +190,12 @@ pub fn page_to_change(db: State, user: User, id: Str) -> Page {
   page_to_doubt(db, user, id)
 }
 
+pub spec fn may_confirm(db: State, user_id: Str, id: Str, page: Page, today: Date) -> Bool {
+  page.schedule.is_due(db.limits, today)
+    and (page.corrected_by != user_id or page.last_check?.verdict == :confirmed)
+    and (page.schedule.has_run_out(db.limits, today) or db.is_doubted_by_other(id, page, user_id))
+}
+
 pub fn bar_to_confirming(db: State, user_id: Str, id: Str, page: Page, today: Date) -> Bar? {
   // A correction stops being her own once a colleague has confirmed it.
   if page.corrected_by == user_id and page.last_check?.verdict != :confirmed {

@@ -6,6 +6,19 @@ import ./access
 import ./state { State }
 
 export mutation pass(user: User, edit db: State, edit tx: Tx, id: Text) {
+  claim succeeds
+    == ((old db).pages.row(id) is some(was)
+      and not was.is_archived
+      and not access.is_reader(user)
+      and access.may_confirm(old db, user.id, id, was, db.today(tx.now))
+      and not (old db).passers_of(id).has(user.id))
+  claim db.only_shared_out(old db) and db.passes.differs_only_at((old db).passes, id)
+  claim if succeeds {
+    every other: Text {
+      db.passers_of(id).has(other) == (other == user.id or (old db).passers_of(id).has(other))
+    }
+  }
+
   today = db.today(tx.now)
   page = access.page_to_confirm(db, user, id, today)
   if not page.schedule.is_due(db.limits, today) { fail calls.invalid("This page isn't due.") }
@@ -15,6 +28,14 @@ export mutation pass(user: User, edit db: State, edit tx: Tx, id: Text) {
 }
 
 export mutation take_back(user: User, edit db: State, id: Text) {
+  claim succeeds == (not access.is_reader(user) and (old db).passers_of(id).has(user.id))
+  claim db.only_shared_out(old db) and db.passes.differs_only_at((old db).passes, id)
+  claim if succeeds {
+    every other: Text {
+      db.passers_of(id).has(other) == (other != user.id and (old db).passers_of(id).has(other))
+    }
+  }
+
   access.require_checker(user)
   passers = db.passers_of(id)
   if not passers.has(user.id) { fail calls.invalid("You have no pass on this page.") }

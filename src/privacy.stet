@@ -1,7 +1,7 @@
-// Proves that a reader never sees an archived page or hidden words, even by way of a count, an
-// order or a refusal. Each function makes one of her calls in two offices where those differ, and
-// claims that she gets the same from both. Nothing calls them. Add one for each new export that a
-// reader may use.
+// Proves that a reader never sees an archived page, hidden words, keepers or passes, even by way of
+// a count, an order or a refusal. Each function makes one of her calls in two offices where those
+// differ, and claims that she gets the same from both. Nothing calls them. Add one for each new
+// export that a reader may use.
 import server/backend { Now, Tx, User }
 import ../share/wording { Reason }
 import ./access { doubt_days, history_rows, is_hidden, is_reader, page_rows, shown_history }
@@ -21,7 +21,7 @@ spec fn without_hidden_words(db: State, key: (Text, Int)) -> Entry? {
 }
 
 // The same ids are archived in both, but those pages and their histories may be anything. So may
-// the words of each hidden entry.
+// the words of each hidden entry, the keepers and the passes.
 pub spec fn differ_only_in_secrets(here: State, there: State) -> Bool {
   here.limits == there.limits
     and here.time_zone == there.time_zone

@@ -21,6 +21,12 @@ fn DuePage.new(
   page: Page,
   today: Date,
 ) -> DuePage {
+  claim result.page.id == id
+  claim if checkers.has(user.id) and page.schedule.is_due(db.limits, today) {
+    result.is_hers
+      == owners.belongs_to(db, checkers, user.id, access.is_admin(user), id, page, today)
+  }
+
   whose = owners.of_page(db, checkers, id, page, today)
   can_take = owners.can_take(db, user.id, id, page, today)
   DuePage {
@@ -35,6 +41,13 @@ fn DuePage.new(
 // The most overdue page comes first. Of those that fell due on one day, the likeliest to be wrong
 // does: one that's in doubt, and then the one with the shortest interval.
 fn all_due(db: State, checkers: Set<Text>, user: User, today: Date) -> List<DuePage> {
+  claim every (id, page) in access.page_rows(db) {
+    if checkers.has(user.id) and page.schedule.is_due(db.limits, today) {
+      is_hers = owners.belongs_to(db, checkers, user.id, access.is_admin(user), id, page, today)
+      any it in result { it.page.id == id and it.is_hers == is_hers }
+    }
+  }
+
   access.pages(db, user)
     .filter(((_, page)) => page.schedule.is_due(db.limits, today))
     .map(((id, page)) => DuePage(db, checkers, user, id, page, today))
@@ -43,6 +56,8 @@ fn all_due(db: State, checkers: Set<Text>, user: User, today: Date) -> List<DueP
 
 // The pages of her own topics come first, and each part keeps its order.
 fn hers(all: [DuePage]) -> List<DuePage> {
+  claim is_permutation(result, all.filter(it => it.is_hers))
+
   all.filter(it => it.is_hers).sorted_by(it => not it.is_her_topic)
 }
 

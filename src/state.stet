@@ -101,6 +101,12 @@ pub fn State.record(
   note: Str = "",
   about: Int? = none,
 ) {
+  claim if action is :confirmed | :corrected {
+    @passes.differs_only_at(old @passes, id) and @passes.row(id) is none
+  } else {
+    identical(@passes, old @passes)
+  }
+
   previous = @pages.get(id) else page
   entry = Entry {
     action,
@@ -129,6 +135,11 @@ pub spec fn State.only_did(self, before: State, id: Str, action: Action) -> Bool
     and @pages.row(id) is some(page)
     and page.revision != before.pages.row(id)?.revision
     and @history.row((id, page.revision))?.action == action
+}
+
+// Nothing has changed since `before` but keepers and passes.
+pub spec fn State.only_shared_out(self, before: State) -> Bool {
+  identical(self, State { ..before, keepers: @keepers, passes: @passes })
 }
 
 pub const database = saved_state.Database<State>.new()

@@ -47,6 +47,8 @@ export query candidates(_: Staff) -> List<Checker> {
 }
 
 export mutation name_keeper(_: Staff, edit db: State, edit tx: Tx, topic: Topic, user_id: Text) {
+  claim db.only_shared_out(old db)
+
   if not access.may_keep(tx.members, user_id) {
     fail calls.invalid("A keeper has to be a checker who has joined and isn't disabled.")
   }
@@ -57,11 +59,18 @@ export mutation name_keeper(_: Staff, edit db: State, edit tx: Tx, topic: Topic,
 }
 
 export mutation remove_keeper(_: Staff, edit db: State, topic: Topic, user_id: Text) {
+  claim db.only_shared_out(old db)
+
   remove_from(edit db, topic_key(topic), user_id)
 }
 
 // For someone who's no longer a checker.
 pub fn remove_from_all(edit db: State, user_id: Str) {
+  claim db.only_shared_out(old db)
+  claim every key: Text {
+    if db.keepers.row(key) is some(ids) { not ids.has(user_id) }
+  }
+
   for key in db.keepers.all().keys() { remove_from(edit db, key, user_id) }
 }
 
