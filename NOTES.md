@@ -57,7 +57,7 @@ Here a checker is a checker or an admin who has joined and isn't disabled.
 - Of the checkers who may confirm a due page and haven't passed it, it belongs to those who keep the topic that it has now. If none of them does, or it fell due seven or more days ago, it belongs to all of them. If there are none at all, it belongs to every admin, is marked "Nobody left to check this", and is nobody's next page.
 - Due now opens on "Yours": her pages in the topics that she keeps, and then her others, each part in the queue's order. Her next page comes from that list, and the number beside "Due now" counts it. If it's empty while other pages are due, it says so.
 - "All" says who has passed each page, and whom it's waiting for: the keepers that it belongs to, "Anyone", or the mark. Keepers are listed in the order that they were named, and passes in the order that they were made.
-- After a pass, as after a check, the page stays open with a button to her next one. She takes a pass back there too, even if new limits have left the page no longer due. Taking back one that isn't there is refused.
+- After a pass, as after a check, the page stays open with a button to her next one. She takes a pass back there too, even if new limits have left the page no longer due. Taking back one that isn't there is refused. A pass outlasts a move and a spell in the archive, and is shown again once its page is restored.
 - Topics lists a topic whose pages are all archived, with none in use. Naming someone who's already its keeper, or removing someone who isn't, is accepted and changes nothing.
 - The load covers this week and the next seven, from Monday to Sunday. Besides each page's next review, it shows the later ones that would come if every check confirmed the page on time.
 - The load is everyone's, one keeper's, or that of topics with no keeper. It goes by topic alone, whatever the passes and whoever may confirm. A shared topic counts in full for each keeper, and once for everyone. The "Due now" bar leads to "All", whoever's load it counts.

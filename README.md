@@ -3,8 +3,8 @@
 An office's how-to pages, each of which earns its own review interval. A confirmation doubles it and a correction halves it, between limits that the person in charge sets.
 
 - **Readers** search the pages, see when each was last checked, flag a doubt that makes one due at once, and see what came of it.
-- **Checkers** also write pages, are led from one overdue page to the next, see what each correction changed, and see eight weeks of load.
-- **Admins** also set the limits and the time zone, hide a doubt's reason or a checker's note from readers, and invite everyone else. Any admin can demote or disable another.
+- **Checkers** also write pages, are led through their own due pages, pass one that they can't judge, see what each correction changed, and see who keeps each topic and eight weeks of load.
+- **Admins** also set the limits and the time zone, name each topic's keepers, hide a doubt's reason or a checker's note from readers, and invite everyone else. Any admin can demote or disable another.
 
 Taking out only an unseen character, such as a soft hyphen that breaks a link, is refused as no change. Make a visible change with it.
 
@@ -42,10 +42,17 @@ These are checked again as each change is saved. They say nothing of rows that a
 
 The proof stops at the server. That the screen draws what it was sent, and sends back the version that it drew, is only tested.
 
-**Proved: a reader is never sent anything of an archived page, or the words of a hidden reason or note** (src/privacy.stet):
-- Whatever the archived pages and their histories hold, and whatever the hidden words are, she gets the same reply or the same refusal when she searches, lists the topics, opens a page or its history, lists her doubts, flags one or asks for the archive.
+**Proved: a reader is never sent anything of an archived page, a keeper or a pass, or the words of a hidden reason or note** (src/privacy.stet):
+- Whatever the archived pages and their histories hold, whatever the hidden words are, and whoever keeps or has passed anything, she gets the same reply or the same refusal when she searches, lists the topics, opens a page or its history, lists her doubts, flags one or asks for the archive.
 
 She can still tell that a page has been archived, and whose words are hidden. If the same words are also in a page or another note, she sees them there. The proof says nothing of timing or panics, and covers just those seven calls. That the others tell her nothing is only tested, by a test that finds new ones by itself.
+
+**Proved of keepers and passes** (src/owners.stet, src/queue.stet, src/passes.stet, src/topics.stet):
+- Given who the checkers are, and that one of them is an admin, every due page in use belongs to one of them. It belongs to someone who may confirm it whenever such a checker hasn't passed it. A due page counts as hers exactly when the rule in NOTES.md says so, and the functions that build her "Yours" leave none of those out.
+- Naming or removing a keeper, passing and taking a pass back change no page, history or limit. Whether a confirmation or a correction is accepted doesn't depend on keepers or passes.
+- A pass is accepted exactly when she may confirm the page and hasn't passed it. A checker can take one back exactly when it's there. Neither changes anyone else's pass. Recording a check ends that page's passes, and recording anything else ends none.
+
+That an admin who can sign in is always left, that the queue is given the right checkers, and that it sends the list which those functions built, are only tested.
 
 **Proved of the functions that decide:**
 - An interval is within the limits, and a page is due exactly when that has run out or it's in doubt (src/schedule.stet).
@@ -55,27 +62,28 @@ She can still tell that a page has been archived, and whose words are hidden. If
 
 All of the proofs trust Stet's store, and its sign-in to say who is calling. No change skips them.
 
-**Only checked at run time,** as each change is saved: that only an admin sets someone else's name, and that a new page's topic isn't made blank by taking another page's spelling.
+**Only checked at run time,** as each change is saved: that only an admin sets someone else's name, that only an admin names a keeper and only a checker is named, and that a new page's topic isn't made blank by taking another page's spelling.
 
 **Only tested:**
 - That the rules are strict enough. src/page_rules.tests breaks each one, and tries a slip in every field of a page under every action.
 - That a move, a further doubt and an admin's other requests are accepted, and which day it is in the office's time zone.
 - That a call counts once through lost replies and crashes, and that calls which arrive together take turns.
-- That a visitor sees no pages, that a reader sees neither the queue nor the load and can't tell what an old wording said, and that only admins see email addresses.
+- That a visitor sees no pages, that a reader sees neither the queue, the Topics screen nor the load and can't tell what an old wording said, and that only admins see email addresses.
 - The queue's order, which page a checker is offered next, and the days, names and history that people are told. src/model.tests compares those with a plain model of the office, through stale screens, new limits and restarts.
+- Who keeps a topic after people and pages come and go, the order of "Yours", and the names in "All". src/model.tests compares those with the model too.
 - The forecast, the search, the formatting and everything that the screens show.
-- That the built server copes with 2,000 pages. Each list reads every page, and an open one does that every two seconds, so it isn't meant for many times that.
+- That the built server copes with 2,000 pages, all of them due and shared among ten keepers. Each list reads every page, and an open one does that every two seconds, so it isn't meant for many times that.
 
 ## The code
 
-Start with src/schedule.stet, which says when a page is due, and then src/records.stet, src/page_rules.stet and src/access.stet. The other files in src/ export what the screens in site/src/ call, and both sides use share/.
+Start with src/schedule.stet, which says when a page is due, and then src/records.stet, src/page_rules.stet and src/access.stet. src/owners.stet says whose a due page is. The other files in src/ export what the screens in site/src/ call, and both sides use share/.
 
-The screens use Stet's look, data table, diff view, dialogs, menus, tabs, toasts, combobox, avatars and icons. They leave out tree_view because topics don't nest, code_view because pages are prose, and panes because the editor's tabs also fit a phone. They leave out shortcuts because a check shouldn't be one stray key away. The table's own search is replaced by the server's, which reads the text of the pages too. Stet has no part for charts or Markdown here, so those are written by hand.
+The screens use Stet's look, data table, diff view, dialogs, menus, tabs, toasts, combobox and its MultiSelect, avatars and icons. They leave out tree_view because topics don't nest, code_view because pages are prose, and panes because the editor's tabs also fit a phone. They leave out shortcuts because a check shouldn't be one stray key away. The table's own search is replaced by the server's, which reads the text of the pages too. Stet has no part for charts or Markdown here, so those are written by hand.
 
 ## Putting it online
 Stet's pages are experimental, and `stet doc KNOWN.pages` lists their known bugs.
 
-For a hosting service, run `stet release --verify --target x86_64-linux-gnu` and then `stet deploy docker`, which adds a Dockerfile and out/backup. Ship everything in out/, and give it these settings. `stet doc DEPLOY BACKUPS` has the rest. Once any words have been hidden, a release that can't hide them won't start on the data.
+For a hosting service, run `stet release --verify --target x86_64-linux-gnu` and then `stet deploy docker`, which adds a Dockerfile and out/backup. Ship everything in out/, and give it these settings. `stet doc DEPLOY BACKUPS` has the rest. Once any words have been hidden, a release that can't hide them won't start on the data. Nor will one from before keepers and passes, once any have been saved.
 - HOST=0.0.0.0 serves other machines, and PORT is 8080 by default. HOSTS lists the names that people call it by, separated by commas, such as notes.example.com or a router's nas.lan or nas.fritz.box. The server refuses any other, apart from an address or a local name such as localhost.
 - STET_BEHIND_PROXY=https says that a proxy in front of it handles TLS. With no proxy, as on a local network, set it to `none`. Passwords and cookies then travel unencrypted.
 - DATA is the folder that it saves in, which has to be on a disk that lasts. After the first start, set DATA_THERE=1, so that it won't start empty if that disk is missing. Back it up with `out/backup --from FOLDER --to NEW_FOLDER`, and never with cp.
