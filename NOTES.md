@@ -1,8 +1,7 @@
 # Notes
 
 ## Open questions
-- **Should a pass end when its checker is disabled or made a reader?** It doesn't, since only a check or taking it back ends one. So "All" still names her, and if she returns the page still isn't hers. The alternative is to drop her passes with her topics.
-- **Should a new doubt end a page's passes?** It doesn't, for the same reason. So a page that everyone has passed stays with the admins, even if the doubt is one that a checker could answer.
+- **Should a rename reach a topic's archived pages?** It doesn't, since nothing is done to an archived page but restoring it. So Topics still lists the old name, with its keepers and no page in use, and a page that's restored comes back under it. To rename those too, restore them first. The alternative is to make a rename an exception to that rule.
 
 ## Rules that always hold
 
@@ -12,7 +11,7 @@
 | A visitor | Sign in, and nothing else. People join by invitation. |
 | A reader | Read and search the pages, see when each was last checked and its history, and flag a doubt. |
 | A checker | Also add, confirm, correct, move, archive and restore pages, pass a due page, and see what's due, the coming weeks, the topics' keepers, the archive and what each correction changed. |
-| An admin, who is in charge | Also set the limits and the time zone, invite people, give roles, disable accounts, name and remove keepers, and hide a doubt's reason or a checker's note from readers or show it again. |
+| An admin, who is in charge | Also set the limits and the time zone, invite people, give roles, disable accounts, name and remove keepers, rename a topic, and hide a doubt's reason or a checker's note from readers or show it again. |
 
 - Only admins see email addresses.
 - What a reader is sent is the same whoever keeps or has passed anything.
@@ -44,7 +43,12 @@ Here a checker is a checker or an admin who has joined and isn't disabled.
 - Keepers and passes never change a page's interval, the day it's due, its doubts, or who may confirm or correct it. They go in no history, and never make a colleague look again.
 - Only a checker is a keeper. Someone who's disabled or made a reader loses her topics at once, and doesn't get them back by returning.
 - A topic keeps its keepers while any page has it, even an archived one, and through a change of capitals. With no page it has none, and can't be given any.
-- A checker passes only a due page that she may confirm, and only once. Her pass lasts until the page is next confirmed or corrected, or she takes it back.
+- A checker passes only a due page that she may confirm, and only once. Her pass lasts until the page is next confirmed or corrected, or she takes it back. So it outlasts her being disabled or made a reader, and a new doubt doesn't end it.
+
+### Renaming a topic
+- A rename is never a check. Each page keeps its wording, its interval, the day it's due, its doubts, its passes and who may confirm it.
+- Whoever kept a page's topic before a rename keeps that page's topic after it.
+- A refused rename changes nothing.
 
 ## Other rules
 - A new office has limits of 3 and 180 days, and a new page starts at 14.
@@ -64,7 +68,11 @@ Here a checker is a checker or an admin who has joined and isn't disabled.
 - Until a week is chosen, Coming weeks shows the first in which that load has a review, whether scheduled or expected again, or else this week.
 - A page that's due says when it "Fell due", and any other gives its "Next review".
 - Moving a page to another topic isn't a correction. Changing its title is.
-- A topic is spelled as any other page already spells it, even an archived one, whatever capitals are typed.
+- A page that's added or moved spells its topic as any other page already does, even an archived one, whatever capitals are typed.
+- A rename moves each of the topic's pages in use at once, under the admin's name, so a checker who had one open looks again before she confirms. The keepers come too, in the same order.
+- Spaces at the ends of a new name are dropped, and then it has to have 1 to 40 characters and not be blank. A change of capitals alone is a rename. The very same name is accepted and changes nothing. Any other is refused if the topic has no page in use.
+- Renaming a topic to another's name, whatever the capitals, joins it to that one, even if that one's pages are all archived. The other's spelling stays, and its keepers come first, each person once. The form says so first, and if the other topic is too new for it to have said so, the save is refused and she can save again.
+- An archived page keeps its spelling through a change of capitals, and is still in the same topic. A topic is listed, and given to pages, as its oldest page in use spells it, or else its oldest archived one. So restoring a page can bring back the old capitals, until that page is moved to the topic again.
 - An admin hides or shows one reason or note at a time, from the page's history. That's refused for an entry with no words, and for one that's already as asked. A move's "From Office to Payroll" is neither, so it can't be hidden.
 - In place of hidden words a reader sees "Hidden by an admin", and still sees who did what, and when. Checkers and admins see the words, marked "Hidden from readers". The history says whose words were hidden or shown, and doesn't quote them.
 - Hiding or showing words is a change to the page, as a move is. So a checker who already had it open is asked to look again before she confirms.
