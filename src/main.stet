@@ -23,6 +23,7 @@ import ./privacy  // so that its claims are proved
 import ./reviews
 import ./routes
 import ./state { database }
+import ./topics
 
 // Wording that has been replaced is only read by a function that refuses readers.
 claim never uses private_rows.read_as except [access.correction]
@@ -31,6 +32,7 @@ claim never uses private_rows.read_as except [access.correction]
 // new mutation that records anything has to be listed here, and is then held to that too.
 claim before state.State.record(db, _, id, _, action, _) inside pages.add,
     pages.move,
+    topics.rename,
     reviews.confirm,
     reviews.correct,
     doubts.flag,

@@ -96,6 +96,14 @@ pub fn share_out() -> Team {
   Team { ada, ann, bo, rae, ada_id, ann_id, bo_id, wifi, parking, expenses }
 }
 
+// What the Topics screen is sent.
+pub fn listed(person: TestClient) -> List<Text> {
+  person.send(Server.topics.list()).map(topic => {
+    names = topic.keepers.map(keeper => keeper.name).join(", ")
+    "{topic.name} ({names}): {topic.in_use} in use, {topic.due} due"
+  })
+}
+
 // The titles in her "Yours".
 pub fn list_of(person: TestClient) -> List<Text> {
   person.send(Server.queue.due(:yours)).map(it => it.page.title)

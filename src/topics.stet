@@ -1,12 +1,17 @@
-// Who keeps each topic.
+// What each topic is called, and who keeps it.
 import calls
 import fields
 import text_search
+import unicode
 import server/backend { Now, Staff, Tx, User }
-import ../share/wording { Topic }
+import ../share/wording { Topic, topic_needed }
 import ./access
 import ./account
+import ./pages
+import ./records { Page }
 import ./state { database, State, topic_key }
+
+const no_such_topic = "No page has that topic."
 
 pub data Checker { key id: Text, name: Text }
 
@@ -53,7 +58,7 @@ export mutation name_keeper(_: Staff, edit db: State, edit tx: Tx, topic: Topic,
     fail calls.invalid("A keeper has to be a checker who has joined and isn't disabled.")
   }
 
-  if not db.has_topic(topic_key(topic)) { fail calls.invalid("No page has that topic.") }
+  if not db.has_topic(topic_key(topic)) { fail calls.invalid(no_such_topic) }
   keepers = db.keepers_of(topic)
   if not keepers.has(user_id) { db.keepers.put(topic_key(topic), keepers + [user_id]) }
 }
@@ -79,4 +84,49 @@ fn remove_from(edit db: State, key: Str, user_id: Str) {
   if not keepers.has(user_id) { return }
   others = keepers.filter(id => id != user_id)
   if others.is_empty() { db.keepers.remove(key) } else { db.keepers.put(key, others) }
+}
+
+// Moves a topic's pages in use. Nothing is done to an archived page, so that keeps the old name.
+// `name` isn't a Topic until the spaces at its ends are dropped.
+export mutation rename(staff: Staff, edit db: State, edit tx: Tx, topic: Topic, name: Text) {
+  typed = Topic.of(unicode.trim(name)) else fail calls.invalid(topic_needed, field: "name")
+  key = topic_key(topic)
+  own_pages = access.pages_of_topic(db, staff, key)
+  old_name = spelling(own_pages) else fail calls.invalid(no_such_topic)
+  if typed == old_name { return }
+
+  joined = if topic_key(typed) != key {
+    spelling(access.pages_of_topic(db, staff, topic_key(typed)))
+  } else {
+    none
+  }
+
+  new_name = joined else typed
+  pages.refuse_blank(new_name, topic_needed, field: "name")
+  if own_pages.all(((_, page)) => page.is_archived) {
+    fail calls.invalid("All of this topic's pages are archived. Restore one to rename it.")
+  }
+
+  for (id, page) in own_pages {
+    if page.is_archived or page.topic == new_name { continue }
+    db.record(
+      tx,
+      id,
+      Page { ..page, topic: new_name },
+      :moved,
+      note: "From {page.topic} to {new_name}",
+    )
+  }
+
+  bring_keepers(edit db, key, topic_key(new_name))
+}
+
+fn spelling(topic_pages: [(Text, Page)]) -> Topic? { topic_pages.first()?.1.topic }
+
+// They follow any that the new topic has. The old one keeps them too, while a page has it.
+fn bring_keepers(edit db: State, old_key: Str, new_key: Str) {
+  coming = db.keepers.get(old_key) else return
+  there = db.keepers.get(new_key) else []
+  db.keepers.put(new_key, there + coming.filter(id => not there.has(id)))
+  if not db.has_topic(old_key) { db.keepers.remove(old_key) }
 }

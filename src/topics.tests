@@ -1,20 +1,14 @@
 import tasks
 import test_tabs { css }
-import server/scenarios { TestClient, kill, start, wait }
+import server/scenarios { kill, start, wait }
 import ./main { play }
 import ./people { id_of }
 import ./scenes {
-  add_page, archive_page, checker, move_page, reader, restore_page, rows, share_out, wait_days,
+  add_page, archive_page, checker, listed, move_page, reader, restore_page, rows, share_out,
+  wait_days,
 }
 
 with scenarios
-
-fn listed(person: TestClient) -> List<Text> {
-  person.send(Server.topics.list()).map(topic => {
-    names = topic.keepers.map(keeper => keeper.name).join(", ")
-    "{topic.name} ({names}): {topic.in_use} in use, {topic.due} due"
-  })
-}
 
 test "each topic is listed with its keepers and its pages, after a restart too" {
   play(() => {

@@ -1,0 +1,241 @@
+import server/scenarios { TestClient, kill, start }
+import ./account { signed_in }
+import ./archive
+import ./doubts
+import ./history
+import ./library
+import ./main { play }
+import ./passes
+import ./people { id_of, invited }
+import ./queue
+import ./scenes {
+  add_page, archive_page, confirming, correct_page, correcting, list_of, listed, open_page, reader,
+  restore_page, standing, wait_days,
+}
+import ./topics
+
+with scenarios
+
+// Ada is the admin, Ann and Bo are checkers, and Rae is a reader. The last four are pages' ids.
+data Office {
+  ada: TestClient,
+  ann: TestClient,
+  bo: TestClient,
+  rae: TestClient,
+  ada_id: Text,
+  ann_id: Text,
+  bo_id: Text,
+  wifi: Text,
+  vpn: Text,
+  expenses: Text,
+  parking: Text,
+}
+
+// This ends on March 4. Ann keeps Finance, Bo keeps IT, and Office has no keeper.
+fn set_up() -> Office {
+  (ada, rae) = (signed_in("admin"), reader("rae"))
+  ((ann, ann_id), (bo, bo_id)) = (invited("ann", :checker), invited("bo", :checker))
+  ada_id = id_of(ada, "admin")
+
+  wifi = add_page(ada, "Wi-Fi", topic: "IT")  // Due on the 15th.
+  wait_days(1)
+  vpn = add_page(ada, "VPN", topic: "IT")
+  wait_days(1)
+  expenses = add_page(ada, "Expenses", topic: "Finance")
+  wait_days(1)
+  parking = add_page(ada, "Parking", topic: "Office")  // Due on the 18th.
+
+  ada.send(Server.topics.name_keeper("Finance", ann_id))
+  ada.send(Server.topics.name_keeper("IT", bo_id))
+  Office { ada, ann, bo, rae, ada_id, ann_id, bo_id, wifi, vpn, expenses, parking }
+}
+
+fn Office.rename(self, topic: Text, name: Str) { @ada.send(Server.topics.rename(topic, name)) }
+fn Office.topic_of(self, id: Str) -> Text { open_page(@ada, id).summary.topic }
+
+// A page's history after the entry that added it.
+fn Office.later_entries(self, id: Str) -> List<Text> {
+  @ada.send(Server.history.of_page(id))[1..].map(event => {
+    note = if event.note is :open(words) { words } else { "" }
+    "{event.action.name} by {event.name}: {note}"
+  })
+}
+
+// The topics, and each page's topic and history.
+fn Office.everything(self) -> List<Text> {
+  listed(@ada)
+    + [@wifi, @vpn, @expenses, @parking].flat_map(id => [@topic_of(id)] + @later_entries(id))
+}
+
+test "a topic's pages and its keeper get its new name, and keep it through a restart" {
+  play(() => {
+    office = set_up()
+    wait_days(13)  // March 17
+    office.rename("IT", " Computers ")
+    if each(false, true) {
+      kill()
+      start([])
+    }
+
+    expect listed(office.bo) == [
+      "Computers (bo): 2 in use, 2 due",
+      "Finance (ann): 1 in use, 1 due",
+      "Office (): 1 in use, 0 due",
+    ]
+    expect list_of(office.bo) == ["Wi-Fi", "VPN"]
+    expect office.rae.send(Server.library.search("computers")).pages.map(page => page.title)
+      == ["VPN", "Wi-Fi"]
+    for id in [office.wifi, office.vpn] {
+      expect office.later_entries(id) == ["moved by Ada: From IT to Computers"]
+      page = open_page(office.rae, id)
+      expect page.summary.interval == 14 and page.last_check is none
+    }
+
+    // The old name is free again, and has no keeper.
+    _ = add_page(office.ann, "Laptops", topic: "it")
+    expect listed(office.bo)[2] == "it (): 1 in use, 0 due"
+  })
+}
+
+test "a change of capitals is a rename, and the very same name changes nothing" {
+  play(() => {
+    office = set_up()
+    office.rename("IT", "It")
+    for id in [office.wifi, office.vpn] {
+      expect office.topic_of(id) == "It"
+      expect office.later_entries(id) == ["moved by Ada: From IT to It"]
+    }
+
+    expect listed(office.ada)[1] == "It (bo): 2 in use, 0 due"
+    expect office.topic_of(add_page(office.ann, "Laptops", topic: "IT")) == "It"
+
+    before = office.everything()
+    for name in ["It", " It\u{a0}"] { office.rename("It", name) }
+    expect office.everything() == before
+  })
+}
+
+test "a topic that's given another's name joins it, and its keepers follow that one's" {
+  play(() => {
+    office = set_up()
+    office.ada.send(Server.topics.name_keeper("Finance", office.bo_id))
+    office.ada.send(Server.topics.name_keeper("IT", office.ada_id))
+    office.rename("IT", "finance")
+    expect listed(office.ada)
+      == ["Finance (ann, bo, Ada): 3 in use, 0 due", "Office (): 1 in use, 0 due"]
+    expect office.later_entries(office.wifi) == ["moved by Ada: From IT to Finance"]
+    expect office.later_entries(office.expenses).is_empty()
+
+    // Either of the two may have no keeper.
+    (topic, name) = each(("Finance", "Office"), ("Office", "Finance"))
+    office.rename(topic, name)
+    expect listed(office.ada) == ["{name} (ann, bo, Ada): 4 in use, 0 due"]
+  })
+}
+
+test "a rename isn't a check, so doubts, passes and a corrector's bar all stand" {
+  play(() => {
+    office = set_up()
+    correct_page(office.ann, office.vpn)
+    wait_days(6)  // March 10
+    office.rae.send(Server.doubts.flag(office.wifi, "Jo has left."))
+    office.bo.send(Server.passes.pass(office.wifi))
+    wait_days(1)
+    office.rename("IT", "Computers")
+
+    expect standing(office.ada, office.wifi) == "every 14 days, due 2027-03-10"
+    expect open_page(office.ada, office.wifi).doubts.map(doubt => doubt.name) == ["rae"]
+    expect office.ada.send(Server.queue.due()).map(it => it.passed_by.join(", ")) == ["bo", ""]
+    expect list_of(office.ann) == ["Wi-Fi"] and list_of(office.ada) == ["Wi-Fi"]
+    expect list_of(office.bo) == ["VPN"]
+
+    expect standing(office.ada, office.vpn) == "every 7 days, due 2027-03-11"
+    expect open_page(office.ada, office.vpn).last_check.map(check => "{check.name}, {check.day}")
+      == "ann, 2027-03-04"
+    expect office.ann.send(confirming(office.ann, office.vpn)) fails e and e.kind is :forbidden
+  })
+}
+
+test "after a rename a checker looks again before she confirms, but a correction is saved" {
+  play(() => {
+    office = set_up()
+    wait_days(12)  // March 16
+    confirmation = confirming(office.ann, office.wifi)
+    correction = correcting(office.bo, office.vpn, "Ask Sam.")
+    office.rename("IT", "Computers")
+
+    expect office.ann.send(confirmation) fails e and e.code == "changed_elsewhere"
+    office.ann.send(confirming(office.ann, office.wifi))
+    expect standing(office.ann, office.wifi) == "every 28 days, due 2027-04-13"
+
+    _ = office.bo.send(correction)
+    expect standing(office.bo, office.vpn) == "every 7 days, due 2027-03-23"
+    expect office.topic_of(office.vpn) == "Computers"
+  })
+}
+
+test "only an admin renames a topic, which a page has to have, and to a proper name" {
+  play(() => {
+    office = set_up()
+    before = office.everything()
+    for person in [office.bo, office.rae] {
+      expect person.send(Server.topics.rename("IT", "Computers")) fails e and e.kind is :forbidden
+    }
+
+    for name in ["", "   ", "\u{200b}", "a".repeat(41)] {
+      expect office.rename("IT", name) fails e
+        and e.message == "Enter a topic of up to 40 characters."
+    }
+
+    for name in ["Trips", "Travel", "Finance"] {
+      expect office.rename("Travel", name) fails e and e.message == "No page has that topic."
+    }
+
+    expect office.everything() == before
+
+    longest = each("a", "é").repeat(40)
+    office.rename("IT", each(copy longest, " {longest} "))
+    expect office.topic_of(office.wifi) == longest
+    renamed = office.everything()
+    expect office.rename("IT", "Computers") fails e and e.message == "No page has that topic."
+    expect office.everything() == renamed
+  })
+}
+
+test "an archived page keeps the old name, and that keeps its keepers" {
+  play(() => {
+    office = set_up()
+    archive_page(office.ann, office.wifi)
+    office.rename("IT", "Computers")
+    expect office.later_entries(office.wifi) == ["archived by ann: "]
+    expect listed(office.ada)[..3] == [
+      "Computers (bo): 1 in use, 0 due",
+      "Finance (ann): 1 in use, 0 due",
+      "IT (bo): 0 in use, 0 due",
+    ]
+
+    before = office.everything()
+    office.rename("IT", "IT")
+    for name in ["Computers", "Finance", "Networks", "It"] {
+      expect office.rename("IT", name) fails e
+        and e.message == "All of this topic's pages are archived. Restore one to rename it."
+    }
+
+    expect office.everything() == before
+
+    restore_page(office.ann, office.wifi)
+    office.rename("IT", "Computers")
+    expect listed(office.ada)[0] == "Computers (bo): 2 in use, 0 due"
+    expect listed(office.ada).size == 3
+  })
+}
+
+test "a topic can join one whose pages are all archived" {
+  play(() => {
+    office = set_up()
+    archive_page(office.ann, office.expenses)
+    office.rename("IT", "FINANCE")
+    expect listed(office.ada)
+      == ["Finance (ann, bo): 2 in use, 0 due", "Office (): 1 in use, 0 due"]
+  })
+}
