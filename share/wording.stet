@@ -18,6 +18,9 @@ pub const title_needed = "Enter a title of up to 120 characters."
 pub const body_needed = "Write the page, in up to 20,000 characters."
 pub const topic_needed = "Enter a topic of up to 40 characters."
 
+// Every spelling of a topic has the same key.
+pub fn topic_key(topic: Str) -> Text { unicode.name_key(topic) }
+
 pub type Note = Text where it.char_count() <= 500, "Keep the note to 500 characters."
 
 pub type Reason = Text

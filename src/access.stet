@@ -6,9 +6,10 @@ import server/backend { Staff, User }
 import server/members { Member, Members }
 import server/private_rows
 import ../share/bars { Bar }
+import ../share/wording { topic_key }
 import ./records { Action, Correction, Entry, Page }
 import ./roles { Role }
-import ./state { State, topic_key }
+import ./state { State }
 
 const missing = "There's no such page."
 const archived = "That page has been archived."

@@ -3,6 +3,7 @@ import text_search
 import time { Date }
 import server/backend { Now, User }
 import ../share/intervals { Limits }
+import ../share/wording { topic_key }
 import ./access
 import ./records { Page }
 import ./state { State }
@@ -41,10 +42,11 @@ fn has_all(text: Str, folded_words: [Text]) -> Bool {
 
 export query topics(user: User, db: State) -> List<Text> { topics_of(access.pages(db, user)) }
 
+// A page that was archived through a change of capitals comes back with the old ones.
 fn topics_of(pages: [(Text, Page)]) -> List<Text> {
-  var found = List<Text>()
+  var found = List<Text>(), keys = Set<Text>()
   for (_, page) in pages {
-    if not found.has(page.topic) { found.push(page.topic) }
+    if not found.has(page.topic) and keys.add(topic_key(page.topic)) { found.push(page.topic) }
   }
 
   found.sorted_by(topic => text_search.fold(topic))

@@ -3,13 +3,15 @@ import calls { Edit }
 import time { Date }
 import server/backend { Now, Tx, User }
 import ../share/bars { Bar }
-import ../share/wording { Topic, Wording, body_needed, looks_blank, title_needed, topic_needed }
+import ../share/wording {
+  Topic, Wording, body_needed, looks_blank, title_needed, topic_key, topic_needed,
+}
 import ./access
 import ./account
 import ./doubts { Doubt }
 import ./records { Page, Verdict }
 import ./schedule { Schedule }
-import ./state { State, topic_key }
+import ./state { State }
 import ./summary { Summary }
 
 // A page as someone saw it. A decision comes with this, and is refused if the page has moved on.
@@ -145,12 +147,22 @@ export mutation move(
 }
 
 // Spells a page's topic as the other pages do, so that there's no "payroll" beside "Payroll".
-// Archived pages count, since they may come back.
+// Archived pages count, since they may come back. But they may have missed a change of capitals, so
+// any page in use comes before them, even this one.
 fn usual_spelling(db: State, user: User, id: Str, typed: Topic) -> Topic {
   key = topic_key(typed)
+  var own: Topic? = none, archived: Topic? = none
   for (other_id, other) in access.pages_with_archive(db, user) {
-    if other_id != id and topic_key(other.topic) == key { return other.topic }
+    if topic_key(other.topic) != key { continue }
+    if other_id == id {
+      own = other.topic
+    } else if not other.is_archived {
+      return other.topic
+    } else if archived is none {
+      archived = other.topic
+    }
   }
 
+  if archived is some(spelling) { return own else spelling }
   Topic.of(typed.trim()) else typed
 }

@@ -2,10 +2,12 @@ import calls { Seen }
 import test_tabs { css }
 import text_search
 import server/scenarios { anonymous }
+import ./account { signed_in }
 import ./archive
 import ./main { play }
 import ./scenes { add_page, checker, open_page, reader, standing }
 import ./library
+import ./topics
 
 with scenarios
 
@@ -96,12 +98,12 @@ test "a page that's restored doesn't split its topic in two" {
   })
 }
 
-type Filing = add | move | archive_or_restore
+type Filing = add | move | archive_or_restore | rename
 
 test "no topic is listed twice, whatever is done to its pages" (steps: [(Filing, u8, u8); 20]) {
   play(() => {
     spellings: List<Topic> = ["Café", "café", " CAFE\u{301} ", "IT", "it"]
-    ann = checker("ann")
+    (ann, admin) = (checker("ann"), signed_in("admin"))
     var ids: List<Text> = [add_page(ann, "Lunch", topic: "Café")]
     for (filing, which_page, which_spelling) in steps {
       page = open_page(ann, ids[Int(which_page) % ids.size])
@@ -113,6 +115,7 @@ test "no topic is listed twice, whatever is done to its pages" (steps: [(Filing,
         :move =>
           _ = ann.send(Server.pages.move(page.version.id, Edit.of(page.summary.topic, topic)))
         :archive_or_restore => ann.send(Server.archive.put_away(Seen.of(page.version)))
+        :rename => admin.send(Server.topics.rename(page.summary.topic, topic))
       }
 
       listed = ann.send(Server.library.topics())

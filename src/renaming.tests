@@ -1,3 +1,4 @@
+import test_tabs { css }
 import server/scenarios { TestClient, kill, start }
 import ./account { signed_in }
 import ./archive
@@ -9,8 +10,8 @@ import ./passes
 import ./people { id_of, invited }
 import ./queue
 import ./scenes {
-  add_page, archive_page, confirming, correct_page, correcting, list_of, listed, open_page, reader,
-  restore_page, standing, wait_days,
+  add_page, archive_page, confirming, correct_page, correcting, list_of, listed, move_page,
+  open_page, reader, restore_page, standing, wait_days,
 }
 import ./topics
 
@@ -237,5 +238,51 @@ test "a topic can join one whose pages are all archived" {
     office.rename("IT", "FINANCE")
     expect listed(office.ada)
       == ["Finance (ann, bo): 2 in use, 0 due", "Office (): 1 in use, 0 due"]
+  })
+}
+
+test "an archived page's old capitals don't undo a rename" {
+  play(() => {
+    office = set_up()
+    archive_page(office.ann, office.wifi)
+    office.rename("IT", "It")
+    expect office.topic_of(office.wifi) == "IT" and office.topic_of(office.vpn) == "It"
+    expect listed(office.ada)[1] == "It (bo): 1 in use, 0 due"
+
+    before = office.everything()
+    office.rename("It", "It")
+    move_page(office.ann, office.vpn, each("It", "it"))
+    expect office.everything() == before
+
+    expect office.topic_of(add_page(office.ann, "Laptops", topic: "IT")) == "It"
+    move_page(office.ann, office.parking, "IT")
+    office.rename("Finance", "IT")
+    expect office.topic_of(office.parking) == "It" and office.topic_of(office.expenses) == "It"
+    expect listed(office.ada) == ["It (bo, ann): 4 in use, 0 due"]
+  })
+}
+
+test "a page that's restored with the old capitals is still in the one topic" with test_tabs {
+  play(() => {
+    office = set_up()
+    archive_page(office.ann, office.wifi)
+    office.rename("IT", "It")
+    restore_page(office.ann, office.wifi)
+    expect listed(office.ada)[1] == "IT (bo): 2 in use, 0 due"
+
+    tab = office.rae.open_tab("/pages/{office.vpn}")
+    tab.click("It")
+    expect tab.texts(css(".topics button")) == ["All topics", "Finance", "IT", "Office"]
+    expect tab.texts(css(".topics [aria-pressed=true]")) == ["IT"]
+    expect tab.texts(css(".row-link")) == ["VPN", "Wi-Fi"]
+
+    if each(true, false) {
+      office.rename("IT", "It")
+    } else {
+      move_page(office.ann, office.wifi, "it")
+    }
+
+    expect listed(office.ada)[1] == "It (bo): 2 in use, 0 due"
+    expect office.topic_of(office.wifi) == "It" and office.later_entries(office.vpn).size == 1
   })
 }

@@ -2,12 +2,12 @@
 // synced to a log on disk before the reply is sent.
 import time { Date }
 import tzdata
-import unicode
 import server/members
 import server/private_rows { Private }
 import server/saved_state
 import server/store
 import ../share/intervals { Limits }
+import ../share/wording { topic_key }
 import ./access
 import ./page_rules { all_steps }
 import ./records { Action, Correction, Entry, EntryIndexes, Page }
@@ -48,9 +48,6 @@ fn local_date(zone_name: Str, now: Moment) -> Date {
   zone = tzdata.load(zone_name) else panic("only a known time zone is saved")
   zone.to_local(now).date
 }
-
-// Every spelling of a topic has the same key.
-pub fn topic_key(topic: Str) -> Text { unicode.name_key(topic) }
 
 // Archived pages count, since they may come back.
 pub fn State.has_topic(self, key: Str) -> Bool {

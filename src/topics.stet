@@ -4,12 +4,12 @@ import fields
 import text_search
 import unicode
 import server/backend { Now, Staff, Tx, User }
-import ../share/wording { Topic, topic_needed }
+import ../share/wording { Topic, topic_key, topic_needed }
 import ./access
 import ./account
 import ./pages
 import ./records { Page }
-import ./state { database, State, topic_key }
+import ./state { database, State }
 
 const no_such_topic = "No page has that topic."
 
@@ -30,6 +30,7 @@ export query list(user: User, db: State, now: Now) -> List<KeptTopic> {
     edit topic =
       found.get_or_insert(topic_key(page.topic), KeptTopic { name: page.topic, keepers: [] })
     if page.is_archived { continue }
+    if topic.in_use == 0 { topic.name = page.topic }
     topic.in_use += 1
     if page.schedule.is_due(db.limits, today) { topic.due += 1 }
   }
@@ -121,7 +122,14 @@ export mutation rename(staff: Staff, edit db: State, edit tx: Tx, topic: Topic, 
   bring_keepers(edit db, key, topic_key(new_name))
 }
 
-fn spelling(topic_pages: [(Text, Page)]) -> Topic? { topic_pages.first()?.1.topic }
+// This is the name that `list` gives. An archived page may have missed a change of capitals.
+fn spelling(topic_pages: [(Text, Page)]) -> Topic? {
+  for (_, page) in topic_pages {
+    if not page.is_archived { return page.topic }
+  }
+
+  topic_pages.first()?.1.topic
+}
 
 // They follow any that the new topic has. The old one keeps them too, while a page has it.
 fn bring_keepers(edit db: State, old_key: Str, new_key: Str) {

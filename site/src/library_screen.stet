@@ -2,6 +2,7 @@
 import icons { Icon }
 import time { Date }
 import extra/data_table
+import ../../share/wording { topic_key }
 import ../../src/account
 import ../../src/library
 import ../../src/summary { Summary }
@@ -13,7 +14,8 @@ view LibraryScreen(edit search: Text = "", edit topic: Text = "") at "/" in Shel
   live me = await Server.account.me()
   live topics = await Server.library.topics()
   live found = await Server.library.search(@search)
-  live shown = @found.pages.filter(page => @topic == "" or page.topic == @topic)
+  live chosen_key = topic_key(@topic)
+  live shown = @found.pages.filter(page => @topic == "" or topic_key(page.topic) == @chosen_key)
 
   <main class="flow">
     <header>
@@ -66,7 +68,7 @@ view TopicButtons(topics: List<Text>, edit chosen: Text) {
   <div class="topics" role="group" aria-label="Topics">
     <button class="small" aria-pressed={@chosen == ""} on.click={@chosen = ""}>"All topics"</button>
     for topic in topics {
-      <button class="small" aria-pressed={@chosen == topic} on.click={@chosen = topic}>
+      <button class="small" aria-pressed={topic_key(@chosen) == topic_key(topic)} on.click={@chosen = topic}>
         {topic}
       </button>
     }
