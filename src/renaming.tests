@@ -1,7 +1,6 @@
 import test_tabs { css }
-import server/scenarios { TestClient, kill, start }
+import server/scenarios { TestClient, kill, start, wait }
 import ./account { signed_in }
-import ./archive
 import ./doubts
 import ./history
 import ./library
@@ -11,7 +10,7 @@ import ./people { id_of, invited }
 import ./queue
 import ./scenes {
   add_page, archive_page, confirming, correct_page, correcting, list_of, listed, move_page,
-  open_page, reader, restore_page, standing, wait_days,
+  open_page, reader, restore_page, rows, standing, wait_days,
 }
 import ./topics
 
@@ -284,5 +283,125 @@ test "a page that's restored with the old capitals is still in the one topic" wi
 
     expect listed(office.ada)[1] == "It (bo): 2 in use, 0 due"
     expect office.topic_of(office.wifi) == "It" and office.later_entries(office.vpn).size == 1
+  })
+}
+
+// ## The screens
+
+test "an admin renames a topic from its row, and open screens follow" with test_tabs {
+  play(() => {
+    office = set_up()
+    (tab, bos_tab) = (office.ada.open_tab("/topics"), office.bo.open_tab("/topics"))
+    raes_tab = office.rae.open_tab("/pages/{office.wifi}")
+    expect tab.count(css("tbody button", text: "Rename")) == 3
+    expect not bos_tab.screen().contains("Rename")
+
+    // What was typed for one topic isn't offered for another.
+    tab.click("Rename Office")
+    tab.type("New name", "Building")
+    wait(2s)
+    if each(true, false) { tab.click("Cancel") } else { tab.reload() }
+    tab.click("Rename IT")
+    wait(1s)
+    expect tab.value("New name") == "IT"
+    for name in ["   ", "\u{200b}", "a".repeat(41)] {
+      tab.type("New name", name)
+      tab.click("Save")
+      expect tab.is_visible("Enter a topic of up to 40 characters.")
+    }
+
+    tab.type("New name", " Computers ")
+    tab.click("Save")
+    expect not tab.is_visible("New name")
+    expect tab.texts(css("tbody strong")) == ["Computers", "Finance", "Office"]
+
+    wait(3s)
+    expect rows(bos_tab)
+      == ["Computers | bo | 2 | 0", "Finance | ann | 1 | 0", "Office | No keeper | 1 | 0"]
+    expect raes_tab.texts(css(".eyebrow")) == ["Computers"]
+    expect raes_tab.is_visible("Moved by Ada") and raes_tab.is_visible("From IT to Computers")
+  })
+}
+
+const join_warning = "IT will join Finance, and the two will be one topic."
+
+test "the form says that a topic will join another before it's saved" with test_tabs {
+  play(() => {
+    office = set_up()
+    office.ada.send(Server.topics.name_keeper("Finance", office.bo_id))
+    office.ada.send(Server.topics.name_keeper("IT", office.ada_id))
+    tab = office.ada.open_tab("/topics")
+    tab.click("Rename IT")
+    for name in ["IT", "it", "Financ"] {
+      tab.type("New name", name)
+      expect not tab.screen().contains("will join")
+    }
+
+    tab.type("New name", each("finance", " FINANCE "))
+    expect tab.is_visible(join_warning)
+    expect office.topic_of(office.wifi) == "IT"
+    tab.click("Save")
+    expect tab.texts(css(".chip")) == ["ann ×", "bo ×", "Ada ×"]
+    expect rows(office.bo.open_tab("/topics"))
+      == ["Finance | ann, bo, Ada | 3 | 0", "Office | No keeper | 1 | 0"]
+  })
+}
+
+test "a topic isn't joined to one that's too new for the form to have said so" with test_tabs {
+  play(() => {
+    office = set_up()
+    office.rename("Finance", "Money")
+    tab = office.ada.open_tab("/topics")
+    tab.click("Rename IT")
+    tab.type("New name", "Finance")
+    office.rename("Money", "Finance")
+    expect not tab.is_visible(join_warning)
+    before = office.everything()
+    tab.click("Save")
+    expect tab.is_visible("Another topic has just been given that name. Save again to join it.")
+    expect office.everything() == before
+
+    wait(3s)
+    expect tab.is_visible(join_warning)
+    tab.click("Save")
+    expect office.topic_of(office.wifi) == "Finance"
+  })
+}
+
+test "a form for a topic that has since been renamed is refused" with test_tabs {
+  play(() => {
+    office = set_up()
+    tab = office.ada.open_tab("/topics")
+    tab.click("Rename IT")
+    tab.type("New name", "Computers")
+    office.rename("IT", "a".repeat(40))
+    before = office.everything()
+    wait(each(0s, 3s))
+    tab.click("Save")
+    expect tab.is_visible("No page has that topic.")
+    expect office.everything() == before
+  })
+}
+
+test "a rename stops an open page's first confirmation, and leaves a correction's form alone"
+    with test_tabs {
+  play(() => {
+    office = set_up()
+    wait_days(12)  // March 16
+    anns_tab = office.ann.open_tab("/pages/{office.wifi}")
+    bos_tab = office.bo.open_tab("/pages/{office.vpn}/correct")
+    bos_tab.type("Text of the page", "Ask Sam.")
+    office.rename("IT", "Computers")
+    wait(each(0s, 3s))
+
+    anns_tab.click("Confirm it")
+    expect standing(office.ann, office.wifi) == "every 14 days, due 2027-03-15"
+    wait(3s)
+    anns_tab.click("Confirm it")
+    expect standing(office.ann, office.wifi) == "every 28 days, due 2027-04-13"
+
+    bos_tab.click("Save correction")
+    expect bos_tab.texts(css(".eyebrow")) == ["Computers"] and bos_tab.is_visible("Ask Sam.")
+    expect standing(office.bo, office.vpn) == "every 7 days, due 2027-03-23"
   })
 }

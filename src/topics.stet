@@ -88,8 +88,16 @@ fn remove_from(edit db: State, key: Str, user_id: Str) {
 }
 
 // Moves a topic's pages in use. Nothing is done to an archived page, so that keeps the old name.
-// `name` isn't a Topic until the spaces at its ends are dropped.
-export mutation rename(staff: Staff, edit db: State, edit tx: Tx, topic: Topic, name: Text) {
+// `name` isn't a Topic until the spaces at its ends are dropped. `may_join` is whether the form
+// has said that another topic has that name.
+export mutation rename(
+  staff: Staff,
+  edit db: State,
+  edit tx: Tx,
+  topic: Topic,
+  name: Text,
+  may_join: Bool = true,
+) {
   typed = Topic.of(unicode.trim(name)) else fail calls.invalid(topic_needed, field: "name")
   key = topic_key(topic)
   own_pages = access.pages_of_topic(db, staff, key)
@@ -106,6 +114,10 @@ export mutation rename(staff: Staff, edit db: State, edit tx: Tx, topic: Topic, 
   pages.refuse_blank(new_name, topic_needed, field: "name")
   if own_pages.all(((_, page)) => page.is_archived) {
     fail calls.invalid("All of this topic's pages are archived. Restore one to rename it.")
+  }
+
+  if joined is not none and not may_join {
+    fail calls.invalid("Another topic has just been given that name. Save again to join it.")
   }
 
   for (id, page) in own_pages {

@@ -68,7 +68,11 @@ view TopicButtons(topics: List<Text>, edit chosen: Text) {
   <div class="topics" role="group" aria-label="Topics">
     <button class="small" aria-pressed={@chosen == ""} on.click={@chosen = ""}>"All topics"</button>
     for topic in topics {
-      <button class="small" aria-pressed={topic_key(@chosen) == topic_key(topic)} on.click={@chosen = topic}>
+      <button
+        class="small"
+        aria-pressed={topic_key(@chosen) == topic_key(topic)}
+        on.click={@chosen = topic}
+      >
         {topic}
       </button>
     }

@@ -1,9 +1,12 @@
-// Who keeps each topic. Checkers read this, and admins change it.
+// The topics, and who keeps each. Checkers read this, and admins change it.
 import text_search
 import extra/data_table
 import widgets/combobox { Option }
+import widgets/dialog
+import ../../share/wording { Topic, topic_key }
 import ../../src/account
 import ../../src/topics { Checker, KeptTopic }
+import ./layout { Field }
 import ./shell { Shell }
 
 view TopicsScreen() at "/topics" in Shell {
@@ -24,14 +27,24 @@ view TopicsScreen() at "/topics" in Shell {
 
 view EditableTable(listed: List<KeptTopic>) {
   live candidates = Server.topics.candidates()
+  var renaming: Topic? = none
 
-  <TopicTable listed={listed} may_change={true} candidates={@candidates}/>
+  <TopicTable
+    listed={listed}
+    may_change={true}
+    candidates={@candidates}
+    on.rename={@renaming = value}
+  />
+  if @renaming is some(topic) {
+    <RenameDialog topic={topic} listed={listed} on.close={@renaming = none}/>
+  }
 }
 
 view TopicTable(
   listed: List<KeptTopic>,
   may_change: Bool = false,
   candidates: List<Checker>? = none,
+  on.rename: Topic,
 ) {
   live columns = [
     data_table.column("name", "Topic", cell_class: "wrap"),
@@ -44,7 +57,14 @@ view TopicTable(
   <data_table.Table table={@table} label="Topics" empty="There are no topics until a page has one.">
     view cell(topic, field) {
       match field {
-        "name" => <strong>{topic.name}</strong>
+        "name" => <span class="row">
+          <strong>{topic.name}</strong>
+          if may_change {
+            <button class="small" aria-label="Rename {topic.name}" on.click={on.rename(topic.name)}>
+              "Rename"
+            </button>
+          }
+        </span>
         "in_use" => "{topic.in_use}"
         "due" => "{topic.due}"
         else => if may_change {
@@ -58,6 +78,39 @@ view TopicTable(
     }
   </data_table.Table>
   if @table.page_count > 1 { <data_table.Footer table={@table}/> }
+}
+
+view RenameDialog(topic: Topic, listed: List<KeptTopic>, on.close) {
+  var name: Text = topic
+  live joined = listed.first_where(other => {
+    topic_key(other.name) == topic_key(@name) and topic_key(other.name) != topic_key(topic)
+  })
+
+  <dialog.Dialog aria-label="Rename this topic" on.close={on.close()}>
+    <form
+      on.submit={
+        await Server.topics.rename(topic, @name, may_join: @joined is not none)
+        on.close()
+      }
+    >
+      <h2>"Rename {topic}"</h2>
+      <p class="muted">
+        "Its pages and its keepers move to the new name. Archived pages keep the old one."
+      </p>
+      <Field label="New name" name="name" autocomplete="off" value={edit @name}/>
+      <div role="status">
+        if @joined is some(other) {
+          <p class="alert warning">
+            "{topic} will join {other.name}, and the two will be one topic."
+          </p>
+        }
+      </div>
+      <footer>
+        <button type="button" on.click={on.close()}>"Cancel"</button>
+        <button class="primary">"Save"</button>
+      </footer>
+    </form>
+  </dialog.Dialog>
 }
 
 fn option(checker: Checker) -> Option { Option { value: checker.id, label: checker.name } }
