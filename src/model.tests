@@ -30,7 +30,14 @@ type Person = ann | bo | rae | admin  // Bo starts as an admin too, and Rae as a
 // ## The model
 
 data Deed { action: Action, person: Person, day: Int, earned: Int, note: Text = "", about: Int = 0 }
-data Story { id: Text, deeds: List<Deed>, topic: Text = "office", passers: List<Person> = [] }
+
+data Story {
+  id: Text,
+  deeds: List<Deed>,
+  topic: Text = "office",
+  spelling: Text = "Office",
+  passers: List<Person> = [],
+}
 
 data Model {
   stories: List<Story>,
@@ -142,6 +149,50 @@ fn Model.keepers(self, topic: Str) -> List<Person> {
 
 fn Model.may_keep(self, person: Person, topic: Str) -> Bool {
   @checkers().has(person) and @stories.any(story => story.topic == topic)
+}
+
+// As the oldest page in use has it, or else the oldest archived one.
+fn Model.spelling(self, topic: Str) -> Text? {
+  @stories
+    .filter(story => story.topic == topic)
+    .sorted_by(story => story.is_archived())
+    .first()?.spelling
+}
+
+fn Model.move(edit self, page: Int, typed: Str) {
+  (id, topic) = (copy @stories[page].id, typed.lower_ascii())
+  others = @stories.filter(story => story.id != id and story.topic == topic)
+  spelling: Text = if others.is_empty() {
+    typed
+  } else {
+    others.first_where(story => not story.is_archived())?.spelling
+      else @spelling(topic)
+      else panic("another page has it")
+  }
+
+  @stories[page] = Story { ..@stories[page], topic, spelling }
+}
+
+fn Model.accepts_rename(self, person: Person, topic: Str, typed: Str) -> Bool {
+  @checkers().has(person)
+    and @roles[Int(person)] is :admin
+    and (@spelling(topic) == typed
+      or @stories.any(story => story.topic == topic and not story.is_archived()))
+}
+
+fn Model.rename(edit self, person: Person, topic: Str, typed: Str) {
+  if @spelling(topic) == typed { return }
+  new_topic = typed.lower_ascii()
+  spelling: Text = if new_topic == topic { typed } else { @spelling(new_topic) else typed }
+  for page, story in copy @stories {
+    if story.topic != topic or story.is_archived() or story.spelling == spelling { continue }
+    @record(page, person, :moved, 0, "From {story.spelling} to {spelling}")
+    @stories[page] = Story { ..@stories[page], topic: new_topic, spelling }
+  }
+
+  for keeper in @keepers(topic) {
+    if not @keeping.has((keeper, new_topic)) { @keeping.push((keeper, new_topic)) }
+  }
 }
 
 // Whose a due page is, and what "All" says of that.
@@ -333,10 +384,15 @@ fn compare_topics(model: Model, admin: TestClient, user_ids: [Text]) {
     == Set.of(model.stories.map(story => story.topic)).into_list().sorted()
   for topic in listed {
     name = topic.name.lower_ascii()
+    expect model.spelling(name) == topic.name
     expect topic.keepers.map(keeper => keeper.name) == model.keepers(name).map(shown_name)
     expect topic.in_use
       == model.stories.count(story => story.topic == name and not story.is_archived())
     expect topic.due == model.due().count(story => story.topic == name)
+  }
+
+  for story in model.stories {
+    expect open_page(admin, story.id).summary.topic == story.spelling
   }
 
   keepers = model.due().map(story => model.keepers(story.topic))
@@ -375,7 +431,7 @@ test "the server shares out the work as the model does" (seed: u32) with scenari
       (user_id, is_checker) = (user_ids[Int(person)], model.checkers().has(person))
       keeping = (person, topic.lower_ascii())
 
-      match rng.below(20) {
+      match rng.below(24) {
         0..=1 => {
           days = 1 + rng.below(7)
           wait_days(days)
@@ -420,6 +476,23 @@ test "the server shares out the work as the model does" (seed: u32) with scenari
           admin.send(Server.people.set_disabled(user_id, true))
           model.disabled.push(person)
         }
+        20..=23 => {
+          // Most of these are the admin's, and of a topic that a page has.
+          renamer = if rng.below(3) == 0 { person } else { Person.admin }
+          renamed: Topic = if rng.below(4) == 0 {
+            spellings[rng.below(spellings.size)]
+          } else {
+            story.spelling
+          }
+
+          if tried(
+            clients[Int(renamer)],
+            Server.topics.rename(renamed, topic),
+            model.accepts_rename(renamer, renamed.lower_ascii(), topic),
+          ) {
+            model.rename(renamer, renamed.lower_ascii(), topic)
+          }
+        }
         _ if model.disabled.has(person) => {
           admin.send(Server.people.set_disabled(user_id, false))
           model.disabled.retain(other => other != person)
@@ -431,7 +504,7 @@ test "the server shares out the work as the model does" (seed: u32) with scenari
           is_proper = model.accepts(story, person, action, 0, [])
           expect is_accepted(client, action, 0, open_page(admin, story.id), text) == is_proper
           if is_proper { model.record(page, person, action, 0, text) }
-          if is_proper and action is :moved { model.stories[page].topic = topic.lower_ascii() }
+          if is_proper and action is :moved { model.move(page, topic) }
         }
       }
 

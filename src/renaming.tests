@@ -1,3 +1,5 @@
+import calls { Edit }
+import tasks
 import test_tabs { css }
 import server/scenarios { TestClient, kill, start, wait }
 import ./account { signed_in }
@@ -5,6 +7,7 @@ import ./doubts
 import ./history
 import ./library
 import ./main { play }
+import ./pages
 import ./passes
 import ./people { id_of, invited }
 import ./queue
@@ -283,6 +286,56 @@ test "a page that's restored with the old capitals is still in the one topic" wi
 
     expect listed(office.ada)[1] == "It (bo): 2 in use, 0 due"
     expect office.topic_of(office.wifi) == "It" and office.later_entries(office.vpn).size == 1
+  })
+}
+
+// ## At the same time
+
+test "of two admins who rename a topic at once, one does" {
+  play(() => {
+    office = set_up()
+    office.ada.send(Server.people.set_role(office.ann_id, :admin))
+    (admins, names) = ([office.ada, office.ann], ["Computers", "Networks"])
+    simulate(only: [], () => {
+      statuses =
+        tasks.map_index(2, i => admins[i].post_call(Server.topics.rename("IT", names[i])).status())
+      expect statuses.sorted() == [200, 400]
+      winner = names[if statuses[0] == 200 { 0 } else { 1 }]
+      expect listed(office.ada).has("{winner} (bo): 2 in use, 0 due")
+    })
+
+    for id in [office.wifi, office.vpn] { expect office.later_entries(id).size == 1 }
+  })
+}
+
+test "a keeper who's disabled as her topic is renamed doesn't come with it" {
+  play(() => {
+    office = set_up()
+    office.ada.send(Server.topics.name_keeper("IT", office.ada_id))
+    racing = [
+      Server.topics.rename("IT", "Finance"),
+      Server.people.set_disabled(office.bo_id, true),
+      Server.topics.rename("Office", "Finance"),
+    ]
+    simulate(only: [], () => {
+      _ = tasks.map_index(racing.size, i => office.ada.send(racing[i]))
+    })
+
+    expect listed(office.ada) == ["Finance (ann, Ada): 4 in use, 0 due"]
+  })
+}
+
+test "a rename whose reply is lost counts once" with test_tabs {
+  play(() => {
+    office = set_up()
+    tab = office.ada.open_tab("/topics")
+    tab.click("Rename IT")
+    tab.type("New name", "Computers")
+    tab.set_network(:lost_reply(1))
+    tab.click("Save")
+    wait(20s)
+    expect not tab.is_visible("New name")
+    expect office.later_entries(office.wifi) == ["moved by Ada: From IT to Computers"]
   })
 }
 
