@@ -38,7 +38,7 @@ class Client:
             self.headers["cookie"] = "; ".join(cookie.split(";")[0] for cookie in cookies)
         return json.loads(body)
 
-    def timed(self, name, **arguments):
+    def timed(self, name, /, **arguments):
         start = time.monotonic()
         result = self.call(name, **arguments)
         print(f"{name} {arguments}: {(time.monotonic() - start) * 1000:.0f} ms")
@@ -151,6 +151,22 @@ def check_sharing(admin, reader):
     assert len(admin.timed("topics/all_keepers")) == CHECKER_COUNT - 1
 
 
+def check_renaming(admin):
+    """Joins every topic into one, and then renames all of its pages at once."""
+    before = admin.call("queue/due")
+    for topic in admin.call("topics/list"):
+        admin.call("topics/rename", topic=topic["name"], name="Everything")
+    longest = "🔑" * 40
+    admin.timed("topics/rename", topic="Everything", name=longest)
+
+    [topic] = admin.call("topics/list")
+    assert (topic["name"], topic["in_use"], len(topic["keepers"])) == (longest, len(before), CHECKER_COUNT - 1)
+    assert admin.call("queue/due") == [{**it, "page": {**it["page"], "topic": longest}} for it in before]
+
+    reply, _ = admin.post("topics/rename", topic=longest, name="é" * 300_000)
+    assert reply.status == 400
+
+
 settings = {**os.environ, "ADMIN_EMAIL": ADMIN["email"], "ADMIN_PASSWORD": ADMIN["password"], "SMTP": "log"}
 with subprocess.Popen([os.environ["PROGRAM"]], env=settings, stdout=subprocess.PIPE, stderr=LOG.open("w")) as server:
     try:
@@ -162,5 +178,6 @@ with subprocess.Popen([os.environ["PROGRAM"]], env=settings, stdout=subprocess.P
         race_confirmations(admin)
         check_long_history(admin, reader)
         check_sharing(admin, reader)
+        check_renaming(admin)
     finally:
         server.terminate()
