@@ -6,7 +6,6 @@ import server/backend { Staff, User }
 import server/members { Member, Members }
 import server/private_rows
 import ../share/bars { Bar }
-import ../share/wording { topic_key }
 import ./records { Action, Correction, Entry, Page }
 import ./roles { Role }
 import ./state { State }
@@ -77,13 +76,6 @@ pub fn pages(db: State, _user: User) -> List<(Text, Page)> {
 pub fn pages_with_archive(db: State, user: User) -> List<(Text, Page)> {
   require_checker(user)
   db.pages.all().to_list()
-}
-
-// The oldest comes first, and archived pages are included.
-pub fn pages_of_topic(db: State, _: Staff, key: Str) -> List<(Text, Page)> {
-  var found = db.pages.all().to_list()
-  found.retain(((_, page)) => topic_key(page.topic) == key)
-  found
 }
 
 pub fn archived_pages(db: State, user: User) -> List<(Text, Page)> {

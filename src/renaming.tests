@@ -7,7 +7,6 @@ import ./doubts
 import ./history
 import ./library
 import ./main { play }
-import ./pages
 import ./passes
 import ./people { id_of, invited }
 import ./queue

@@ -50,7 +50,15 @@ fn local_date(zone_name: Str, now: Moment) -> Date {
 }
 
 // Archived pages count, since they may come back.
+pub spec fn State.is_on_a_page(self, key: Str) -> Bool {
+  any id: Text {
+    @pages.row(id) is some(page) and topic_key(page.topic) == key
+  }
+}
+
 pub fn State.has_topic(self, key: Str) -> Bool {
+  claim result == @is_on_a_page(key)
+
   @pages.all().values().any(page => topic_key(page.topic) == key)
 }
 
@@ -137,6 +145,10 @@ pub spec fn State.only_did(self, before: State, id: Str, action: Action) -> Bool
 // Nothing has changed since `before` but keepers and passes.
 pub spec fn State.only_shared_out(self, before: State) -> Bool {
   identical(self, State { ..before, keepers: @keepers, passes: @passes })
+}
+
+pub spec fn State.only_pages_and_history_differ(self, before: State) -> Bool {
+  identical(self, State { ..before, pages: @pages, history: @history })
 }
 
 pub const database = saved_state.Database<State>.new()

@@ -2,6 +2,7 @@
 import calls
 import fields
 import text_search
+import time { Date }
 import unicode
 import server/backend { Now, Staff, Tx, User }
 import ../share/wording { Topic, topic_key, topic_needed }
@@ -91,28 +92,38 @@ fn remove_from(edit db: State, key: Str, user_id: Str) {
 // `name` isn't a Topic until the spaces at its ends are dropped. `may_join` is whether the form
 // has said that another topic has that name.
 export mutation rename(
-  staff: Staff,
+  _: Staff,
   edit db: State,
   edit tx: Tx,
   topic: Topic,
   name: Text,
   may_join: Bool = true,
 ) {
-  typed = Topic.of(unicode.trim(name)) else fail calls.invalid(topic_needed, field: "name")
-  key = topic_key(topic)
-  own_pages = access.pages_of_topic(db, staff, key)
-  old_name = spelling(own_pages) else fail calls.invalid(no_such_topic)
-  if typed == old_name { return }
+  claim if fails { identical(db, old db) }
+  claim if succeeds { is_no_check(old db, db) and keepers_follow(old db, db) }
 
-  joined = if topic_key(typed) != key {
-    spelling(access.pages_of_topic(db, staff, topic_key(typed)))
-  } else {
-    none
+  // Just the topic's pages in use move, and they all get the name, in some spelling.
+  claim if succeeds {
+    every id: Text {
+      if (old db).pages.row(id) is some(was) and db.pages.row(id) is some(now) {
+        if was.is_archived or topic_key(was.topic) != topic_key(topic) {
+          now == was
+        } else {
+          topic_key(now.topic) == topic_key(unicode.trim(name))
+        }
+      }
+    }
   }
 
+  typed = Topic.of(unicode.trim(name)) else fail calls.invalid(topic_needed, field: "name")
+  (old_key, new_key) = (topic_key(topic), topic_key(typed))
+  first = leading_page(db, old_key) else fail calls.invalid(no_such_topic)
+  if typed == first.topic { return }
+
+  joined = if new_key != old_key { leading_page(db, new_key)?.topic } else { none }
   new_name = joined else typed
   pages.refuse_blank(new_name, topic_needed, field: "name")
-  if own_pages.all(((_, page)) => page.is_archived) {
+  if first.is_archived {
     fail calls.invalid("All of this topic's pages are archived. Restore one to rename it.")
   }
 
@@ -120,33 +131,137 @@ export mutation rename(
     fail calls.invalid("Another topic has just been given that name. Save again to join it.")
   }
 
-  for (id, page) in own_pages {
-    if page.is_archived or page.topic == new_name { continue }
-    db.record(
-      tx,
-      id,
-      Page { ..page, topic: new_name },
-      :moved,
-      note: "From {page.topic} to {new_name}",
-    )
-  }
-
-  bring_keepers(edit db, key, topic_key(new_name))
+  move_pages(edit db, tx, old_key, new_name)
+  bring_keepers(edit db, old_key, new_key)
 }
 
-// This is the name that `list` gives. An archived page may have missed a change of capitals.
-fn spelling(topic_pages: [(Text, Page)]) -> Topic? {
-  for (_, page) in topic_pages {
-    if not page.is_archived { return page.topic }
-  }
+// The page whose spelling `list` gives. An archived one may have missed a change of capitals, so
+// it only leads if none is in use.
+fn leading_page(db: State, key: Str) -> Page? {
+  claim if result is some(page) { topic_key(page.topic) == key }
 
-  topic_pages.first()?.1.topic
+  found = db.pages.all().values().filter(page => topic_key(page.topic) == key)
+  found.first_where(page => not page.is_archived) else found.first()
 }
 
-// They follow any that the new topic has. The old one keeps them too, while a page has it.
+fn move_pages(edit db: State, tx: Tx, key: Str, topic: Topic) {
+  claim only_moved(old db, db, tx, key, topic)
+  claim every id: Text {
+    if db.pages.row(id) is some(page) { not has_to_move(page, key, topic) }
+  }
+
+  ids = db.pages.all().keys()
+  for done, id in ids {
+    invariant only_moved(old db, db, tx, key, topic)
+    invariant every at in 0..done {
+      if db.pages.row(ids[at]) is some(page) { not has_to_move(page, key, topic) }
+    }
+
+    page = db.pages.get(id) else panic("no page is deleted")
+    if not has_to_move(page, key, topic) { continue }
+    db.record(tx, id, Page { ..page, topic }, :moved, note: "From {page.topic} to {topic}")
+  }
+}
+
+fn has_to_move(page: Page, key: Str, topic: Str) -> Bool {
+  not page.is_archived and topic_key(page.topic) == key and page.topic != topic
+}
+
+// The old topic's keepers go after the new one's. They also stay on the old, while a page has it.
 fn bring_keepers(edit db: State, old_key: Str, new_key: Str) {
+  claim db.only_shared_out(old db) and identical(db.passes, (old db).passes)
+  claim every keeper in (old db).keepers.row(old_key) else [] {
+    (db.keepers.row(new_key) else []).has(keeper) or not db.is_on_a_page(new_key)
+  }
+
+  claim every key: Text {
+    every keeper in (old db).keepers.row(key) else [] {
+      (db.keepers.row(key) else []).has(keeper) or not db.is_on_a_page(key)
+    }
+  }
+
   coming = db.keepers.get(old_key) else return
   there = db.keepers.get(new_key) else []
   db.keepers.put(new_key, there + coming.filter(id => not there.has(id)))
   if not db.has_topic(old_key) { db.keepers.remove(old_key) }
+}
+
+// ## What's proved of a rename
+
+// Some of the pages that had to move have done so, each with its entry, and nothing else has
+// changed. `State.rules` is proved of a rename from this.
+spec fn only_moved(before: State, after: State, tx: Tx, key: Str, topic: Topic) -> Bool {
+  after.only_pages_and_history_differ(before)
+    and every id: Text {
+      after.pages.row(id) == before.pages.row(id)
+        or (before.pages.row(id) is some(was)
+          and after.pages.row(id) is some(now)
+          and has_to_move(was, key, topic)
+          and now == Page { ..was, topic, revision: now.revision }
+          and now.revision == was.revision + 1
+          and before.history.row((id, now.revision)) is none
+          and after.history.row((id, now.revision)) is not none)
+    }
+    and every at: (Text, Int) {
+      after.history.row(at) == before.history.row(at)
+        or (before.history.row(at) is none
+          and after.history.row(at) is some(entry)
+          and before.pages.row(at.0) is some(was)
+          and was.revision != at.1
+          and after.pages.row(at.0)?.revision == at.1
+          and entry.action == :moved
+          and entry.user_id == tx.user_id
+          and entry.day == before.today(tx.now)
+          and entry.interval_before == was.schedule.interval(before.limits)
+          and entry.interval_after == entry.interval_before
+          and entry.about is none)
+    }
+}
+
+// Each page is as it was or has only been moved, and the only new entries are moves.
+pub spec fn is_no_check(before: State, after: State) -> Bool {
+  after.limits == before.limits
+    and after.time_zone == before.time_zone
+    and identical(after.passes, before.passes)
+    and every id: Text {
+      match (before.pages.row(id), after.pages.row(id)) {
+        (some(was), some(now)) => now == was
+          or (now == Page { ..was, topic: now.topic, revision: now.revision }
+            and now.revision == was.revision + 1
+            and after.history.row((id, now.revision))?.action == :moved)
+        (none, none) => true
+        else => false
+      }
+    }
+    and every key: (Text, Int) {
+      after.history.row(key) == before.history.row(key)
+        or (before.history.row(key) is none and after.history.row(key)?.action == :moved)
+    }
+}
+
+// Who may confirm a page also depends on its history, which a rename adds to.
+pub proof fn same_people_may_confirm(
+  before: State,
+  after: State,
+  user_id: Text,
+  id: Text,
+  today: Date,
+) {
+  require is_no_check(before, after)
+  claim if before.pages.row(id) is some(was)
+      and after.pages.row(id) is some(now)
+      and before.is_doubted_by_other(id, was, user_id) returns _
+      and after.is_doubted_by_other(id, now, user_id) returns _ {
+    access.may_confirm(after, user_id, id, now, today)
+      == access.may_confirm(before, user_id, id, was, today)
+  }
+}
+
+// Whoever kept a page's topic keeps the one that it has now, even if the page is archived.
+spec fn keepers_follow(before: State, after: State) -> Bool {
+  every id: Text {
+    if before.pages.row(id) is some(was) and after.pages.row(id) is some(now) {
+      every keeper in before.keepers_of(was.topic) { after.keepers_of(now.topic).has(keeper) }
+    }
+  }
 }
