@@ -4,9 +4,11 @@ An office's how-to pages, each of which earns its own review interval. A confirm
 
 - **Readers** search the pages, see when each was last checked, flag a doubt that makes one due at once, and see what came of it.
 - **Checkers** also write pages, are led through their own due pages, pass one that they can't judge, see what each correction changed, and see who keeps each topic and eight weeks of load.
-- **Admins** also set the limits and the time zone, name each topic's keepers, hide a doubt's reason or a checker's note from readers, and invite everyone else. Any admin can demote or disable another.
+- **Admins** also set the limits and the time zone, name each topic's keepers, rename a topic or join it to another, hide a doubt's reason or a checker's note from readers, and invite everyone else. Any admin can demote or disable another.
 
 Taking out only an unseen character, such as a soft hyphen that breaks a link, is refused as no change. Make a visible change with it.
+
+A rename leaves a topic's archived pages under the old name. To rename those too, restore them first.
 
 NOTES.md has the rules, and the questions that the brief leaves open.
 
@@ -54,6 +56,14 @@ She can still tell that a page has been archived, and whose words are hidden. If
 
 That an admin who can sign in is always left, that the queue is given the right checkers, and that it sends the list which those functions built, are only tested.
 
+**Proved of a rename** (src/topics.stet):
+- It's never a check. Each page keeps its wording, its interval, the day it's due, its doubts, its passes and who may confirm it, and its history gains only a move.
+- Whoever kept a page's topic keeps the one that it has afterwards, even if the page is archived.
+- A refused rename changes nothing.
+- An accepted one gives each of the topic's pages in use the new name, in some spelling, and changes no other page.
+
+Which renames are accepted, that only an admin makes one, which spelling the pages get, what the history's note says, the order of the keepers, and that nobody else becomes one, are only tested. Telling whether two names are one topic is only tested too.
+
 **Proved of the functions that decide:**
 - An interval is within the limits, and a page is due exactly when that has run out or it's in doubt (src/schedule.stet).
 - A checker's request to add, confirm, correct, archive or restore a page is accepted whenever the rules allow it and her screen is up to date. So is a doubt on a page in use, from anyone who has none waiting on it. So is an admin's request to hide or show words on a page in use, unless they're already as asked. Each changes that page and no other. Which entries have words, and which text is blank, is only tested.
@@ -70,9 +80,9 @@ All of the proofs trust Stet's store, and its sign-in to say who is calling. No 
 - That a call counts once through lost replies and crashes, and that calls which arrive together take turns.
 - That a visitor sees no pages, that a reader sees neither the queue, the Topics screen nor the load and can't tell what an old wording said, and that only admins see email addresses.
 - The queue's order, which page a checker is offered next, and the days, names and history that people are told. src/model.tests compares those with a plain model of the office, through stale screens, new limits and restarts.
-- Who keeps a topic after people and pages come and go, the order of "Yours", and the names in "All". src/model.tests compares those with the model too.
+- Who keeps a topic after people and pages come and go or it's renamed, how it's spelled, the order of "Yours", and the names in "All". src/model.tests compares those with the model too.
 - The forecast, the search, the formatting and everything that the screens show.
-- That the built server copes with 2,000 pages, all of them due and shared among ten keepers. Each list reads every page, and an open one does that every two seconds, so it isn't meant for many times that.
+- That the built server copes with 2,000 pages, all of them due and shared among ten keepers. Each list reads every page, and an open one does that every two seconds, so it isn't meant for many times that. A rename of all 2,000 is one change, and takes under a second. The store refuses a change of over 64 MiB, so a topic with more text than that can't be renamed, and stays as it was. That's over 800 pages of 20,000 emoji each.
 
 ## The code
 
