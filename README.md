@@ -22,12 +22,20 @@ To check a change, run `stet prove --thorough` and `stet test --thorough --scrip
 
 ## What's proved and what's tested
 
+All of the proofs trust Stet's store, and its sign-in to say who is calling. No change skips them. They stop at the server, so what the screens draw and send is only tested.
+
+Several of the proved rules rely on these four jobs, which are only tested:
+- **Telling what a reader can't see.** This has known misses, which REVIEWS.md lists. A blank line beside a heading, a list or a note counts as a change even where it doesn't show. Unseen characters may count too, apart from U+00AD, U+200B, U+200E, U+200F, U+2060 and U+FEFF.
+- **Telling whether two names are one topic.**
+- **Working out which day it is** in the office's time zone.
+- **Working out how long a page has been due,** and so when its seven days with its keepers are over. Whether it's due is proved.
+
 **Proved for every change that the server can save** (src/page_rules.stet):
 - A confirmation doubles the interval and a correction halves it, rounded down and within the limits. Nothing else that's done to a page starts a new interval.
 - New wording is always saved as a correction by whoever wrote it, with a true copy of what it replaced. She can't confirm the page until someone else has confirmed or corrected it.
-- A correction is never only stray spaces or unseen characters, and no page is given a blank title, topic or text. Telling what a reader can't see is only tested. U+00AD, U+200B, U+200E, U+200F, U+2060 and U+FEFF count as nothing, but other unseen characters may still count.
+- A correction has to change something that a reader can see, and a title, topic or text can't be blank. What's proved is that the server always applies its test for those, and not that the test is right.
 - Only a page that's due is confirmed, and its interval then starts again from today. So one review can't lengthen it twice.
-- Nobody confirms a page, or does anything else to it that lengthens its interval, before that has run out, unless someone else has a doubt waiting on it. New limits still apply to every page at once.
+- Until a page's interval has run out, nobody can confirm the page or lengthen the interval, unless someone else has a doubt waiting on it. New limits still apply to every page at once.
 - A page records who last checked it, and whether she confirmed or corrected it. A new page has no check, corrector or doubt.
 - A page is in doubt from the day of its first open doubt until it's confirmed or corrected. A later doubt doesn't move that day.
 - Nothing is done to an archived page but restoring it.
@@ -35,53 +43,51 @@ To check a change, run `stet prove --thorough` and `stet test --thorough --scrip
 - Only an admin hides or shows a reason or a note, one at a time, and the history says which. That leaves the page's interval, its last check and the day of its doubt as they were.
 - Each change to a page has exactly one entry in its history, and there are no other entries. It says truly what was done, by which account, on which day, and the interval before and after. No entry is rewritten, and no page is deleted.
 
-These are checked again as each change is saved. They say nothing of rows that another release saved, or of the note in an entry.
+These are checked again as each change is saved. They say nothing of data that another release saved. That a doubt's reason or a note is saved as it was typed is only tested.
 
 **Proved: nobody confirms wording, or settles a doubt, that she wasn't sent** (src/pages.stet, src/reviews.stet, src/main.stet):
 - An opened page comes with its wording, the reason for every open doubt, and the version of the page that those belong to. A reason is only left out if it's hidden and she's a reader.
 - A confirmation is refused if anything has been done to the page since the version that it names. A correction is refused if it began from other wording than the page has, or if a doubt has come since.
-- A mutation that's added later has to make the same comparison, with a version that the browser sent. Outside src/state.stet, it can only change a page by `State.record`.
+- Any new way to confirm or correct a page has to make the same comparison with what the browser sent, provided that it's written outside src/state.stet.
 
-The proof stops at the server. That the screen draws what it was sent, and sends back the version that it drew, is only tested.
+**Proved of what a reader is sent** (src/privacy.stet):
+- Seven calls are covered: searching, listing the topics, opening a page, opening its history, listing her doubts, flagging one and asking for the archive.
+- None of them tells her what an archived page or its history holds, what a hidden reason or note says, or who keeps a topic or has passed a page. She gets the same reply or refusal whatever those are.
 
-**Proved: a reader is never sent anything of an archived page, a keeper or a pass, or the words of a hidden reason or note** (src/privacy.stet):
-- Whatever the archived pages and their histories hold, whatever the hidden words are, and whoever keeps or has passed anything, she gets the same reply or the same refusal when she searches, lists the topics, opens a page or its history, lists her doubts, flags one or asks for the archive.
-
-She can still tell that a page has been archived, and whose words are hidden. If the same words are also in a page or another note, she sees them there. The proof says nothing of timing or panics, and covers just those seven calls. That the others tell her nothing is only tested, by a test that finds new ones by itself.
+She can still tell that a page has been archived, and whose words are hidden. If the same words are also in a page or another note, she sees them there. The proof says nothing of timing or panics. That other calls tell her nothing is only tested, by a test that finds new ones by itself.
 
 **Proved of keepers and passes** (src/owners.stet, src/queue.stet, src/passes.stet, src/topics.stet):
-- Given who the checkers are, and that one of them is an admin, every due page in use belongs to one of them. It belongs to someone who may confirm it whenever such a checker hasn't passed it. A due page counts as hers exactly when the rule in NOTES.md says so, and the functions that build her "Yours" leave none of those out.
+- Every due page in use belongs to a checker or an admin. If anyone may confirm it and hasn't passed it, it belongs to at least one such person.
+- A due page counts as a checker's exactly when the rule in NOTES.md says so, and none of hers is dropped as her "Yours" is built.
 - Naming or removing a keeper, passing and taking a pass back change no page, history or limit. Whether a confirmation or a correction is accepted doesn't depend on keepers or passes.
-- A pass is accepted exactly when she may confirm the page and hasn't passed it. A checker can take one back exactly when it's there. Neither changes anyone else's pass. Recording a check ends that page's passes, and recording anything else ends none.
+- A pass is accepted exactly when she may confirm the page and hasn't passed it. A checker can take one back exactly when it's there. Neither changes anyone else's pass. A confirmation or a correction ends that page's passes, and no other entry in a history ends any.
 
-That an admin who can sign in is always left, that the queue is given the right checkers, and that it sends the list which those functions built, are only tested.
+The first two assume that the queue is given the right checkers, and that an admin who can sign in is among them. That's only tested, and so is sending her the list that was built.
 
 **Proved of a rename** (src/topics.stet):
 - It's never a check. Each page keeps its wording, its interval, the day it's due, its doubts, its passes and who may confirm it, and its history gains only a move.
 - Whoever kept a page's topic keeps the one that it has afterwards, even if the page is archived.
 - A refused rename changes nothing.
-- An accepted one gives each of the topic's pages in use the new name, in some spelling, and changes no other page.
+- An accepted one gives each of the topic's pages in use the new name, capitals aside, and changes no other page.
 
-Which renames are accepted, that only an admin makes one, which spelling the pages get, what the history's note says, the order of the keepers, and that nobody else becomes one, are only tested. Telling whether two names are one topic is only tested too.
+The rest is only tested: which renames are accepted, that only an admin makes one, the capitals that the pages get, the history's note, the order of the keepers, and that nobody else becomes a keeper.
 
-**Proved of the functions that decide:**
-- An interval is within the limits, and a page is due exactly when that has run out or it's in doubt (src/schedule.stet).
-- A checker's request to add, confirm, correct, archive or restore a page is accepted whenever the rules allow it and her screen is up to date. So is a doubt on a page in use, from anyone who has none waiting on it. So is an admin's request to hide or show words on a page in use, unless they're already as asked. Each changes that page and no other. Which entries have words, and which text is blank, is only tested.
+**Also proved:**
+- A page's interval is within the limits. The page is due exactly when its interval has run out or it's in doubt (src/schedule.stet).
+- A checker's request to add, confirm, correct, archive or restore a page is accepted whenever the rules allow it and her screen is up to date. So is a doubt on a page in use, from anyone who has none waiting on it. So is an admin's request to hide or show words on a page in use, unless they're already as asked. Each changes that page and no other. Telling which entries have words is only tested.
 - Someone's list of her doubts has as many as she has flagged on pages in use, up to 50. What it says of each is only tested.
 - The saved copies of replaced wording are only opened for a checker or an admin (src/access.stet).
-
-All of the proofs trust Stet's store, and its sign-in to say who is calling. No change skips them.
 
 **Only checked at run time,** as each change is saved: that only an admin sets someone else's name, that only an admin names a keeper and only a checker is named, and that a new page's topic isn't made blank by taking another page's spelling.
 
 **Only tested:**
 - That the rules are strict enough. src/page_rules.tests breaks each one, and tries a slip in every field of a page under every action.
-- That a move, a further doubt and an admin's other requests are accepted, and which day it is in the office's time zone.
+- That a move, a further doubt and an admin's other requests are accepted.
 - That a call counts once through lost replies and crashes, and that calls which arrive together take turns.
 - That a visitor sees no pages, that a reader sees neither the queue, the Topics screen nor the load and can't tell what an old wording said, and that only admins see email addresses.
 - The queue's order, which page a checker is offered next, and the days, names and history that people are told. src/model.tests compares those with a plain model of the office, through stale screens, new limits and restarts.
 - Who keeps a topic after people and pages come and go or it's renamed, how it's spelled, the order of "Yours", and the names in "All". src/model.tests compares those with the model too.
-- The forecast, the search, the formatting and everything that the screens show.
+- The forecast, the search and the formatting.
 - That the built server copes with 2,000 pages, all of them due and shared among ten keepers. Each list reads every page, and an open one does that every two seconds, so it isn't meant for many times that. A rename of all 2,000 is one change, and takes under a second. The store refuses a change of over 64 MiB, so a topic with more text than that can't be renamed, and stays as it was. That's over 800 pages of 20,000 emoji each.
 
 ## The code
