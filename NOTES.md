@@ -32,6 +32,7 @@
 - Only a page that's due can be confirmed, and it's then no longer due. So two people who confirm the same review lengthen the interval once.
 - A doubt makes a page due at once, and it stays due until someone confirms or corrects it. A later doubt doesn't move the day on which it fell due.
 - Nobody confirms wording, or settles a doubt, that wasn't on her screen.
+- No checker's form replaces a colleague's correction without having shown it to her.
 - A page says truly who last checked it, and how. A new page hasn't been checked.
 - Hiding or showing words isn't a check. The interval, the day that the page is due and its waiting doubts stay as they were.
 - Nothing is done to an archived page but restoring it.
@@ -80,5 +81,6 @@ Here a checker is a checker or an admin who has joined and isn't disabled.
 - An old link tells a reader that its page was archived, and nothing else about it.
 - An archived page's clock keeps running, so it may come back overdue.
 - If a page is confirmed while someone else is correcting it, both count, in the order that they arrive.
+- If a page is corrected while someone else is correcting it, or has a draft of it, her save is stopped, and she chooses "Keep mine" or "Use theirs" for a title or a text that both changed. Under her text she sees each line in which hers differs from the page as it now stands, and who last corrected it, with his note. That follows her typing, and stays after she has chosen.
 - Each step of a list is shown with the number that was typed, so "1. 1. 1." isn't renumbered as it is in Markdown.
 - A search looks for its first ten words, and ignores the rest.

@@ -183,3 +183,42 @@ test "whenever she's asked what to keep, she sees every difference and who made 
     expect open_page(ann, id).wording == hers
   })
 }
+
+// ## The comparison
+
+const heading = "How yours differs from the page"
+
+test "the comparison follows her typing, outlasts her choice, and saves nothing itself" {
+  play(() => {
+    (ann, bo) = (checker("ann"), checker("bo"))
+    rest = "\nAnd so on.".repeat(20)
+    id = add_page(ann, "Wi-Fi", body: "Ask Jo.{rest}")
+    tab = ann.open_tab("/pages/{id}/correct")
+    write(tab, "Ask Kim.{rest}")
+    _ = bo.send(correcting(bo, id, "Ask Sam.{rest}"))
+    tab.click("Save correction")
+    tab.click("Keep mine")
+    write(tab, "Ask Al.{rest}")
+    expect outside_fields(tab).contains("(Removed) Ask Sam.\n(Added) Ask Al.")
+
+    for button in ["Show 17 unchanged lines", "Side by side"] { tab.click(button) }
+    expect deeds(bo, id) == ["added by ann", "corrected by bo"]
+    write(tab, "Ask Sam.{rest}")
+    expect not tab.is_visible(heading)
+  })
+}
+
+test "there's no comparison when a save is stopped for another reason" {
+  play(() => {
+    (ann, bo) = (checker("ann"), checker("bo"))
+    id = add_page(ann, "Wi-Fi")
+    _ = bo.send(correcting(bo, id, "Ask Sam."))
+    tab = ann.open_tab("/pages/{id}/correct")
+    bo.send(Server.doubts.flag(id, "Sam has left."))
+    for body in ["Ask Kim.", "", "Ask Sam. "] {
+      tab.type("Text of the page", body)
+      tab.click("Save correction")
+      expect tab.is_visible("Save correction") and not tab.is_visible(heading)
+    }
+  })
+}

@@ -1,11 +1,14 @@
 // Where a checker puts a page right.
-import calls
+import calls { Edit }
 import drafts
 import editing { Draft }
 import router
 import widgets/toasts
+import ../../share/wording { Note, Wording }
+import ../../src/history { Event }
 import ../../src/pages { Choices, OpenPage }
 import ../../src/reviews
+import ./differences { Differences }
 import ./doubt_views { OpenDoubts }
 import ./editor { BodyField }
 import ./layout { Field }
@@ -14,6 +17,8 @@ import ./words
 
 view CorrectScreen(id: Text) at "/pages/{id}/correct" in Shell {
   live page = await Server.pages.open(id)
+  live events = await Server.history.of_page(id)
+  live last_correction = @events.last_where(event => event.action is :corrected)
 
   <title>"Correct {@page.summary.title}"</title>
   <main class="flow narrow">
@@ -27,7 +32,7 @@ view CorrectScreen(id: Text) at "/pages/{id}/correct" in Shell {
         </hgroup>
       </header>
       <OpenDoubts page={@page}/>
-      <CorrectionForm page={@page}/>
+      <CorrectionForm page={@page} last_correction={@last_correction}/>
     } else {
       <h1>"You can't correct this page."</h1>
       <a href="/pages/{id}">"Back to the page"</a>
@@ -35,22 +40,41 @@ view CorrectScreen(id: Text) at "/pages/{id}/correct" in Shell {
   </main>
 }
 
-view CorrectionForm(page: OpenPage) {
+view CorrectionForm(page: OpenPage, last_correction: Event?) {
   live id = page.version.id
   live decision = calls.deciding_on(page.times_doubted)
   var draft = Draft.of(page.wording)
+
+  // The wording that hers is known to follow on from. A draft that was put back may be older than
+  // this screen, and the form only tells of that by stopping a press to ask what to keep. So each
+  // press clears this, until the form lets it through to `send`.
+  var started_from: Wording? = page.wording
+
+  fn send(change: Edit<Wording>, note: Note = "") {
+    @started_from = page.wording
+    _ = await Server.reviews.correct(@id, @decision.seen, change, note)
+  }
 
   <form
     edits={edit @draft}
     key={@id}
     on.submit={
-      await Server.reviews.correct(@id, @decision.seen, form)
+      if @draft.value() is not none { @started_from = none }
+      await send(form)
       toasts.show("Corrected. Thank you for fixing it.", kind: :success)
       router.return_to("/pages/{@id}")
     }
   >
     <Field label="Title" value={edit @draft.title}/>
     <BodyField body={edit @draft.body}/>
+    if @started_from != page.wording and last_correction is some(correction) {
+      <Differences
+        saved={page.wording}
+        correction={correction}
+        title={@draft.title.text()}
+        body={@draft.body.text()}
+      />
+    }
     <Field
       label="What did you fix?"
       name="note"
