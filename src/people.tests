@@ -1,6 +1,6 @@
 import tasks
 import test_tabs { css }
-import server/scenarios { TestClient, anonymous, checkpoint }
+import server/scenarios { TestClient, anonymous, checkpoint, kill, start }
 import ./account { mailed_code, signed_in }
 import ./main { play }
 import ./people
@@ -103,5 +103,48 @@ test "a name that can't be seen is blank" with scenarios, test_tabs {
 test "the first admin has the name that the settings give" with scenarios {
   play(() => {
     expect signed_in("admin").send(Server.account.me()).name == "Ada"
+  })
+}
+
+// ## An admin's invitations end with her role
+
+// Returns the code in their link.
+fn invite_by(admin: TestClient, name: Str, role: Role = :reader) -> Text {
+  since = checkpoint()
+  admin.send(Server.people.invite(name, "{name}@example.com", role))
+  mailed_code(name, since)
+}
+
+fn joins_by(code: Str) -> Bool {
+  anonymous().post_call(Server.reset.set_password(code, "a-password")).status() == 200
+}
+
+fn names(admin: TestClient) -> List<Text> { admin.send(Server.people.list()).map(it => it.name) }
+
+test "an admin who's disabled or demoted can't get back in by an invitation of hers"
+    with scenarios {
+  play(() => {
+    (ada, (eve, eve_id)) = (signed_in("admin"), invited("eve", :admin))
+    ended = [invite_by(eve, "eve2", :admin), invite_by(eve, "flo"), invite_by(eve, "hal")]
+    expect joins_by(invite_by(eve, "gus"))
+    hals = invite_by(ada, "hal")
+    kill()
+    start([])
+
+    if each(true, false) {
+      for is_disabled in [true, false] {
+        ada.send(Server.people.set_disabled(eve_id, is_disabled))
+        expect not ended.any(joins_by)
+      }
+    } else {
+      for role in [Role.checker, :admin] {
+        ada.send(Server.people.set_role(eve_id, role))
+        expect not ended.any(joins_by)
+      }
+    }
+
+    expect names(ada) == ["Ada", "eve", "hal", "gus"]
+    expect signed_in("gus").send(Server.account.me()).name == "gus"
+    expect joins_by(hals) and joins_by(invite_by(ada, "flo"))
   })
 }
