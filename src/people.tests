@@ -1,3 +1,4 @@
+import random
 import tasks
 import test_tabs { css }
 import server/scenarios { TestClient, anonymous, checkpoint, kill, start }
@@ -146,5 +147,59 @@ test "an admin who's disabled or demoted can't get back in by an invitation of h
     expect names(ada) == ["Ada", "eve", "hal", "gus"]
     expect signed_in("gus").send(Server.account.me()).name == "gus"
     expect joins_by(hals) and joins_by(invite_by(ada, "flo"))
+  })
+}
+
+// A plain model of one address's account. `sender` is none once they've joined, and `code` is none
+// once their link has ended.
+data Account { name: Text, role: Role, sender: Text?, code: Text?, is_disabled: Bool = false }
+
+fn Account.is_admin(self) -> Bool { @role is :admin and @sender is none and not @is_disabled }
+
+test "a link lets someone in only while whoever last sent it has stayed an admin" (seed: u32)
+    with scenarios {
+  set_time_limit(2m)
+  play(() => {
+    _ = invited("eve", :admin)
+    var model: List<Account> =
+      ["admin", "eve"].map(name => Account { name, role: :admin, sender: none, code: none })
+    var rng = random.new(seed), codes = List<Text>()
+    for _ in 0..40 {
+      admins = model.filter(it => it.is_admin()).map(it => it.name)
+      actor = admins[rng.below(admins.size)]
+      name: Text = ["admin", "eve", "flo", "gus", "hal", "ivy"][rng.below(6)]
+      role = [Role.reader, :checker, :admin, :admin][rng.below(4)]
+      if name == actor { continue }
+
+      (admin, choice) = (signed_in(actor), rng.below(8))
+      at = model.find_where(it => it.name == name) else model.size
+      account = copy model.get(at)
+      if account is none
+          or (choice < 2 and account?.sender is not none and account?.is_disabled == false) {
+        codes.push(invite_by(admin, name, role))
+        invitation = Account { name, role, sender: actor, code: codes.last() }
+        if account is none { model.push(invitation) } else { model[at] = invitation }
+      } else if choice == 2 and account?.code is some(code) {
+        expect joins_by(code)
+        model[at] = Account { ..model[at], sender: none, code: none }
+      } else if choice == 3 {
+        kill()
+        start([])
+      } else if choice == 4 or model[at].is_disabled {
+        is_disabled = not model[at].is_disabled
+        admin.send(Server.people.set_disabled(id_of(admin, name), is_disabled))
+        model[at] = Account { ..model[at], is_disabled, code: none }
+      } else {
+        admin.send(Server.people.set_role(id_of(admin, name), role))
+        model[at].role = role
+      }
+
+      still_admins = model.filter(it => it.is_admin()).map(it => it.name)
+      model.retain(it => it.sender is not some(sender) or still_admins.has(sender))
+      expect signed_in(actor).send(Server.people.list()).map(it => (it.email, it.is_invited))
+        == model.map(it => ("{it.name}@example.com", it.sender is not none))
+    }
+
+    for code in codes { expect joins_by(code) == model.any(it => it.code == code) }
   })
 }
