@@ -14,6 +14,7 @@
 | An admin, who is in charge | Also set the limits and the time zone, invite people, give roles, disable accounts, name and remove keepers, rename a topic, and hide a doubt's reason or a checker's note from readers or show it again. |
 
 - Only admins see email addresses.
+- Once someone stops being an admin or is disabled, no invitation known to be hers lets anyone in.
 - What a reader is sent is the same whoever keeps or has passed anything.
 - A reader never sees an archived page, or wording that a correction has replaced, unless a doubt or a note that isn't hidden quotes it.
 - While a reason or a note is hidden, no reader is sent its words, even if she wrote them. Checkers and admins still are.
@@ -53,6 +54,7 @@ Here a checker is a checker or an admin who has joined and isn't disabled.
 
 ## Other rules
 - A new office has limits of 3 and 180 days, and a new page starts at 14.
+- An invitation belongs to whoever last sent it. When she's disabled or given another role, those that nobody has accepted are withdrawn, and they don't return if she does. People who have joined stay, and so do invitations whose sender an earlier release didn't save.
 - Whoever added a page may confirm it.
 - A page's next review is its interval after its last check, or after the day it was added. A late check counts from the day it was made.
 - Days begin at midnight in the office's time zone, which is UTC until an admin sets it. Changing it leaves saved days alone, so for some hours a page may say that it was checked "tomorrow".

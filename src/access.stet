@@ -35,6 +35,10 @@ pub fn may_keep(everyone: Members, user_id: Str) -> Bool {
   everyone.get(user_id) is some(member) and is_active_checker(member)
 }
 
+pub fn may_invite(everyone: Members, user_id: Str) -> Bool {
+  everyone.get(user_id) is some(member) and member.role >= Role.admin.rank() and not member.disabled
+}
+
 // ## Reading
 
 // The claims use this, and not `may_check`, so that a slip there can't change them too.

@@ -71,6 +71,7 @@ Invitation is backend.Change {
     member = password_reset.invite(edit tx, @email, members.as_staff(staff), database)
     members.set_role(edit tx, member.id, @role.rank(), members.as_staff(staff), database)
     db.names.put(member.id, @name)
+    db.invited_by.put(member.id, staff.id)
   }
 }
 
@@ -78,14 +79,26 @@ Invitation is backend.Change {
 export mutation withdraw(staff: Staff, edit db: State, edit tx: Tx, id: Text) {
   members.withdraw_invitation(edit tx, id, members.as_staff(staff), database)
   db.names.remove(id)
+  db.invited_by.remove(id)
+}
+
+// For someone who's no longer an admin, and may have invited another address of her own.
+fn withdraw_all_sent_by(staff: Staff, edit db: State, edit tx: Tx, sender: Str) {
+  for member in tx.members.list().items {
+    if member.invited and db.invited_by.get(member.id) == sender {
+      withdraw(staff, edit db, edit tx, member.id)
+    }
+  }
 }
 
 export mutation set_role(staff: Staff, edit db: State, edit tx: Tx, id: Text, role: Role) {
   members.set_role(edit tx, id, role.rank(), members.as_staff(staff), database)
+  if role != :admin { withdraw_all_sent_by(staff, edit db, edit tx, id) }
   if role is :reader { topics.remove_from_all(edit db, id) }
 }
 
-// For someone who has left. They're signed out, can't sign in, and lose only their topics.
+// For someone who has left. They're signed out, can't sign in, and lose only their topics and the
+// invitations that they sent.
 export mutation set_disabled(
   staff: Staff,
   edit db: State,
@@ -95,6 +108,7 @@ export mutation set_disabled(
 ) {
   if is_disabled {
     members.disable(edit tx, id, members.as_staff(staff), database)
+    withdraw_all_sent_by(staff, edit db, edit tx, id)
     topics.remove_from_all(edit db, id)
   } else {
     members.enable(edit tx, id, members.as_staff(staff), database)

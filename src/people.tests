@@ -150,6 +150,21 @@ test "an admin who's disabled or demoted can't get back in by an invitation of h
   })
 }
 
+test "an invitation that she sends as she's being removed doesn't stand" with scenarios {
+  play(() => {
+    (ada, (eve, eve_id)) = (signed_in("admin"), invited("eve", :admin))
+    racing = [
+      Server.people.invite("eve2", "eve2@example.com", :admin),
+      each(Server.people.set_disabled(eve_id, true), Server.people.set_role(eve_id, :checker)),
+    ]
+    simulate(only: [], () => {
+      _ = tasks.map_index(2, i => [eve, ada][i].post_call(racing[i]))
+    })
+
+    expect names(ada) == ["Ada", "eve"]
+  })
+}
+
 // A plain model of one address's account. `sender` is none once they've joined, and `code` is none
 // once their link has ended.
 data Account { name: Text, role: Role, sender: Text?, code: Text?, is_disabled: Bool = false }

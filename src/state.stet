@@ -38,6 +38,9 @@ pub type State {
 
   // The ids of those who have passed a page since its last check, by the page's id.
   pub passes: store.Table<Text, List<Text>> = store.Table(),
+
+  // The id of the admin who last invited someone, by their id. An earlier release didn't save it.
+  pub invited_by: store.Table<Text, Text> = store.Table(),
 }
 
 pub State is store.Tables
@@ -170,8 +173,18 @@ pub State is saved_state.Stored {
 
   // This runs after every change. If a rule is broken, nothing is saved.
   fn rules(before: State, after: State, edit tx: saved_state.Tx) {
-    State { names, pages: _, history: _, corrections: _, keepers, passes: _, limits, time_zone } =
-      after
+    State {
+      names,
+      pages: _,
+      history: _,
+      corrections: _,
+      keepers,
+      passes: _,
+      invited_by,
+      limits,
+      time_zone,
+    } = after
+
     is_admin = tx.role >= Role.admin.rank()
 
     only_own_name = names.all_changes(before.names, (member_id, _, _) => member_id == tx.user_id)
@@ -193,6 +206,14 @@ pub State is saved_state.Stored {
     })
 
     tx.guard_rule("only an admin names a keeper, who has to be a checker", only_checkers_named)
+
+    // Only an admin's change can invite someone or remove an admin, so no other reads the members.
+    senders_are_admins = not is_admin or tx.members.list().items.all(member => {
+      sender = invited_by.get(member.id) else return true
+      not member.invited or access.may_invite(tx.members, sender)
+    })
+
+    tx.guard_rule("an invitation only stands while its sender is an admin", senders_are_admins)
 
     kept_recorded = tx.keeps_rule(
       "everything that's done to a page goes in its history",

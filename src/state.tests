@@ -1,5 +1,6 @@
 // These tests break each rule in `State.rules` on purpose. The mutations never do, so nothing else
 // would notice if a rule were weakened or removed. The same works for a rule that you add.
+import server/password_reset
 
 // These let page_rules.tests make edits that `State.record` never would.
 pub fn empty_state() -> State { State {} }
@@ -44,4 +45,19 @@ test "only a known time zone is saved" {
 
 test "nobody is named as a keeper who isn't a checker" {
   expect not is_allowed("ann", Role.admin.rank(), current => current.keepers.put("it", ["nobody"]))
+}
+
+test "an invitation only stands while its sender is an admin, if that's known" {
+  (rank, is_disabled, is_known) = (each(Role.all).rank(), each(false, true), each(true, false))
+  var after = State {}, tx = saved_state.fake_tx("ann", Moment.epoch(), Role.admin.rank())
+  anything = members.allowed_by_app()
+  eve = members.add_account(edit tx, "eve@example.com", members.no_password(), database)
+  flo = password_reset.invite(edit tx, "flo@example.com", anything, database)
+  if is_known { after.invited_by.put(flo.id, eve.id) }
+
+  members.set_role(edit tx, eve.id, rank, anything, database)
+  if is_disabled { members.disable(edit tx, eve.id, anything, database) }
+  saved_state.run_rules(State {}, after, edit tx)
+  expect (tx.broken_rule is none)
+    == (not is_known or (rank == Role.admin.rank() and not is_disabled))
 }
