@@ -2,6 +2,7 @@ import calls { Seen }
 import test_tabs { css }
 import text_search
 import server/scenarios { anonymous }
+import ../share/wording { Body }
 import ./account { signed_in }
 import ./archive
 import ./main { play }
@@ -26,6 +27,30 @@ test "a checker writes a page, previews it and adds it" with test_tabs {
     expect tab.attribute(css(".prose a"), "href") == "https://rooms.example"
     expect tab.texts(css(".prose p")) == ["<b>Done</b>"]
     expect tab.texts(css(".facts dd")) == ["Mar 15, 2027", "in 14 days", "14 days"]
+  })
+}
+
+test "asterisks and backticks that mark nothing are shown as they were typed" with test_tabs {
+  play(() => {
+    (ann, tab) = (checker("ann"), reader("rae").open_tab("/"))
+    for body in [
+      "Use the card ending ****1234.",
+      "Card **** **** **** 1234",
+      "PIN ****** here",
+      "****",
+      "** **",
+      "```",
+    ] {
+      tab.visit("/pages/{add_page(ann, "Cards", body: Body(body))}")
+      expect tab.texts(css(".prose p")) == [body]
+      expect tab.count(css(".prose strong, .prose code")) == 0
+    }
+
+    tab.visit(
+      "/pages/{add_page(ann, "Cards", body: "Press **Save** when it shows ****\n\n`a**b`")}"
+    )
+    expect tab.texts(css(".prose p")) == ["Press Save when it shows ****", "a**b"]
+    expect tab.texts(css(".prose strong")) == ["Save"] and tab.texts(css(".prose code")) == ["a**b"]
   })
 }
 
