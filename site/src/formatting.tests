@@ -89,3 +89,52 @@ test "nothing but a mark is ever left out of a line" (picks: List<u8>) {
 }
 
 fn without_marks(text: Str) -> Text { text.replace("`", "").replace("*", "") }
+
+fn as_typed(span: Span) -> Text {
+  match span.style {
+    :bold => "**{span.text}**"
+    :code => "`{span.text}`"
+    :plain | :link => span.text
+  }
+}
+
+test "all that's left out of a line is the pair of marks round what's bold or code" (
+  picks: List<u8>,
+) {
+  pieces: [Str] = ["`", "**", "*", " ", "\u{200b}", "é", "a", ".", "http://"]
+  line = picks.map(pick => Text(pieces[Int(pick) % pieces.size])).join("")
+  expect spans(line).map(as_typed).join("") == line
+  expect spans(line).all(span => span.style is :plain or not looks_blank(span.text))
+}
+
+const no_marks: List<Text> = [
+  "*",
+  "***",
+  "****",
+  "*****",
+  "******",
+  "***a***",
+  "``",
+  "```",
+  "``a``",
+  "** **",
+  "` `",
+  "**\u{200b}**",
+]
+
+test "other runs and blank pairs are plain text, and leave the marks around them alone" (
+  picks: List<(Style, u8)>,
+) {
+  var meant = List<Span>()
+  for (style, pick) in picks {
+    text: Text = "a{no_marks[Int(pick) % no_marks.size]}a"
+
+    // Marks don't nest, so a blank pair is only tried in plain text.
+    is_blank_pair = text.contains(" ") or text.contains("\u{200b}")
+    meant.push(Span { style: if style is :link or is_blank_pair { :plain } else { style }, text })
+  }
+
+  drawn = spans(meant.map(as_typed).join(" "))
+  expect drawn.filter(span => span.style != :plain) == meant.filter(span => span.style != :plain)
+  expect drawn.map(span => span.text).join("") == meant.map(span => span.text).join(" ")
+}
