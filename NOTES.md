@@ -85,4 +85,5 @@ Here a checker is a checker or an admin who has joined and isn't disabled.
 - If a page is confirmed while someone else is correcting it, both count, in the order that they arrive.
 - If a page is corrected while someone else is correcting it, or has a draft of it, her save is stopped, and she chooses "Keep mine" or "Use theirs" for a title or a text that both changed. Under her text she sees each line in which hers differs from the page as it now stands, and who last corrected it, with his note. That follows her typing, and stays after she has chosen.
 - Each step of a list is shown with the number that was typed, so "1. 1. 1." isn't renumbered as it is in Markdown.
+- Only a run of exactly two asterisks, or a lone backtick, is a mark, and only in a pair round something that isn't blank. Any other is shown as it was typed. A line's marks pair off from the left, so neither mark of `** **` pairs with a later one.
 - A search looks for its first ten words, and ignores the rest.

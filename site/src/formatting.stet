@@ -67,21 +67,33 @@ pub fn spans(line: Str) -> List<Span> {
     .filter(span => not span.text.is_empty())
 }
 
-// Gives `style` to what's between each pair of marks. A mark that has no partner stays in the text.
+// Gives `style` to what's between each pair of marks. A mark that has no partner stays in the text,
+// and so does a pair round a blank.
 fn between(text: Str, mark: Str, style: Style) -> List<Span> {
-  parts = text.split_text(mark).list()
-  var found = List<Span>()
-  for i, part in parts {
-    if i % 2 == 0 {
-      found.push(plain(part))
-    } else if i == parts.size - 1 {
-      found.push(plain("{mark}{part}"))
-    } else {
-      found.push(Span { style, text: part })
-    }
+  var found = List<Span>(), done = 0
+  for pair in places_of(mark, text).chunks(2) {
+    [opening, closing] = pair else break
+    inside = text[opening + mark.size..closing]
+    if looks_blank(inside) { continue }
+    found.push(plain(text[done..opening]))
+    found.push(Span { style, text: inside })
+    done = closing + mark.size
   }
 
+  found.push(plain(text[done..]))
   found
+}
+
+// A longer or shorter run of a mark's character isn't that mark.
+fn places_of(mark: Str, text: Str) -> List<Int> {
+  var places = List<Int>(), run_start = 0
+  for at in 0..=text.size {
+    if at < text.size and text[at] == mark[0] { continue }
+    if at - run_start == mark.size { places.push(run_start) }
+    run_start = at + 1
+  }
+
+  places
 }
 
 fn with_links(text: Str) -> List<Span> {
@@ -99,7 +111,7 @@ fn with_links(text: Str) -> List<Span> {
 
 // Punctuation after an address belongs to the sentence, and so does a bracket that it didn't open.
 fn leading_address(text: Str) -> Str {
-  (word, _) = unicode.split_prefix_where(text, c => not ends_address(c))
+  (word, _) = unicode.split_prefix_where(text.cut_text("**").0, c => not ends_address(c))
   unopened = word.bytes.count(c => c is ')' | ']') - word.bytes.count(c => c is '(' | '[')
   var address = without_punctuation(word)
   for _ in 0..unopened {
@@ -111,7 +123,7 @@ fn leading_address(text: Str) -> Str {
 }
 
 fn ends_address(c: Char) -> Bool {
-  c.is_space() or c is '<' | '>' | '"' | '“' | '”' | '«' | '»' | '。'
+  c.is_space() or c is '`' | '<' | '>' | '"' | '“' | '”' | '«' | '»' | '。'
 }
 
 fn without_punctuation(text: Str) -> Str {

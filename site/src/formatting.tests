@@ -72,7 +72,8 @@ test "a link is exactly its address, however a sentence wraps that" {
 
   brackets: [(Str, Str)] = [("", ""), ("(", ")"), ("(see ", ".)"), ("[", "]"), ("<", ">")]
   quotes: [(Str, Str)] = [("\"", "\""), ("'", "'"), ("“", "”"), ("‘", "’"), ("„", "“"), ("«", "»")]
-  for (opening, closing) in brackets + quotes {
+  stray_marks: [(Str, Str)] = [("", "`"), ("```", "```"), ("", "**"), ("***", "***")]
+  for (opening, closing) in brackets + quotes + stray_marks {
     for ending in ["", ".", ", or ask", "?!", "\u{a0}today", "。次に"] {
       links = spans("Open {opening}{address}{closing}{ending}").filter(span => span.style is :link)
       expect links.map(link => link.text) == [address]
