@@ -1,6 +1,7 @@
 import tasks
 import test_tabs { css }
 import server/scenarios { anonymous, becomes_true, kill, start, wait }
+import ../share/wording { Body }
 import ./account { signed_in }
 import ./doubts
 import ./main { play }
@@ -175,6 +176,58 @@ test "a stray space isn't a correction, so it doesn't let the last corrector con
       and e.message == "You haven't changed anything, so there's no correction to save."
     expect standing(ann, id) == "every 7 days, due 2027-03-01"
     expect ann.send(confirming(ann, id)) fails e and e.kind is :forbidden
+  })
+}
+
+const no_change = "You haven't changed anything, so there's no correction to save."
+
+test "an empty line that no reader sees isn't a correction, so it settles nothing" {
+  play(() => {
+    (ann, bo, rae) = (checker("ann"), checker("bo"), reader("rae"))
+    id = add_page(ann, "Copier")
+    wait_days(2)
+    correct_page(ann, id, "# Steps\n1. Open the lid\n2. Press Start")
+    wait_days(7)
+    rae.send(Server.doubts.flag(id, "There's no Start button."))
+    expect correct_page(bo, id, "# Steps\n\n1. Open the lid\n2. Press Start") fails e
+      and e.message == no_change
+    expect open_page(rae, id).summary.status is :doubted
+    expect standing(ann, id) == "every 7 days, due 2027-03-10"
+    expect ann.send(confirming(ann, id)) fails e and e.kind is :forbidden
+  })
+}
+
+test "another way to type the same list, heading or note isn't a correction" {
+  play(() => {
+    ann = checker("ann")
+    retypings: [(Body, Body)] = [
+      ("Do this:\n- a", "Do this:\n\n- a"),
+      ("1. a\n\n> n", "1. a\n> n"),
+      ("- a", "* a"),
+      ("# a", "## a"),
+    ]
+    for (was, now) in retypings {
+      id = add_page(ann, "Copier", body: was)
+      expect correct_page(ann, id, now) fails e and e.message == no_change
+    }
+  })
+}
+
+test "a change that only shows in how the text is drawn is a correction" {
+  play(() => {
+    ann = checker("ann")
+    changes: [(Body, Body)] = [
+      ("1.\tOpen\n2.\tPress\n\n•\tA4", "1. Open\n2. Press\n\n• A4"),
+      ("Ask Jo\nThen go", "Ask Jo\n\nThen go"),
+      ("Ask Jo", "**Ask Jo**"),
+      ("1. a\n2. b", "2. a\n3. b"),
+      ("Card 1234", "Card ****1234"),
+    ]
+    for (was, now) in changes {
+      id = add_page(ann, "Copier", body: was)
+      correct_page(ann, id, now)
+      expect standing(ann, id) == "every 7 days, due 2027-03-08"
+    }
   })
 }
 
