@@ -2,9 +2,9 @@
 import locale
 import extra/diff_view
 import extra/prose_diff { Paragraph }
+import ../../share/formatting { LineKind, Span }
 import ../../share/wording { Wording }
 import ../../src/history
-import ./formatting { LineKind, Span }
 import ./remark_text { RemarkText }
 import ./shell { Shell }
 

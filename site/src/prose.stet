@@ -1,5 +1,5 @@
 // Draws the body of a page.
-import ./formatting { Block }
+import ../../share/formatting { Block }
 
 pub view Prose(body: Str) {
   <div class="prose">
