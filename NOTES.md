@@ -24,7 +24,7 @@
 - A correction halves it, rounded down to whole days, and no lower than the shortest limit.
 - Nothing else changes what a page has earned, or the day on which it was last checked.
 - A page's interval is always within today's limits.
-- A page's wording changes only by a correction, and a correction has to change it. Spaces and blank lines that a reader can't see don't count. Any visible change does, even a full stop.
+- A page's wording changes only by a correction, and a correction has to change it. Unseen characters aside, it counts as a change exactly when readers would see one, even a full stop. It's refused if the title and text would be drawn as before.
 - Nobody saves a blank title, topic, text, reason or name.
 - In judging whether something is blank, or whether a correction changes anything, U+00AD, U+200B, U+200E, U+200F, U+2060 and U+FEFF count as nothing. So taking out only one of those is no change, even where it breaks a link or a heading.
 - The first confirmation after a correction is never by that correction's author. Once a colleague has confirmed it, she may confirm at later reviews.
@@ -86,4 +86,5 @@ Here a checker is a checker or an admin who has joined and isn't disabled.
 - If a page is corrected while someone else is correcting it, or has a draft of it, her save is stopped, and she chooses "Keep mine" or "Use theirs" for a title or a text that both changed. Under her text she sees each line in which hers differs from the page as it now stands, and who last corrected it, with his note. That follows her typing, and stays after she has chosen.
 - Each step of a list is shown with the number that was typed, so "1. 1. 1." isn't renumbered as it is in Markdown.
 - Only a run of exactly two asterisks, or a lone backtick, is a mark, and only in a pair round something that isn't blank. Any other is shown as it was typed. A line's marks pair off from the left, so neither mark of `** **` pairs with a later one.
+- Making a space or a heading's words bold is no change, since it doesn't show.
 - A search looks for its first ten words, and ignores the rest.

@@ -6,7 +6,9 @@ An office's how-to pages, each of which earns its own review interval. A confirm
 - **Checkers** also write pages, are led through their own due pages, pass one that they can't judge, see what each correction changed, and see who keeps each topic and eight weeks of load.
 - **Admins** also set the limits and the time zone, name each topic's keepers, rename a topic or join it to another, hide a doubt's reason or a checker's note from readers, and invite everyone else. Any admin can demote or disable another.
 
-Taking out only an unseen character, such as a soft hyphen that breaks a link, is refused as no change. Make a visible change with it.
+A correction is refused as no change exactly when the title and text would be drawn as before, with two limits:
+- Six unseen characters count as nothing: U+00AD, U+200B, U+200E, U+200F, U+2060 and U+FEFF. So taking out only a soft hyphen that breaks a link is refused. Make a visible change with it.
+- Other characters are compared by their codes, and not by how they look. So adding U+200D or U+FE0F, retyping "é" as two characters, or swapping a space for a no-break one counts as a change, though readers may see none. Spaces of any kind at the end of a line don't count, and a line of only spaces, U+200C and U+200D is an empty one.
 
 A rename leaves a topic's archived pages under the old name. To rename those too, restore them first.
 
@@ -25,7 +27,7 @@ To check a change, run `stet prove --thorough` and `stet test --thorough --scrip
 All of the proofs trust Stet's store, and its sign-in to say who is calling. No change skips them. They stop at the server, so what the screens draw and send is only tested.
 
 Several of the proved rules rely on these four jobs, which are only tested:
-- **Telling what a reader can't see.** This has known misses, which REVIEWS.md lists. A blank line beside a heading, a list or a note counts as a change even where it doesn't show. Unseen characters may count too, apart from U+00AD, U+200B, U+200E, U+200F, U+2060 and U+FEFF.
+- **Telling what a reader can't see,** within the two limits above. The server reads a text with the code that draws it, and src/drawing.tests compares its answers with the drawn pages.
 - **Telling whether two names are one topic.**
 - **Working out which day it is** in the office's time zone.
 - **Working out how long a page has been due,** and so when its seven days with its keepers are over. Whether it's due is proved.

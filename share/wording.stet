@@ -1,6 +1,7 @@
 // What people write. A form shows the message that follows each `where`.
 import json { Json }
 import unicode
+import ./formatting { LineKind, Span, Style }
 
 pub type Title = Text
   where not it.is_blank() and it.char_count() <= 120, "Enter a title of up to 120 characters."
@@ -55,28 +56,49 @@ fn without_unseen(text: Str) -> Text {
   kept
 }
 
-// Whether the two differ at most in characters, spaces and blank lines that a reader can't see.
+// Whether the two would be drawn alike. An unseen character counts as nothing, but can break a
+// heading or a link, so the texts are also tried without those.
 pub fn Wording.reads_like(self, other: Wording) -> Bool {
-  as_shown(@title) == as_shown(other.title) and as_shown(@body) == as_shown(other.body)
+  title_as_seen(@title) == title_as_seen(other.title)
+    and (body_as_seen(@body) == body_as_seen(other.body)
+      or body_as_seen(without_unseen(@body)) == body_as_seen(without_unseen(other.body)))
 }
 
-// A run of spaces is shown as one, and so is a run of blank lines. Neither shows at an end.
-fn as_shown(text: Str) -> Text {
-  var shown = "", follows_gap = false
-  for line in without_unseen(text).lines() {
-    if line.is_blank() {
-      follows_gap = true
-      continue
-    }
+// One thing that a reader sees on a line. Each piece of code is drawn in a box of its own.
+type Seen = character(Char, Style) | code_box
 
-    if not shown.is_empty() {
-      shown.add(if follows_gap { "\n\n" } else { "\n" })
-    }
+fn title_as_seen(title: Str) -> List<Seen> { line_as_seen([Span { style: :plain, text: title }]) }
 
-    (written, _) = unicode.split_suffix_where(line, c => c.is_space())
-    shown.add(written.words().list().join(" "))
-    follows_gap = false
+fn body_as_seen(body: Str) -> List<(LineKind, List<List<Seen>>)> {
+  formatting.blocks(body).map(block => {
+    is_heading = block.kind is :heading
+    (
+      block.kind,
+      block.lines.map(line => line_as_seen(formatting.spans(line), is_heading: is_heading)),
+    )
+  })
+}
+
+// A browser draws a run of spaces as one, and none at the ends of a line. Bold doesn't show on a
+// space, or in a heading.
+fn line_as_seen(spans: [Span], is_heading: Bool = false) -> List<Seen> {
+  var seen = List<Seen>(), follows_gap = true
+  for span in spans {
+    if span.style is :code { seen.push(:code_box) }
+    for c in span.text.chars {
+      is_gap = c is ' ' | '\t' | '\r' | '\n'
+      if is_unseen(c) or (is_gap and follows_gap) { continue }
+      style = if span.style is :bold and (is_heading or c.is_space()) { :plain } else { span.style }
+      seen.push(:character(if is_gap { ' ' } else { c }, style))
+      follows_gap = is_gap
+    }
   }
 
-  shown
+  // Any other kind of space only shows at the end if it's in a box.
+  while seen.last() is some(:character(c, style))
+      and (c == ' ' or (c.is_space() and style != :code)) {
+    _ = seen.pop()
+  }
+
+  seen
 }

@@ -70,3 +70,12 @@ test "a character looks blank exactly when it's blank or one of the unseen six" 
     expect looks_blank(text) == (text.is_blank() or unseen.has(text))
   }
 }
+
+test "an unseen character that breaks a heading or a mark never makes a change by itself" {
+  (one, other) = each(
+    ("#\u{200b} Steps", "# Steps"),  // These only differ in that character.
+    ("*\u{ad}*Save**", "**Save**"),
+    ("#\u{200b} Steps", "#\tSteps"),  // These are drawn alike.
+  )
+  expect Wording { title: "Wi-Fi", body: one }.reads_like(Wording { title: "Wi-Fi", body: other })
+}

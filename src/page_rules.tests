@@ -161,10 +161,9 @@ test "new wording is a correction by its writer" {
     == rule
 }
 
-test "a correction changes more than stray spaces" {
+test "a correction changes what readers see" {
   now = Page { ..corrected(due_page()), wording: Wording { title: "Wi-Fi", body: "Ask  Jo." } }
-  expect broken_by_step(due_page(), now, :corrected)
-    == "a correction changes more than stray spaces"
+  expect broken_by_step(due_page(), now, :corrected) == "a correction changes what readers see"
 }
 
 test "no page is given a blank title, topic or text" {

@@ -264,7 +264,7 @@ pub State is saved_state.Stored {
     proved require kept_signed
 
     is_visible = all_steps(before, after, tx, page_rules.correction_is_visible)
-    kept_visible = tx.keeps_rule("a correction changes more than stray spaces", is_visible)
+    kept_visible = tx.keeps_rule("a correction changes what readers see", is_visible)
     proved require kept_visible
 
     not_own = all_steps(before, after, tx, page_rules.not_own_correction)
