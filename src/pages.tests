@@ -6,7 +6,8 @@ import ../share/wording { Body }
 import ./account { signed_in }
 import ./archive
 import ./main { play }
-import ./scenes { add_page, checker, open_page, reader, standing }
+import ./people { invited }
+import ./scenes { add_page, checker, listed, move_page, open_page, reader, standing }
 import ./library
 import ./topics
 
@@ -112,6 +113,20 @@ test "a topic keeps the spelling that it first had" {
   })
 }
 
+test "a topic's name is the same whatever its spaces and unseen characters" {
+  play(() => {
+    (ann, (_, bo_id)) = (checker("ann"), invited("bo", :checker))
+    _ = add_page(ann, "Payslips", topic: "Pay roll")
+    signed_in("admin").send(Server.topics.name_keeper("Pay roll", bo_id))
+    for topic in ["Pay  roll", "pay roll\u{200b}", "Pay\u{a0}roll"] {
+      _ = add_page(ann, "Overtime", topic: Topic(topic))
+    }
+
+    move_page(ann, add_page(ann, "Pensions"), "Pay\troll")
+    expect listed(ann) == ["Pay roll (bo): 5 in use, 0 due"]
+  })
+}
+
 test "a page that's restored doesn't split its topic in two" {
   play(() => {
     ann = checker("ann")
@@ -143,8 +158,8 @@ test "no topic is listed twice, whatever is done to its pages" (steps: [(Filing,
         :rename => admin.send(Server.topics.rename(page.summary.topic, topic))
       }
 
-      listed = ann.send(Server.library.topics())
-      expect Set.of(listed.map(name => text_search.fold(name.trim()))).size == listed.size
+      names = ann.send(Server.library.topics())
+      expect Set.of(names.map(name => text_search.fold(name.trim()))).size == names.size
     }
   })
 }

@@ -399,6 +399,20 @@ test "the form says that a topic will join another before it's saved" with test_
   })
 }
 
+test "a name that only looks new joins the topic that it looks like" with test_tabs {
+  play(() => {
+    office = set_up()
+    office.ada.send(Server.topics.name_keeper("Office", office.bo_id))
+    tab = office.ada.open_tab("/topics")
+    tab.click("Rename Office")
+    tab.type("New name", "Finance\u{200b}")
+    expect tab.is_visible("Office will join Finance, and the two will be one topic.")
+    tab.click("Save")
+    expect listed(office.ada) == ["Finance (ann, bo): 2 in use, 0 due", "IT (bo): 2 in use, 0 due"]
+    expect office.later_entries(office.parking) == ["moved by Ada: From Office to Finance"]
+  })
+}
+
 test "a topic isn't joined to one that's too new for the form to have said so" with test_tabs {
   play(() => {
     office = set_up()
