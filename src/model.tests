@@ -22,7 +22,7 @@ import ./queue { WaitingFor }
 import ./records { Action }
 import ./reviews
 import ./roles { Role }
-import ./scenes { add_page, checker, open_page, reader, wait_days }
+import ./scenes { add_page, checker, open_page, reader, untidy, wait_days }
 import ./topics
 
 type Person = ann | bo | rae | admin  // Bo starts as an admin too, and Rae as a reader.
@@ -408,7 +408,7 @@ fn tried(client: TestClient, call: calls.ExportCall<()>, is_proper: Bool) -> Boo
   is_proper
 }
 
-const spellings: List<Topic> = ["Office", "OFFICE", "IT", "it"]
+const spellings: List<Topic> = ["Office", "OFFICE", "IT desk", "it desk"]
 
 const page_actions: List<Action> = [
   :confirmed, :corrected, :doubted, :doubted, :doubted, :moved, :moved, :archived, :restored,
@@ -487,7 +487,7 @@ test "the server shares out the work as the model does" (seed: u32) with scenari
 
           if tried(
             clients[Int(renamer)],
-            Server.topics.rename(renamed, topic),
+            Server.topics.rename(renamed, untidy(topic, rng.below(1000))),
             model.accepts_rename(renamer, renamed.lower_ascii(), topic),
           ) {
             model.rename(renamer, renamed.lower_ascii(), topic)
@@ -500,7 +500,7 @@ test "the server shares out the work as the model does" (seed: u32) with scenari
         }
         else => {
           action = page_actions[rng.below(page_actions.size)]
-          text: Text = if action is :moved { topic } else { "Turn {turn}" }
+          text: Text = if action is :moved { untidy(topic, rng.below(1000)) } else { "Turn {turn}" }
           is_proper = model.accepts(story, person, action, 0, [])
           expect is_accepted(client, action, 0, open_page(admin, story.id), text) == is_proper
           if is_proper { model.record(page, person, action, 0, text) }

@@ -7,7 +7,7 @@ import ./account { signed_in }
 import ./archive
 import ./main { play }
 import ./people { invited }
-import ./scenes { add_page, checker, listed, move_page, open_page, reader, standing }
+import ./scenes { add_page, checker, listed, move_page, open_page, reader, standing, untidy }
 import ./library
 import ./topics
 
@@ -124,6 +124,20 @@ test "a topic's name is the same whatever its spaces and unseen characters" {
 
     move_page(ann, add_page(ann, "Pensions"), "Pay\troll")
     expect listed(ann) == ["Pay roll (bo): 5 in use, 0 due"]
+  })
+}
+
+test "a page that's added, moved or renamed gets the name that's seen, however that's typed" (
+  seed: u16,
+) {
+  play(() => {
+    ada = signed_in("admin")
+    id = add_page(ada, "Payslips", topic: untidy("Pay roll", seed))
+    expect open_page(ada, id).summary.topic == "Pay roll"
+    move_page(ada, id, untidy("Café à la", seed))
+    expect open_page(ada, id).summary.topic == "Café à la"
+    ada.send(Server.topics.rename("Café à la", untidy("Front desk", seed)))
+    expect open_page(ada, id).summary.topic == "Front desk"
   })
 }
 

@@ -1,6 +1,7 @@
 // What the scenes share. Each starts on Monday, March 1, 2027, with limits of 3 and 180 days, and
 // 14 for a new page.
 import calls { Edit, ExportCall, Seen }
+import random
 import test_tabs { BrowserTab, css }
 import server/scenarios { TestClient, day, wait }
 import ../share/wording { Body, Title, Topic, Wording }
@@ -94,6 +95,22 @@ pub fn share_out() -> Team {
   ada.send(Server.topics.name_keeper("Finance", ann_id))
   ada.send(Server.topics.name_keeper("IT", bo_id))
   Team { ada, ann, bo, rae, ada_id, ann_id, bo_id, wifi, parking, expenses }
+}
+
+const unseen: List<Text> = ["", "\u{ad}", "\u{200b}", "\u{200e}", "\u{200f}", "\u{2060}", "\u{feff}"]
+const spaces: List<Text> = [" ", "\t", "\n", "\r\n", "\u{a0}", "\u{2009}", "\u{2028}", "\u{3000}"]
+
+// Another way to type a topic's name, with unseen characters anywhere, and other runs of spaces.
+pub fn untidy(name: Str, seed: Int) -> Text {
+  var rng = random.new(u32(seed)), typed = ""
+  for c in "{" ".repeat(rng.below(2))}{name}{" ".repeat(rng.below(2))}".chars {
+    for _ in 0..=if c == ' ' { rng.below(2) } else { 0 } {
+      typed.add(if c == ' ' { spaces[rng.below(spaces.size)] } else { "{c}" })
+      typed.add(unseen[rng.below(unseen.size)])
+    }
+  }
+
+  typed
 }
 
 // What the Topics screen is sent.
