@@ -71,9 +71,11 @@ Here a checker is a checker or an admin who has joined and isn't disabled.
 - Until a week is chosen, Coming weeks shows the first in which that load has a review, whether scheduled or expected again, or else this week.
 - A page that's due says when it "Fell due", and any other gives its "Next review".
 - Moving a page to another topic isn't a correction. Changing its title is.
+- When a page is added or moved, or a topic renamed, the typed name is tidied first. The six unseen characters are dropped, and so are the spaces at its ends, and each run of spaces of any kind, tabs or line breaks becomes one space. It then has to have 1 to 40 characters and not be blank.
+- Look-alike topics that an earlier release saved keep their pages and keepers until an admin joins them by a rename. A page that's added or moved to one gets the tidied name, even if that makes a new topic with no keeper.
 - A page that's added or moved spells its topic as any other page already does, even an archived one, whatever capitals are typed.
 - A rename moves each of the topic's pages in use at once, under the admin's name, so a checker who had one open looks again before she confirms. The keepers come too, in the same order.
-- Spaces at the ends of a new name are dropped, and then it has to have 1 to 40 characters and not be blank. A change of capitals alone is a rename. The very same name is accepted and changes nothing. Any other is refused if the topic has no page in use.
+- A change of capitals alone is a rename. The very same name is accepted and changes nothing. Any other is refused if the topic has no page in use.
 - Renaming a topic to another's name, whatever the capitals, joins it to that one, even if that one's pages are all archived. The other's spelling stays, and its keepers come first, each person once. The form says so first, and if the other topic is too new for it to have said so, the save is refused and she can save again.
 - An archived page keeps its spelling through a change of capitals, and is still in the same topic. A topic is listed, and given to pages, as its oldest page in use spells it, or else its oldest archived one. So restoring a page can bring back the old capitals, until that page is moved to the topic again.
 - An admin hides or shows one reason or note at a time, from the page's history. That's refused for an entry with no words, and for one that's already as asked. A move's "From Office to Payroll" is neither, so it can't be hidden.

@@ -19,7 +19,15 @@ pub const title_needed = "Enter a title of up to 120 characters."
 pub const body_needed = "Write the page, in up to 20,000 characters."
 pub const topic_needed = "Enter a topic of up to 40 characters."
 
-// Every spelling of a topic has the same key.
+// A topic's name as a form sends it, before it's `tidied`.
+pub type TypedTopic = Text
+  where not it.is_blank() and tidied(it).char_count() <= 40, "Enter a topic of up to 40 characters."
+
+// A typed name with no unseen characters, and one plain space between its words.
+pub fn tidied(name: Str) -> Text { unicode.words(without_unseen(name)).join(" ") }
+
+// Every spelling of a topic has the same key. This doesn't tidy, since look-alikes that an earlier
+// release saved stay apart, each with its own keepers.
 pub fn topic_key(topic: Str) -> Text { unicode.name_key(topic) }
 
 pub type Note = Text where it.char_count() <= 500, "Keep the note to 500 characters."

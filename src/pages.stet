@@ -4,7 +4,8 @@ import time { Date }
 import server/backend { Now, Tx, User }
 import ../share/bars { Bar }
 import ../share/wording {
-  Topic, Wording, body_needed, looks_blank, title_needed, topic_key, topic_needed,
+  Topic, TypedTopic, Wording, body_needed, looks_blank, tidied, title_needed, topic_key,
+  topic_needed,
 }
 import ./access
 import ./account
@@ -93,14 +94,21 @@ pub fn refuse_blank(text: Str, message: Str, field: Str? = none) {
   if looks_blank(text) { fail calls.invalid(message, field: field) }
 }
 
-pub data NewPage { wording: Wording, topic: Topic }
+// The topic that someone means by what she typed.
+pub fn topic_named(typed: Str, field: Str? = none) -> Topic {
+  topic = Topic.of(tidied(typed)) else fail calls.invalid(topic_needed, field: field)
+  refuse_blank(topic, topic_needed, field: field)
+  topic
+}
+
+pub data NewPage { wording: Wording, topic: TypedTopic }
 
 // allow(mass-assignment): A checker writes all of the wording.
 export mutation add(user: User, edit db: State, edit tx: Tx, typed: NewPage) -> Text {
   claim fails
     == (access.is_reader(user)
       or looks_blank(typed.wording.title)
-      or looks_blank(typed.topic)
+      or looks_blank(tidied(typed.topic))
       or looks_blank(typed.wording.body))
   claim if succeeds {
     db.only_did(old db, result, :added) and db.pages.row(result)?.wording == typed.wording
@@ -108,13 +116,13 @@ export mutation add(user: User, edit db: State, edit tx: Tx, typed: NewPage) -> 
 
   access.require_checker(user)
   refuse_blank(typed.wording.title, title_needed, field: "wording.title")
-  refuse_blank(typed.topic, topic_needed, field: "topic")
+  named = topic_named(typed.topic, field: "topic")
   refuse_blank(typed.wording.body, body_needed, field: "wording.body")
 
   id = tx.new_id()
   if db.pages.has(id) { panic("a new id isn't in use") }
 
-  topic = usual_spelling(db, user, id, typed.topic)
+  topic = usual_spelling(db, user, id, named)
   if looks_blank(topic) { panic("another spelling of a topic has the same letters") }
 
   page = Page {
@@ -132,10 +140,10 @@ export mutation move(
   edit db: State,
   edit tx: Tx,
   id: Text,
-  change: Edit<Topic>,
-) -> Topic {
+  change: Edit<TypedTopic>,
+) -> TypedTopic {
   page = access.page_to_change(db, user, id)
-  topic = usual_spelling(db, user, id, change.over(page.topic))
+  topic = usual_spelling(db, user, id, topic_named(change.over(page.topic)))
   refuse_blank(topic, topic_needed)
   if topic != page.topic {
     db.record(tx, id, Page { ..page, topic }, :moved, note: "From {page.topic} to {topic}")
@@ -164,5 +172,5 @@ fn usual_spelling(db: State, user: User, id: Str, typed: Topic) -> Topic {
   }
 
   if archived is some(spelling) { return own else spelling }
-  Topic.of(typed.trim()) else typed
+  typed
 }

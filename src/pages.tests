@@ -141,6 +141,26 @@ test "a page that's added, moved or renamed gets the name that's seen, however t
   })
 }
 
+test "a topic's 40 characters are counted once its name is tidied" with test_tabs {
+  play(() => {
+    (ann, name) = (checker("ann"), "a".repeat(38))
+    tab = ann.open_tab("/new")
+    for label in ["Title", "Text of the page"] { tab.type(label, "Fax") }
+    tab.type("Topic", "{name} bc")
+    tab.click("Add page")
+    expect tab.is_visible("Enter a topic of up to 40 characters.")
+    tab.type("Topic", " {name}  b\u{200b}")
+    tab.click("Add page")
+    expect listed(ann) == ["{name} b (): 1 in use, 0 due"]
+
+    tab.click("More for this page")
+    tab.click("Move to another topic")
+    tab.type("Topic", " {name}  c\u{200b}")
+    tab.click("Move")
+    expect listed(ann) == ["{name} c (): 1 in use, 0 due"] and not tab.is_visible("Move this page")
+  })
+}
+
 test "a page that's restored doesn't split its topic in two" {
   play(() => {
     ann = checker("ann")

@@ -97,7 +97,16 @@ pub fn share_out() -> Team {
   Team { ada, ann, bo, rae, ada_id, ann_id, bo_id, wifi, parking, expenses }
 }
 
-const unseen: List<Text> = ["", "\u{ad}", "\u{200b}", "\u{200e}", "\u{200f}", "\u{2060}", "\u{feff}"]
+const unseen: List<Text> = [
+  "",
+  "\u{ad}",
+  "\u{200b}",
+  "\u{200e}",
+  "\u{200f}",
+  "\u{2060}",
+  "\u{feff}",
+]
+
 const spaces: List<Text> = [" ", "\t", "\n", "\r\n", "\u{a0}", "\u{2009}", "\u{2028}", "\u{3000}"]
 
 // Another way to type a topic's name, with unseen characters anywhere, and other runs of spaces.

@@ -3,9 +3,8 @@ import calls
 import fields
 import text_search
 import time { Date }
-import unicode
 import server/backend { Now, Staff, Tx, User }
-import ../share/wording { Topic, topic_key, topic_needed }
+import ../share/wording { Topic, tidied, topic_key, topic_needed }
 import ./access
 import ./account
 import ./pages
@@ -89,7 +88,7 @@ fn remove_from(edit db: State, key: Str, user_id: Str) {
 }
 
 // Moves a topic's pages in use. Nothing is done to an archived page, so that keeps the old name.
-// `name` isn't a Topic until the spaces at its ends are dropped. `may_join` is whether the form
+// `name` isn't a Topic until it's tidied. `may_join` is whether the form
 // has said that another topic has that name.
 export mutation rename(
   _: Staff,
@@ -109,13 +108,13 @@ export mutation rename(
         if was.is_archived or topic_key(was.topic) != topic_key(topic) {
           now == was
         } else {
-          topic_key(now.topic) == topic_key(unicode.trim(name))
+          topic_key(now.topic) == topic_key(tidied(name))
         }
       }
     }
   }
 
-  typed = Topic.of(unicode.trim(name)) else fail calls.invalid(topic_needed, field: "name")
+  typed = pages.topic_named(name, field: "name")
   (old_key, new_key) = (topic_key(topic), topic_key(typed))
   first = leading_page(db, old_key) else fail calls.invalid(no_such_topic)
   if typed == first.topic { return }

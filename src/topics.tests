@@ -1,6 +1,9 @@
 import tasks
 import test_tabs { css }
+import server/saved_state
 import server/scenarios { kill, start, wait }
+import ../share/wording { Wording }
+import ./schedule { Schedule }
 import ./main { play }
 import ./people { id_of }
 import ./scenes {
@@ -166,4 +169,27 @@ test "an office with no pages has no topics, and a reader can't open them" with 
     expect checker("cy").open_tab("/topics").is_visible("There are no topics until a page has one.")
     expect reader("rae").open_tab("/topics").is_visible("Only checkers can do that.")
   })
+}
+
+test "a look-alike that an earlier release saved keeps its page and keeper until it's joined" {
+  look_alike: Topic = each("Pay  roll", "Pay roll\u{200b}", "Pay\u{a0}roll")
+  var db = state.empty_state(), tx = saved_state.fake_tx("ada", Moment.epoch())
+  schedule = Schedule { earned: 14, since: db.today(tx.now) }
+  for (id, topic) in [("ann", Topic("Pay roll")), ("bo", copy look_alike)] {
+    db.record(
+      tx,
+      id,
+      Page { wording: Wording { title: "Pay", body: "Ask Jo." }, topic, schedule },
+      :added,
+    )
+    db.keepers.put(topic_key(topic), [id])
+  }
+
+  expect db.keepers_of("Pay roll") == ["ann"] and db.keepers_of(look_alike) == ["bo"]
+
+  // A test can't make a Staff, so these are the steps of `rename`.
+  name = pages.topic_named(look_alike)
+  move_pages(edit db, tx, topic_key(look_alike), name)
+  bring_keepers(edit db, topic_key(look_alike), topic_key(name))
+  expect db.pages.get("bo")?.topic == "Pay roll" and db.keepers_of("Pay roll") == ["ann", "bo"]
 }

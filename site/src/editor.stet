@@ -3,7 +3,7 @@ import editing { Draft }
 import text_search
 import widgets/combobox
 import widgets/tabs
-import ../../share/wording { Body, Topic }
+import ../../share/wording { Body, TypedTopic }
 import ../../src/library
 import ./prose { Prose }
 
@@ -42,7 +42,7 @@ pub view BodyField(edit body: Draft<Body>) {
 }
 
 // Suggests the topics that are in use, and takes a new one too.
-pub view TopicField(edit topic: Draft<Topic>) {
+pub view TopicField(edit topic: Draft<TypedTopic>) {
   live known = Server.library.topics()
   live matches = (@known else []).filter(name => text_search.contains(name, @topic.text()))
 

@@ -4,6 +4,7 @@ import editing { Draft }
 import icons { Icon }
 import widgets/dialog
 import widgets/menus
+import ../../share/wording { TypedTopic }
 import ../../src/archive
 import ../../src/pages { OpenPage }
 import ./editor { TopicField }
@@ -34,7 +35,7 @@ pub view PageMenu(page: OpenPage) {
 }
 
 view MoveDialog(page: OpenPage, on.close) {
-  var draft = Draft.of(page.summary.topic)
+  var draft = Draft.of(TypedTopic(page.summary.topic))
 
   <dialog.Dialog aria-label="Move this page" on.close={on.close()}>
     <form

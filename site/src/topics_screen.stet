@@ -3,7 +3,7 @@ import text_search
 import extra/data_table
 import widgets/combobox { Option }
 import widgets/dialog
-import ../../share/wording { Topic, topic_key }
+import ../../share/wording { Topic, tidied, topic_key }
 import ../../src/account
 import ../../src/topics { Checker, KeptTopic }
 import ./layout { Field }
@@ -83,7 +83,7 @@ view TopicTable(
 view RenameDialog(topic: Topic, listed: List<KeptTopic>, on.close) {
   var name: Text = topic
   live joined = listed.first_where(other => {
-    topic_key(other.name) == topic_key(@name) and topic_key(other.name) != topic_key(topic)
+    topic_key(other.name) == topic_key(tidied(@name)) and topic_key(other.name) != topic_key(topic)
   })
 
   <dialog.Dialog aria-label="Rename this topic" on.close={on.close()}>
