@@ -43,6 +43,8 @@ pub Wording is Json
 
 // Unlike `is_blank`, this also sees through soft hyphens and direction marks.
 pub fn looks_blank(text: Str) -> Bool {
+  claim if text.is_blank() { result }
+
   for c in text.chars {
     is_joiner = c is '\u{200c}' | '\u{200d}'  // These only show in how their neighbors are drawn.
     if not (c.is_space() or is_unseen(c) or is_joiner) { return false }
