@@ -105,6 +105,36 @@ def check_long_history(admin, reader):
     assert "🔑" not in str([reader.timed("history/of_page", id=page_id), reader.timed("doubts/mine")])
 
 
+def check_formatting(admin):
+    """The server reads a correction as it's drawn, so this tries the texts that take most reading."""
+    for piece in ["**a** ", "`a`*", "*", "http://a ", "http://**", "http://a))", "- a\n", "a\n\n"]:
+        was = {"title": "Marks", "body": piece * (19_999 // len(piece))}
+        page_id = admin.add_page(was["title"], "Office", was["body"])
+        start = time.monotonic()
+        for ending, status in [("\u200b", 400), ("b", 200)]:
+            change = {"was": was, "now": {**was, "body": was["body"] + ending}}
+            reply, _ = admin.post("reviews/correct", id=page_id, times_doubted=0, change=change)
+            assert reply.status == status, (piece, reply.status)
+        print(f"correcting a page of {piece!r} twice: {(time.monotonic() - start) * 1000:.0f} ms")
+        admin.call("archive/put_away", seen=admin.call("pages/open", id=page_id)["version"])
+
+
+def check_untidy_topic(admin):
+    padding = " \u200b" * 50_000
+    page_id = admin.add_page("Payslips", f"Pay{padding}roll", "Ask Jo.")
+    assert admin.call("pages/move", id=page_id, change={"was": "Pay roll", "now": f"Pay{padding}day"}) == "Pay day"
+    admin.call("topics/rename", topic="Pay day", name=f"Pay{padding}slips")
+    assert admin.call("pages/open", id=page_id)["summary"]["topic"] == "Pay slips"
+
+
+def check_invitations(admin):
+    eve, before = invited(admin, "eve", "admin"), admin.call("people/list")
+    for n in range(500):
+        eve.call("people/invite", name=f"Guest {n}", email=f"guest{n}@example.com", role="admin")
+    admin.timed("people/set_disabled", id=before[-1]["id"], is_disabled=True)
+    assert len(admin.call("people/list")) == len(before)
+
+
 def race_confirmations(admin):
     racers = [Client() for _ in range(8)]
     for racer in racers:
@@ -179,5 +209,8 @@ with subprocess.Popen([os.environ["PROGRAM"]], env=settings, stdout=subprocess.P
         check_long_history(admin, reader)
         check_sharing(admin, reader)
         check_renaming(admin)
+        check_formatting(admin)
+        check_untidy_topic(admin)
+        check_invitations(admin)
     finally:
         server.terminate()
