@@ -1,7 +1,7 @@
 # Notes
 
 ## Open questions
-- **Should a rename reach a topic's archived pages?** It doesn't, since nothing is done to an archived page but restoring it. So Topics still lists the old name, with its keepers and no page in use, and a page that's restored comes back under it. To rename those too, restore them first. The alternative is to make a rename an exception to that rule.
+None.
 
 ## Rules that always hold
 
@@ -50,6 +50,7 @@ Here a checker is a checker or an admin who has joined and isn't disabled.
 ### Renaming a topic
 - A rename is never a check. Each page keeps its wording, its interval, the day it's due, its doubts, its passes and who may confirm it.
 - Whoever kept a page's topic before a rename keeps that page's topic after it.
+- A rename doesn't reach archived pages. So Topics still lists the old name, with its keepers and no page in use, and a page that's restored comes back under it.
 - A refused rename changes nothing.
 
 ## Other rules
