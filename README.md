@@ -3,16 +3,16 @@
 An office's how-to pages, each of which earns its own review interval. A confirmation doubles it and a correction halves it, between limits that the person in charge sets.
 
 - **Readers** search the pages, see when each was last checked, flag a doubt that makes one due at once, and see what came of it.
-- **Checkers** also write pages, are led through their own due pages, pass one that they can't judge, see what each correction changed, and see who keeps each topic and eight weeks of load.
-- **Admins** also set the limits and the time zone, name each topic's keepers, rename a topic or join it to another, hide a doubt's reason or a checker's note from readers, and invite everyone else. Any admin can demote or disable another.
+- **Checkers** also write pages, are led through their own due pages, pass one that they can't judge, see what each correction changed and what theirs would replace, and see who keeps each topic and eight weeks of load.
+- **Admins** also set the limits and the time zone, name each topic's keepers, rename a topic or join it to another, hide a doubt's reason or a checker's note from readers, and invite everyone else. Any admin can demote or disable another, which withdraws the invitations that she sent and nobody has accepted.
 
 A correction is refused as no change exactly when the title and text would be drawn as before, with two limits:
 - Six unseen characters count as nothing: U+00AD, U+200B, U+200E, U+200F, U+2060 and U+FEFF. So taking out only a soft hyphen that breaks a link is refused. Make a visible change with it.
 - Other characters are compared by their codes, and not by how they look. So adding U+200D or U+FE0F, retyping "é" as two characters, or swapping a space for a no-break one counts as a change, though readers may see none. Spaces of any kind at the end of a line don't count, and a line of only spaces, U+200C and U+200D is an empty one.
 
-A rename leaves a topic's archived pages under the old name. To rename those too, restore them first.
+A rename leaves a topic's archived pages under the old name. To rename those too, restore them first. If two topics that an earlier release saved look the same, join them by a rename.
 
-NOTES.md has the rules, and the questions that the brief leaves open.
+NOTES.md has the rules.
 
 ## Starting it
 
@@ -28,7 +28,7 @@ All of the proofs trust Stet's store, and its sign-in to say who is calling. No 
 
 Several of the proved rules rely on these four jobs, which are only tested:
 - **Telling what a reader can't see,** within the two limits above. The server reads a text with the code that draws it, and src/drawing.tests compares its answers with the drawn pages.
-- **Telling whether two names are one topic.**
+- **Tidying a typed name, and telling whether two names are one topic.**
 - **Working out which day it is** in the office's time zone.
 - **Working out how long a page has been due,** and so when its seven days with its keepers are over. Whether it's due is proved.
 
@@ -70,7 +70,7 @@ The first two assume that the queue is given the right checkers, and that an adm
 - It's never a check. Each page keeps its wording, its interval, the day it's due, its doubts, its passes and who may confirm it, and its history gains only a move.
 - Whoever kept a page's topic keeps the one that it has afterwards, even if the page is archived.
 - A refused rename changes nothing.
-- An accepted one gives each of the topic's pages in use the new name, capitals aside, and changes no other page.
+- An accepted one gives each of the topic's pages in use the new name, as it's tidied and capitals aside, and changes no other page.
 
 The rest is only tested: which renames are accepted, that only an admin makes one, the capitals that the pages get, the history's note, the order of the keepers, and that nobody else becomes a keeper.
 
@@ -80,10 +80,12 @@ The rest is only tested: which renames are accepted, that only an admin makes on
 - Someone's list of her doubts has as many as she has flagged on pages in use, up to 50. What it says of each is only tested.
 - The saved copies of replaced wording are only opened for a checker or an admin (src/access.stet).
 
-**Only checked at run time,** as each change is saved: that only an admin sets someone else's name, that only an admin names a keeper and only a checker is named, and that a new page's topic isn't made blank by taking another page's spelling.
+**Only checked at run time,** as each change is saved: that only an admin sets someone else's name, that only an admin names a keeper and only a checker is named, that no invitation stands whose sender is known and is disabled or no longer an admin, and that a new page's topic isn't made blank by taking another page's spelling.
 
 **Only tested:**
 - That the rules are strict enough. src/page_rules.tests breaks each one, and tries a slip in every field of a page under every action.
+- That a checker who's asked whether to keep her wording is shown every line in which it differs from the page, and who last corrected that.
+- That an invitation is saved under whoever last sent it, and that a withdrawn one's link is refused. src/people.tests compares those with a plain model.
 - That a move, a further doubt and an admin's other requests are accepted.
 - That a call counts once through lost replies and crashes, and that calls which arrive together take turns.
 - That a visitor sees no pages, that a reader sees neither the queue, the Topics screen nor the load and can't tell what an old wording said, and that only admins see email addresses.
@@ -94,14 +96,14 @@ The rest is only tested: which renames are accepted, that only an admin makes on
 
 ## The code
 
-Start with src/schedule.stet, which says when a page is due, and then src/records.stet, src/page_rules.stet and src/access.stet. src/owners.stet says whose a due page is. The other files in src/ export what the screens in site/src/ call, and both sides use share/.
+Start with src/schedule.stet, which says when a page is due, and then src/records.stet, src/page_rules.stet and src/access.stet. src/owners.stet says whose a due page is, and share/formatting.stet how a text is drawn. The other files in src/ export what the screens in site/src/ call, and both sides use share/.
 
 The screens use Stet's look, data table, diff view, dialogs, menus, tabs, toasts, combobox and its MultiSelect, avatars and icons. They leave out tree_view because topics don't nest, code_view because pages are prose, and panes because the editor's tabs also fit a phone. They leave out shortcuts because a check shouldn't be one stray key away. The table's own search is replaced by the server's, which reads the text of the pages too. Stet has no part for charts or Markdown here, so those are written by hand.
 
 ## Putting it online
 Stet's pages are experimental, and `stet doc KNOWN.pages` lists their known bugs.
 
-For a hosting service, run `stet release --verify --target x86_64-linux-gnu` and then `stet deploy docker`, which adds a Dockerfile and out/backup. Ship everything in out/, and give it these settings. `stet doc DEPLOY BACKUPS` has the rest. Once any words have been hidden, a release that can't hide them won't start on the data. Nor will one from before keepers and passes, once any have been saved.
+For a hosting service, run `stet release --verify --target x86_64-linux-gnu` and then `stet deploy docker`, which adds a Dockerfile and out/backup. Ship everything in out/, and give it these settings. `stet doc DEPLOY BACKUPS` has the rest. Once any words have been hidden, a release that can't hide them won't start on the data. Nor will one from before keepers and passes, once any have been saved, or one that doesn't save an invitation's sender, once anyone has been invited.
 - HOST=0.0.0.0 serves other machines, and PORT is 8080 by default. HOSTS lists the names that people call it by, separated by commas, such as notes.example.com or a router's nas.lan or nas.fritz.box. The server refuses any other, apart from an address or a local name such as localhost.
 - STET_BEHIND_PROXY=https says that a proxy in front of it handles TLS. With no proxy, as on a local network, set it to `none`. Passwords and cookies then travel unencrypted.
 - DATA is the folder that it saves in, which has to be on a disk that lasts. After the first start, set DATA_THERE=1, so that it won't start empty if that disk is missing. Back it up with `out/backup --from FOLDER --to NEW_FOLDER`, and never with cp.
