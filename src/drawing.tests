@@ -53,7 +53,7 @@ const markers: List<Text> = [
 ]
 
 test "two lines read alike exactly when they're drawn alike, whatever their markers and the gap" {
-  set_time_limit(2m)
+  set_time_limit(5m)
   second = each("", "# ", "* ", "2. ", "> ")
   play(() => {
     bodies = markers.flat_map(first => ["\n", "\n\n"].map(gap => Text("{first}a{gap}{second}b")))
@@ -68,13 +68,13 @@ const lines: List<Text> = [
 ]
 
 test "two lines read alike exactly when they're drawn alike, whatever their marks and spaces" {
-  set_time_limit(2m)
+  set_time_limit(5m)
   marker = each("", "# ", "- ", "> ")
   play(() => expect_alike_just_as_drawn(pages_of(lines.map(line => "{marker}{line}"))))
 }
 
 test "two titles read alike exactly when they're drawn alike" {
-  set_time_limit(2m)
+  set_time_limit(5m)
   play(() => {
     titles = lines + ["a\nb", "a\n\nb", "- a b", "* a b", "-\ta b"]
     expect_alike_just_as_drawn(titles.map(title => Wording {

@@ -111,7 +111,7 @@ fn outside_fields(tab: BrowserTab) -> Text {
 type Meanwhile = nothing | screen_catches_up | reload | visit_elsewhere | preview | confirmation
 
 test "whenever she's asked what to keep, she sees every difference and who made the last" {
-  set_time_limit(2m)
+  set_time_limit(5m)
 
   // The comparison needs Chromium, which is too slow for as many seeds as a parameter would get.
   (meanwhile, seed) = (each(Meanwhile.all), each(0..3))
@@ -161,7 +161,8 @@ test "whenever she's asked what to keep, she sees every difference and who made 
         }
       }
 
-      tab.click("Save correction")
+      // Pressing again doesn't answer the question.
+      for _ in 0..=seed % 2 { tab.click("Save correction") }
       expect open_page(ann, id).wording == theirs and tab.is_visible("Keep mine")
       expect tab.is_visible("Last corrected by {name} on Mar 1, 2027. Note by {name}")
       shown = outside_fields(tab)

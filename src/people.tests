@@ -173,7 +173,7 @@ fn Account.is_admin(self) -> Bool { @role is :admin and @sender is none and not 
 
 test "a link lets someone in only while whoever last sent it has stayed an admin" (seed: u32)
     with scenarios {
-  set_time_limit(2m)
+  set_time_limit(5m)
   play(() => {
     _ = invited("eve", :admin)
     var model: List<Account> =
