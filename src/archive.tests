@@ -8,7 +8,9 @@ import ./library
 import ./main { play }
 import ./people { invited }
 import ./queue
-import ./scenes { add_page, checker, confirming, correct_page, open_page, reader, wait_days }
+import ./scenes {
+  add_page, archive_page, checker, confirming, correct_page, open_page, reader, wait_days,
+}
 
 with scenarios
 
@@ -35,6 +37,22 @@ test "an archived page is out of every list, and comes back as overdue as it has
     later_tab.click("Fax")
     later_tab.click("Restore it")
     expect later_tab.texts(css(".facts dd")) == ["Mar 15, 2027", "6 days ago", "14 days"]
+  })
+}
+
+test "the archive lists its pages by title, and may leave a reader with none" with test_tabs {
+  play(() => {
+    ann = checker("ann")
+    ids = ["Wi-Fi", "Parking", "Expenses"].map(title => add_page(ann, title))
+    tab = ann.open_tab("/")
+    tab.click("Archived pages")
+    expect tab.is_visible("Nothing has been archived.")
+
+    for id in ids { archive_page(ann, id) }
+    tab.reload()
+    expect tab.texts(css("main li a")) == ["Expenses", "Parking", "Wi-Fi"]
+    expect not tab.is_visible("Nothing has been archived.")
+    expect reader("rae").open_tab("/").is_visible("There are no pages yet.")
   })
 }
 

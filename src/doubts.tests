@@ -4,7 +4,8 @@ import server/scenarios { anonymous, becomes_true, wait }
 import ./account { signed_in }
 import ./main { play }
 import ./scenes {
-  add_page, checker, confirming, correct_page, correcting, open_page, reader, standing, wait_days,
+  add_page, archive_page, checker, confirming, correct_page, correcting, open_page, reader,
+  standing, wait_days,
 }
 
 with scenarios
@@ -221,5 +222,44 @@ test "a reader sees what came of her own doubts" with test_tabs {
     expect tab.texts(css("q")) == ["That firm has closed.", "Jo has left."]
     expect tab.texts(css(".answer span"))
       == ["Waiting for a checker", "Corrected by ann", "So she has."]
+  })
+}
+
+test "she sees her latest 50 doubts on pages in use, and one day's newest page first"
+    with test_tabs {
+  play(() => {
+    (ann, rae) = (checker("ann"), reader("rae"))
+    titles = List.filled_by(51, i => Text("Room {i + 1}"))
+    ids = titles.map(title => add_page(ann, title))
+    for id in ids.reversed() { rae.send(Server.doubts.flag(id, "It has moved.")) }
+    expect rae.open_tab("/doubts").texts(css("article h2")) == titles[1..].reversed()
+
+    archive_page(ann, ids[50])
+    expect rae.open_tab("/doubts").texts(css("article h2")) == titles[..50].reversed()
+  })
+}
+
+test "a reason and its answer may each have 500 characters, and no more" with test_tabs {
+  play(() => {
+    (ann, rae) = (checker("ann"), reader("rae"))
+    id = add_page(ann, "Wi-Fi")
+    raes_tab = rae.open_tab("/pages/{id}")
+    raes_tab.click("Flag a doubt")
+    raes_tab.type("What seems wrong?", "é".repeat(501))
+    raes_tab.click("Send to the checkers")
+    expect raes_tab.is_visible("Say what seems wrong, in up to 500 characters.")
+    expect standing(ann, id) == "every 14 days, due 2027-03-15"
+    raes_tab.type("What seems wrong?", "é".repeat(500))
+    raes_tab.click("Send to the checkers")
+    expect standing(ann, id) == "every 14 days, due 2027-03-01"
+
+    anns_tab = ann.open_tab("/pages/{id}")
+    anns_tab.type("Your answer", "é".repeat(501))
+    anns_tab.click("Confirm it")
+    expect anns_tab.is_visible("Keep the note to 500 characters.")
+    expect standing(ann, id) == "every 14 days, due 2027-03-01"
+    anns_tab.type("Your answer", "é".repeat(500))
+    anns_tab.click("Confirm it")
+    expect standing(ann, id) == "every 28 days, due 2027-03-29"
   })
 }

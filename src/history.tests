@@ -70,6 +70,18 @@ test "a checker sees what a correction changed, and a reader can't" with test_ta
   })
 }
 
+test "an address that names no page or no correction says so" with test_tabs {
+  play(() => {
+    ann = checker("ann")
+    expect ann.open_tab("/pages/nothing").is_visible("There's no such page.")
+    id = add_page(ann, "Wi-Fi")
+    for revision in [1, 9] {
+      expect ann.open_tab("/pages/{id}/changes/{revision}")
+        .is_visible("There's no such correction.")
+    }
+  })
+}
+
 test "a checker sees what changed on an archived page too" with test_tabs {
   play(() => {
     ann = checker("ann")

@@ -1,5 +1,6 @@
 import test_tabs { css, open_tab, role }
 import server/scenarios
+import ../share/wording { Body }
 import ./account { sign_in_by_form }
 import ./doubts
 import ./main { play }
@@ -55,6 +56,16 @@ test "a search looks for every word in the whole page, and a topic narrows it" w
     expect tab.is_visible("No page matches that.")
     tab.click("All topics")
     expect tab.texts(css("td a")) == ["Guests"]
+  })
+}
+
+test "a search looks for its first ten words, and ignores the rest" {
+  play(() => {
+    (ann, words) = (checker("ann"), "a1 b2 c3 d4 e5 f6 g7 h8 i9 j10")
+    _ = add_page(ann, "Codes", body: Body(words))
+    expect ann.send(Server.library.search("{words} zebra")).pages.map(it => it.title) == ["Codes"]
+    expect ann.send(Server.library.search("zebra {words}")).pages.is_empty()
+    expect ann.send(Server.library.search(words.replace("j10", "zebra"))).pages.is_empty()
   })
 }
 

@@ -209,6 +209,28 @@ test "the comparison follows her typing, outlasts her choice, and saves nothing 
   })
 }
 
+test "if she changed the title and he the text, she's stopped once and both are kept" {
+  play(() => {
+    (ann, bo) = (checker("ann"), checker("bo"))
+    id = add_page(ann, "Wi-Fi", body: "Ask Jo.")
+    tab = ann.open_tab("/pages/{id}")
+    tab.click("Correct it")
+    tab.type("Title", "Wireless")
+    _ = bo.send(correcting(bo, id, "Ask Sam."))
+
+    wait(each(0s, 5s))
+    tab.click("Save correction")
+    expect deeds(bo, id) == ["added by ann", "corrected by bo"]
+    expect tab.is_visible(heading) and not tab.is_visible("Keep mine")
+    expect tab.value("Title") == "Wireless" and tab.value("Text of the page") == "Ask Sam."
+
+    tab.click("Save correction")
+    page = open_page(bo, id)
+    expect page.wording == Wording { title: "Wireless", body: "Ask Sam." }
+    expect page.summary.interval == 3
+  })
+}
+
 test "there's no comparison when a save is stopped for another reason" {
   play(() => {
     (ann, bo) = (checker("ann"), checker("bo"))

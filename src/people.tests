@@ -43,6 +43,21 @@ test "an admin invites another admin, demotes them, and disables them" with scen
   })
 }
 
+test "an admin can withdraw an invitation until it's accepted" with scenarios, test_tabs {
+  play(() => {
+    (ada, _) = (signed_in("admin"), invited("rae"))
+    code = invite_by(ada, "flo")
+    tab = ada.open_tab("/people")
+    tab.click("Change flo")
+    tab.click("Withdraw invitation")
+    expect not tab.screen().contains("flo") and names(ada) == ["Ada", "rae"]
+    expect not joins_by(code)
+
+    tab.click("Change rae")
+    expect tab.is_visible("Disable account") and not tab.is_visible("Withdraw invitation")
+  })
+}
+
 test "only an admin can invite someone, give a role or disable an account" with scenarios {
   play(() => {
     ((ann, ann_id), (_, bo_id)) = (invited("ann", each(:reader, :checker)), invited("bo"))

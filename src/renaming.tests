@@ -11,7 +11,7 @@ import ./passes
 import ./people { id_of, invited }
 import ./queue
 import ./scenes {
-  add_page, archive_page, confirming, correct_page, correcting, list_of, listed, move_page,
+  add_page, archive_page, checker, confirming, correct_page, correcting, list_of, listed, move_page,
   open_page, reader, restore_page, rows, standing, wait_days,
 }
 import ./topics
@@ -285,6 +285,24 @@ test "a page that's restored with the old capitals is still in the one topic" wi
 
     expect listed(office.ada)[1] == "It (bo): 2 in use, 0 due"
     expect office.topic_of(office.wifi) == "It" and office.later_entries(office.vpn).size == 1
+  })
+}
+
+test "a topic is spelled by its oldest page in use, or else its oldest archived one" {
+  play(() => {
+    (ada, ann, rae) = (signed_in("admin"), checker("ann"), reader("rae"))
+    payslips = add_page(ann, "Payslips", topic: "Payroll")
+    pensions = add_page(ann, "Pensions", topic: "Payroll")
+    archive_page(ann, payslips)
+    ada.send(Server.topics.rename("Payroll", "PAYROLL"))
+    archive_page(ann, pensions)
+    expect listed(ann) == ["Payroll (): 0 in use, 0 due"]
+    expect open_page(ann, add_page(ann, "Overtime", topic: "payroll")).summary.topic == "Payroll"
+
+    restore_page(ann, pensions)
+    expect listed(ann) == ["PAYROLL (): 2 in use, 0 due"]
+    expect rae.send(Server.library.topics()) == ["PAYROLL"]
+    expect open_page(ann, add_page(ann, "Bonuses", topic: "payroll")).summary.topic == "PAYROLL"
   })
 }
 
