@@ -1,6 +1,6 @@
 // Reads the little bit of Markdown that a how-to page needs. Anything else is shown as it's typed.
 import unicode
-import ./wording { looks_blank }
+import ./blanks { looks_blank }
 
 pub type LineKind = text | heading | step(number: Int) | bullet | note
 pub data Line { kind: LineKind, text: Text }

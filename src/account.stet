@@ -1,6 +1,6 @@
 // Signing in, and a user's own account.
 import server/backend { Password, Session, User }
-import ../share/wording { looks_blank }
+import ../share/blanks { looks_blank }
 import ./access
 import ./state { database, State }
 

@@ -1,6 +1,7 @@
 // Holds the server's test for a change to what the page really draws.
 import test_tabs { BrowserTab, css }
 import server/scenarios
+import ../share/likeness { are_drawn_alike }
 import ../share/wording { Body, Title, Wording }
 import ./main { play }
 import ./scenes { add_page, checker }
@@ -38,7 +39,7 @@ fn expect_alike_just_as_drawn(wordings: [Wording]) {
       if drawings[j] == drawings[i] { drawn_alike.push(other) }
     }
 
-    expect wordings.filter(other => other.reads_like(was)) == drawn_alike
+    expect wordings.filter(other => are_drawn_alike(other, was)) == drawn_alike
   }
 }
 

@@ -3,7 +3,7 @@ import text_search
 import time { Date }
 import server/backend { Now, User }
 import ../share/intervals { Limits }
-import ../share/wording { topic_key }
+import ../share/topic_names { topic_key }
 import ./access
 import ./records { Page }
 import ./state { State }

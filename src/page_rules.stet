@@ -2,8 +2,9 @@
 import time { Date }
 import server/private_rows { Private }
 import server/saved_state { Tx }
+import ../share/blanks { looks_blank }
 import ../share/intervals { Limits }
-import ../share/wording { looks_blank }
+import ../share/likeness { are_drawn_alike }
 import ./records { Action, Check, Correction, Page }
 import ./roles { Role }
 import ./schedule { Schedule }
@@ -184,7 +185,7 @@ pub fn new_wording_is_correction(step: Step) -> Bool {
 }
 
 pub fn correction_is_visible(step: Step) -> Bool {
-  step.action != :corrected or not step.now.wording.reads_like(step.was.wording)
+  step.action != :corrected or not are_drawn_alike(step.now.wording, step.was.wording)
 }
 
 pub fn not_own_correction(step: Step) -> Bool {

@@ -3,10 +3,9 @@ import calls { Edit }
 import time { Date }
 import server/backend { Now, Tx, User }
 import ../share/bars { Bar }
-import ../share/wording {
-  Topic, TypedTopic, Wording, body_needed, looks_blank, tidied, title_needed, topic_key,
-  topic_needed,
-}
+import ../share/blanks { looks_blank }
+import ../share/topic_names { tidied, topic_key }
+import ../share/wording { Topic, TypedTopic, Wording, body_needed, title_needed, topic_needed }
 import ./access
 import ./account
 import ./doubts { Doubt }

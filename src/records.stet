@@ -1,8 +1,9 @@
 // What's saved about each page.
 import time { Date }
 import server/store
+import ../share/blanks { looks_blank }
 import ../share/intervals { Days }
-import ../share/wording { Topic, Wording, looks_blank }
+import ../share/wording { Topic, Wording }
 import ./schedule { Schedule }
 
 pub data Page {

@@ -1,7 +1,9 @@
 // Checking a page.
 import calls { Edit, Seen }
 import server/backend { Tx, User }
-import ../share/wording { Note, Wording, body_needed, looks_blank, title_needed }
+import ../share/blanks { looks_blank }
+import ../share/likeness { are_drawn_alike }
+import ../share/wording { Note, Wording, body_needed, title_needed }
 import ./access
 import ./account
 import ./pages { Version }
@@ -70,7 +72,7 @@ export mutation correct(
       and written_over(was.wording, change) is some(written)
       and not looks_blank(written.title)
       and not looks_blank(written.body)
-      and not written.reads_like(was.wording))
+      and not are_drawn_alike(written, was.wording))
   claim if succeeds { db.only_did(old db, id, :corrected) }
   claim if succeeds and (old db).pages.row(id) is some(was) {
     db.pages.row(id)?.wording == written_over(was.wording, change)
@@ -81,7 +83,7 @@ export mutation correct(
   times_doubted.check_unchanged(page.times_doubted, message: doubted_meanwhile)
   pages.refuse_blank(typed.title, title_needed, field: "title")
   pages.refuse_blank(typed.body, body_needed, field: "body")
-  if typed.reads_like(page.wording) {
+  if are_drawn_alike(typed, page.wording) {
     fail calls.invalid("You haven't changed anything, so there's no correction to save.")
   }
 

@@ -7,7 +7,7 @@ import server/private_rows { Private }
 import server/saved_state
 import server/store
 import ../share/intervals { Limits }
-import ../share/wording { topic_key }
+import ../share/topic_names { topic_key }
 import ./access
 import ./page_rules { all_steps }
 import ./records { Action, Correction, Entry, EntryIndexes, Page }

@@ -4,7 +4,8 @@ import fields
 import text_search
 import time { Date }
 import server/backend { Now, Staff, Tx, User }
-import ../share/wording { Topic, tidied, topic_key, topic_needed }
+import ../share/topic_names { tidied, topic_key }
+import ../share/wording { Topic, topic_needed }
 import ./access
 import ./account
 import ./pages

@@ -2,7 +2,7 @@
 import icons { Icon }
 import time { Date }
 import extra/data_table
-import ../../share/wording { topic_key }
+import ../../share/topic_names { topic_key }
 import ../../src/account
 import ../../src/library
 import ../../src/summary { Summary }

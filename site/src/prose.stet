@@ -1,4 +1,4 @@
-// Draws the body of a page. `Wording.reads_like` has to agree with this on what shows.
+// Draws the body of a page. share/likeness.stet has to agree with this on what shows.
 import ../../share/formatting { Block }
 
 pub view Prose(body: Str) {

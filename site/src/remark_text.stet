@@ -1,5 +1,5 @@
 // A doubt's reason or a checker's note, wherever it's shown.
-import ../../share/wording { looks_blank }
+import ../../share/blanks { looks_blank }
 import ../../src/access { Remark }
 
 pub view RemarkText(remark: Remark, is_quoted: Bool = false) {

@@ -3,7 +3,8 @@ import text_search
 import extra/data_table
 import widgets/combobox { Option }
 import widgets/dialog
-import ../../share/wording { Topic, tidied, topic_key }
+import ../../share/topic_names { tidied, topic_key }
+import ../../share/wording { Topic }
 import ../../src/account
 import ../../src/topics { Checker, KeptTopic }
 import ./layout { Field }

@@ -1,3 +1,5 @@
+import ./blanks { looks_blank, unseen }
+
 // What a reader can see between two words.
 type Gap = nothing | space | new_line | new_paragraph
 
@@ -30,7 +32,7 @@ test "two pages read alike exactly when a reader sees the same gaps, however tho
   var retyped = List.filled_by(3, i => Typing { gap: gaps[i].gap, way: other_ways[i] })
   for middle in Gap.all {
     retyped[1].gap = middle
-    is_alike = page_with(gaps, margins[0]).reads_like(page_with(retyped, margins[1]))
+    is_alike = are_drawn_alike(page_with(gaps, margins[0]), page_with(retyped, margins[1]))
     expect is_alike == (middle == gaps[1].gap)
   }
 }
@@ -44,11 +46,10 @@ test "any other change to a title or a body counts, but its stray spaces don't" 
     ("Ask Jö", false),
     ("Ask\u{a0}Jo", false),  // This would break a command that a reader copied.
   )
-  expect was.reads_like(Wording { ..was, title: text }) == is_alike
-  expect was.reads_like(Wording { ..was, body: text }) == is_alike
+  expect are_drawn_alike(was, Wording { ..was, title: text }) == is_alike
+  expect are_drawn_alike(was, Wording { ..was, body: text }) == is_alike
 }
 
-const unseen: List<Text> = ["\u{ad}", "\u{200b}", "\u{200e}", "\u{200f}", "\u{2060}", "\u{feff}"]
 const others: List<Text> = ["a", "é", ".", " ", "\u{a0}", "\r", "\n"]
 
 test "unseen characters count as nothing, wherever they're put" (picks: List<u8>) {
@@ -57,17 +58,11 @@ test "unseen characters count as nothing, wherever they're put" (picks: List<u8>
   expect looks_blank(typed) == seen.is_blank()
 
   was = Wording { title: "Wi-Fi", body: "{seen}Jo{seen}" }
-  expect was.reads_like(Wording { ..was, body: "{typed}Jo{typed}" })
-  expect not was.reads_like(Wording { ..was, body: "{typed}Jo.{typed}" })
+  expect are_drawn_alike(was, Wording { ..was, body: "{typed}Jo{typed}" })
+  expect not are_drawn_alike(was, Wording { ..was, body: "{typed}Jo.{typed}" })
   for mark in unseen {
-    expect looks_blank(" {mark}") and was.reads_like(Wording { ..was, title: "Wi{mark}-Fi {mark}" })
-  }
-}
-
-test "a character looks blank exactly when it's blank or one of the unseen six" {
-  for code in 0..0x10000 {
-    text: Text = "{Char.of(code) else continue}"
-    expect looks_blank(text) == (text.is_blank() or unseen.has(text))
+    expect looks_blank(" {mark}")
+      and are_drawn_alike(was, Wording { ..was, title: "Wi{mark}-Fi {mark}" })
   }
 }
 
@@ -77,5 +72,8 @@ test "an unseen character that breaks a heading or a mark never makes a change b
     ("*\u{ad}*Save**", "**Save**"),
     ("#\u{200b} Steps", "#\tSteps"),  // These are drawn alike.
   )
-  expect Wording { title: "Wi-Fi", body: one }.reads_like(Wording { title: "Wi-Fi", body: other })
+  expect are_drawn_alike(
+    Wording { title: "Wi-Fi", body: one },
+    Wording { title: "Wi-Fi", body: other },
+  )
 }
