@@ -3,9 +3,9 @@ import text_search
 import time { Date }
 import server/backend { Now, User }
 import ../share/intervals { Limits }
-import ../share/topic_names { topic_key }
 import ./access
 import ./records { Page }
+import ./spelling
 import ./state { State }
 import ./summary { Summary }
 
@@ -20,7 +20,7 @@ export query search(user: User, db: State, now: Now, typed: Text) -> Found {
   Found { pages: matching(access.pages(db, user), typed, db.limits, today), today }
 }
 
-// This and `topics_of` aren't given the State, so they can't depend on a page that's hidden.
+// This isn't given the State, so it can't depend on an archived page.
 fn matching(pages: [(Text, Page)], typed: Str, limits: Limits, today: Date) -> List<Summary> {
   var words = List<Text>()
   for word in text_search.fold(typed).words() {
@@ -40,14 +40,7 @@ fn has_all(text: Str, folded_words: [Text]) -> Bool {
   folded_words.all(word => folded.contains(word))
 }
 
-export query topics(user: User, db: State) -> List<Text> { topics_of(access.pages(db, user)) }
-
-// A page that was archived through a change of capitals comes back with the old ones.
-fn topics_of(pages: [(Text, Page)]) -> List<Text> {
-  var found = List<Text>(), keys = Set<Text>()
-  for (_, page) in pages {
-    if not found.has(page.topic) and keys.add(topic_key(page.topic)) { found.push(page.topic) }
-  }
-
-  found.sorted_by(topic => text_search.fold(topic))
+export query topics(user: User, db: State) -> List<Text> {
+  names = spelling.of_each(access.pages(db, user)).map((_, name) => Text(name))
+  names.sorted_by(name => text_search.fold(name))
 }

@@ -5,12 +5,13 @@ import server/backend { Now, Tx, User }
 import ../share/bars { Bar }
 import ../share/blanks { looks_blank }
 import ../share/topic_names { tidied, topic_key }
-import ../share/wording { Topic, TypedTopic, Wording, body_needed, title_needed, topic_needed }
+import ../share/wording { Topic, TypedTopic, Wording, body_needed, title_needed }
 import ./access
 import ./account
 import ./doubts { Doubt }
 import ./records { Page, Verdict }
 import ./schedule { Schedule }
+import ./spelling
 import ./state { State }
 import ./summary { Summary }
 
@@ -93,13 +94,6 @@ pub fn refuse_blank(text: Str, message: Str, field: Str? = none) {
   if looks_blank(text) { fail calls.invalid(message, field: field) }
 }
 
-// The topic that someone means by what she typed.
-pub fn topic_named(typed: Str, field: Str? = none) -> Topic {
-  topic = Topic.of(tidied(typed)) else fail calls.invalid(topic_needed, field: field)
-  refuse_blank(topic, topic_needed, field: field)
-  topic
-}
-
 pub data NewPage { wording: Wording, topic: TypedTopic }
 
 // allow(mass-assignment): A checker writes all of the wording.
@@ -115,18 +109,15 @@ export mutation add(user: User, edit db: State, edit tx: Tx, typed: NewPage) -> 
 
   access.require_checker(user)
   refuse_blank(typed.wording.title, title_needed, field: "wording.title")
-  named = topic_named(typed.topic, field: "topic")
+  named = spelling.typed_topic(typed.topic, field: "topic")
   refuse_blank(typed.wording.body, body_needed, field: "wording.body")
 
   id = tx.new_id()
   if db.pages.has(id) { panic("a new id isn't in use") }
 
-  topic = usual_spelling(db, user, id, named)
-  if looks_blank(topic) { panic("another spelling of a topic has the same letters") }
-
   page = Page {
     wording: typed.wording,
-    topic,
+    topic: spelling.for_page(db, id, named),
     schedule: Schedule { earned: db.limits.starting, since: db.today(tx.now) },
   }
 
@@ -142,8 +133,7 @@ export mutation move(
   change: Edit<TypedTopic>,
 ) -> TypedTopic {
   page = access.page_to_change(db, user, id)
-  topic = usual_spelling(db, user, id, topic_named(change.over(page.topic)))
-  refuse_blank(topic, topic_needed)
+  topic = spelling.for_page(db, id, spelling.typed_topic(change.over(page.topic)))
   if topic != page.topic {
     db.record(tx, id, Page { ..page, topic }, :moved, note: "From {page.topic} to {topic}")
     left = topic_key(page.topic)
@@ -151,25 +141,4 @@ export mutation move(
   }
 
   topic
-}
-
-// Spells a page's topic as the other pages do, so that there's no "payroll" beside "Payroll".
-// Archived pages count, since they may come back. But they may have missed a change of capitals, so
-// any page in use comes before them, even this one.
-fn usual_spelling(db: State, user: User, id: Str, typed: Topic) -> Topic {
-  key = topic_key(typed)
-  var own: Topic? = none, archived: Topic? = none
-  for (other_id, other) in access.pages_with_archive(db, user) {
-    if topic_key(other.topic) != key { continue }
-    if other_id == id {
-      own = other.topic
-    } else if not other.is_archived {
-      return other.topic
-    } else if archived is none {
-      archived = other.topic
-    }
-  }
-
-  if archived is some(spelling) { return own else spelling }
-  typed
 }

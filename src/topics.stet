@@ -5,11 +5,11 @@ import text_search
 import time { Date }
 import server/backend { Now, Staff, Tx, User }
 import ../share/topic_names { tidied, topic_key }
-import ../share/wording { Topic, topic_needed }
+import ../share/wording { Topic }
 import ./access
 import ./account
-import ./pages
 import ./records { Page }
+import ./spelling
 import ./state { database, State }
 
 const no_such_topic = "No page has that topic."
@@ -25,20 +25,20 @@ pub data KeptTopic { name: Topic, keepers: List<Checker>, in_use: Int = 0, due: 
 pub KeptTopic is fields.Fields
 
 export query list(user: User, db: State, now: Now) -> List<KeptTopic> {
-  today = db.today(now)
+  (pages, today) = (access.pages_with_archive(db, user), db.today(now))
   var found = Map<Text, KeptTopic>()
-  for (_, page) in access.pages_with_archive(db, user) {
-    edit topic =
-      found.get_or_insert(topic_key(page.topic), KeptTopic { name: page.topic, keepers: [] })
+  for key, name in spelling.of_each(pages) {
+    found[key] = KeptTopic { name, keepers: named(db, db.keepers_of(name)) }
+  }
+
+  for (_, page) in pages {
     if page.is_archived { continue }
-    if topic.in_use == 0 { topic.name = page.topic }
+    edit topic = found[topic_key(page.topic)]
     topic.in_use += 1
     if page.schedule.is_due(db.limits, today) { topic.due += 1 }
   }
 
-  found
-    .map((_, topic) => KeptTopic { ..topic, keepers: named(db, db.keepers_of(topic.name)) })
-    .sorted_by(topic => text_search.fold(topic.name))
+  found.values().sorted_by(topic => text_search.fold(topic.name))
 }
 
 // Everyone who keeps a topic, by name.
@@ -115,33 +115,21 @@ export mutation rename(
     }
   }
 
-  typed = pages.topic_named(name, field: "name")
+  typed = spelling.typed_topic(name, field: "name")
   (old_key, new_key) = (topic_key(topic), topic_key(typed))
-  first = leading_page(db, old_key) else fail calls.invalid(no_such_topic)
-  if typed == first.topic { return }
-
-  joined = if new_key != old_key { leading_page(db, new_key)?.topic } else { none }
-  new_name = joined else typed
-  pages.refuse_blank(new_name, topic_needed, field: "name")
-  if first.is_archived {
+  current = spelling.of_topic(db, old_key) else fail calls.invalid(no_such_topic)
+  if typed == current.name { return }
+  if not current.is_in_use {
     fail calls.invalid("All of this topic's pages are archived. Restore one to rename it.")
   }
 
+  joined = if new_key != old_key { spelling.of_topic(db, new_key) } else { none }
   if joined is not none and not may_join {
     fail calls.invalid("Another topic has just been given that name. Save again to join it.")
   }
 
-  move_pages(edit db, tx, old_key, new_name)
+  move_pages(edit db, tx, old_key, joined?.name_to_save() else typed)
   bring_keepers(edit db, old_key, new_key)
-}
-
-// The page whose spelling `list` gives. An archived one may have missed a change of capitals, so
-// it only leads if none is in use.
-fn leading_page(db: State, key: Str) -> Page? {
-  claim if result is some(page) { topic_key(page.topic) == key }
-
-  found = db.pages.all().values().filter(page => topic_key(page.topic) == key)
-  found.first_where(page => not page.is_archived) else found.first()
 }
 
 fn move_pages(edit db: State, tx: Tx, key: Str, topic: Topic) {

@@ -188,7 +188,7 @@ test "a look-alike that an earlier release saved keeps its page and keeper until
   expect db.keepers_of("Pay roll") == ["ann"] and db.keepers_of(look_alike) == ["bo"]
 
   // A test can't make a Staff, so these are the steps of `rename`.
-  name = pages.topic_named(look_alike)
+  name = spelling.typed_topic(look_alike)
   move_pages(edit db, tx, topic_key(look_alike), name)
   bring_keepers(edit db, topic_key(look_alike), topic_key(name))
   expect db.pages.get("bo")?.topic == "Pay roll" and db.keepers_of("Pay roll") == ["ann", "bo"]
