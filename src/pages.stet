@@ -9,6 +9,7 @@ import ../share/wording { Topic, TypedTopic, Wording, body_needed, title_needed 
 import ./access
 import ./account
 import ./doubts { Doubt }
+import ./keepers
 import ./records { Page, Verdict }
 import ./schedule { Schedule }
 import ./spelling
@@ -135,10 +136,13 @@ export mutation move(
   page = access.page_to_change(db, user, id)
   topic = spelling.for_page(db, id, spelling.typed_topic(change.over(page.topic)))
   if topic != page.topic {
-    db.record(tx, id, Page { ..page, topic }, :moved, note: "From {page.topic} to {topic}")
-    left = topic_key(page.topic)
-    if db.keepers.has(left) and not db.has_topic(left) { db.keepers.remove(left) }
+    record_move(edit db, tx, id, page, topic)
+    keepers.drop_if_no_page(edit db, topic_key(page.topic))
   }
 
   topic
+}
+
+pub fn record_move(edit db: State, tx: Tx, id: Str, page: Page, topic: Topic) {
+  db.record(tx, id, Page { ..page, topic }, :moved, note: "From {page.topic} to {topic}")
 }

@@ -12,10 +12,10 @@ import server/password_reset
 import ./account
 import ./account { UserName }
 import ./account_mail
+import ./keepers
 import ./roles
 import ./roles { Role }
 import ./state { database, State }
-import ./topics
 
 // If the role went to whoever joined first, a stranger could take over a new server. If no admin
 // can sign in, a new ADMIN_EMAIL adds another, who can then disable the old ones.
@@ -94,7 +94,7 @@ fn withdraw_all_sent_by(staff: Staff, edit db: State, edit tx: Tx, sender: Str) 
 export mutation set_role(staff: Staff, edit db: State, edit tx: Tx, id: Text, role: Role) {
   members.set_role(edit tx, id, role.rank(), members.as_staff(staff), database)
   if role != :admin { withdraw_all_sent_by(staff, edit db, edit tx, id) }
-  if role is :reader { topics.remove_from_all(edit db, id) }
+  if role is :reader { keepers.remove_from_all(edit db, id) }
 }
 
 // For someone who has left. They're signed out, can't sign in, and lose only their topics and the
@@ -109,7 +109,7 @@ export mutation set_disabled(
   if is_disabled {
     members.disable(edit tx, id, members.as_staff(staff), database)
     withdraw_all_sent_by(staff, edit db, edit tx, id)
-    topics.remove_from_all(edit db, id)
+    keepers.remove_from_all(edit db, id)
   } else {
     members.enable(edit tx, id, members.as_staff(staff), database)
   }

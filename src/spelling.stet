@@ -7,6 +7,8 @@ import ../share/wording { Topic, topic_needed }
 import ./records { Page }
 import ./state { State }
 
+pub const no_such_topic = "No page has that topic."
+
 // How one page spells its topic.
 pub data Spelling { name: Topic, is_in_use: Bool }
 

@@ -3,13 +3,14 @@ import test_tabs { css }
 import server/saved_state
 import server/scenarios { kill, start, wait }
 import ../share/wording { Wording }
-import ./schedule { Schedule }
 import ./main { play }
 import ./people { id_of }
+import ./records { Page }
 import ./scenes {
   add_page, archive_page, checker, listed, move_page, reader, restore_page, rows, share_out,
   wait_days,
 }
+import ./schedule { Schedule }
 
 with scenarios
 
@@ -187,9 +188,6 @@ test "a look-alike that an earlier release saved keeps its page and keeper until
 
   expect db.keepers_of("Pay roll") == ["ann"] and db.keepers_of(look_alike) == ["bo"]
 
-  // A test can't make a Staff, so these are the steps of `rename`.
-  name = spelling.typed_topic(look_alike)
-  move_pages(edit db, tx, topic_key(look_alike), name)
-  bring_keepers(edit db, topic_key(look_alike), topic_key(name))
+  renaming.rename(edit db, tx, look_alike, look_alike, true)
   expect db.pages.get("bo")?.topic == "Pay roll" and db.keepers_of("Pay roll") == ["ann", "bo"]
 }
