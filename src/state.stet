@@ -9,7 +9,7 @@ import server/store
 import ../share/intervals { Limits }
 import ../share/topic_names { topic_key }
 import ./access
-import ./page_rules { all_steps }
+import ./page_rules
 import ./records { Action, Correction, Entry, EntryIndexes, Page }
 import ./roles { Role }
 
@@ -187,9 +187,7 @@ pub State is saved_state.Stored {
 
     is_admin = tx.role >= Role.admin.rank()
 
-    only_own_name = names.all_changes(before.names, (member_id, _, _) => member_id == tx.user_id)
-    tx.guard_rule("only an admin can set someone else's name", only_own_name or is_admin)
-
+    // The settings
     same_settings = limits == before.limits and time_zone == before.time_zone
     kept_settings = tx.keeps_rule("only an admin changes the settings", same_settings or is_admin)
     proved require kept_settings
@@ -198,6 +196,10 @@ pub State is saved_state.Stored {
     is_known_zone = time_zone == before.time_zone or tzdata.load(time_zone) is not none
     kept_known_zone = tx.keeps_rule("only a known time zone is saved", is_known_zone)
     proved require kept_known_zone
+
+    // People
+    only_own_name = names.all_changes(before.names, (member_id, _, _) => member_id == tx.user_id)
+    tx.guard_rule("only an admin can set someone else's name", only_own_name or is_admin)
 
     only_checkers_named = keepers.all_changes(before.keepers, (_, was, now) => {
       (now else []).all(
@@ -215,114 +217,15 @@ pub State is saved_state.Stored {
 
     tx.guard_rule("an invitation only stands while its sender is an admin", senders_are_admins)
 
-    kept_recorded = tx.keeps_rule(
-      "everything that's done to a page goes in its history",
-      page_rules.are_recorded(before, after),
-    )
-    proved require kept_recorded
-
-    kept_honest = tx.keeps_rule(
-      "the history is never forged or rewritten",
-      page_rules.history_is_honest(before, after, tx),
-    )
-    proved require kept_honest
-
-    kept_new_pages = tx.keeps_rule(
-      "only a checker adds a page, and it has the starting interval",
-      page_rules.new_pages_start_alike(before, after, tx),
-    )
-    proved require kept_new_pages
-
-    has_words = page_rules.nothing_looks_blank(before, after)
-    kept_has_words = tx.keeps_rule("no page is given a blank title, topic or text", has_words)
-    proved require kept_has_words
-
-    by_checker = all_steps(before, after, tx, page_rules.readers_only_doubt)
-    kept_by_checker = tx.keeps_rule("a reader can only flag a doubt", by_checker)
-    proved require kept_by_checker
-
-    doubles = all_steps(before, after, tx, page_rules.confirmation_doubles)
-    kept_doubles = tx.keeps_rule("a confirmation doubles the interval", doubles)
-    proved require kept_doubles
-
-    only_if_due = all_steps(before, after, tx, page_rules.confirms_only_if_due)
-    kept_only_if_due = tx.keeps_rule("only a page that's due is confirmed", only_if_due)
-    proved require kept_only_if_due
-
-    kept_not_alone = tx.keeps_rule(
-      "only someone else's doubt lets a page be confirmed or lengthened early",
-      page_rules.nobody_lengthens_alone(before, after, tx),
-    )
-    proved require kept_not_alone
-
-    halves = all_steps(before, after, tx, page_rules.correction_halves)
-    kept_halves = tx.keeps_rule("a correction halves the interval", halves)
-    proved require kept_halves
-
-    is_signed = all_steps(before, after, tx, page_rules.new_wording_is_correction)
-    kept_signed = tx.keeps_rule("new wording is a correction by its writer", is_signed)
-    proved require kept_signed
-
-    is_visible = all_steps(before, after, tx, page_rules.correction_is_visible)
-    kept_visible = tx.keeps_rule("a correction changes what readers see", is_visible)
-    proved require kept_visible
-
-    not_own = all_steps(before, after, tx, page_rules.not_own_correction)
-    kept_not_own = tx.keeps_rule("nobody confirms her own correction", not_own)
-    proved require kept_not_own
-
-    by_checks = all_steps(before, after, tx, page_rules.only_checks_reschedule)
-    kept_by_checks = tx.keeps_rule("only a check starts a new interval", by_checks)
-    proved require kept_by_checks
-
-    doubt_lasts = all_steps(before, after, tx, page_rules.doubt_lasts_until_checked)
-    kept_doubt_lasts = tx.keeps_rule("a doubt stands until the page is checked", doubt_lasts)
-    proved require kept_doubt_lasts
-
-    names_checker = all_steps(before, after, tx, page_rules.check_is_signed)
-    kept_names_checker = tx.keeps_rule("a page says who last checked it, and how", names_checker)
-    proved require kept_names_checker
-
-    doubt_dated = all_steps(before, after, tx, page_rules.doubt_keeps_its_day)
-    kept_doubt_dated =
-      tx.keeps_rule("a page is in doubt from the day of its first open doubt", doubt_dated)
-    proved require kept_doubt_dated
-
-    doubt_counted = all_steps(before, after, tx, page_rules.doubts_are_counted)
-    kept_doubt_counted = tx.keeps_rule("each doubt is counted, and nothing else is", doubt_counted)
-    proved require kept_doubt_counted
-
-    only_restored = all_steps(before, after, tx, page_rules.archived_is_only_restored)
-    kept_only_restored = tx.keeps_rule("an archived page can only be restored", only_restored)
-    proved require kept_only_restored
-
-    names_change = all_steps(before, after, tx, page_rules.action_names_change)
-    kept_names_change = tx.keeps_rule("an entry names what was done to its page", names_change)
-    proved require kept_names_change
-
-    by_admin = all_steps(before, after, tx, page_rules.only_admins_hide)
-    kept_by_admin = tx.keeps_rule("only an admin hides or shows words", by_admin)
-    proved require kept_by_admin
-
-    names_words = all_steps(before, after, tx, page_rules.hiding_is_named)
-    kept_names_words = tx.keeps_rule("an entry names the words that it hid or showed", names_words)
-    proved require kept_names_words
-
-    no_past = page_rules.new_pages_have_no_past(before, after)
-    kept_no_past = tx.keeps_rule("a new page has only been added", no_past)
-    proved require kept_no_past
-
-    no_strays = page_rules.entries_have_changes(before, after)
-    kept_no_strays = tx.keeps_rule("each entry comes with a change to its page", no_strays)
-    proved require kept_no_strays
-
-    true_intervals = page_rules.entries_give_intervals(before, after)
-    kept_true_intervals = tx.keeps_rule("an entry gives its page's intervals", true_intervals)
-    proved require kept_true_intervals
-
-    true_copies = page_rules.corrections_are_copied(before, after)
-    kept_true_copies =
-      tx.keeps_rule("each correction has a true copy of what it changed", true_copies)
-    proved require kept_true_copies
+    // Pages
+    page_rules.keep_history_rules(before, after, edit tx)
+    page_rules.keep_new_page_rules(before, after, edit tx)
+    page_rules.keep_general_rules(before, after, edit tx)
+    page_rules.keep_confirmation_rules(before, after, edit tx)
+    page_rules.keep_correction_rules(before, after, edit tx)
+    page_rules.keep_last_check_rules(before, after, edit tx)
+    page_rules.keep_doubt_rules(before, after, edit tx)
+    page_rules.keep_filing_rules(before, after, edit tx)
+    page_rules.keep_hiding_rules(before, after, edit tx)
   }
 }
