@@ -97,8 +97,8 @@ pub fn page_to_read(db: State, user: User, id: Str) -> Page {
   page
 }
 
-// A reason or a note, as someone is sent it. What's `hidden` for a checker is `withheld` from a
-// reader.
+// A reason or a note, as someone is sent it. It's `open` to everyone unless an admin has hidden it,
+// and what's then `hidden` for a checker is `withheld` from a reader.
 pub type Remark = open(Text) | hidden(Text) | withheld
 
 // What one person may know of an entry.
@@ -183,7 +183,7 @@ pub fn correction(db: State, user: User, id: Str, revision: Int) -> Correction {
 
 // ## Changing
 
-pub fn page_to_doubt(db: State, user: User, id: Str) -> Page {
+pub fn page_in_use(db: State, user: User, id: Str) -> Page {
   page = page_to_read(db, user, id)
   if page.is_archived { fail calls.invalid(archived) }
   page
@@ -191,7 +191,7 @@ pub fn page_to_doubt(db: State, user: User, id: Str) -> Page {
 
 pub fn page_to_change(db: State, user: User, id: Str) -> Page {
   require_checker(user)
-  page_to_doubt(db, user, id)
+  page_in_use(db, user, id)
 }
 
 pub spec fn may_confirm(db: State, user_id: Str, id: Str, page: Page, today: Date) -> Bool {

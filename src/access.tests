@@ -134,7 +134,7 @@ test "a reader can't tell what a hidden reason or note says" with scenarios {
   })
 }
 
-// The words go in the answer to the page's first doubt, and then in a doubt that's left open.
+// The words go in the answer to the page's first doubt, and then in a doubt that's left waiting.
 fn write_and_hide(admin: TestClient, id: Str, words: Text) -> Reply {
   _ = admin.send(correcting(admin, id, "Ask Sam.", note: words))
   admin.send(Server.doubts.flag(id, words))

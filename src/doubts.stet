@@ -1,4 +1,4 @@
-// Doubts. Each is an entry in a page's history, and is open until a check comes after it.
+// Doubts. Each is an entry in a page's history, and is waiting until a check comes after it.
 import calls
 import time { Date }
 import server/backend { Tx, User }
@@ -9,7 +9,7 @@ import ./records { Entry, Verdict }
 import ./state { State }
 
 // Each new doubt sends a checker back to read it, so one person can't be allowed to add any number.
-const max_open_per_person = 3
+const max_waiting_per_person = 3
 
 export mutation flag(user: User, edit db: State, edit tx: Tx, id: Text, reason: Reason) {
   claim if succeeds { db.only_did(old db, id, :doubted) }
@@ -17,15 +17,16 @@ export mutation flag(user: User, edit db: State, edit tx: Tx, id: Text, reason: 
   // Anyone may doubt a page that's in use, at least if she has no doubt waiting on it.
   spec rows = access.history_rows(old db, id)
   spec has_one_waiting = any at in 0..rows.size {
-    is_open(rows, at) and rows[at].1.user_id == user.id
+    is_waiting(rows, at) and rows[at].1.user_id == user.id
   }
 
   claim if (old db).pages.row(id)?.is_archived == false and not has_one_waiting { succeeds }
 
-  var page = access.page_to_doubt(db, user, id)
-  if open_entries(db, user, id).count(entry => entry.user_id == user.id) >= max_open_per_person {
+  var page = access.page_in_use(db, user, id)
+  if waiting_entries(db, user, id).count(entry => entry.user_id == user.id)
+      >= max_waiting_per_person {
     fail calls.invalid(
-      "You already have {max_open_per_person} doubts waiting on this page. A checker will look at it."
+      "You already have {max_waiting_per_person} doubts waiting on this page. A checker will look at it."
     )
   }
 
@@ -37,17 +38,17 @@ export mutation flag(user: User, edit db: State, edit tx: Tx, id: Text, reason: 
 pub data Doubt { name: Text, day: Date, reason: Remark }
 
 // Whether the entry at this position in a page's history is a doubt that no check has followed.
-spec fn is_open(rows: [((Text, Int), Entry)], at: Int) -> Bool {
+spec fn is_waiting(rows: [((Text, Int), Entry)], at: Int) -> Bool {
   0 <= at < rows.size
     and rows[at].1.action is :doubted
     and every later in at..rows.size { rows[later].1.action is not :confirmed | :corrected }
 }
 
 // Each comes with its reason, unless that's hidden and she's a reader.
-pub spec fn has_every_open(shown: [Doubt], db: State, user: User, id: Str) -> Bool {
+pub spec fn has_every_waiting(shown: [Doubt], db: State, user: User, id: Str) -> Bool {
   rows = access.history_rows(db, id)
   every at in 0..rows.size {
-    if is_open(rows, at) {
+    if is_waiting(rows, at) {
       any doubt in shown {
         match doubt.reason {
           :open(words) | :hidden(words) => words == rows[at].1.note
@@ -58,28 +59,28 @@ pub spec fn has_every_open(shown: [Doubt], db: State, user: User, id: Str) -> Bo
   }
 }
 
-pub fn open_on(db: State, user: User, id: Str) -> List<Doubt> {
-  claim if succeeds { has_every_open(result, db, user, id) }
+pub fn waiting_on(db: State, user: User, id: Str) -> List<Doubt> {
+  claim if succeeds { has_every_waiting(result, db, user, id) }
 
-  open_entries(db, user, id).map(entry => Doubt {
+  waiting_entries(db, user, id).map(entry => Doubt {
     name: account.name_of(db, entry.user_id),
     day: entry.day,
     reason: entry.note,
   })
 }
 
-fn open_entries(db: State, user: User, id: Str) -> List<ShownEntry> {
+fn waiting_entries(db: State, user: User, id: Str) -> List<ShownEntry> {
   spec rows = access.history_rows(db, id)
   spec shown = access.shown_history(db, user, id)
   claim if succeeds {
     every at in 0..rows.size {
-      if is_open(rows, at) { result.has(shown[at]) }
+      if is_waiting(rows, at) { result.has(shown[at]) }
     }
   }
 
   claim if succeeds {
     every entry in result {
-      any at in 0..rows.size { shown[at] == entry and is_open(rows, at) }
+      any at in 0..rows.size { shown[at] == entry and is_waiting(rows, at) }
     }
   }
 

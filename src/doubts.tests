@@ -46,7 +46,7 @@ test "a reason that can't be seen is blank" with test_tabs {
   })
 }
 
-test "other readers see each open doubt, and how long it has waited" with test_tabs {
+test "other readers see each waiting doubt, and how old it is" with test_tabs {
   play(() => {
     (ann, rae) = (checker("ann"), reader("rae"))
     id = add_page(ann, "Wi-Fi")

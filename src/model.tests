@@ -55,7 +55,7 @@ fn Deed.has_words(self) -> Bool { @is_check() or @action is :doubted }
 // The last check, or else the page's addition.
 fn Story.last_start(self) -> Int { @deeds.find_last_where(deed => deed.is_check()) else 0 }
 
-fn Story.open_doubts(self) -> List<Deed> {
+fn Story.waiting_doubts(self) -> List<Deed> {
   @deeds[@last_start()..].filter(deed => deed.action is :doubted)
 }
 
@@ -86,13 +86,13 @@ fn Model.interval(self, story: Story) -> Int { @fit(story.deeds[story.last_start
 
 fn Model.days_left(self, story: Story) -> Int {
   review_day = story.deeds[story.last_start()].day + @interval(story)
-  min(review_day, story.open_doubts().first()?.day else review_day) - @today
+  min(review_day, story.waiting_doubts().first()?.day else review_day) - @today
 }
 
 fn Model.may_confirm(self, story: Story, person: Person) -> Bool {
   has_run_out = @today >= story.deeds[story.last_start()].day + @interval(story)
   story.corrector() != person
-    and (has_run_out or story.open_doubts().any(deed => deed.person != person))
+    and (has_run_out or story.waiting_doubts().any(deed => deed.person != person))
 }
 
 // `missed` is what has been done to the page since this person's screen was drawn, and `about` is
@@ -111,7 +111,7 @@ fn Model.accepts(
   match action {
     :confirmed => missed.is_empty() and @may_confirm(story, person)
     :corrected => not missed.any(deed => deed.action is :corrected | :doubted)
-    :doubted => story.open_doubts().count(deed => deed.person == person) < 3
+    :doubted => story.waiting_doubts().count(deed => deed.person == person) < 3
     :moved => not missed.any(deed => deed.action is :moved)
     :archived | :restored => missed.is_empty()
     :words_hidden =>
@@ -136,7 +136,7 @@ fn Model.record(edit self, page: Int, person: Person, action: Action, about: Int
 fn Model.due(self) -> List<Story> {
   @stories
     .filter(story => not story.is_archived() and @days_left(story) <= 0)
-    .sorted_by(story => (@days_left(story), story.open_doubts().is_empty(), @interval(story)))
+    .sorted_by(story => (@days_left(story), story.waiting_doubts().is_empty(), @interval(story)))
 }
 
 fn Model.checkers(self) -> List<Person> {
@@ -251,7 +251,7 @@ fn compare_page(model: Model, story: Story, client: TestClient) {
   expect page.summary.interval == model.interval(story)
   expect page.summary.days_left == model.days_left(story)
   expect page.doubts.map(doubt => doubt.name)
-    == story.open_doubts().map(deed => Text(deed.person.name))
+    == story.waiting_doubts().map(deed => Text(deed.person.name))
   expect page.last_check.map(
     check => "{check.verdict.name} by {check.name}, {page.today.day_number() - check.day.day_number()} ago"
   )

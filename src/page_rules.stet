@@ -347,7 +347,7 @@ pub fn keep_doubt_rules(before: State, after: State, edit tx: Tx) {
   proved require lasts
 
   keeps_its_day = tx.keeps_rule(
-    "a page is in doubt from the day of its first open doubt",
+    "a page is in doubt from the day of its first waiting doubt",
     all_steps(before, after, tx, doubt_keeps_its_day),
   )
   proved require keeps_its_day

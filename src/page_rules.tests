@@ -220,8 +220,8 @@ test "a page says who last checked it, and how" {
   expect broken_by_step(was, Page { ..now, last_check }, action) == rule
 }
 
-test "a page is in doubt from the day of its first open doubt" {
-  rule = "a page is in doubt from the day of its first open doubt"
+test "a page is in doubt from the day of its first waiting doubt" {
+  rule = "a page is in doubt from the day of its first waiting doubt"
   misdated = doubted(due_page(), day: each(19, 21))
   expect broken_by_step(due_page(), misdated, :doubted) == rule
 

@@ -53,8 +53,8 @@ export query open(user: User, db: State, now: Now, id: Text) -> OpenPage {
       and result.times_doubted == saved.times_doubted
   }
 
-  // A check settles all of the open doubts, so none may be left off the screen.
-  claim if succeeds { doubts.has_every_open(result.doubts, db, user, id) }
+  // A check settles all of the waiting doubts, so none may be left off the screen.
+  claim if succeeds { doubts.has_every_waiting(result.doubts, db, user, id) }
 
   (page, today) = (access.page_to_read(db, user, id), db.today(now))
   OpenPage {
@@ -62,7 +62,7 @@ export query open(user: User, db: State, now: Now, id: Text) -> OpenPage {
     summary: Summary(id, page, db.limits, today),
     wording: page.wording,
     last_check: last_check(db, page),
-    doubts: doubts.open_on(db, user, id),
+    doubts: doubts.waiting_on(db, user, id),
     times_doubted: page.times_doubted,
     choices: choices(db, user, id, page, today),
     today,

@@ -13,10 +13,6 @@ import ./state { State }
 const changed_meanwhile = "This page has changed since you opened it. Please look at it again."
 const doubted_meanwhile = "Someone has just flagged a doubt. Please read it, and then save again."
 
-spec fn may_check(user: User, page: Page) -> Bool {
-  not access.is_reader(user) and not page.is_archived
-}
-
 export mutation confirm(
   user: User,
   edit db: State,
@@ -29,7 +25,8 @@ export mutation confirm(
   claim succeeds
     == ((old db).pages.row(seen.value.id) is some(was)
       and was.revision == seen.value.revision
-      and may_check(user, was)
+      and not access.is_reader(user)
+      and not was.is_archived
       and (was.corrected_by != user.id or was.last_check?.verdict == :confirmed)
       and was.schedule.is_due(db.limits, db.today(tx.now))
       and (was.schedule.has_run_out(db.limits, db.today(tx.now))
@@ -68,7 +65,8 @@ export mutation correct(
   claim succeeds
     == ((old db).pages.row(id) is some(was)
       and was.times_doubted == times_doubted.value
-      and may_check(user, was)
+      and not access.is_reader(user)
+      and not was.is_archived
       and written_over(was.wording, change) is some(written)
       and not looks_blank(written.title)
       and not looks_blank(written.body)

@@ -9,7 +9,7 @@ import ../../src/history { Event }
 import ../../src/pages { Choices, OpenPage }
 import ../../src/reviews
 import ./differences { Differences }
-import ./doubt_views { OpenDoubts }
+import ./doubt_views { WaitingDoubts }
 import ./editor { BodyField }
 import ./layout { Field }
 import ./shell { Shell }
@@ -31,7 +31,7 @@ view CorrectScreen(id: Text) at "/pages/{id}/correct" in Shell {
           </p>
         </hgroup>
       </header>
-      <OpenDoubts page={@page}/>
+      <WaitingDoubts page={@page}/>
       <CorrectionForm page={@page} last_correction={@last_correction}/>
     } else {
       <h1>"You can't correct this page."</h1>

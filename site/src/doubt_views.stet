@@ -1,4 +1,4 @@
-// Flagging a doubt, and showing those that are open.
+// Flagging a doubt, and showing those that are waiting.
 import icons { Icon }
 import widgets/dialog
 import widgets/toasts
@@ -7,7 +7,7 @@ import ../../src/pages { OpenPage }
 import ./remark_text { RemarkText }
 import ./words
 
-pub view OpenDoubts(page: OpenPage) {
+pub view WaitingDoubts(page: OpenPage) {
   if page.doubts.is_empty() { return }
 
   <div class="doubts" role="note">

@@ -4,7 +4,7 @@ import ../../src/account
 import ../../src/history
 import ../../src/pages { OpenPage }
 import ./check_panel { CheckPanel }
-import ./doubt_views { FlagButton, OpenDoubts }
+import ./doubt_views { FlagButton, WaitingDoubts }
 import ./page_menu { PageMenu, RestorePanel }
 import ./prose { Prose }
 import ./shell { Shell }
@@ -21,7 +21,7 @@ view PageScreen(id: Text) at "/pages/{id}" in Shell {
   <main class="flow">
     <div class="with-aside">
       <div class="stack">
-        <OpenDoubts page={@page}/>
+        <WaitingDoubts page={@page}/>
         <Article page={@page}/>
       </div>
       <aside class="stack">
