@@ -45,13 +45,19 @@ view CorrectionForm(page: OpenPage, last_correction: Event?) {
   live decision = calls.deciding_on(page.times_doubted)
   var draft = Draft.of(page.wording)
 
-  // The wording that hers is known to follow on from. A draft that was put back may be older than
-  // this screen, and the form only tells of that by stopping a press to ask what to keep. So each
-  // press clears this, until the form lets it through to `send`.
-  var started_from: Wording? = page.wording
+  // The page's wording when this form was opened, or last sent.
+  var known_wording = page.wording
+
+  // A draft that's put back after a reload may be older than this screen. The only sign of that is
+  // that the form stops her press to show what has changed, and it has no event for doing so. So a
+  // press counts as stopped until it gets as far as `send`.
+  var was_press_stopped = false
+
+  live is_overtaken = @known_wording != page.wording or @was_press_stopped
 
   fn send(change: Edit<Wording>, note: Note = "") {
-    @started_from = page.wording
+    @was_press_stopped = false
+    @known_wording = page.wording
     _ = await Server.reviews.correct(@id, @decision.seen, change, note)
   }
 
@@ -59,7 +65,8 @@ view CorrectionForm(page: OpenPage, last_correction: Event?) {
     edits={edit @draft}
     key={@id}
     on.submit={
-      if @draft.value() is not none { @started_from = none }
+      // A field that doesn't fit stops the press too, but not because of a colleague.
+      if @draft.value() is not none { @was_press_stopped = true }
       await send(form)
       toasts.show("Corrected. Thank you for fixing it.", kind: :success)
       router.return_to("/pages/{@id}")
@@ -67,7 +74,7 @@ view CorrectionForm(page: OpenPage, last_correction: Event?) {
   >
     <Field label="Title" value={edit @draft.title}/>
     <BodyField body={edit @draft.body}/>
-    if @started_from != page.wording and last_correction is some(correction) {
+    if @is_overtaken and last_correction is some(correction) {
       <Differences
         saved={page.wording}
         correction={correction}
