@@ -1,5 +1,5 @@
-// These tests break each rule in `State.rules` on purpose. The mutations never do, so nothing else
-// would notice if a rule were weakened or removed. The same works for a rule that you add.
+// These break the rules on settings and people on purpose, as page_rules.tests does those on pages.
+// The mutations never do, so nothing else would notice if a rule were weakened or removed.
 import server/password_reset
 
 // These let page_rules.tests make edits that `State.record` never would.
@@ -23,7 +23,7 @@ fn is_allowed(user_id: Str, role: Int = 0, make_edit: fn(edit State)) -> Bool {
   var after = copy before, tx = saved_state.fake_tx(user_id, Moment.epoch(), role)
   make_edit(edit after)
   saved_state.run_rules(before, after, edit tx)
-  tx.broken_rule is none  // It's an Error, whose text() is the rule's message, or else its name.
+  tx.broken_rule is none
 }
 
 test "only an admin can set someone else's name" {

@@ -1,5 +1,4 @@
-// The page. Each screen is a view with an address. To add one, write it in a file of its own and
-// import that file here.
+// The app in the browser. Importing a screen is what gives it its address.
 import calls { CallError }
 import site
 import ./layout { Layout }
@@ -19,7 +18,6 @@ import ./sign_in { SignInForm }
 import ./topics_screen
 import ./weeks_screen
 
-// The page's settings, which an ordinary app leaves as they are.
 const config = site.Config {}
 
 // This takes a screen's place if there's no such address, or if a query that the screen awaits is
