@@ -2,13 +2,14 @@ import calls { Edit, Seen }
 import server/access_test { Customer }
 import server/scenarios { Reply, TestClient, anonymous }
 import server/two_worlds
-import ./account { signed_in }
 import ./archive
 import ./hiding
 import ./main { play }
-import ./office { moving_to }
-import ./people { invited }
-import ./scenes { add_page, checker, confirming, correcting, open_page, reader, restore_page }
+import ./people
+import ./scenes {
+  add_page, checker, confirming, correcting, invited, moving_to, open_page, reader, restore_page,
+  signed_in,
+}
 import ./library
 import ./pages
 import ./doubts

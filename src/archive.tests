@@ -1,15 +1,15 @@
 import test_tabs { css }
 import server/scenarios { becomes_true }
-import ./account { signed_in }
 import ./doubts
 import ./forecast
 import ./history
 import ./library
 import ./main { play }
-import ./people { invited }
+import ./people
 import ./queue
 import ./scenes {
-  add_page, archive_page, checker, confirming, correct_page, open_page, reader, wait_days,
+  add_page, archive_page, checker, confirming, correct_page, invited, open_page, reader, signed_in,
+  wait_days,
 }
 
 with scenarios

@@ -1,11 +1,10 @@
 import tasks
 import test_tabs { css }
 import server/scenarios { anonymous, becomes_true, wait }
-import ./account { signed_in }
 import ./main { play }
 import ./scenes {
   add_page, archive_page, checker, confirming, correct_page, correcting, open_page, reader,
-  standing, wait_days,
+  signed_in, standing, wait_days,
 }
 
 with scenarios

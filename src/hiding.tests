@@ -2,7 +2,6 @@ import calls { Edit, Seen }
 import tasks
 import test_tabs { css }
 import server/scenarios { anonymous, becomes_true, kill, start }
-import ./account { signed_in }
 import ./archive
 import ./doubts
 import ./history
@@ -10,7 +9,7 @@ import ./library
 import ./main { play }
 import ./pages
 import ./scenes {
-  add_page, checker, confirming, correcting, open_page, reader, standing, wait_days,
+  add_page, checker, confirming, correcting, open_page, reader, signed_in, standing, wait_days,
 }
 
 with scenarios

@@ -4,9 +4,10 @@ import server/scenarios
 import ./archive
 import ./doubts
 import ./main { play }
-import ./people { invited }
 import ./reviews
-import ./scenes { add_page, checker, correct_page, correcting, open_page, reader, wait_days }
+import ./scenes {
+  add_page, checker, correct_page, correcting, invited, open_page, reader, wait_days,
+}
 import ./summary { Status }
 
 with scenarios

@@ -1,10 +1,11 @@
 import test_tabs { css, open_tab, role }
 import server/scenarios
 import ../share/wording { Body }
-import ./account { sign_in_by_form }
 import ./doubts
 import ./main { play }
-import ./scenes { add_page, checker, confirming, correct_page, reader, rows, wait_days }
+import ./scenes {
+  add_page, checker, confirming, correct_page, reader, rows, sign_in_by_form, wait_days,
+}
 
 with scenarios
 

@@ -6,7 +6,6 @@ import random
 import server/scenarios { TestClient, kill, start }
 import ../share/wording { Topic, Wording }
 import ./access { Remark }
-import ./account { signed_in }
 import ./archive
 import ./doubts
 import ./forecast { Whose }
@@ -14,15 +13,16 @@ import ./hiding
 import ./history
 import ./library
 import ./main { play }
-import ./office { change_limits }
 import ./pages { OpenPage }
 import ./passes
-import ./people { id_of, invited }
+import ./people
 import ./queue { WaitingFor }
 import ./records { Action }
 import ./reviews
 import ./roles { Role }
-import ./scenes { add_page, checker, open_page, reader, untidy, wait_days }
+import ./scenes {
+  add_page, change_limits, checker, id_of, invited, open_page, reader, signed_in, untidy, wait_days,
+}
 import ./topics
 
 type Person = ann | bo | rae | admin  // Bo starts as an admin too, and Rae as a reader.

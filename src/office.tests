@@ -1,22 +1,9 @@
 import test_tabs { css }
 import server/scenarios
-import ./account { signed_in }
 import ./main { play }
-import ./people { invited }
-import ./scenes { add_page, wait_days }
+import ./scenes { add_page, invited, moving_to, signed_in, wait_days }
 
 with scenarios
-
-pub fn change_limits(shortest: Int, starting: Int, longest: Int) {
-  admin = signed_in("admin")
-  change = Edit.of(admin.send(Server.office.limits()), Limits { shortest, starting, longest })
-  _ = admin.send(Server.office.set_limits(change))
-}
-
-// The call that moves the office from UTC to another time zone.
-pub fn moving_to(zone: Text) -> calls.ExportCall<Text?> {
-  Server.office.set_time_zone(Edit.of(some(Text("UTC")), some(zone)))
-}
 
 test "an admin sees where new limits would lead, and saves them" with test_tabs {
   play(() => {

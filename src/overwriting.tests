@@ -4,12 +4,11 @@ import random
 import test_tabs { BrowserTab, css }
 import server/scenarios { TestClient, wait }
 import ../share/wording { Wording }
-import ./account { signed_in }
 import ./doubts
 import ./history
 import ./main { play }
 import ./reviews
-import ./scenes { add_page, checker, confirming, correcting, open_page }
+import ./scenes { add_page, checker, confirming, correcting, open_page, signed_in }
 
 with scenarios, test_tabs
 

@@ -1,12 +1,12 @@
 import test_tabs { css }
 import server/scenarios { wait }
-import ./account { signed_in }
 import ./doubts
 import ./main { play }
 import ./people
 import ./queue
 import ./scenes {
-  confirming, correct_page, list_of, move_page, owners_of, rows, share_out, standing, wait_days,
+  confirming, correct_page, list_of, move_page, owners_of, rows, share_out, signed_in, standing,
+  wait_days,
 }
 import ./topics
 

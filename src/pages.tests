@@ -3,11 +3,11 @@ import test_tabs { css }
 import text_search
 import server/scenarios { anonymous }
 import ../share/wording { Body }
-import ./account { signed_in }
 import ./archive
 import ./main { play }
-import ./people { invited }
-import ./scenes { add_page, checker, listed, move_page, open_page, reader, standing, untidy }
+import ./scenes {
+  add_page, checker, invited, listed, move_page, open_page, reader, signed_in, standing, untidy,
+}
 import ./library
 import ./topics
 

@@ -1,16 +1,14 @@
 import tasks
 import test_tabs { css }
 import server/scenarios { TestClient, kill, start, wait }
-import ./account { signed_in }
 import ./doubts
 import ./history
 import ./main { play }
-import ./office { change_limits }
 import ./people
 import ./queue
 import ./scenes {
-  archive_page, confirming, correct_page, list_of, move_page, owners_of, restore_page, rows,
-  share_out, standing, wait_days,
+  archive_page, change_limits, confirming, correct_page, list_of, move_page, owners_of,
+  restore_page, rows, share_out, signed_in, standing, wait_days,
 }
 
 with scenarios

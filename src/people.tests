@@ -2,24 +2,12 @@ import random
 import tasks
 import test_tabs { css }
 import server/scenarios { TestClient, anonymous, checkpoint, kill, start }
-import ./account { mailed_code, signed_in }
+import ./account
 import ./main { play }
 import ./people
 import ./reset
 import ./roles { Role }
-
-// Returns someone whom the admin has invited, and their account's id.
-pub fn invited(name: Str, role: Role = :reader) -> (TestClient, Text) {
-  (admin, since) = (signed_in("admin"), checkpoint())
-  admin.send(Server.people.invite(name, "{name}@example.com", role))
-  anonymous().send(Server.reset.set_password(mailed_code(name, since), "a-password"))
-  (signed_in(name), id_of(admin, name))
-}
-
-pub fn id_of(staff: TestClient, name: Str) -> Text {
-  everyone = staff.send(Server.people.list())
-  copy (everyone.first_where(it => it.email == "{name}@example.com") else panic("not listed")).id
-}
+import ./scenes { id_of, invite_by, invited, mailed_code, signed_in }
 
 test "an admin invites another admin, demotes them, and disables them" with scenarios, test_tabs {
   play(() => {
@@ -123,13 +111,6 @@ test "the first admin has the name that the settings give" with scenarios {
 }
 
 // ## An admin's invitations end with her role
-
-// Returns the code in their link.
-fn invite_by(admin: TestClient, name: Str, role: Role = :reader) -> Text {
-  since = checkpoint()
-  admin.send(Server.people.invite(name, "{name}@example.com", role))
-  mailed_code(name, since)
-}
 
 fn joins_by(code: Str) -> Bool {
   anonymous().post_call(Server.reset.set_password(code, "a-password")).status() == 200

@@ -2,17 +2,16 @@ import calls { Edit }
 import tasks
 import test_tabs { css }
 import server/scenarios { TestClient, kill, start, wait }
-import ./account { signed_in }
 import ./doubts
 import ./history
 import ./library
 import ./main { play }
 import ./passes
-import ./people { id_of, invited }
+import ./people
 import ./queue
 import ./scenes {
-  add_page, archive_page, checker, confirming, correct_page, correcting, list_of, listed, move_page,
-  open_page, reader, restore_page, rows, standing, wait_days,
+  add_page, archive_page, checker, confirming, correct_page, correcting, id_of, invited, list_of,
+  listed, move_page, open_page, reader, restore_page, rows, signed_in, standing, wait_days,
 }
 import ./topics
 

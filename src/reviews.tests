@@ -2,13 +2,12 @@ import tasks
 import test_tabs { css }
 import server/scenarios { anonymous, becomes_true, kill, start, wait }
 import ../share/wording { Body }
-import ./account { signed_in }
 import ./doubts
 import ./main { play }
-import ./office { change_limits, moving_to }
 import ./queue
 import ./scenes {
-  add_page, checker, confirming, correct_page, correcting, open_page, reader, standing, wait_days,
+  add_page, change_limits, checker, confirming, correct_page, correcting, moving_to, open_page,
+  reader, signed_in, standing, wait_days,
 }
 
 with scenarios

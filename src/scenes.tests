@@ -3,20 +3,82 @@
 import calls { Edit, ExportCall, Seen }
 import random
 import test_tabs { BrowserTab, css }
-import server/scenarios { TestClient, day, wait }
+import server/scenarios {
+  Checkpoint, TestClient, anonymous, as_user, becomes_true, checkpoint, day, last_as_reply, wait,
+}
+import ../share/intervals { Limits }
 import ../share/wording { Body, Title, Topic, Wording }
-import ./account { signed_in }
+import ./account
 import ./archive
+import ./office
 import ./pages { NewPage, OpenPage }
-import ./people { id_of, invited }
+import ./people
 import ./queue
+import ./reset
 import ./reviews
+import ./roles { Role }
 import ./topics
+
+// ## People
+
+// Returns the code at the end of the link in the newest mail to them.
+pub fn mailed_code(name: Str, since: Checkpoint) -> Text {
+  to_them: Text = "MAIL {name}@example.com"
+  expect becomes_true(20s, () => not since.outgoing_calls(to_them).is_empty())
+  line = copy last_as_reply(since.outgoing_calls(to_them)).body.lines()[0]
+  Text(line.cut('#').1 else line)
+}
+
+// The settings in `play` add an admin, who is `signed_in("admin")`.
+pub fn signed_in(name: Str) -> TestClient {
+  signing_in = Server.account.sign_in("{name}@example.com", "a-password")
+  as_user(name).with_login(anonymous().post_call(signing_in))
+}
+
+pub fn sign_in_by_form(tab: BrowserTab, name: Str, password: Str) {
+  tab.type("Email", "{name}@example.com")
+  tab.type("Password", password)
+  tab.click("Sign in")
+}
+
+// Returns the code in their link.
+pub fn invite_by(admin: TestClient, name: Str, role: Role = :reader) -> Text {
+  since = checkpoint()
+  admin.send(Server.people.invite(name, "{name}@example.com", role))
+  mailed_code(name, since)
+}
+
+// Returns someone who has joined at Ada's invitation, and their account's id.
+pub fn invited(name: Str, role: Role = :reader) -> (TestClient, Text) {
+  admin = signed_in("admin")
+  anonymous().send(Server.reset.set_password(invite_by(admin, name, role), "a-password"))
+  (signed_in(name), id_of(admin, name))
+}
+
+pub fn id_of(staff: TestClient, name: Str) -> Text {
+  everyone = staff.send(Server.people.list())
+  copy (everyone.first_where(it => it.email == "{name}@example.com") else panic("not listed")).id
+}
 
 pub fn checker(name: Str) -> TestClient { invited(name, :checker).0 }
 pub fn reader(name: Str) -> TestClient { invited(name, :reader).0 }
 
+// ## Time and the settings
+
 pub fn wait_days(count: Int) { wait(day * count, jumps: 1) }
+
+pub fn change_limits(shortest: Int, starting: Int, longest: Int) {
+  admin = signed_in("admin")
+  change = Edit.of(admin.send(Server.office.limits()), Limits { shortest, starting, longest })
+  _ = admin.send(Server.office.set_limits(change))
+}
+
+// The call that moves the office from UTC to another time zone.
+pub fn moving_to(zone: Text) -> calls.ExportCall<Text?> {
+  Server.office.set_time_zone(Edit.of(some(Text("UTC")), some(zone)))
+}
+
+// ## Pages
 
 // Returns the new page's id.
 pub fn add_page(
@@ -65,6 +127,8 @@ pub fn archive_page(person: TestClient, id: Str) {
 pub fn restore_page(person: TestClient, id: Str) {
   person.send(Server.archive.restore(Seen.of(open_page(person, id).version)))
 }
+
+// ## Topics and their keepers
 
 // Ada is the admin, Ann and Bo are checkers, and Rae is a reader. The last three are pages' ids.
 pub data Team {
@@ -121,6 +185,8 @@ pub fn untidy(name: Str, seed: Int) -> Text {
 
   typed
 }
+
+// ## Reading lists back
 
 // What the Topics screen is sent.
 pub fn listed(person: TestClient) -> List<Text> {

@@ -4,10 +4,10 @@ import server/saved_state
 import server/scenarios { kill, start, wait }
 import ../share/wording { Wording }
 import ./main { play }
-import ./people { id_of }
+import ./people
 import ./records { Page }
 import ./scenes {
-  add_page, archive_page, checker, listed, move_page, reader, restore_page, rows, share_out,
+  add_page, archive_page, checker, id_of, listed, move_page, reader, restore_page, rows, share_out,
   wait_days,
 }
 import ./schedule { Schedule }
