@@ -83,14 +83,6 @@ test "a link is exactly its address, however a sentence wraps that" {
 
 expect spans("javascript:alert(1)") == [plain("javascript:alert(1)")]
 
-test "nothing but a mark is ever left out of a line" (picks: List<u8>) {
-  pieces: [Str] = ["`", "**", "*", " ", "é", "a", ".", "http://", "https://"]
-  line = picks.map(pick => Text(pieces[Int(pick) % pieces.size])).join("")
-  expect without_marks(spans(line).map(span => span.text).join("")) == without_marks(line)
-}
-
-fn without_marks(text: Str) -> Text { text.replace("`", "").replace("*", "") }
-
 fn as_typed(span: Span) -> Text {
   match span.style {
     :bold => "**{span.text}**"
@@ -102,7 +94,7 @@ fn as_typed(span: Span) -> Text {
 test "all that's left out of a line is the pair of marks round what's bold or code" (
   picks: List<u8>,
 ) {
-  pieces: [Str] = ["`", "**", "*", " ", "\u{200b}", "é", "a", ".", "http://"]
+  pieces: [Str] = ["`", "**", "*", " ", "\u{200b}", "é", "a", ".", "http://", "https://"]
   line = picks.map(pick => Text(pieces[Int(pick) % pieces.size])).join("")
   expect spans(line).map(as_typed).join("") == line
   expect spans(line).all(span => span.style is :plain or not looks_blank(span.text))
