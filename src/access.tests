@@ -1,4 +1,4 @@
-import calls { Edit, Seen }
+import calls { Edit }
 import server/access_test { Customer }
 import server/scenarios { Reply, TestClient, anonymous }
 import server/two_worlds
@@ -7,8 +7,8 @@ import ./hiding
 import ./main { play }
 import ./people
 import ./scenes {
-  add_page, checker, confirming, correcting, invited, moving_to, open_page, reader, restore_page,
-  signed_in,
+  add_page, archive_page, archiving, checker, confirming, correcting, invited, moving_to, reader,
+  restore_page, restoring, signed_in,
 }
 import ./library
 import ./pages
@@ -53,7 +53,7 @@ test "only an admin can tell what someone's email address is" with scenarios {
     id = add_page(admin, "Wi-Fi")
     admin.send(Server.doubts.flag(id, "Jo has left."))
     for call in [Server.passes.pass(id), Server.passes.take_back(id)] { bo.send(call) }
-    _ = archive_page(bo, id)
+    archive_page(bo, id)
     restore_page(bo, id)
     try_changing(id, admin, [copy bo, anonymous()])
     for outsider in [copy bo, anonymous()] { _ = outsider.post_call(moving_to("Asia/Tokyo")) }
@@ -91,7 +91,7 @@ test "a reader can't tell what an archived page says" with scenarios {
 }
 
 fn add_and_archive(author: TestClient, word: Text) -> Reply {
-  archive_page(author, add_page(author, word, topic: word, body: word))
+  author.post_call(archiving(author, add_page(author, word, topic: word, body: word)))
 }
 
 test "a reader can't tell what was done to an archived page that she had doubted" with scenarios {
@@ -105,11 +105,11 @@ test "a reader can't tell what was done to an archived page that she had doubted
       outsiders: [rae],
       () => {
         ann.send(confirming(ann, id))
-        archive_page(ann, id)
+        ann.post_call(archiving(ann, id))
       },
       () => {
         _ = ann.send(correcting(ann, id, "Ask Sam.", note: "So she has."))
-        archive_page(ann, id)
+        ann.post_call(archiving(ann, id))
       },
     )
 
@@ -167,18 +167,13 @@ test "a reader can't tell who keeps a topic or has passed a page" with scenarios
   })
 }
 
-fn archive_page(person: TestClient, id: Str) -> Reply {
-  person.post_call(Server.archive.put_away(Seen.of(open_page(person, id).version)))
-}
-
 // These calls need arguments that agree with the page, which two_worlds can't make up.
 fn try_changing(id: Str, insider: TestClient, outsiders: [TestClient]) {
-  page = open_page(insider, id)
   for outsider in outsiders {
     _ = outsider.post_call(confirming(insider, id))
     _ = outsider.post_call(correcting(insider, id, "A guess"))
     _ = outsider.post_call(Server.pages.move(id, Edit.of("Fax", "IT")))
-    _ = outsider.post_call(Server.archive.restore(Seen.of(page.version)))
+    _ = outsider.post_call(restoring(insider, id))
     _ = outsider.post_call(Server.passes.pass(id))
     _ = outsider.post_call(Server.passes.take_back(id))
   }

@@ -8,8 +8,8 @@ import ./main { play }
 import ./people
 import ./queue
 import ./scenes {
-  add_page, archive_page, checker, confirming, correct_page, invited, open_page, reader, signed_in,
-  wait_days,
+  add_page, archive_page, archiving, checker, confirming, correct_page, invited, open_page, reader,
+  restoring, signed_in, wait_days,
 }
 
 with scenarios
@@ -61,7 +61,7 @@ test "an archived page can't be checked or doubted, and a reader can't open it" 
     (ann, rae) = (checker("ann"), reader("rae"))
     id = add_page(ann, "Fax")
     rae.send(Server.doubts.flag(id, "We have no fax."))
-    ann.send(Server.archive.put_away(Seen.of(open_page(ann, id).version)))
+    archive_page(ann, id)
     refusal = "That page has been archived."
     expect ann.send(confirming(ann, id)) fails e and e.message == refusal
     expect correct_page(ann, id) fails e and e.message == refusal
@@ -79,7 +79,7 @@ test "a page leaves a reader's open screens when it's archived" with test_tabs {
     rae.send(Server.doubts.flag(id, "We have none."))
     tab = rae.open_tab(each("/pages/{id}", "/", "/doubts"))
     expect tab.screen().contains("Fax")
-    ann.send(Server.archive.put_away(Seen.of(open_page(ann, id).version)))
+    archive_page(ann, id)
     expect becomes_true(10s, () => not tab.screen().contains("Fax"))
   })
 }
@@ -88,7 +88,7 @@ test "a checker who is made a reader no longer sees the archive" {
   play(() => {
     (ann, ann_id) = invited("ann", :checker)
     id = add_page(ann, "Fax")
-    ann.send(Server.archive.put_away(Seen.of(open_page(ann, id).version)))
+    archive_page(ann, id)
     signed_in("admin").send(Server.people.set_role(ann_id, :reader))
     expect open_page(ann, id) fails e and e.kind is :not_found
     expect ann.send(Server.archive.list()) fails e and e.kind is :forbidden
@@ -100,15 +100,15 @@ test "only a checker who has seen the page as it is can archive or restore it" w
     (ann, rae) = (checker("ann"), reader("rae"))
     id = add_page(ann, "Fax")
     expect not rae.open_tab("/pages/{id}").is_visible("More for this page")
-    putting_away = Server.archive.put_away(Seen.of(open_page(ann, id).version))
+    putting_away = archiving(ann, id)
     expect rae.send(putting_away) fails e and e.kind is :forbidden
     ann.send(putting_away)
 
-    restoring = Server.archive.restore(Seen.of(open_page(ann, id).version))
-    expect rae.send(restoring) fails e and e.kind is :forbidden
+    bringing_back = restoring(ann, id)
+    expect rae.send(bringing_back) fails e and e.kind is :forbidden
     expect rae.send(Server.archive.list()) fails e and e.kind is :forbidden
-    ann.send(restoring)
-    expect ann.send(restoring) fails e and e.message == "That page isn't in the archive."
+    ann.send(bringing_back)
+    expect ann.send(bringing_back) fails e and e.message == "That page isn't in the archive."
     expect ann.send(putting_away) fails e and e.code == "changed_elsewhere"
   })
 }

@@ -1,15 +1,15 @@
-import calls { Edit, Seen }
+import calls { Edit }
 import tasks
 import test_tabs { css }
 import server/scenarios { anonymous, becomes_true, kill, start }
-import ./archive
 import ./doubts
 import ./history
 import ./library
 import ./main { play }
 import ./pages
 import ./scenes {
-  add_page, checker, confirming, correcting, open_page, reader, signed_in, standing, wait_days,
+  add_page, archive_page, checker, confirming, correcting, open_page, reader, signed_in, standing,
+  wait_days,
 }
 
 with scenarios
@@ -103,7 +103,7 @@ test "an admin hides and shows words from the history, and nobody else is offere
     tab.click("Show them")
     expect rae.send(Server.doubts.mine())[0].reason == :open(reason)
 
-    bo.send(Server.archive.put_away(Seen.of(open_page(bo, id).version)))
+    archive_page(bo, id)
     expect becomes_true(5s, () => tab.count(buttons) == 0)
   })
 }
@@ -124,7 +124,7 @@ test "only an admin hides or shows words, only once, and not on an archived page
     expect ada.send(Server.hiding.hide(id, 2)) fails e
       and e.message == "Those words are already hidden."
     expect ada.send(Server.hiding.show(id, 3)) fails e and e.message == "Those words aren't hidden."
-    bo.send(Server.archive.put_away(Seen.of(open_page(bo, id).version)))
+    archive_page(bo, id)
     for call in proper {
       expect ada.send(call) fails e and e.message == "That page has been archived."
     }

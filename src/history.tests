@@ -1,12 +1,11 @@
 import calls { Seen }
 import test_tabs { css }
 import server/scenarios
-import ./archive
 import ./doubts
 import ./main { play }
 import ./reviews
 import ./scenes {
-  add_page, checker, correct_page, correcting, invited, open_page, reader, wait_days,
+  add_page, archive_page, checker, correct_page, correcting, invited, open_page, reader, wait_days,
 }
 import ./summary { Status }
 
@@ -88,7 +87,7 @@ test "a checker sees what changed on an archived page too" with test_tabs {
     ann = checker("ann")
     id = add_page(ann, "Fax")
     correct_page(ann, id)
-    ann.send(Server.archive.put_away(Seen.of(open_page(ann, id).version)))
+    archive_page(ann, id)
     tab = ann.open_tab("/pages/{id}")
     expect tab.is_visible("See what changed")
     tab.click("See what changed")
@@ -106,7 +105,7 @@ test "a page links to a correction for just those who may open it, however it st
       match status {
         :overdue => wait_days(8)
         :doubted => ann.send(Server.doubts.flag(id, "We have none."))
-        :archived => ann.send(Server.archive.put_away(Seen.of(open_page(ann, id).version)))
+        :archived => archive_page(ann, id)
         else => {}
       }
 

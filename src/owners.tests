@@ -5,8 +5,8 @@ import ./main { play }
 import ./people
 import ./queue
 import ./scenes {
-  confirming, correct_page, list_of, move_page, owners_of, rows, share_out, signed_in, standing,
-  wait_days,
+  confirming, correct_page, move_page, own_due_titles, owners_of, rows, share_out, signed_in,
+  standing, wait_days,
 }
 import ./topics
 
@@ -17,7 +17,8 @@ test "a page is its keepers', or everyone's if it has none, and anyone may confi
   play(() => {
     team = share_out()
     wait_days(14)  // March 17
-    expect list_of(team.bo) == ["Wi-Fi", "Parking"] and list_of(team.ada) == ["Parking"]
+    expect own_due_titles(team.bo) == ["Wi-Fi", "Parking"]
+      and own_due_titles(team.ada) == ["Parking"]
 
     tab = team.ann.open_tab("/due")
     expect rows(tab) == [
@@ -45,15 +46,15 @@ test "a page is everyone's from seven days after it fell due" {
   play(() => {
     team = share_out()
     wait_days(18)  // March 21
-    expect list_of(team.ann) == ["Expenses", "Parking"]
+    expect own_due_titles(team.ann) == ["Expenses", "Parking"]
     wait_days(1)
-    expect list_of(team.ann) == ["Expenses", "Wi-Fi", "Parking"]
+    expect own_due_titles(team.ann) == ["Expenses", "Wi-Fi", "Parking"]
     expect team.ann.send(Server.queue.due())[0].waiting_for == :anyone
     wait_days(1)
-    expect list_of(team.bo) == ["Wi-Fi", "Parking"]
+    expect own_due_titles(team.bo) == ["Wi-Fi", "Parking"]
     wait_days(1)
-    expect list_of(team.bo) == ["Wi-Fi", "Parking", "Expenses"]
-    expect list_of(team.ann) == ["Expenses", "Wi-Fi", "Parking"]
+    expect own_due_titles(team.bo) == ["Wi-Fi", "Parking", "Expenses"]
+    expect own_due_titles(team.ann) == ["Expenses", "Wi-Fi", "Parking"]
   })
 }
 
@@ -98,7 +99,7 @@ test "a page follows its keepers at once, and goes by the topic that it's moved 
     wait_days(12)  // March 15
     tab = team.ann.open_tab("/due")
     team.ada.send(Server.people.set_disabled(team.bo_id, true))
-    expect list_of(team.ada) == ["Wi-Fi"] and list_of(team.ann) == ["Wi-Fi"]
+    expect own_due_titles(team.ada) == ["Wi-Fi"] and own_due_titles(team.ann) == ["Wi-Fi"]
     wait(3s)
     expect tab.texts(css("td a")) == ["Wi-Fi"] and tab.texts(css("nav .badge")) == ["1"]
 

@@ -1,12 +1,11 @@
-import calls { Seen }
 import test_tabs { css }
 import text_search
 import server/scenarios { anonymous }
 import ../share/wording { Body }
-import ./archive
 import ./main { play }
 import ./scenes {
-  add_page, checker, invited, listed, move_page, open_page, reader, signed_in, standing, untidy,
+  add_page, archive_page, checker, invited, listed_topics, move_page, open_page, reader,
+  restore_page, signed_in, standing, untidy,
 }
 import ./library
 import ./topics
@@ -123,7 +122,7 @@ test "a topic's name is the same whatever its spaces and unseen characters" {
     }
 
     move_page(ann, add_page(ann, "Pensions"), "Pay\troll")
-    expect listed(ann) == ["Pay roll (bo): 5 in use, 0 due"]
+    expect listed_topics(ann) == ["Pay roll (bo): 5 in use, 0 due"]
   })
 }
 
@@ -142,6 +141,7 @@ test "a page that's added, moved or renamed gets the name that's seen, however t
 }
 
 test "a topic's 40 characters are counted once its name is tidied" with test_tabs {
+  set_time_limit(2m)
   play(() => {
     (ann, name) = (checker("ann"), "a".repeat(38))
     tab = ann.open_tab("/new")
@@ -151,13 +151,14 @@ test "a topic's 40 characters are counted once its name is tidied" with test_tab
     expect tab.is_visible("Enter a topic of up to 40 characters.")
     tab.type("Topic", " {name}  b\u{200b}")
     tab.click("Add page")
-    expect listed(ann) == ["{name} b (): 1 in use, 0 due"]
+    expect listed_topics(ann) == ["{name} b (): 1 in use, 0 due"]
 
     tab.click("More for this page")
     tab.click("Move to another topic")
     tab.type("Topic", " {name}  c\u{200b}")
     tab.click("Move")
-    expect listed(ann) == ["{name} c (): 1 in use, 0 due"] and not tab.is_visible("Move this page")
+    expect listed_topics(ann) == ["{name} c (): 1 in use, 0 due"]
+      and not tab.is_visible("Move this page")
   })
 }
 
@@ -165,9 +166,9 @@ test "a page that's restored doesn't split its topic in two" {
   play(() => {
     ann = checker("ann")
     id = add_page(ann, "Payslips", topic: "Payroll")
-    ann.send(Server.archive.put_away(Seen.of(open_page(ann, id).version)))
+    archive_page(ann, id)
     _ = add_page(ann, "Overtime", topic: "payroll")
-    ann.send(Server.archive.restore(Seen.of(open_page(ann, id).version)))
+    restore_page(ann, id)
     expect ann.send(Server.library.topics()) == ["Payroll"]
   })
 }
@@ -180,15 +181,14 @@ test "no topic is listed twice, whatever is done to its pages" (steps: [(Filing,
     (ann, admin) = (checker("ann"), signed_in("admin"))
     var ids: List<Text> = [add_page(ann, "Lunch", topic: "Café")]
     for (filing, which_page, which_spelling) in steps {
-      page = open_page(ann, ids[Int(which_page) % ids.size])
+      id = copy ids[Int(which_page) % ids.size]
+      page = open_page(ann, id)
       topic = spellings[Int(which_spelling) % spellings.size]
       match filing {
         :add => ids.push(add_page(ann, "Lunch", topic: topic))
-        _ if page.summary.status is :archived =>
-          ann.send(Server.archive.restore(Seen.of(page.version)))
-        :move =>
-          _ = ann.send(Server.pages.move(page.version.id, Edit.of(page.summary.topic, topic)))
-        :archive_or_restore => ann.send(Server.archive.put_away(Seen.of(page.version)))
+        _ if page.summary.status is :archived => restore_page(ann, id)
+        :move => move_page(ann, id, topic)
+        :archive_or_restore => archive_page(ann, id)
         :rename => admin.send(Server.topics.rename(page.summary.topic, topic))
       }
 

@@ -7,7 +7,7 @@ import ./main { play }
 import ./people
 import ./queue
 import ./scenes {
-  archive_page, change_limits, confirming, correct_page, list_of, move_page, owners_of,
+  archive_page, change_limits, confirming, correct_page, move_page, own_due_titles, owners_of,
   restore_page, rows, share_out, signed_in, standing, wait_days,
 }
 
@@ -56,7 +56,7 @@ test "she's led to her next page, and can take her pass back" with test_tabs {
 
     wait(1s)
     tab.click("Take back your pass")
-    expect tab.is_visible("I can't judge this") and list_of(team.bo) == ["Parking"]
+    expect tab.is_visible("I can't judge this") and own_due_titles(team.bo) == ["Parking"]
     expect standing(team.bo, team.parking) == "every 14 days, due 2027-03-16"
   })
 }
@@ -137,7 +137,7 @@ test "a pass outlasts everything but a check" {
     }
 
     bo = signed_in("bo")
-    expect passed_by(ann, id) == ["bo"] and list_of(bo).is_empty()
+    expect passed_by(ann, id) == ["bo"] and own_due_titles(bo).is_empty()
 
     if each(true, false) { bo.send(confirming(bo, id)) } else { correct_page(bo, id) }
     team.rae.send(Server.doubts.flag(id, "So has Sam."))

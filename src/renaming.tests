@@ -10,8 +10,9 @@ import ./passes
 import ./people
 import ./queue
 import ./scenes {
-  add_page, archive_page, checker, confirming, correct_page, correcting, id_of, invited, list_of,
-  listed, move_page, open_page, reader, restore_page, rows, signed_in, standing, wait_days,
+  add_page, archive_page, checker, confirming, correct_page, correcting, id_of, invited,
+  listed_topics, move_page, open_page, own_due_titles, reader, restore_page, rows, signed_in,
+  standing, wait_days,
 }
 import ./topics
 
@@ -64,7 +65,7 @@ fn Office.later_entries(self, id: Str) -> List<Text> {
 
 // The topics, and each page's topic and history.
 fn Office.everything(self) -> List<Text> {
-  listed(@ada)
+  listed_topics(@ada)
     + [@wifi, @vpn, @expenses, @parking].flat_map(id => [@topic_of(id)] + @later_entries(id))
 }
 
@@ -78,12 +79,12 @@ test "a topic's pages and its keeper get its new name, and keep it through a res
       start([])
     }
 
-    expect listed(office.bo) == [
+    expect listed_topics(office.bo) == [
       "Computers (bo): 2 in use, 2 due",
       "Finance (ann): 1 in use, 1 due",
       "Office (): 1 in use, 0 due",
     ]
-    expect list_of(office.bo) == ["Wi-Fi", "VPN"]
+    expect own_due_titles(office.bo) == ["Wi-Fi", "VPN"]
     expect office.rae.send(Server.library.search("computers")).pages.map(page => page.title)
       == ["VPN", "Wi-Fi"]
     for id in [office.wifi, office.vpn] {
@@ -94,7 +95,7 @@ test "a topic's pages and its keeper get its new name, and keep it through a res
 
     // The old name is free again, and has no keeper.
     _ = add_page(office.ann, "Laptops", topic: "it")
-    expect listed(office.bo)[2] == "it (): 1 in use, 0 due"
+    expect listed_topics(office.bo)[2] == "it (): 1 in use, 0 due"
   })
 }
 
@@ -107,7 +108,7 @@ test "a change of capitals is a rename, and the very same name changes nothing" 
       expect office.later_entries(id) == ["moved by Ada: From IT to It"]
     }
 
-    expect listed(office.ada)[1] == "It (bo): 2 in use, 0 due"
+    expect listed_topics(office.ada)[1] == "It (bo): 2 in use, 0 due"
     expect office.topic_of(add_page(office.ann, "Laptops", topic: "IT")) == "It"
 
     before = office.everything()
@@ -122,7 +123,7 @@ test "a topic that's given another's name joins it, and its keepers follow that 
     office.ada.send(Server.topics.name_keeper("Finance", office.bo_id))
     office.ada.send(Server.topics.name_keeper("IT", office.ada_id))
     office.rename("IT", "finance")
-    expect listed(office.ada)
+    expect listed_topics(office.ada)
       == ["Finance (ann, bo, Ada): 3 in use, 0 due", "Office (): 1 in use, 0 due"]
     expect office.later_entries(office.wifi) == ["moved by Ada: From IT to Finance"]
     expect office.later_entries(office.expenses).is_empty()
@@ -130,7 +131,7 @@ test "a topic that's given another's name joins it, and its keepers follow that 
     // Either of the two may have no keeper.
     (topic, name) = each(("Finance", "Office"), ("Office", "Finance"))
     office.rename(topic, name)
-    expect listed(office.ada) == ["{name} (ann, bo, Ada): 4 in use, 0 due"]
+    expect listed_topics(office.ada) == ["{name} (ann, bo, Ada): 4 in use, 0 due"]
   })
 }
 
@@ -147,8 +148,8 @@ test "a rename isn't a check, so doubts, passes and a corrector's bar all stand"
     expect standing(office.ada, office.wifi) == "every 14 days, due 2027-03-10"
     expect open_page(office.ada, office.wifi).doubts.map(doubt => doubt.name) == ["rae"]
     expect office.ada.send(Server.queue.due()).map(it => it.passed_by.join(", ")) == ["bo", ""]
-    expect list_of(office.ann) == ["Wi-Fi"] and list_of(office.ada) == ["Wi-Fi"]
-    expect list_of(office.bo) == ["VPN"]
+    expect own_due_titles(office.ann) == ["Wi-Fi"] and own_due_titles(office.ada) == ["Wi-Fi"]
+    expect own_due_titles(office.bo) == ["VPN"]
 
     expect standing(office.ada, office.vpn) == "every 7 days, due 2027-03-11"
     expect open_page(office.ada, office.vpn).last_check.map(check => "{check.name}, {check.day}")
@@ -209,7 +210,7 @@ test "an archived page keeps the old name, and that keeps its keepers" {
     archive_page(office.ann, office.wifi)
     office.rename("IT", "Computers")
     expect office.later_entries(office.wifi) == ["archived by ann: "]
-    expect listed(office.ada)[..3] == [
+    expect listed_topics(office.ada)[..3] == [
       "Computers (bo): 1 in use, 0 due",
       "Finance (ann): 1 in use, 0 due",
       "IT (bo): 0 in use, 0 due",
@@ -226,8 +227,8 @@ test "an archived page keeps the old name, and that keeps its keepers" {
 
     restore_page(office.ann, office.wifi)
     office.rename("IT", "Computers")
-    expect listed(office.ada)[0] == "Computers (bo): 2 in use, 0 due"
-    expect listed(office.ada).size == 3
+    expect listed_topics(office.ada)[0] == "Computers (bo): 2 in use, 0 due"
+    expect listed_topics(office.ada).size == 3
   })
 }
 
@@ -236,7 +237,7 @@ test "a topic can join one whose pages are all archived" {
     office = set_up()
     archive_page(office.ann, office.expenses)
     office.rename("IT", "FINANCE")
-    expect listed(office.ada)
+    expect listed_topics(office.ada)
       == ["Finance (ann, bo): 2 in use, 0 due", "Office (): 1 in use, 0 due"]
   })
 }
@@ -247,7 +248,7 @@ test "an archived page's old capitals don't undo a rename" {
     archive_page(office.ann, office.wifi)
     office.rename("IT", "It")
     expect office.topic_of(office.wifi) == "IT" and office.topic_of(office.vpn) == "It"
-    expect listed(office.ada)[1] == "It (bo): 1 in use, 0 due"
+    expect listed_topics(office.ada)[1] == "It (bo): 1 in use, 0 due"
 
     before = office.everything()
     office.rename("It", "It")
@@ -258,7 +259,7 @@ test "an archived page's old capitals don't undo a rename" {
     move_page(office.ann, office.parking, "IT")
     office.rename("Finance", "IT")
     expect office.topic_of(office.parking) == "It" and office.topic_of(office.expenses) == "It"
-    expect listed(office.ada) == ["It (bo, ann): 4 in use, 0 due"]
+    expect listed_topics(office.ada) == ["It (bo, ann): 4 in use, 0 due"]
   })
 }
 
@@ -268,7 +269,7 @@ test "a page that's restored with the old capitals is still in the one topic" wi
     archive_page(office.ann, office.wifi)
     office.rename("IT", "It")
     restore_page(office.ann, office.wifi)
-    expect listed(office.ada)[1] == "IT (bo): 2 in use, 0 due"
+    expect listed_topics(office.ada)[1] == "IT (bo): 2 in use, 0 due"
 
     tab = office.rae.open_tab("/pages/{office.vpn}")
     tab.click("It")
@@ -282,7 +283,7 @@ test "a page that's restored with the old capitals is still in the one topic" wi
       move_page(office.ann, office.wifi, "it")
     }
 
-    expect listed(office.ada)[1] == "It (bo): 2 in use, 0 due"
+    expect listed_topics(office.ada)[1] == "It (bo): 2 in use, 0 due"
     expect office.topic_of(office.wifi) == "It" and office.later_entries(office.vpn).size == 1
   })
 }
@@ -295,11 +296,11 @@ test "a topic is spelled by its oldest page in use, or else its oldest archived 
     archive_page(ann, payslips)
     ada.send(Server.topics.rename("Payroll", "PAYROLL"))
     archive_page(ann, pensions)
-    expect listed(ann) == ["Payroll (): 0 in use, 0 due"]
+    expect listed_topics(ann) == ["Payroll (): 0 in use, 0 due"]
     expect open_page(ann, add_page(ann, "Overtime", topic: "payroll")).summary.topic == "Payroll"
 
     restore_page(ann, pensions)
-    expect listed(ann) == ["PAYROLL (): 2 in use, 0 due"]
+    expect listed_topics(ann) == ["PAYROLL (): 2 in use, 0 due"]
     expect rae.send(Server.library.topics()) == ["PAYROLL"]
     expect open_page(ann, add_page(ann, "Bonuses", topic: "payroll")).summary.topic == "PAYROLL"
   })
@@ -317,7 +318,7 @@ test "of two admins who rename a topic at once, one does" {
         tasks.map_index(2, i => admins[i].post_call(Server.topics.rename("IT", names[i])).status())
       expect statuses.sorted() == [200, 400]
       winner = names[if statuses[0] == 200 { 0 } else { 1 }]
-      expect listed(office.ada).has("{winner} (bo): 2 in use, 0 due")
+      expect listed_topics(office.ada).has("{winner} (bo): 2 in use, 0 due")
     })
 
     for id in [office.wifi, office.vpn] { expect office.later_entries(id).size == 1 }
@@ -337,7 +338,7 @@ test "a keeper who's disabled as her topic is renamed doesn't come with it" {
       _ = tasks.map_index(racing.size, i => office.ada.send(racing[i]))
     })
 
-    expect listed(office.ada) == ["Finance (ann, Ada): 4 in use, 0 due"]
+    expect listed_topics(office.ada) == ["Finance (ann, Ada): 4 in use, 0 due"]
   })
 }
 
@@ -425,7 +426,8 @@ test "a name that only looks new joins the topic that it looks like" with test_t
     tab.type("New name", "Finance\u{200b}")
     expect tab.is_visible("Office will join Finance, and the two will be one topic.")
     tab.click("Save")
-    expect listed(office.ada) == ["Finance (ann, bo): 2 in use, 0 due", "IT (bo): 2 in use, 0 due"]
+    expect listed_topics(office.ada)
+      == ["Finance (ann, bo): 2 in use, 0 due", "IT (bo): 2 in use, 0 due"]
     expect office.later_entries(office.parking) == ["moved by Ada: From Office to Finance"]
   })
 }

@@ -143,6 +143,8 @@ test "a confirmation counts once, even if the server crashes or its disk fails" 
 
 // ## Correcting
 
+const no_change = "You haven't changed anything, so there's no correction to save."
+
 test "a correction halves the interval, and has to change something" with test_tabs {
   play(() => {
     change_limits(3, 15, 180)
@@ -155,7 +157,7 @@ test "a correction halves the interval, and has to change something" with test_t
     expect tab.has_text(css("hgroup"), "The interval goes from 15 to 7 days.")
     tab.type("Text of the page", "Ask Jo. ")
     tab.click("Save correction")
-    expect tab.is_visible("You haven't changed anything, so there's no correction to save.")
+    expect tab.is_visible(no_change)
 
     tab.type("Text of the page", "Ask Sam.")
     tab.click("Save correction")
@@ -171,14 +173,11 @@ test "a stray space isn't a correction, so it doesn't let the last corrector con
     id = add_page(ann, "Wi-Fi")
     correct_page(ann, id, "Ask Sam.\nThen wait.")
     bo.send(Server.doubts.flag(id, "Sam has left."))
-    expect correct_page(bo, id, "Ask Sam. \nThen wait.") fails e
-      and e.message == "You haven't changed anything, so there's no correction to save."
+    expect correct_page(bo, id, "Ask Sam. \nThen wait.") fails e and e.message == no_change
     expect standing(ann, id) == "every 7 days, due 2027-03-01"
     expect ann.send(confirming(ann, id)) fails e and e.kind is :forbidden
   })
 }
-
-const no_change = "You haven't changed anything, so there's no correction to save."
 
 test "an empty line that no reader sees isn't a correction, so it settles nothing" {
   play(() => {
@@ -234,8 +233,7 @@ test "a zero-width space isn't a correction" {
   play(() => {
     ann = checker("ann")
     id = add_page(ann, "Wi-Fi", body: "Ask Sam.")
-    expect correct_page(ann, id, "Ask Sam\u{200b}.") fails e
-      and e.message == "You haven't changed anything, so there's no correction to save."
+    expect correct_page(ann, id, "Ask Sam\u{200b}.") fails e and e.message == no_change
     expect standing(ann, id) == "every 14 days, due 2027-03-15"
   })
 }

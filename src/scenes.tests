@@ -120,13 +120,17 @@ pub fn move_page(person: TestClient, id: Str, topic: Topic) {
   _ = person.send(Server.pages.move(id, Edit.of(open_page(person, id).summary.topic, topic)))
 }
 
-pub fn archive_page(person: TestClient, id: Str) {
-  person.send(Server.archive.put_away(Seen.of(open_page(person, id).version)))
+pub fn archiving(person: TestClient, id: Str) -> ExportCall<()> {
+  Server.archive.put_away(Seen.of(open_page(person, id).version))
 }
 
-pub fn restore_page(person: TestClient, id: Str) {
-  person.send(Server.archive.restore(Seen.of(open_page(person, id).version)))
+pub fn archive_page(person: TestClient, id: Str) { person.send(archiving(person, id)) }
+
+pub fn restoring(person: TestClient, id: Str) -> ExportCall<()> {
+  Server.archive.restore(Seen.of(open_page(person, id).version))
 }
+
+pub fn restore_page(person: TestClient, id: Str) { person.send(restoring(person, id)) }
 
 // ## Topics and their keepers
 
@@ -189,7 +193,7 @@ pub fn untidy(name: Str, seed: Int) -> Text {
 // ## Reading lists back
 
 // What the Topics screen is sent.
-pub fn listed(person: TestClient) -> List<Text> {
+pub fn listed_topics(person: TestClient) -> List<Text> {
   person.send(Server.topics.list()).map(topic => {
     names = topic.keepers.map(keeper => keeper.name).join(", ")
     "{topic.name} ({names}): {topic.in_use} in use, {topic.due} due"
@@ -197,14 +201,14 @@ pub fn listed(person: TestClient) -> List<Text> {
 }
 
 // The titles in her "Yours".
-pub fn list_of(person: TestClient) -> List<Text> {
+pub fn own_due_titles(person: TestClient) -> List<Text> {
   person.send(Server.queue.due(:yours)).map(it => it.page.title)
 }
 
 // The names of those who have this page in their "Yours".
 pub fn owners_of(team: Team, title: Str) -> List<Text> {
   [team.ada, team.ann, team.bo]
-    .filter(person => list_of(person).has(title))
+    .filter(person => own_due_titles(person).has(title))
     .map(person => person.send(Server.account.me()).name)
 }
 

@@ -7,8 +7,8 @@ import ./main { play }
 import ./people
 import ./records { Page }
 import ./scenes {
-  add_page, archive_page, checker, id_of, listed, move_page, reader, restore_page, rows, share_out,
-  wait_days,
+  add_page, archive_page, checker, id_of, listed_topics, move_page, reader, restore_page, rows,
+  share_out, wait_days,
 }
 import ./schedule { Schedule }
 
@@ -23,7 +23,7 @@ test "each topic is listed with its keepers and its pages, after a restart too" 
     wait_days(13)
     kill()
     start([])
-    expect listed(team.ann) == [
+    expect listed_topics(team.ann) == [
       "Finance (ann, bo): 1 in use, 0 due",
       "IT (bo): 2 in use, 1 due",
       "Office (): 0 in use, 0 due",
@@ -38,12 +38,13 @@ test "naming or removing a keeper a second time changes nothing" {
       team.ada.send(Server.topics.name_keeper("Finance", team.bo_id))
     }
 
-    expect listed(team.ann)[0] == "Finance (ann, bo): 1 in use, 0 due"
+    expect listed_topics(team.ann)[0] == "Finance (ann, bo): 1 in use, 0 due"
     for _ in 0..2 {
       team.ada.send(Server.topics.remove_keeper("finance", team.bo_id))
     }
 
-    expect listed(team.ann)[..2] == ["Finance (ann): 1 in use, 0 due", "IT (bo): 1 in use, 0 due"]
+    expect listed_topics(team.ann)[..2]
+      == ["Finance (ann): 1 in use, 0 due", "IT (bo): 1 in use, 0 due"]
   })
 }
 
@@ -57,7 +58,8 @@ test "someone who's disabled or made a reader loses her topics, and doesn't get 
     ada.send(Server.people.set_role(bo_id, :admin))
     ada.send(Server.people.set_role(bo_id, :checker))
     ada.send(Server.people.set_disabled(bo_id, false))
-    expect listed(ada)[..2] == ["Finance (ann, bo): 1 in use, 0 due", "IT (bo): 1 in use, 0 due"]
+    expect listed_topics(ada)[..2]
+      == ["Finance (ann, bo): 1 in use, 0 due", "IT (bo): 1 in use, 0 due"]
 
     leaving_and_returning = if each(true, false) {
       [Server.people.set_disabled(bo_id, true), Server.people.set_disabled(bo_id, false)]
@@ -67,7 +69,7 @@ test "someone who's disabled or made a reader loses her topics, and doesn't get 
 
     for call in leaving_and_returning {
       ada.send(call)
-      expect listed(ada)[..2] == ["Finance (ann): 1 in use, 0 due", "IT (): 1 in use, 0 due"]
+      expect listed_topics(ada)[..2] == ["Finance (ann): 1 in use, 0 due", "IT (): 1 in use, 0 due"]
     }
   })
 }
@@ -84,7 +86,7 @@ test "someone who's named as she's disabled isn't left as a keeper" {
       _ = tasks.map_index(racing.size, i => team.ada.post_call(racing[i]))
     })
 
-    expect listed(team.ada)[2] == "Office (ann): 1 in use, 0 due"
+    expect listed_topics(team.ada)[2] == "Office (ann): 1 in use, 0 due"
   })
 }
 
@@ -93,16 +95,16 @@ test "a topic keeps its keepers while any page has it, even an archived one" {
     team = share_out()
     bo = team.bo
     archive_page(bo, team.expenses)
-    expect listed(bo)[0] == "Finance (ann): 0 in use, 0 due"
+    expect listed_topics(bo)[0] == "Finance (ann): 0 in use, 0 due"
     move_page(bo, team.wifi, "finance")
-    expect listed(bo) == ["Finance (ann): 1 in use, 0 due", "Office (): 1 in use, 0 due"]
+    expect listed_topics(bo) == ["Finance (ann): 1 in use, 0 due", "Office (): 1 in use, 0 due"]
     move_page(bo, team.wifi, "Office")
-    expect listed(bo)[0] == "Finance (ann): 0 in use, 0 due"
+    expect listed_topics(bo)[0] == "Finance (ann): 0 in use, 0 due"
 
     restore_page(bo, team.expenses)
     move_page(bo, team.expenses, "Office")
     _ = add_page(bo, "Invoices", topic: "Finance")
-    expect listed(bo) == ["Finance (): 1 in use, 0 due", "Office (): 3 in use, 0 due"]
+    expect listed_topics(bo) == ["Finance (): 1 in use, 0 due", "Office (): 3 in use, 0 due"]
   })
 }
 
@@ -110,7 +112,7 @@ test "a topic keeps its keepers through a change of capitals" {
   play(() => {
     team = share_out()
     move_page(team.bo, team.expenses, "FINANCE")
-    expect listed(team.bo)[0] == "FINANCE (ann): 1 in use, 0 due"
+    expect listed_topics(team.bo)[0] == "FINANCE (ann): 1 in use, 0 due"
   })
 }
 
@@ -120,7 +122,7 @@ test "only an admin names keepers, who have to be checkers, for a topic that a p
     ada = team.ada
     ada.send(Server.people.invite("Cy", "cy@example.com", :checker))
     ada.send(Server.people.set_disabled(team.bo_id, true))
-    before = listed(ada)
+    before = listed_topics(ada)
 
     for call in [
       Server.topics.name_keeper("Office", team.ann_id),
@@ -136,7 +138,7 @@ test "only an admin names keepers, who have to be checkers, for a topic that a p
 
     expect ada.send(Server.topics.name_keeper("Legal", team.ann_id)) fails e
       and e.message == "No page has that topic."
-    expect listed(ada) == before
+    expect listed_topics(ada) == before
     expect ada.send(Server.topics.candidates()).map(it => it.name) == ["Ada", "ann"]
     expect team.rae.send(Server.topics.list()) fails e and e.kind is :forbidden
   })
