@@ -2,7 +2,7 @@
 import calls
 import time { Date }
 import server/backend { Tx }
-import ../share/topic_names { tidied, topic_key }
+import ../share/topic_names { topic_key }
 import ../share/wording { Topic }
 import ./access
 import ./keepers
@@ -26,8 +26,9 @@ pub fn rename(edit db: State, tx: Tx, topic: Topic, name: Str, may_join: Bool) {
     fail calls.invalid("Another topic has just been given that name. Save again to join it.")
   }
 
-  move_pages(edit db, tx, old_key, joined?.name_to_save() else typed)
-  keepers.bring(edit db, old_key, new_key)
+  new_name = joined?.name_to_save() else typed
+  move_pages(edit db, tx, old_key, new_name)
+  keepers.bring(edit db, old_key, topic_key(new_name))
 }
 
 fn move_pages(edit db: State, tx: Tx, key: Str, topic: Topic) {
@@ -129,19 +130,6 @@ pub spec fn keepers_follow(before: State, after: State) -> Bool {
   every id: Text {
     if before.pages.row(id) is some(was) and after.pages.row(id) is some(now) {
       every keeper in before.keepers_of(was.topic) { after.keepers_of(now.topic).has(keeper) }
-    }
-  }
-}
-
-// Just the topic's pages in use move, and they all get the name, in some spelling.
-pub spec fn just_its_pages_move(before: State, after: State, topic: Str, name: Str) -> Bool {
-  every id: Text {
-    if before.pages.row(id) is some(was) and after.pages.row(id) is some(now) {
-      if was.is_archived or topic_key(was.topic) != topic_key(topic) {
-        now == was
-      } else {
-        topic_key(now.topic) == topic_key(tidied(name))
-      }
     }
   }
 }

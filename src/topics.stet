@@ -3,7 +3,7 @@ import calls
 import fields
 import text_search
 import server/backend { Now, Staff, Tx, User }
-import ../share/topic_names { topic_key }
+import ../share/topic_names { tidied, topic_key }
 import ../share/wording { Topic }
 import ./access
 import ./account
@@ -81,7 +81,19 @@ export mutation rename(
   claim if fails { identical(db, old db) }
   claim if succeeds { renaming.is_no_check(old db, db) }
   claim if succeeds { renaming.keepers_follow(old db, db) }
-  claim if succeeds { renaming.just_its_pages_move(old db, db, topic, name) }
+
+  // Just the topic's pages in use move, and they all get the name, in some spelling.
+  claim if succeeds {
+    every id: Text {
+      if (old db).pages.row(id) is some(was) and db.pages.row(id) is some(now) {
+        if was.is_archived or topic_key(was.topic) != topic_key(topic) {
+          now == was
+        } else {
+          topic_key(now.topic) == topic_key(tidied(name))
+        }
+      }
+    }
+  }
 
   renaming.rename(edit db, tx, topic, name, may_join)
 }
