@@ -1,8 +1,9 @@
 // Plays random weeks in a small office, on the server and on a plain model, and compares what
-// people are told. The model is written from NOTES.md. It keeps only a list of what was done to
-// each page, so it has none of the server's counters, and it mustn't call the server's helpers.
+// people are told. The model is written from the rules in words. It keeps only a list of what was
+// done to each page, so it has none of the server's counters, and it mustn't call the server's
+// helpers.
 import calls { Edit, Seen }
-import random
+import random { Rng }
 import server/scenarios { TestClient, kill, start }
 import ../share/wording { Topic, Wording }
 import ./access { Remark }
@@ -25,7 +26,8 @@ import ./scenes {
 }
 import ./topics
 
-type Person = ann | bo | rae | admin  // Bo starts as an admin too, and Rae as a reader.
+// These are the names of their accounts, and `admin` is Ada's. The model has their roles.
+type Person = ann | bo | rae | admin
 
 // ## The model
 
@@ -74,10 +76,12 @@ fn Story.is_hidden(self, number: Int) -> Bool {
   )?.action == :words_hidden
 }
 
-fn Story.words_for(self, person: Person, number: Int) -> Remark {
-  note = @deeds[number - 1].note
-  if not @is_hidden(number) { return :open(note) }
-  if person is :rae { :withheld } else { :hidden(note) }
+fn Model.role(self, person: Person) -> Role { @roles[Int(person)] }
+
+fn Model.words_for(self, person: Person, story: Story, number: Int) -> Remark {
+  note = story.deeds[number - 1].note
+  if not story.is_hidden(number) { return :open(note) }
+  if @role(person) is :reader { :withheld } else { :hidden(note) }
 }
 
 fn Model.fit(self, days: Int) -> Int { max(@shortest, min(days, @longest)) }
@@ -106,7 +110,7 @@ fn Model.accepts(
   missed: [Deed],
 ) -> Bool {
   if story.is_archived() != (action is :restored) { return false }
-  if @roles[Int(person)] is :reader and action != :doubted { return false }
+  if @role(person) is :reader and action != :doubted { return false }
 
   match action {
     :confirmed => missed.is_empty() and @may_confirm(story, person)
@@ -115,8 +119,8 @@ fn Model.accepts(
     :moved => not missed.any(deed => deed.action is :moved)
     :archived | :restored => missed.is_empty()
     :words_hidden =>
-      person is :bo and story.deeds[about - 1].has_words() and not story.is_hidden(about)
-    :words_shown => person is :bo and story.is_hidden(about)
+      @role(person) is :admin and story.deeds[about - 1].has_words() and not story.is_hidden(about)
+    :words_shown => @role(person) is :admin and story.is_hidden(about)
     :added => panic("the pages are added first")
   }
 }
@@ -140,7 +144,7 @@ fn Model.due(self) -> List<Story> {
 }
 
 fn Model.checkers(self) -> List<Person> {
-  Person.all.filter(person => @roles[Int(person)] != :reader and not @disabled.has(person))
+  Person.all.filter(person => @role(person) != :reader and not @disabled.has(person))
 }
 
 fn Model.keepers(self, topic: Str) -> List<Person> {
@@ -175,7 +179,7 @@ fn Model.move(edit self, page: Int, typed: Str) {
 
 fn Model.accepts_rename(self, person: Person, topic: Str, typed: Str) -> Bool {
   @checkers().has(person)
-    and @roles[Int(person)] is :admin
+    and @role(person) is :admin
     and (@spelling(topic) == typed
       or @stories.any(story => story.topic == topic and not story.is_archived()))
 }
@@ -200,7 +204,7 @@ fn Model.owners(self, story: Story) -> (List<Person>, WaitingFor) {
   able = @checkers().filter(person => @may_confirm(story, person) and not story.passers.has(person))
   keepers = @keepers(story.topic).filter(person => able.has(person))
   if able.is_empty() {
-    (@checkers().filter(person => @roles[Int(person)] is :admin), :nobody_left)
+    (@checkers().filter(person => @role(person) is :admin), :nobody_left)
   } else if keepers.is_empty() or -@days_left(story) >= 7 {
     (able, :anyone)
   } else {
@@ -213,6 +217,13 @@ fn shown_name(person: Person) -> Text {
 }
 
 // ## The server
+
+// Ann adds three pages, and this returns the model of that.
+fn starting_model(ann: TestClient) -> Model {
+  added = Deed { action: :added, person: :ann, day: 0, earned: 14 }
+  ids = ["Fax", "Taxis", "Wi-Fi"].map(title => add_page(ann, title))
+  Model { stories: ids.map(id => Story { id, deeds: [added] }) }
+}
 
 // A page as it was drawn, after so many deeds.
 data Screen { page: OpenPage, deed_count: Int }
@@ -264,11 +275,11 @@ fn compare_page(model: Model, story: Story, client: TestClient) {
     == story.deeds.map(deed => "{deed.action.name} by {deed.person.name}: {deed.earned}")
 }
 
-fn compare_words(story: Story, person: Person, client: TestClient) {
+fn compare_words(model: Model, story: Story, person: Person, client: TestClient) {
   events = client.send(Server.history.of_page(story.id))
   var reasons = List<Remark>()
   for i, deed in story.deeds {
-    words = story.words_for(person, i + 1)
+    words = model.words_for(person, story, i + 1)
     if deed.has_words() { expect events[i].note == words }
     if deed.action is :doubted and i > story.last_start() { reasons.push(words) }
   }
@@ -287,6 +298,19 @@ fn compare_lists(model: Model, ann: TestClient, rae: TestClient) {
     == due.first_where(story => model.may_confirm(story, :ann))?.id
 }
 
+// What may happen before a turn, and on how many turns in 20.
+table Interlude | weight: Int {
+  days_pass     | 4
+  new_limits    | 1
+  restart       | 1
+  nothing       | 14
+}
+
+fn pick_by_weight<T: Copy>(edit rng: Rng, choices: [T], weight: fn(T) -> Int) -> T {
+  lots = choices.flat_map(choice => List.filled(weight(choice), choice))
+  lots[rng.below(lots.size)]
+}
+
 // Checks and doubts come up most, and no page stays archived for long.
 const likely_actions: List<Action> = [
   :confirmed, :confirmed, :confirmed, :corrected, :corrected, :doubted, :doubted, :doubted, :moved,
@@ -297,14 +321,13 @@ test "the server agrees with a plain model of the office" (seed: u32) with scena
   set_time_limit(5m)
   play(() => {
     var ann = checker("ann"), bo = invited("bo", :admin).0, rae = reader("rae")
-    added = Deed { action: :added, person: :ann, day: 0, earned: 14 }
-    ids = ["Fax", "Taxis", "Wi-Fi"].map(title => add_page(ann, title))
-    var model = Model { stories: ids.map(id => Story { id, deeds: [added] }) }
-    var screens = ids.map(id => Screen { page: open_page(ann, id), deed_count: 1 })
+    var model = starting_model(ann)
+    var screens =
+      model.stories.map(story => Screen { page: open_page(ann, story.id), deed_count: 1 })
     var rng = random.new(seed)
     for turn in 0..80 {
-      match rng.below(20) {
-        0..=3 => {
+      match pick_by_weight(edit rng, Interlude.all, it => it.weight) {
+        :days_pass => {
           days = 1 + rng.below(15)
           wait_days(days)
           model.today += days
@@ -312,19 +335,19 @@ test "the server agrees with a plain model of the office" (seed: u32) with scena
           // A session lasts 30 days.
           (ann, bo, rae) = (signed_in("ann"), signed_in("bo"), signed_in("rae"))
         }
-        4 => {
+        :new_limits => {
           model.shortest = 1 + rng.below(20)
           model.longest = model.shortest + rng.below(30)
           change_limits(model.shortest, model.shortest, model.longest)
         }
-        5 => {
+        :restart => {
           kill()
           start([])
         }
-        else => {}
+        :nothing => {}
       }
 
-      (page, person) = (rng.below(ids.size), Person.all[rng.below(3)])
+      (page, person) = (rng.below(model.stories.size), Person.all[rng.below(3)])
       (story, action) = (copy model.stories[page], likely_actions[rng.below(likely_actions.size)])
 
       // One turn in three is taken on whatever screen was last drawn.
@@ -347,8 +370,11 @@ test "the server agrees with a plain model of the office" (seed: u32) with scena
       expect is_accepted(client, action, about, screens[page].page, "Turn {turn}") == is_proper
       if is_proper { model.record(page, person, action, about, "Turn {turn}") }
       compare_page(model, model.stories[page], ann)
-      compare_words(model.stories[page], :ann, ann)
-      if not model.stories[page].is_archived() { compare_words(model.stories[page], :rae, rae) }
+      compare_words(model, model.stories[page], :ann, ann)
+      if not model.stories[page].is_archived() {
+        compare_words(model, model.stories[page], :rae, rae)
+      }
+
       compare_lists(model, ann, rae)
     }
   })
@@ -415,102 +441,169 @@ const page_actions: List<Action> = [
   :restored,
 ]
 
+// What a turn may do, and on how many turns in 24 that's picked.
+table Step      | weight: Int {
+  let_days_pass | 2
+  name_keeper   | 3
+  remove_keeper | 1
+  pass          | 4
+  take_back     | 1
+  give_role     | 1
+  disable       | 1
+  enable        | 0
+  act_on_page   | 7
+  rename        | 4
+}
+
+// Ada stays an admin, so that there's always one. Someone who's disabled comes back in place of a
+// step that needs her account, which is the only way that `enable` is picked.
+fn Model.possible_step(self, picked: Step, person: Person) -> Step {
+  match picked {
+    :give_role | :disable if person is :admin => :act_on_page
+    :disable | :act_on_page if @disabled.has(person) => :enable
+    else => picked
+  }
+}
+
+// What one turn is about. Each step uses the parts that it needs.
+data Turn { number: Int, page: Int, person: Person, topic: Topic }
+
+// The model, and everyone's way to the server. The lists have an item for each Person.
+data Game { model: Model, clients: List<TestClient>, user_ids: List<Text>, rng: Rng }
+
+fn Game.new(seed: u32) -> Game {
+  (ann, bo, rae, ada) = (checker("ann"), invited("bo", :admin).0, reader("rae"), signed_in("admin"))
+  user_ids = Person.all.map(person => id_of(ada, person.name))
+  model = starting_model(ann)
+  Game { model, clients: [ann, bo, rae, ada], user_ids, rng: random.new(seed) }
+}
+
+fn Game.client(self, person: Person) -> TestClient { @clients[Int(person)] }
+fn Game.user_id(self, person: Person) -> Text { @user_ids[Int(person)] }
+
+fn Game.let_days_pass(edit self) {
+  days = 1 + @rng.below(7)
+  wait_days(days)
+  @model.today += days
+  for person in Person.all.filter(it => not @model.disabled.has(it)) {
+    @clients[Int(person)] = signed_in(person.name)
+  }
+}
+
+fn Game.name_keeper(edit self, turn: Turn) {
+  keeping = (turn.person, turn.topic.lower_ascii())
+  call = Server.topics.name_keeper(turn.topic, @user_id(turn.person))
+  is_named = tried(@client(:admin), call, @model.may_keep(turn.person, keeping.1))
+  if is_named and not @model.keeping.has(keeping) { @model.keeping.push(keeping) }
+}
+
+fn Game.remove_keeper(edit self, turn: Turn) {
+  @client(:admin).send(Server.topics.remove_keeper(turn.topic, @user_id(turn.person)))
+  @model.keeping.retain(other => other != (turn.person, turn.topic.lower_ascii()))
+}
+
+fn Game.pass(edit self, turn: Turn) {
+  (story, person) = (copy @model.stories[turn.page], turn.person)
+  is_proper = @model.checkers().has(person)
+    and not story.is_archived()
+    and @model.may_confirm(story, person)
+    and not story.passers.has(person)
+  if tried(@client(person), Server.passes.pass(story.id), is_proper) {
+    @model.stories[turn.page].passers.push(person)
+  }
+}
+
+fn Game.take_back(edit self, turn: Turn) {
+  (story, person) = (copy @model.stories[turn.page], turn.person)
+  is_proper = @model.checkers().has(person) and story.passers.has(person)
+  if tried(@client(person), Server.passes.take_back(story.id), is_proper) {
+    @model.stories[turn.page].passers.retain(other => other != person)
+  }
+}
+
+fn Game.give_role(edit self, person: Person) {
+  role = Role.all[@rng.below(Role.all.size)]
+  @client(:admin).send(Server.people.set_role(@user_id(person), role))
+  @model.roles[Int(person)] = role
+}
+
+fn Game.disable(edit self, person: Person) {
+  @client(:admin).send(Server.people.set_disabled(@user_id(person), true))
+  @model.disabled.push(person)
+}
+
+fn Game.enable(edit self, person: Person) {
+  @client(:admin).send(Server.people.set_disabled(@user_id(person), false))
+  @model.disabled.retain(other => other != person)
+  @clients[Int(person)] = signed_in(person.name)
+}
+
+fn Game.act_on_page(edit self, turn: Turn) {
+  (story, person) = (copy @model.stories[turn.page], turn.person)
+  action = page_actions[@rng.below(page_actions.size)]
+  text: Text = if action is :moved {
+    untidy(turn.topic, @rng.below(1000))
+  } else {
+    "Turn {turn.number}"
+  }
+
+  is_proper = @model.accepts(story, person, action, 0, [])
+  shown = open_page(@client(:admin), story.id)
+  expect is_accepted(@client(person), action, 0, shown, text) == is_proper
+  if is_proper { @model.record(turn.page, person, action, 0, text) }
+  if is_proper and action is :moved { @model.move(turn.page, turn.topic) }
+}
+
+// Most of these are Ada's, and of a topic that a page has.
+fn Game.rename(edit self, turn: Turn) {
+  renamer = if @rng.below(3) == 0 { turn.person } else { Person.admin }
+  renamed: Topic = if @rng.below(4) == 0 {
+    spellings[@rng.below(spellings.size)]
+  } else {
+    @model.stories[turn.page].spelling
+  }
+
+  call = Server.topics.rename(renamed, untidy(turn.topic, @rng.below(1000)))
+  is_proper = @model.accepts_rename(renamer, renamed.lower_ascii(), turn.topic)
+  if tried(@client(renamer), call, is_proper) {
+    @model.rename(renamer, renamed.lower_ascii(), turn.topic)
+  }
+}
+
+fn Game.take_turn(edit self, number: Int) {
+  turn = Turn {
+    number,
+    page: @rng.below(@model.stories.size),
+    person: Person.all[@rng.below(Person.all.size)],
+    topic: spellings[@rng.below(spellings.size)],
+  }
+
+  picked = pick_by_weight(edit @rng, Step.all, it => it.weight)
+  match @model.possible_step(picked, turn.person) {
+    :let_days_pass => @let_days_pass()
+    :name_keeper => @name_keeper(turn)
+    :remove_keeper => @remove_keeper(turn)
+    :pass => @pass(turn)
+    :take_back => @take_back(turn)
+    :give_role => @give_role(turn.person)
+    :disable => @disable(turn.person)
+    :enable => @enable(turn.person)
+    :act_on_page => @act_on_page(turn)
+    :rename => @rename(turn)
+  }
+
+  // A keeper goes if she's no longer a checker, or no page has her topic.
+  @model.keeping = @model.keeping.filter(((keeper, topic)) => @model.may_keep(keeper, topic))
+}
+
 test "the server shares out the work as the model does" (seed: u32) with scenarios {
   set_time_limit(5m)
   play(() => {
-    var clients = [checker("ann"), invited("bo", :admin).0, reader("rae"), signed_in("admin")]
-    user_ids = Person.all.map(person => id_of(clients[Int(Person.admin)], person.name))
-    added = Deed { action: :added, person: :ann, day: 0, earned: 14 }
-    ids = ["Fax", "Taxis", "Wi-Fi"].map(title => add_page(clients[Int(Person.ann)], title))
-    var model = Model { stories: ids.map(id => Story { id, deeds: [added] }) }
-    var rng = random.new(seed)
-    for turn in 0..80 {
-      (page, person) = (rng.below(ids.size), Person.all[rng.below(Person.all.size)])
-      (story, topic) = (copy model.stories[page], spellings[rng.below(spellings.size)])
-      (client, admin) = (copy clients[Int(person)], copy clients[Int(Person.admin)])
-      (user_id, is_checker) = (user_ids[Int(person)], model.checkers().has(person))
-      keeping = (person, topic.lower_ascii())
-
-      match rng.below(24) {
-        0..=1 => {
-          days = 1 + rng.below(7)
-          wait_days(days)
-          model.today += days
-          for other in Person.all.filter(it => not model.disabled.has(it)) {
-            clients[Int(other)] = signed_in(other.name)
-          }
-        }
-        2..=4 => {
-          call = Server.topics.name_keeper(topic, user_id)
-          if tried(admin, call, model.may_keep(person, keeping.1))
-              and not model.keeping.has(keeping) {
-            model.keeping.push(keeping)
-          }
-        }
-        5 => {
-          admin.send(Server.topics.remove_keeper(topic, user_id))
-          model.keeping.retain(other => other != keeping)
-        }
-        6..=9 => {
-          may_pass = is_checker and not story.is_archived() and model.may_confirm(story, person)
-          if tried(
-            client,
-            Server.passes.pass(story.id),
-            may_pass and not story.passers.has(person),
-          ) {
-            model.stories[page].passers.push(person)
-          }
-        }
-        10 => if tried(
-          client,
-          Server.passes.take_back(story.id),
-          is_checker and story.passers.has(person),
-        ) {
-          model.stories[page].passers.retain(other => other != person)
-        }
-        11 if person != :admin => {
-          model.roles[Int(person)] = Role.all[rng.below(Role.all.size)]
-          admin.send(Server.people.set_role(user_id, model.roles[Int(person)]))
-        }
-        12 if person != :admin and not model.disabled.has(person) => {
-          admin.send(Server.people.set_disabled(user_id, true))
-          model.disabled.push(person)
-        }
-        20..=23 => {
-          // Most of these are the admin's, and of a topic that a page has.
-          renamer = if rng.below(3) == 0 { person } else { Person.admin }
-          renamed: Topic = if rng.below(4) == 0 {
-            spellings[rng.below(spellings.size)]
-          } else {
-            story.spelling
-          }
-
-          if tried(
-            clients[Int(renamer)],
-            Server.topics.rename(renamed, untidy(topic, rng.below(1000))),
-            model.accepts_rename(renamer, renamed.lower_ascii(), topic),
-          ) {
-            model.rename(renamer, renamed.lower_ascii(), topic)
-          }
-        }
-        _ if model.disabled.has(person) => {
-          admin.send(Server.people.set_disabled(user_id, false))
-          model.disabled.retain(other => other != person)
-          clients[Int(person)] = signed_in(person.name)
-        }
-        else => {
-          action = page_actions[rng.below(page_actions.size)]
-          text: Text = if action is :moved { untidy(topic, rng.below(1000)) } else { "Turn {turn}" }
-          is_proper = model.accepts(story, person, action, 0, [])
-          expect is_accepted(client, action, 0, open_page(admin, story.id), text) == is_proper
-          if is_proper { model.record(page, person, action, 0, text) }
-          if is_proper and action is :moved { model.move(page, topic) }
-        }
-      }
-
-      model.keeping = model.keeping.filter(((keeper, kept)) => model.may_keep(keeper, kept))
-      compare_shares(model, clients)
-      compare_topics(model, clients[Int(Person.admin)], user_ids)
+    var game = Game(seed)
+    for number in 0..80 {
+      game.take_turn(number)
+      compare_shares(game.model, game.clients)
+      compare_topics(game.model, game.client(:admin), game.user_ids)
     }
   })
 }
