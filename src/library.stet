@@ -41,6 +41,6 @@ fn has_all(text: Str, folded_words: [Text]) -> Bool {
 }
 
 export query topics(user: User, db: State) -> List<Text> {
-  names = spelling.of_each(access.pages(db, user)).map((_, name) => Text(name))
+  names = spelling.of_each(access.pages(db, user)).map(((_, name)) => Text(name))
   names.sorted_by(name => text_search.fold(name))
 }

@@ -143,6 +143,7 @@ export mutation move(
   topic
 }
 
-pub fn record_move(edit db: State, tx: Tx, id: Str, page: Page, topic: Topic) {
-  db.record(tx, id, Page { ..page, topic }, :moved, note: "From {page.topic} to {topic}")
+pub fn record_move(edit db: State, tx: Tx, id: Str, take page: Page, topic: Topic) {
+  note: Text = "From {page.topic} to {topic}"
+  db.record(tx, id, Page { ..page, topic }, :moved, note: note)
 }

@@ -21,8 +21,8 @@ fn leading(oldest_first: [Spelling]) -> Spelling? {
   oldest_first.first_where(it => it.is_in_use) else oldest_first.first()
 }
 
-// The name of each topic that these pages have, by its key.
-pub fn of_each(pages: [(Text, Page)]) -> Map<Text, Topic> {
+// The key and the name of each topic that these pages have.
+pub fn of_each(pages: [(Text, Page)]) -> List<(Text, Topic)> {
   var by_key = Map<Text, List<Spelling>>(), seen = Set<(Str, Bool)>()
   for (_, page) in pages {
     // Most pages repeat an older one's spelling, so there's no need to work out their keys.
@@ -30,12 +30,9 @@ pub fn of_each(pages: [(Text, Page)]) -> Map<Text, Topic> {
     by_key.get_or_insert(topic_key(page.topic), []).push(Spelling(page))
   }
 
-  var names = Map<Text, Topic>()
-  for key, spellings in by_key {
-    names[key] = leading(spellings)?.name else panic("each key came from a page")
-  }
-
-  names
+  by_key.map((key, spellings) => {
+    (key, leading(spellings)?.name else panic("each key came from a page"))
+  })
 }
 
 // This is none if no page has the topic. `but` is the id of a page to leave out.

@@ -25,8 +25,8 @@ pub KeptTopic is fields.Fields
 export query list(user: User, db: State, now: Now) -> List<KeptTopic> {
   (pages, today) = (access.pages_with_archive(db, user), db.today(now))
   var found = Map<Text, KeptTopic>()
-  for key, name in spelling.of_each(pages) {
-    found[key] = KeptTopic { name, keepers: named(db, db.keepers_of(name)) }
+  for (key, name) in take spelling.of_each(pages) {
+    found[key] = KeptTopic { name, keepers: named(db, db.keepers.get(key) else []) }
   }
 
   for (_, page) in pages {

@@ -6,7 +6,7 @@ import router
 import widgets/toasts
 import ../../share/wording { Note, Wording }
 import ../../src/history { Event }
-import ../../src/pages { Choices, OpenPage }
+import ../../src/pages { OpenPage }
 import ../../src/reviews
 import ./differences { Differences }
 import ./doubt_views { WaitingDoubts }
