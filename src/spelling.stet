@@ -35,7 +35,8 @@ pub fn of_each(pages: [(Text, Page)]) -> List<(Text, Topic)> {
   })
 }
 
-// This is none if no page has the topic. `but` is the id of a page to leave out.
+// This is none if no page has the topic. `but` is the id of a page to leave out. Archived pages
+// count, so this is only for a change that access.stet or `Staff` has let through.
 pub fn of_topic(db: State, key: Str, but: Str? = none) -> Spelling? {
   claim if result is some(found) { topic_key(found.name) == key }
 
